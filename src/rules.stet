@@ -1,0 +1,21 @@
+// The rules that every change has to follow, whichever mutation, job or sign-up made it. If one is
+// broken, nothing is saved. state.tests breaks each of them on purpose.
+part of state
+
+pub State is saved_state.Stored {
+  keeps_members = true
+  keeps_jobs = true
+  staff_role = Role.moderator.rank()  // The lowest rank for an export that takes `Staff`.
+
+  fn rules(before: State, after: State, edit tx: saved_state.Tx) {
+    // A new table won't compile until it's listed here.
+    State { names: user_names, anchorages } = after
+    is_moderator = tx.role >= Role.moderator.rank()
+
+    only_own_name = user_names.all_changes(before.names, (id, _, _) => id == tx.user_id)
+    tx.guard_rule("only a moderator can set someone else's name", is_moderator or only_own_name)
+
+    is_list_unchanged = anchorages.all_changes(before.anchorages, (_, _, _) => false)
+    tx.guard_rule("only a moderator keeps the anchorages", is_moderator or is_list_unchanged)
+  }
+}
