@@ -2,6 +2,13 @@
 // themselves.
 part of state
 
+// ## Skippers
+// Every skipper may see the others' names and boats, but not their email addresses.
+
+pub fn State.skipper(self, id: Str) -> Skipper {
+  @skippers.get(id) else panic("every account has a profile")
+}
+
 // ## Anchorages
 // Every skipper may read them all.
 

@@ -1,19 +1,36 @@
 // Joining, signing in, and a user's own account.
 import calls
+import calls { Edit }
 import server/backend { Password, Session, User }
 import ../share/joining { anyone_may_join }
 import ./account_mail
 import ./roles { Role }
-import ./state { database, State }
+import ./state { database, Skipper, State }
 
 pub type UserName = state.UserName
+pub type BoatName = state.BoatName
 
-pub fn name_of(db: State, user_id: Str) -> Text { db.names.get(user_id) else "" }
+// The part of a skipper's row that they choose themselves.
+pub data Profile { name: UserName, boat: BoatName }
 
-export query my_name(user: User, db: State) -> Text { name_of(db, user.id) }
+fn Profile.new(skipper: Skipper) -> Profile { Profile { name: skipper.name, boat: skipper.boat } }
 
-export query is_staff(user: User) -> Bool { user.role >= Role.moderator.rank() }
-export query is_admin(user: User) -> Bool { user.role >= Role.admin.rank() }
+pub data Me { profile: Profile, is_moderator: Bool, is_admin: Bool }
+
+export query me(user: User, db: State) -> Me {
+  Me {
+    profile: Profile(db.skipper(user.id)),
+    is_moderator: user.role >= Role.moderator.rank(),
+    is_admin: user.role >= Role.admin.rank(),
+  }
+}
+
+export mutation change_profile(user: User, edit db: State, change: Edit<Profile>) -> Profile {
+  saved = db.skipper(user.id)
+  Profile { name, boat } = change.over(Profile(saved))
+  db.skippers.put(user.id, Skipper { ..saved, name, boat })
+  Profile { name, boat }
+}
 
 // The page calls this twice: the first call mails a code, and the second brings it. Without that, a
 // stranger could take someone's address, and be given their records by staff who go by it. The
@@ -22,6 +39,7 @@ export query is_admin(user: User) -> Bool { user.role >= Role.admin.rank() }
 export mutation join(
   edit session: Session,
   name: UserName,
+  boat: BoatName,
   email: Text,
   password: Password,
   code: Text?,
@@ -31,7 +49,7 @@ export mutation join(
   if not anyone_may_join { fail calls.forbidden("You need an invitation to join.") }
   account_mail.check_can_send()
   backend.sign_up_with_code(edit session, email, password, code, database, (draft, user) => {
-    draft.state.names.insert(user.id, name)
+    draft.state.skippers.insert(user.id, Skipper { name, boat })
   })
 }
 

@@ -9,11 +9,11 @@ pub State is saved_state.Stored {
 
   fn rules(before: State, after: State, edit tx: saved_state.Tx) {
     // A new table won't compile until it's listed here.
-    State { names: user_names, anchorages } = after
+    State { skippers, anchorages } = after
     is_moderator = tx.role >= Role.moderator.rank()
 
-    only_own_name = user_names.all_changes(before.names, (id, _, _) => id == tx.user_id)
-    tx.guard_rule("only a moderator can set someone else's name", is_moderator or only_own_name)
+    only_own_profile = skippers.all_changes(before.skippers, (id, _, _) => id == tx.user_id)
+    tx.guard_rule("only a moderator can change another's profile", is_moderator or only_own_profile)
 
     is_list_unchanged = anchorages.all_changes(before.anchorages, (_, _, _) => false)
     tx.guard_rule("only a moderator keeps the anchorages", is_moderator or is_list_unchanged)

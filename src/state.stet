@@ -11,9 +11,15 @@ import ../share/islands { Island }
 import ../share/names
 import ./roles { Role }
 
+// ## Skippers
+
 // A form shows the message that follows each `where`.
 pub type UserName = Text
   where not it.is_blank() and it.char_count() <= 100, "Enter a name of up to 100 characters."
+
+pub type BoatName = Text where it.char_count() <= 60, "Keep the boat's name to 60 characters."
+
+pub data Skipper { name: UserName, boat: BoatName = "" }
 
 // ## Anchorages
 
@@ -38,8 +44,7 @@ pub AnchorageIndexes is store.Indexes<Text, Anchorage> {
 // ## The store
 
 pub type State {
-  // By user id. Show these to others, and not email addresses.
-  pub names: store.Table<Text, UserName> = store.Table(),
+  pub skippers: store.Table<Text, Skipper> = store.Table(),  // by user id
   pub anchorages: store.Table<Text, Anchorage, store.InMemory, AnchorageIndexes> = store.Table(),
 }
 

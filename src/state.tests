@@ -19,9 +19,9 @@ fn is_allowed(user_id: Str, make_edit: fn(edit State)) -> Bool {
   tx.broken_rule is none
 }
 
-test "only a moderator can set someone else's name" {
-  expect is_allowed(each("ann", "mo"), db => db.names.put("ann", "Ann"))
-  expect not is_allowed("bo", db => db.names.put("ann", "Ann"))
+test "only a moderator can change another's profile" {
+  expect is_allowed(each("ann", "mo"), db => db.skippers.put("ann", Skipper { name: "Ann" }))
+  expect not is_allowed("bo", db => db.skippers.put("ann", Skipper { name: "Ann" }))
 }
 
 test "only a moderator keeps the anchorages" {

@@ -26,7 +26,7 @@ pub view Doorway(children: view()) in Layout { <main class="flow narrow">childre
 
 // Goes around the screens that need an account.
 pub view Shell(children: view()) in Layout {
-  live name = await Server.account.my_name()
+  live me = await Server.account.me()
 
   // Shows what other skippers have done meanwhile.
   task live { await Server.follow_changes() }
@@ -38,8 +38,8 @@ pub view Shell(children: view()) in Layout {
         <a href="/" aria-current={current("")}><Icon name={icons.anchor}/>"Anchorages"</a>
       </nav>
       <a class="row me" href="/account" aria-label="Your account">
-        <Avatar name={@name}/>
-        <span class="wide-only">{@name}</span>
+        <Avatar name={@me.profile.name}/>
+        <span class="wide-only">{@me.profile.name}</span>
       </a>
     </header>
     <main class="flow">children()</main>

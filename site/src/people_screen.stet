@@ -6,7 +6,8 @@ import ./layout { Field, Shell }
 
 view PeopleScreen() at "/people" in Shell {
   live everyone = await Server.people.list()
-  live is_admin = await Server.account.is_admin()
+  live me = await Server.account.me()
+  live is_admin = @me.is_admin
 
   <title>"People"</title>
   <h1>"People"</h1>
