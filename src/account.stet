@@ -20,7 +20,7 @@ pub data Me { profile: Profile, is_moderator: Bool, is_admin: Bool }
 export query me(user: User, db: State) -> Me {
   Me {
     profile: Profile(db.skipper(user.id)),
-    is_moderator: user.role >= Role.moderator.rank(),
+    is_moderator: state.is_moderator(user),
     is_admin: user.role >= Role.admin.rank(),
   }
 }

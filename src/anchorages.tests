@@ -1,7 +1,10 @@
+import calls { Seen }
 import test_tabs { open_tab }
-import server/scenarios { anonymous }
-import ./account { join_by_form }
+import server/scenarios { TestClient, anonymous }
+import ./account { join_by_form, joined }
 import ./main { play }
+import ./moderation
+import ./people { invited }
 
 test "a new board has no anchorages, and only a skipper can see that" with scenarios, test_tabs {
   play(() => {
@@ -13,4 +16,49 @@ test "a new board has no anchorages, and only a skipper can see that" with scena
     open_tab("/account").click("Sign out")
     expect tab.is_visible("Sign in") and not tab.is_visible("No anchorages are listed yet.")
   })
+}
+
+test "a skipper's anchorage is unchecked, and a moderator's is listed" with scenarios {
+  play(() => {
+    (ann, mo) = (joined("ann"), moderator())
+    _ = add_bay(ann, "Chatham Bay")
+    _ = add_bay(mo, "Clifton")
+    _ = add_bay(mo, "Lower Bay", :bequia)
+    listed = ann.send(Server.anchorages.list()).map(it => "{it.name}: {it.status.name}")
+    expect listed == ["Lower Bay: listed", "Chatham Bay: unchecked", "Clifton: listed"]
+  })
+}
+
+test "a name is used once on an island, however it's spelled" with scenarios {
+  play(() => {
+    ann = joined("ann")
+    _ = add_bay(ann, "Windward Bay", :mayreau)
+    _ = add_bay(ann, "Windward Bay", :canouan)
+    expect add_bay(ann, " wind-ward bay", :mayreau) fails e
+      and e.message == "Mayreau already has that one, as “Windward Bay”."
+  })
+}
+
+test "a skipper can have ten suggestions waiting" with scenarios {
+  play(() => {
+    (ann, mo) = (joined("ann"), moderator())
+    ids = List.filled_by(10, n => add_bay(ann, "Bay {n}"))
+    expect add_bay(ann, "Bay 10") fails e and e.message.contains("ten suggestions waiting")
+    _ = add_bay(joined("bo"), "Bay 11")
+    mo.send(Server.moderation.approve(seen_bay(mo, ids[0])))
+    _ = add_bay(ann, "Bay 10")
+  })
+}
+
+// ## Helpers
+
+pub fn moderator() -> TestClient { invited("mo", :moderator).0 }
+
+// Returns the new anchorage's id.
+pub fn add_bay(skipper: TestClient, name: Str, island: Island = :union) -> Text {
+  skipper.send(Server.anchorages.add(Details { name, island, about: "" }))
+}
+
+pub fn seen_bay(skipper: TestClient, id: Str) -> Seen<Entry> {
+  Seen.of(skipper.send(Server.anchorages.one(id)))
 }

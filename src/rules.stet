@@ -10,12 +10,22 @@ pub State is saved_state.Stored {
   fn rules(before: State, after: State, edit tx: saved_state.Tx) {
     // A new table won't compile until it's listed here.
     State { skippers, anchorages } = after
-    is_moderator = tx.role >= Role.moderator.rank()
+    by_moderator = tx.role >= Role.moderator.rank()
 
     only_own_profile = skippers.all_changes(before.skippers, (id, _, _) => id == tx.user_id)
-    tx.guard_rule("only a moderator can change another's profile", is_moderator or only_own_profile)
+    tx.guard_rule("only a moderator can change another's profile", by_moderator or only_own_profile)
 
-    is_list_unchanged = anchorages.all_changes(before.anchorages, (_, _, _) => false)
-    tx.guard_rule("only a moderator keeps the anchorages", is_moderator or is_list_unchanged)
+    only_suggests = anchorages.all_changes(before.anchorages, (_, was, now) => {
+      was is none and now?.standing == Standing.suggested(tx.user_id)
+    })
+
+    tx.guard_rule("only a moderator keeps the anchorages", by_moderator or only_suggests)
+  }
+
+  fn invariants(before: State, after: State, edit checks: saved_state.Checks) {
+    State { anchorages, .. } = after
+
+    none_removed = anchorages.all_changes(before.anchorages, (_, _, now) => now is not none)
+    checks.guard_rule("an anchorage is never removed", none_removed)
   }
 }

@@ -4,6 +4,7 @@ part access
 part rules
 
 import calls
+import server/backend { User }
 import server/members
 import server/saved_state
 import server/store
@@ -24,20 +25,26 @@ pub data Skipper { name: UserName, boat: BoatName = "" }
 // ## Anchorages
 
 pub type AnchorageName = Text
-  where not it.is_blank() and it.char_count() <= 60, "Enter a name of up to 60 characters."
+  where not names.plain(it).is_empty() and it.char_count() <= 60,
+    "Enter its name as it's on the chart, in up to 60 characters."
 
 pub type About = Text where it.char_count() <= 300, "Keep this to 300 characters."
 
-pub data Anchorage { name: AnchorageName, island: Island, about: About }
+// An anchorage is never removed, since logs and questions refer to it. A suggestion holds the id of
+// the skipper who made it.
+pub type Standing = suggested(Text) | listed | retired
+
+pub data Anchorage { name: AnchorageName, island: Island, about: About, standing: Standing }
 
 // Two anchorages with the same key have the same name, however each is spelled.
 pub fn name_key(island: Island, name: Str) -> Text { "{island.name}/{names.plain(name)}" }
 
-pub data AnchorageIndexes { name: store.Index<Text> }
+pub data AnchorageIndexes { name: store.Index<Text>, suggester: store.Index<Text> }
 
 pub AnchorageIndexes is store.Indexes<Text, Anchorage> {
   fn add_keys(edit self, _id: Text, anchorage: Anchorage) {
     @name.add_unique(name_key(anchorage.island, anchorage.name))
+    if anchorage.standing is :suggested(skipper_id) { @suggester.add(skipper_id) }
   }
 }
 

@@ -7,7 +7,9 @@ fn sample_state() -> State {
   sample
 }
 
-fn bay(name: AnchorageName) -> Anchorage { Anchorage { name, island: :union, about: "" } }
+fn bay(name: AnchorageName, standing: Standing = :listed) -> Anchorage {
+  Anchorage { name, island: :union, about: "", standing }
+}
 
 // Whether the rules let `user_id` make this edit to the sample. Mo is a moderator.
 fn is_allowed(user_id: Str, make_edit: fn(edit State)) -> Bool {
@@ -28,4 +30,15 @@ test "only a moderator keeps the anchorages" {
   id = each("chatham", "new")
   expect is_allowed("mo", db => db.anchorages.put(id, bay("Clifton")))
   expect not is_allowed("ann", db => db.anchorages.put(id, bay("Clifton")))
+}
+
+test "a skipper can suggest an anchorage, in their own name, but not in place of another" {
+  suggestion = bay("Clifton", :suggested("ann"))
+  expect is_allowed("ann", db => db.anchorages.put("new", suggestion))
+  expect not is_allowed("bo", db => db.anchorages.put("new", suggestion))
+  expect not is_allowed("ann", db => db.anchorages.put("chatham", suggestion))
+}
+
+test "an anchorage is never removed" {
+  expect not is_allowed("mo", db => db.anchorages.remove("chatham"))
 }

@@ -1,0 +1,38 @@
+// What only a moderator does. Each export takes `Staff`, which refuses anyone else.
+import calls { Edit, Seen }
+import server/backend { Staff, Tx }
+import ./anchorages { Details, Entry }
+import ./state { Anchorage, State }
+import ./usual_anchorages { usual_anchorages }
+
+export mutation change(_: Staff, edit db: State, id: Text, change: Edit<Details>) -> Details {
+  saved = db.anchorage(id)
+  Details { name, island, about } = anchorages.tidied(db, id, change.over(Details(saved)))
+  db.anchorages.put(id, Anchorage { ..saved, name, island, about })
+  Details { name, island, about }
+}
+
+// Lists a suggestion, or an anchorage that was retired.
+export mutation approve(_: Staff, edit db: State, seen: Seen<Entry>) {
+  db.anchorages.put(seen.value.id, Anchorage { ..as_seen(db, seen), standing: :listed })
+}
+
+export mutation retire(_: Staff, edit db: State, seen: Seen<Entry>) {
+  db.anchorages.put(seen.value.id, Anchorage { ..as_seen(db, seen), standing: :retired })
+}
+
+// Returns the saved anchorage, unless it has changed since the moderator saw it.
+fn as_seen(db: State, seen: Seen<Entry>) -> Anchorage {
+  saved = db.anchorage(seen.value.id)
+  seen.check_unchanged(Entry(seen.value.id, saved))
+  saved
+}
+
+// Gives a new board its list. It leaves alone any name that's already there.
+export mutation add_usual_anchorages(_: Staff, edit db: State, edit tx: Tx) {
+  for Details { name, island, about } in usual_anchorages {
+    if db.anchorages.find(it => it.name, state.name_key(island, name)) is none {
+      db.anchorages.insert(tx.new_id(), Anchorage { name, island, about, standing: :listed })
+    }
+  }
+}

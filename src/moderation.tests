@@ -1,0 +1,56 @@
+import server/scenarios
+import ./account { joined }
+import ./anchorages { add_bay, moderator, seen_bay }
+import ./main { play }
+
+with scenarios
+
+test "a moderator renames, lists and retires an anchorage, and a skipper can't" {
+  play(() => {
+    (ann, mo) = (joined("ann"), moderator())
+    id = add_bay(ann, "chatam")
+    typed = seen_bay(mo, id).value.details
+    rename = Server.moderation.change(id, Edit.of(typed, Details { ..typed, name: " Chatham " }))
+    expect ann.send(rename) fails e and e.kind is :forbidden
+    expect mo.send(rename).name == "Chatham"
+
+    approve = Server.moderation.approve(seen_bay(mo, id))
+    expect ann.send(approve) fails e and e.kind is :forbidden
+    mo.send(approve)
+    expect seen_bay(ann, id).value.status is :listed
+
+    retire = Server.moderation.retire(seen_bay(mo, id))
+    expect ann.send(retire) fails e and e.kind is :forbidden
+    mo.send(retire)
+    expect seen_bay(ann, id).value.status is :retired
+  })
+}
+
+test "a moderator doesn't undo a decision that they haven't seen" {
+  play(() => {
+    mo = moderator()
+    before = seen_bay(mo, add_bay(joined("ann"), "Atlantis"))
+    mo.send(Server.moderation.retire(before))
+    expect mo.send(Server.moderation.approve(before)) fails e and e.code == "changed_elsewhere"
+  })
+}
+
+test "a rename can't take another anchorage's name" {
+  play(() => {
+    mo = moderator()
+    (_, id) = (add_bay(mo, "Clifton"), add_bay(mo, "Ashton"))
+    was = seen_bay(mo, id).value.details
+    renamed = Edit.of(was, Details { ..was, name: "CLIFTON" })
+    expect mo.send(Server.moderation.change(id, renamed)) fails e
+      and e.message.contains("already has that one")
+  })
+}
+
+test "adding the usual anchorages repeats none" {
+  play(() => {
+    mo = moderator()
+    _ = add_bay(mo, "Saltwhistle Bay", :mayreau)
+    for _ in 0..2 { mo.send(Server.moderation.add_usual_anchorages()) }
+    expect mo.send(Server.anchorages.list()).size == 27
+  })
+}
