@@ -10,3 +10,8 @@
 .sign-in-again > .row { order: -1 }
 .sign-in-again::backdrop { background: var(--background) }
 fieldset[name=code] { display: contents }
+
+.eyebrow { color: var(--primary-text); font-size: .8rem; font-weight: 600; letter-spacing: .06em; text-transform: uppercase }
+.eyebrow .badge { letter-spacing: 0; text-transform: none }
+.beside { margin-inline-start: .6rem }
+.tools { padding: .6rem .9rem; border: 1px dashed var(--border); border-radius: var(--radius) }

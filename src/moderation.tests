@@ -1,4 +1,5 @@
-import server/scenarios
+import test_tabs { css }
+import server/scenarios { becomes_true }
 import ./account { joined }
 import ./anchorages { add_bay, moderator, seen_bay }
 import ./main { play }
@@ -52,5 +53,37 @@ test "adding the usual anchorages repeats none" {
     _ = add_bay(mo, "Saltwhistle Bay", :mayreau)
     for _ in 0..2 { mo.send(Server.moderation.add_usual_anchorages()) }
     expect mo.send(Server.anchorages.list()).size == 27
+  })
+}
+
+// ## Through the page
+
+test "a skipper suggests an anchorage, which a moderator corrects and lists" with test_tabs {
+  play(() => {
+    ann = joined("ann").open_tab("/")
+    ann.click("Suggest an anchorage")
+    ann.type("Name", "chatam")
+    ann.type("Which island", "union")
+    ann.click("Add to the list")
+    expect ann.is_visible("Unchecked") and not ann.is_visible("List it")
+
+    mo = moderator().open_tab("/")
+    mo.click("Check chatam")
+    mo.click("Edit")
+    mo.type("Name", "Chatham Bay")
+    mo.click("Save")
+    mo.click("List it")
+    expect becomes_true(15s, () => not ann.is_visible("Unchecked"))
+    expect ann.texts(css("h1")) == ["Chatham Bay"]
+  })
+}
+
+test "a retired anchorage is off a skipper's list, but on a moderator's" with test_tabs {
+  play(() => {
+    mo = moderator()
+    (_, atlantis) = (add_bay(mo, "Clifton"), add_bay(mo, "Atlantis"))
+    mo.open_tab("/anchorages/{atlantis}").click("Retire")
+    expect joined("ann").open_tab("/").texts(css("tbody a")) == ["Clifton"]
+    expect mo.open_tab("/").texts(css("tbody a")) == ["Atlantis", "Clifton"]
   })
 }

@@ -1,20 +1,106 @@
 // The list of anchorages.
-import extra/data_table { DataTable }
+import icons { Icon }
+import router
+import extra/data_table
 import ../../share/islands { Island }
-import ../../src/anchorages
-import ./layout { Shell }
+import ../../src/account
+import ../../src/anchorages { ListedAnchorage, Status }
+import ../../src/moderation
+import ./anchorage_forms { NewAnchorageDialog }
+import ./layout { Empty, Shell }
 
 view AnchoragesScreen() at "/" in Shell {
   live all = await Server.anchorages.list()
+  live me = await Server.account.me()
+  var is_adding = false
+
+  <title>"Anchorages"</title>
+  <header>
+    <hgroup><h1>"Anchorages"</h1><p>"From St Vincent down to Carriacou."</p></hgroup>
+    <button class="primary" on.click={@is_adding = true}>
+      <Icon name={icons.plus}/>
+      if @me.is_moderator { "Add an anchorage" } else { "Suggest an anchorage" }
+    </button>
+  </header>
+  if @me.is_moderator { <Suggestions all={@all}/> }
+  if @all.is_empty() {
+    <Empty icon={icons.anchor} title="No anchorages are listed yet."/>
+  } else {
+    <AnchorageTable anchorages={@all.filter(it => @me.is_moderator or it.status is not :retired)}/>
+  }
+  if @me.is_moderator {
+    <p>
+      <button on.click={await Server.moderation.add_usual_anchorages()}>
+        "Add the usual anchorages"
+      </button>
+      <small class="muted beside">
+        "The best-known bays, apart from any that are here already."
+      </small>
+    </p>
+  }
+  if @is_adding {
+    <NewAnchorageDialog
+      is_moderator={@me.is_moderator}
+      on.add={router.push("/anchorages/{value}")}
+      on.close={@is_adding = false}
+    />
+  }
+}
+
+view AnchorageTable(anchorages: List<ListedAnchorage>) {
   live islands = Island.all.map(it => data_table.FilterOption { value: it.name, label: it.label })
   live columns = [
     data_table.column("name", "Anchorage"),
     data_table.column("island", "Island", options: @islands),
-    data_table.column("about", "About", sortable: false, cell_class: "wrap"),
+    data_table.column("about", "Where it lies", sortable: false, cell_class: "wrap"),
   ]
-  live table = data_table.table(@all, it => it.id, @columns)
+  live table = data_table.table(anchorages, it => it.id, @columns, is_paged: false)
 
-  <title>"Anchorages"</title>
-  <h1>"Anchorages"</h1>
-  <DataTable table={@table} label="Anchorages" empty="No anchorages are listed yet."/>
+  <div class="row">
+    <data_table.Search table={@table}/>
+    <data_table.Filter table={@table} field="island"/>
+  </div>
+  <data_table.Table table={@table} label="Anchorages">
+    view cell(anchorage, field) {
+      match field {
+        "name" => {
+          <a class="row-link" href="/anchorages/{anchorage.id}">{anchorage.name}</a>
+          <StatusBadge status={anchorage.status}/>
+        }
+        else => "{@table.cell_text(anchorage, field)}"
+      }
+    }
+  </data_table.Table>
+}
+
+view Suggestions(all: List<ListedAnchorage>) {
+  live waiting = all.filter(it => it.status is :unchecked)
+
+  if not @waiting.is_empty() {
+    <section class="card stack suggestions">
+      <h2>"Suggestions to check"</h2>
+      <ul class="list">
+        for suggestion in @waiting {
+          <li>
+            <div>{suggestion.name} <small>{suggestion.island.label}</small></div>
+            <a
+              class="button small"
+              href="/anchorages/{suggestion.id}"
+              aria-label="Check {suggestion.name}"
+            >
+              "Check"
+            </a>
+          </li>
+        }
+      </ul>
+    </section>
+  }
+}
+
+pub view StatusBadge(status: Status) {
+  match status {
+    :unchecked => <span class="badge warning beside">"Unchecked"</span>
+    :retired => <span class="badge beside">"Retired"</span>
+    :listed => {}
+  }
 }

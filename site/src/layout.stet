@@ -54,3 +54,19 @@ fn current(section: Str) -> Literal? {
 // An input and its label. If what's typed is refused, Stet puts the reason after the label, inside
 // the div.
 pub view Field(label: Str, ...input) {<div><label>{label} <input .../></label></div>}
+
+pub view DialogButtons(accept: Str, on.cancel) {
+  <footer>
+    <button type="button" on.click={on.cancel()}>"Cancel"</button>
+    <button class="primary">{accept}</button>
+  </footer>
+}
+
+// Takes the place of a list that has nothing in it.
+pub view Empty(icon: icons.Drawing, title: Str, children: view()) {
+  <div class="empty">
+    <Icon name={icon}/>
+    <h3>{title}</h3>
+    children()
+  </div>
+}

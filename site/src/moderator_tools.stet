@@ -1,0 +1,31 @@
+// What a moderator can do to one anchorage.
+import calls
+import icons { Icon }
+import ../../src/anchorages { Entry }
+import ../../src/moderation
+import ./anchorage_forms { EditAnchorageDialog }
+
+pub view ModeratorTools(entry: Entry) {
+  live decision = calls.deciding_on(entry)
+  var is_editing = false
+
+  <div class="tools row" role="group" aria-label="Moderator's tools">
+    <span class="row muted"><Icon name={icons.shield_check}/>"Moderator"</span>
+    <div class="row end">
+      if entry.status is not :listed {
+        <button class="small" on.click={await Server.moderation.approve(@decision.seen)}>
+          if entry.status is :retired { "List it again" } else { "List it" }
+        </button>
+      }
+      <button class="small" on.click={@is_editing = true}>"Edit"</button>
+      if entry.status is not :retired {
+        <button class="small" on.click={await Server.moderation.retire(@decision.seen)}>
+          "Retire"
+        </button>
+      }
+    </div>
+  </div>
+  if @is_editing {
+    <EditAnchorageDialog entry={entry} on.close={@is_editing = false}/>
+  }
+}
