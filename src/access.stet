@@ -18,6 +18,13 @@ pub fn State.anchorage(self, id: Str) -> Anchorage {
   @anchorages.get(id) else fail calls.not_found("There's no such anchorage.")
 }
 
+// Returns the id to file a new visit or question under.
+pub fn State.anchorage_to_use(self, id: Str) -> Text {
+  anchorage = @anchorage(id)
+  if anchorage.standing is :retired { fail calls.invalid("{anchorage.name} has been retired.") }
+  id
+}
+
 const max_suggestions = 10
 
 // The standing of an anchorage that `user` adds. A skipper's is only a suggestion.
@@ -29,3 +36,40 @@ pub fn State.standing_to_add(self, user: User) -> Standing {
 
   :suggested(user.id)
 }
+
+// ## Logs
+// Only its skipper may read or change a log. Moderators and admins are no exception.
+
+// Returns none if the visit is someone else's.
+pub fn open_visit(user: User, stored: Private<Visit>) -> read Visit? {
+  from stored
+
+  claim (result is not none) == (stored.owner == user.id)
+
+  stored.read(private_rows.read_as(user.id))
+}
+
+// The user's visits, by id.
+pub fn State.own_log(self, user: User) -> Map<Text, Visit> {
+  var log = Map<Text, Visit>()
+  for row in @visits.all().under(user.id) {
+    stored = row.value()
+    if open_visit(user, stored) is some(visit) { log[row.key().1] = visit }
+  }
+
+  log
+}
+
+pub fn State.own_visit(self, user: User, id: Str) -> Visit {
+  if @visits.get((user.id, id)) is some(stored) and open_visit(user, stored) is some(visit) {
+    return visit
+  }
+
+  fail calls.not_found("That visit is no longer in your log.")
+}
+
+pub fn State.save_visit(edit self, user: User, id: Str, take visit: Visit) {
+  @visits.put((user.id, id), Private(user.id, visit))
+}
+
+pub fn State.remove_visit(edit self, user: User, id: Str) { @visits.remove((user.id, id)) }

@@ -2,8 +2,10 @@ import server/access_test { Customer }
 import server/scenarios { anonymous }
 import server/two_worlds
 import ./account { joined, signed_in }
+import ./anchorages { add_bay }
 import ./main { play }
 import ./people { invited }
+import ./visits { log_visit }
 
 // This fails if a user can see or change what's another's, or use what's only for staff. It finds
 // each export by itself, so keep it when you replace the example. If the app is meant to share
@@ -14,6 +16,7 @@ test "each route keeps users apart" with scenarios {
     :shared("/_calls/account/join"),
     :shared("/_calls/reset/*"),
     :shared("/_calls/anchorages/*"),
+    :shared_input("/_calls/visits/add", "anchorage_id"),
   ])
 }
 
@@ -46,6 +49,10 @@ fn set_up_users(name: Str) -> Customer {
   expect signed_out.post("/_calls/sign_out", "").status() == 204
   ((clerk, _), (leaver, leaver_id)) =
     (invited("clerk-{name}", :moderator), invited("left-{name}", :moderator))
+
+  // The test takes a user's name in a reply for a leak, so the shared bay isn't named for them.
+  bay = add_bay(admin, "Bay {name.size}")
+  log_visit(user, bay, 10, 12)
   Customer {
     people: [user],
     staff: [copy admin, copy clerk],  // They may see every user's data.

@@ -28,6 +28,14 @@ pub fn Entry.new(id: Str, saved: Anchorage) -> Entry {
   Entry { id, details: Details(saved), status }
 }
 
+// An anchorage, as a visit or a question names it.
+pub data Place { id: Text, name: Text, island: Island }
+
+pub fn Place.new(db: State, id: Str) -> Place {
+  anchorage = db.anchorages.get(id) else panic("an anchorage is never removed")
+  Place { id, name: anchorage.name, island: anchorage.island }
+}
+
 pub data ListedAnchorage { key id: Text, name: Text, island: Island, about: Text, status: Status }
 
 pub ListedAnchorage is fields.Fields

@@ -9,7 +9,7 @@ pub State is saved_state.Stored {
 
   fn rules(before: State, after: State, edit tx: saved_state.Tx) {
     // A new table won't compile until it's listed here.
-    State { skippers, anchorages } = after
+    State { skippers, anchorages, visits } = after
     by_moderator = tx.role >= Role.moderator.rank()
 
     only_own_profile = skippers.all_changes(before.skippers, (id, _, _) => id == tx.user_id)
@@ -20,6 +20,22 @@ pub State is saved_state.Stored {
     })
 
     tx.guard_rule("only a moderator keeps the anchorages", by_moderator or only_suggests)
+
+    only_own_log = visits.all_changes(before.visits, (key, _, now) => {
+      key.0 == tx.user_id and (now?.owner else tx.user_id) == tx.user_id
+    })
+
+    tx.guard_rule("only its skipper can change a log", only_own_log)
+
+    reader = private_rows.read_as(tx.user_id)
+    has_happened = visits.all_changes(before.visits, (_, _, now) => {
+      stored = now else return true
+      stored.read(reader) is some(visit)
+        and visit.departed <= days.today(tx.now)
+        and anchorages.has(visit.anchorage_id)
+    })
+
+    tx.guard_rule("a visit is to a known anchorage, on days that have come", has_happened)
   }
 
   fn invariants(before: State, after: State, edit checks: saved_state.Checks) {

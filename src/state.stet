@@ -4,10 +4,13 @@ part access
 part rules
 
 import calls
+import time { Date }
 import server/backend { User }
 import server/members
+import server/private_rows { Private }
 import server/saved_state
 import server/store
+import ../share/days
 import ../share/islands { Island }
 import ../share/names
 import ./roles { Role }
@@ -48,11 +51,18 @@ pub AnchorageIndexes is store.Indexes<Text, Anchorage> {
   }
 }
 
+// ## Logs
+
+pub data Visit { anchorage_id: Text, arrived: Date, departed: Date } where arrived <= departed
+
 // ## The store
 
 pub type State {
   pub skippers: store.Table<Text, Skipper> = store.Table(),  // by user id
   pub anchorages: store.Table<Text, Anchorage, store.InMemory, AnchorageIndexes> = store.Table(),
+
+  // By skipper and id. Even the keys tell who has been somewhere, so the table isn't `pub`.
+  visits: store.Table<(Text, Text), Private<Visit>> = store.Table(),
 }
 
 pub State is store.Tables

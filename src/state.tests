@@ -1,9 +1,12 @@
 // These tests break each rule in rules.stet on purpose. The mutations never do, so nothing else
 // would notice if a rule were weakened or removed.
+import ./visits { february }
 
+// It's 20 February. Ann left Chatham Bay on the 10th.
 fn sample_state() -> State {
   var sample = State {}
   sample.anchorages.insert("chatham", bay("Chatham Bay"))
+  force_visit(edit sample, "ann", "chatham", 10)
   sample
 }
 
@@ -11,11 +14,16 @@ fn bay(name: AnchorageName, standing: Standing = :listed) -> Anchorage {
   Anchorage { name, island: :union, about: "", standing }
 }
 
+fn force_visit(edit db: State, skipper_id: Str, anchorage_id: Str, day: Int) {
+  visit = Visit { anchorage_id, arrived: february(1), departed: february(day) }
+  db.visits.put((skipper_id, "{day}"), Private(skipper_id, visit))
+}
+
 // Whether the rules let `user_id` make this edit to the sample. Mo is a moderator.
 fn is_allowed(user_id: Str, make_edit: fn(edit State)) -> Bool {
-  before = sample_state()
+  (before, now) = (sample_state(), february(20).start_of_day() + 12h)
   role: Role = if user_id == "mo" { :moderator } else { :skipper }
-  var after = copy before, tx = saved_state.fake_tx(user_id, Moment.epoch(), role.rank())
+  var after = copy before, tx = saved_state.fake_tx(user_id, now, role.rank())
   make_edit(edit after)
   saved_state.run_rules(before, after, edit tx)
   tx.broken_rule is none
@@ -41,4 +49,17 @@ test "a skipper can suggest an anchorage, in their own name, but not in place of
 
 test "an anchorage is never removed" {
   expect not is_allowed("mo", db => db.anchorages.remove("chatham"))
+}
+
+test "only its skipper can change a log" {
+  expect is_allowed("ann", db => force_visit(edit db, "ann", "chatham", 12))
+  expect is_allowed("ann", db => db.visits.remove(("ann", "10")))
+  expect not is_allowed(each("bo", "mo"), db => force_visit(edit db, "ann", "chatham", 12))
+  expect not is_allowed(each("bo", "mo"), db => db.visits.remove(("ann", "10")))
+}
+
+test "a visit is to a known anchorage, on days that have come" {
+  expect is_allowed("ann", db => force_visit(edit db, "ann", "chatham", 20))
+  expect not is_allowed("ann", db => force_visit(edit db, "ann", "chatham", 21))
+  expect not is_allowed("ann", db => force_visit(edit db, "ann", "atlantis", 20))
 }

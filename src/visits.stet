@@ -1,0 +1,79 @@
+// A skipper's own log. No export takes a skipper's id, so there's no way to ask for another's.
+import calls { Edit, Seen }
+import time { Date }
+import server/backend { Tx, User }
+import ../share/days
+import ./anchorages { Place }
+import ./state { State, Visit }
+
+pub data Dates { arrived: Date, departed: Date }
+
+fn Dates.new(visit: Visit) -> Dates { Dates { arrived: visit.arrived, departed: visit.departed } }
+
+pub data LoggedVisit { key id: Text, place: Place, dates: Dates }
+
+// The latest visit comes first.
+export query mine(user: User, db: State) -> List<LoggedVisit> {
+  var log = List<LoggedVisit>()
+  for id, visit in db.own_log(user) {
+    log.push(LoggedVisit { id, place: Place(db, visit.anchorage_id), dates: Dates(visit) })
+  }
+
+  log.sorted_by(it => (it.dates.departed.day_number(), it.dates.arrived.day_number())).reversed()
+}
+
+export mutation add(user: User, edit db: State, edit tx: Tx, anchorage_id: Text, dates: Dates) {
+  id = tx.new_id()
+  visit = checked_visit(db.anchorage_to_use(anchorage_id), dates, days.today(tx.now))
+  check_is_new(db, user, id, visit)
+  db.save_visit(user, id, visit)
+}
+
+export mutation change(
+  user: User,
+  edit db: State,
+  edit tx: Tx,
+  id: Text,
+  change: Edit<Dates>,
+) -> Dates {
+  saved = db.own_visit(user, id)
+  visit = checked_visit(saved.anchorage_id, change.over(Dates(saved)), days.today(tx.now))
+  check_is_new(db, user, id, visit)
+  db.save_visit(user, id, visit)
+  Dates(visit)
+}
+
+export mutation remove(user: User, edit db: State, id: Text, seen: Seen<Dates>) {
+  seen.check_unchanged(Dates(db.own_visit(user, id)))
+  db.remove_visit(user, id)
+}
+
+fn checked_visit(anchorage_id: Str, dates: Dates, today: Date) -> Visit {
+  // Any visit that could have happened is accepted, as it was typed.
+  claim succeeds == (dates.arrived.year >= 1970 and dates.arrived <= dates.departed <= today)
+  claim if succeeds {
+    Dates(result) == dates and result.anchorage_id == anchorage_id
+  }
+
+  Dates { arrived, departed } = dates
+  if arrived.year < 1970 { fail calls.invalid("Check the year.", field: "arrived") }
+  if arrived > today {
+    fail calls.invalid("Log a visit once you've arrived.", field: "arrived")
+  }
+
+  if departed < arrived {
+    fail calls.invalid("You can't have left before you arrived.", field: "departed")
+  }
+
+  if departed > today {
+    fail calls.invalid("That day hasn't come. If you're still there, put today.", field: "departed")
+  }
+
+  Visit { anchorage_id, arrived, departed }
+}
+
+fn check_is_new(db: State, user: User, id: Str, visit: Visit) {
+  if db.own_log(user).any((other_id, other) => other_id != id and other == visit) {
+    fail calls.invalid("That visit is already in your log.")
+  }
+}

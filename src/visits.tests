@@ -1,0 +1,117 @@
+import server/scenarios { TestClient, kill, move_clock, start }
+import ./account { joined, signed_in }
+import ./anchorages { add_bay, moderator, seen_bay }
+import ./main { play }
+import ./moderation
+
+with scenarios
+
+test "a log has its skipper's visits, latest first, and outlasts a restart" {
+  play(() => {
+    (ann, bo) = (joined("ann"), joined("bo"))
+    (chatham, clifton) = (add_bay(ann, "Chatham"), add_bay(ann, "Clifton"))
+    log_visit(ann, chatham, 10, 12)
+    log_visit(ann, clifton, 20, 20)
+    log_visit(ann, clifton, 1, 3)
+    log_visit(bo, chatham, 25, 26)
+    kill()
+    start([])
+    expect log_of(ann) == ["Clifton 20-20", "Chatham 10-12", "Clifton 1-3"]
+    expect log_of(bo) == ["Chatham 25-26"]
+  })
+}
+
+test "a visit that can't have happened is refused, with the reason" {
+  play(() => {
+    ann = joined("ann")
+    chatham = add_bay(ann, "Chatham")
+    log_visit(ann, chatham, 10, 12)
+    for (arrived, departed, reason) in [
+      ("2027-02-12", "2027-02-11", "You can't have left before you arrived."),
+      ("2027-02-12", "2027-03-02", "That day hasn't come. If you're still there, put today."),
+      ("2027-03-02", "2027-03-02", "Log a visit once you've arrived."),
+      ("0027-02-12", "2027-02-13", "Check the year."),
+      ("2027-02-10", "2027-02-12", "That visit is already in your log."),
+    ] {
+      dates = Dates { arrived: date(arrived), departed: date(departed) }
+      expect ann.send(Server.visits.add(chatham, dates)) fails e and e.message == reason
+    }
+
+    expect log_visit(ann, "nowhere", 1, 2) fails e and e.kind is :not_found
+    expect log_of(ann) == ["Chatham 10-12"]
+  })
+}
+
+test "tomorrow begins at midnight in the Grenadines, and not in UTC" {
+  play(() => {
+    ann = joined("ann")
+    second = date("2027-03-02")
+    add = Server.visits.add(add_bay(ann, "Chatham"), Dates { arrived: second, departed: second })
+    move_clock(18h)
+    expect ann.send(add) fails e and e.kind is :invalid
+    move_clock(1h)
+    ann.send(add)
+  })
+}
+
+test "nobody else can change or remove a visit, not even an admin" {
+  play(() => {
+    ann = joined("ann")
+    log_visit(ann, add_bay(ann, "Chatham"), 10, 12)
+    visit = latest_visit(ann)
+    change = Server.visits.change(visit.id, Edit.of(visit.dates, stay(10, 13)))
+    for other in [joined("bo"), signed_in("admin")] {
+      expect other.send(change) fails e and e.kind is :not_found
+      expect other.send(Server.visits.remove(visit.id, Seen.of(visit.dates))) fails e
+        and e.kind is :not_found
+    }
+
+    _ = ann.send(change)
+    expect log_of(ann) == ["Chatham 10-13"]
+    remove_latest_visit(ann)
+    expect log_of(ann).is_empty()
+  })
+}
+
+test "a retired anchorage takes no new visits, but its old ones can be corrected" {
+  play(() => {
+    (ann, mo) = (joined("ann"), moderator())
+    chatham = add_bay(mo, "Chatham")
+    log_visit(ann, chatham, 10, 12)
+    mo.send(Server.moderation.retire(seen_bay(mo, chatham)))
+    expect log_visit(ann, chatham, 20, 21) fails e and e.message.contains("has been retired")
+    change_latest_visit(ann, 10, 13)
+    expect log_of(ann) == ["Chatham 10-13"]
+  })
+}
+
+// ## Helpers
+// A scene starts on 1 March 2027, so a visit's dates are given as days of February.
+
+pub fn date(text: Str) -> Date { Date.parse(text) else panic("that isn't a date") }
+pub fn february(day: Int) -> Date { Date.of(2027, 2, day) else panic("February has no such day") }
+
+pub fn stay(arrived: Int, departed: Int) -> Dates {
+  Dates { arrived: february(arrived), departed: february(departed) }
+}
+
+pub fn log_visit(skipper: TestClient, anchorage_id: Str, arrived: Int, departed: Int) {
+  skipper.send(Server.visits.add(anchorage_id, stay(arrived, departed)))
+}
+
+fn latest_visit(skipper: TestClient) -> LoggedVisit { copy skipper.send(Server.visits.mine())[0] }
+
+pub fn change_latest_visit(skipper: TestClient, arrived: Int, departed: Int) {
+  visit = latest_visit(skipper)
+  _ = skipper.send(Server.visits.change(visit.id, Edit.of(visit.dates, stay(arrived, departed))))
+}
+
+pub fn remove_latest_visit(skipper: TestClient) {
+  visit = latest_visit(skipper)
+  skipper.send(Server.visits.remove(visit.id, Seen.of(visit.dates)))
+}
+
+pub fn log_of(skipper: TestClient) -> List<Text> {
+  log = skipper.send(Server.visits.mine())
+  log.map(it => "{it.place.name} {it.dates.arrived.day}-{it.dates.departed.day}")
+}
