@@ -15,3 +15,4 @@ fieldset[name=code] { display: contents }
 .eyebrow .badge { letter-spacing: 0; text-transform: none }
 .beside { margin-inline-start: .6rem }
 .tools { padding: .6rem .9rem; border: 1px dashed var(--border); border-radius: var(--radius) }
+.pair { display: grid; grid-template-columns: 1fr 1fr; gap: 1rem; align-items: start }

@@ -1,7 +1,9 @@
 // Joining, signing in, and a user's own account.
 import calls
 import calls { Edit }
-import server/backend { Password, Session, User }
+import time { Date }
+import server/backend { Now, Password, Session, User }
+import ../share/days
 import ../share/joining { anyone_may_join }
 import ./account_mail
 import ./roles { Role }
@@ -15,13 +17,14 @@ pub data Profile { name: UserName, boat: BoatName }
 
 fn Profile.new(skipper: Skipper) -> Profile { Profile { name: skipper.name, boat: skipper.boat } }
 
-pub data Me { profile: Profile, is_moderator: Bool, is_admin: Bool }
+pub data Me { profile: Profile, is_moderator: Bool, is_admin: Bool, today: Date }
 
-export query me(user: User, db: State) -> Me {
+export query me(user: User, db: State, now: Now) -> Me {
   Me {
     profile: Profile(db.skipper(user.id)),
     is_moderator: state.is_moderator(user),
     is_admin: user.role >= Role.admin.rank(),
+    today: days.today(now),
   }
 }
 

@@ -1,5 +1,6 @@
 // A skipper's own log. No export takes a skipper's id, so there's no way to ask for another's.
 import calls { Edit, Seen }
+import fields
 import time { Date }
 import server/backend { Tx, User }
 import ../share/days
@@ -11,6 +12,8 @@ pub data Dates { arrived: Date, departed: Date }
 fn Dates.new(visit: Visit) -> Dates { Dates { arrived: visit.arrived, departed: visit.departed } }
 
 pub data LoggedVisit { key id: Text, place: Place, dates: Dates }
+
+pub LoggedVisit is fields.Fields
 
 // The latest visit comes first.
 export query mine(user: User, db: State) -> List<LoggedVisit> {

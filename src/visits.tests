@@ -1,3 +1,4 @@
+import test_tabs { css }
 import server/scenarios { TestClient, kill, move_clock, start }
 import ./account { joined, signed_in }
 import ./anchorages { add_bay, moderator, seen_bay }
@@ -82,6 +83,51 @@ test "a retired anchorage takes no new visits, but its old ones can be corrected
     expect log_visit(ann, chatham, 20, 21) fails e and e.message.contains("has been retired")
     change_latest_visit(ann, 10, 13)
     expect log_of(ann) == ["Chatham 10-13"]
+  })
+}
+
+// ## Through the page
+
+test "a skipper logs a visit, after a slip, then corrects and removes it" with test_tabs {
+  play(() => {
+    ann = joined("ann")
+    _ = add_bay(ann, "Salt Whistle Bay", :mayreau)
+    tab = ann.open_tab("/log")
+    tab.click("Log a visit")
+    tab.type("Anchorage", "saltwh")
+    tab.click("Salt Whistle Bay, Mayreau")
+    expect tab.value("Left") == "2027-03-01"
+    tab.type("Arrived", "2027-02-20")
+    tab.type("Left", "2027-02-19")
+    tab.click("Add to my log")
+    expect tab.is_visible("You can't have left before you arrived.")
+    tab.type("Left", "2027-02-22")
+    tab.click("Add to my log")
+    expect log_of(ann) == ["Salt Whistle Bay 20-22"]
+
+    tab.click("Edit Salt Whistle Bay, Feb 22, 2027")
+    tab.type("Left", "2027-02-23")
+    tab.click("Save")
+    tab.click("Remove Salt Whistle Bay, Feb 23, 2027")
+    tab.click("Remove")
+    expect tab.is_visible("Your log is empty.")
+  })
+}
+
+test "the log shows each visit, and counts visits, anchorages and nights" with test_tabs {
+  play(() => {
+    ann = joined("ann")
+    (chatham, saline) = (add_bay(ann, "Chatham"), add_bay(ann, "Saline", :mayreau))
+    log_visit(ann, chatham, 1, 5)
+    log_visit(ann, chatham, 20, 20)
+    log_visit(ann, saline, 9, 12)
+    tab = ann.open_tab("/log")
+    expect tab.texts(css(".stats dd")) == ["3", "2", "7"]
+    expect tab.texts(css("tbody td")).filter(it => not it.is_empty()) == [
+      "Chatham", "Union Island", "Feb 20, 2027", "Feb 20, 2027", "0",
+      "Saline", "Mayreau", "Feb 9, 2027", "Feb 12, 2027", "3",
+      "Chatham", "Union Island", "Feb 1, 2027", "Feb 5, 2027", "4",
+    ]
   })
 }
 

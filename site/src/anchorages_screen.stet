@@ -54,7 +54,8 @@ view AnchorageTable(anchorages: List<ListedAnchorage>) {
     data_table.column("island", "Island", options: @islands),
     data_table.column("about", "Where it lies", sortable: false, cell_class: "wrap"),
   ]
-  live table = data_table.table(anchorages, it => it.id, @columns, is_paged: false)
+  var query = data_table.Query { page_size: 50 }
+  live table = data_table.table(anchorages, it => it.id, @columns, @query, on.query: @query = value)
 
   <div class="row">
     <data_table.Search table={@table}/>
@@ -71,6 +72,7 @@ view AnchorageTable(anchorages: List<ListedAnchorage>) {
       }
     }
   </data_table.Table>
+  if @table.page_count > 1 { <data_table.Footer table={@table}/> }
 }
 
 view Suggestions(all: List<ListedAnchorage>) {

@@ -36,6 +36,7 @@ pub view Shell(children: view()) in Layout {
       <a class="brand" href="/"><Icon name={icons.sailboat}/>"Ask the Boat Just Back"</a>
       <nav>
         <a href="/" aria-current={current("")}><Icon name={icons.anchor}/>"Anchorages"</a>
+        <a href="/log" aria-current={current("log")}><Icon name={icons.notebook_pen}/>"My log"</a>
       </nav>
       <a class="row me" href="/account" aria-label="Your account">
         <Avatar name={@me.profile.name}/>

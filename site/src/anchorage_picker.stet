@@ -1,0 +1,35 @@
+// A form's field for choosing an anchorage, which gives the form its `anchorage_id`.
+import widgets/combobox { Option }
+import ../../share/names
+import ../../src/anchorages { ListedAnchorage }
+
+pub view AnchoragePicker(all: List<ListedAnchorage>, chosen_id: Text?) {
+  var typed = ""
+  live usable = all.filter(it => it.status is not :retired)
+  live chosen = @usable.first_where(it => it.id == chosen_id).map(it => option_for(it))
+
+  <div>
+    <label>
+      "Anchorage"
+      <combobox.SearchableSelect
+        name="anchorage_id"
+        options={@usable.filter(it => is_match(it, @typed)).map(option_for)}
+        initial={@chosen}
+        mode={:auto_highlight}
+        placeholder="Type a bay or an island"
+        no_options="No anchorage has that name."
+        not_an_option="Choose an anchorage from the list."
+        required
+        on.search={@typed = value}
+      />
+    </label>
+  </div>
+}
+
+fn option_for(anchorage: ListedAnchorage) -> Option {
+  Option { value: anchorage.id, label: "{anchorage.name}, {anchorage.island.label}" }
+}
+
+fn is_match(anchorage: ListedAnchorage, typed: Str) -> Bool {
+  names.plain(option_for(anchorage).label).contains(names.plain(typed))
+}

@@ -1,0 +1,99 @@
+// A skipper's own log.
+import calls
+import icons { Icon }
+import locale
+import time
+import extra/data_table
+import widgets/dialog
+import ../../src/account
+import ../../src/visits { LoggedVisit }
+import ./layout { Empty, Shell }
+import ./visit_forms { EditVisitDialog, NewVisitDialog }
+
+view LogScreen() at "/log" in Shell {
+  live log = await Server.visits.mine()
+  live me = await Server.account.me()
+  var is_adding = false
+
+  <title>"My log"</title>
+  <header>
+    <hgroup>
+      <h1>"My log"</h1>
+      <p>"Only you can read it. Others see a date from it only on an answer that you write."</p>
+    </hgroup>
+    <button class="primary" on.click={@is_adding = true}>
+      <Icon name={icons.plus}/>
+      "Log a visit"
+    </button>
+  </header>
+  if @log.is_empty() {
+    <Empty icon={icons.notebook_pen} title="Your log is empty.">
+      <p>"Log the bays that you've been to, and questions about them will come to you."</p>
+    </Empty>
+  } else {
+    <dl class="stats">
+      <div><dt>"Visits"</dt><dd>"{@log.size}"</dd></div>
+      <div><dt>"Anchorages"</dt><dd>"{Set.of(@log.map(it => it.place.id)).size}"</dd></div>
+      <div><dt>"Nights"</dt><dd>"{@log.sum(nights)}"</dd></div>
+    </dl>
+    <LogTable log={@log}/>
+  }
+  if @is_adding {
+    <NewVisitDialog today={@me.today} on.close={@is_adding = false}/>
+  }
+}
+
+fn nights(visit: LoggedVisit) -> Int {
+  time.days_between(visit.dates.arrived, visit.dates.departed)
+}
+
+view LogTable(log: List<LoggedVisit>) {
+  live columns = [
+    data_table.column("place.name", "Anchorage"),
+    data_table.column("place.island", "Island"),
+    data_table.column("dates.arrived", "Arrived"),
+    data_table.column("dates.departed", "Left"),
+    data_table.column("nights", "Nights", numeric: true, has_data: false),
+    data_table.actions_column("Changes", width: 104),
+  ]
+  live table = data_table.table(log, it => it.id, @columns)
+  var editing_id: Text? = none
+
+  <data_table.Table table={@table} label="Your visits">
+    view cell(visit, field) {
+      match field {
+        "place.name" => <a href="/anchorages/{visit.place.id}">{visit.place.name}</a>
+        "place.island" => "{visit.place.island.label}"
+        "dates.arrived" => "{locale.date(visit.dates.arrived)}"
+        "dates.departed" => "{locale.date(visit.dates.departed)}"
+        "nights" => "{nights(visit)}"
+        else => <VisitButtons visit={visit} on.edit={@editing_id = visit.id}/>
+      }
+    }
+  </data_table.Table>
+  if @table.page_count > 1 { <data_table.Footer table={@table}/> }
+  if log.first_where(it => it.id == @editing_id) is some(visit) {
+    <EditVisitDialog visit={visit} on.close={@editing_id = none}/>
+  }
+}
+
+view VisitButtons(visit: LoggedVisit, on.edit) {
+  live decision = calls.deciding_on(visit.dates)
+  live name = "{visit.place.name}, {locale.date(visit.dates.departed)}"
+
+  <button class="ghost icon small" aria-label="Edit {@name}" on.click={on.edit()}>
+    <Icon name={icons.pencil}/>
+  </button>
+  <button
+    class="ghost icon small"
+    aria-label="Remove {@name}"
+    on.click={
+      detail = "Answers that you've already written keep their dates."
+      if await dialog.confirm("Remove {@name}?", detail, accept: "Remove", is_destructive: true) {
+        await Server.visits.remove(visit.id, @decision.seen)
+      }
+    }
+  >
+    <Icon name={icons.trash_2}/>
+  </button>
+}
