@@ -73,3 +73,39 @@ pub fn State.save_visit(edit self, user: User, id: Str, take visit: Visit) {
 }
 
 pub fn State.remove_visit(edit self, user: User, id: Str) { @visits.remove((user.id, id)) }
+
+// ## Questions
+// Every skipper may read them all.
+
+pub fn State.question(self, id: Str) -> Question {
+  @questions.get(id) else fail calls.not_found("That question has been removed.")
+}
+
+const max_open_questions = 10
+
+pub fn State.check_may_ask(self, user: User, today: Date) {
+  asked = @questions.all_with_key(it => it.asker, user.id).values()
+  if asked.count(question => question.is_open(today)) >= max_open_questions {
+    fail calls.forbidden("You have ten questions open. Settle one before you ask another.")
+  }
+}
+
+pub type QuestionAction = settle | remove
+
+// The first row that matches wins.
+table question_rules(action: QuestionAction, is_asker: Bool, is_moderating: Bool) -> Str? {
+  :remove | _     | true => none
+  _       | false | _    => "That isn't your question."
+  _       | true  | _    => none
+}
+
+// Returns why `user` may not do `action` to this question, or none if they may. A thread asks this
+// too, so the page offers only what the server would allow.
+pub fn State.question_refusal(self, user: User, id: Str, action: QuestionAction) -> Str? {
+  question_rules(action, @question(id).asker_id == user.id, is_moderator(user))
+}
+
+pub fn State.question_to(self, user: User, id: Str, action: QuestionAction) -> Question {
+  if @question_refusal(user, id, action) is some(reason) { fail calls.forbidden(reason) }
+  @question(id)
+}

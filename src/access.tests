@@ -17,6 +17,8 @@ test "each route keeps users apart" with scenarios {
     :shared("/_calls/reset/*"),
     :shared("/_calls/anchorages/*"),
     :shared_input("/_calls/visits/add", "anchorage_id"),
+    :shared_input("/_calls/questions/ask", "anchorage_id"),
+    :shared("/_calls/questions/thread"),
   ])
 }
 

@@ -6,6 +6,7 @@ import ./account_mail
 import ./anchorages
 import ./moderation
 import ./people
+import ./questions
 import ./reset
 import ./state { database }
 import ./visits
@@ -23,6 +24,7 @@ pub fn add(edit router: backend.Router) {
   anchorages.add_routes(edit router)
   moderation.add_routes(edit router)
   people.add_routes(edit router)
+  questions.add_routes(edit router)
   reset.add_routes(edit router)
   visits.add_routes(edit router)
   backend.add_sign_out(edit router, database)

@@ -9,7 +9,7 @@ pub State is saved_state.Stored {
 
   fn rules(before: State, after: State, edit tx: saved_state.Tx) {
     // A new table won't compile until it's listed here.
-    State { skippers, anchorages, visits } = after
+    State { skippers, anchorages, questions, visits } = after
     by_moderator = tx.role >= Role.moderator.rank()
 
     only_own_profile = skippers.all_changes(before.skippers, (id, _, _) => id == tx.user_id)
@@ -36,12 +36,31 @@ pub State is saved_state.Stored {
     })
 
     tx.guard_rule("a visit is to a known anchorage, on days that have come", has_happened)
+
+    only_own_questions = questions.all_changes(before.questions, (_, was, now) => match (was, now) {
+      (_, some(question)) => question.asker_id == tx.user_id
+      (some(question), none) => question.asker_id == tx.user_id or by_moderator
+      (none, none) => true
+    })
+
+    tx.guard_rule("a question is its asker's, though a moderator can remove it", only_own_questions)
+
+    only_settled = questions.all_changes(before.questions, (_, was, now) => {
+      (some(asked), some(question)) = (was, now) else return true
+      question == Question { ..asked, is_settled: true }
+    })
+
+    tx.guard_rule("a question never changes, except to be settled", only_settled)
   }
 
   fn invariants(before: State, after: State, edit checks: saved_state.Checks) {
-    State { anchorages, .. } = after
+    State { anchorages, questions, .. } = after
 
     none_removed = anchorages.all_changes(before.anchorages, (_, _, now) => now is not none)
     checks.guard_rule("an anchorage is never removed", none_removed)
+
+    has_anchorage =
+      questions.all_new_values(before.questions, it => it.anchorage_id, id => anchorages.has(id))
+    checks.guard_rule("a question is about a known anchorage", has_anchorage)
   }
 }

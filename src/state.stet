@@ -13,6 +13,7 @@ import server/store
 import ../share/days
 import ../share/islands { Island }
 import ../share/names
+import ../share/topics { Topic }
 import ./roles { Role }
 
 // ## Skippers
@@ -55,11 +56,41 @@ pub AnchorageIndexes is store.Indexes<Text, Anchorage> {
 
 pub data Visit { anchorage_id: Text, arrived: Date, departed: Date } where arrived <= departed
 
+// ## Questions
+
+pub type QuestionText = Text
+  where not it.is_blank() and it.char_count() <= 400, "Ask in up to 400 characters."
+
+pub data Question {
+  asker_id: Text,
+  anchorage_id: Text,
+  topic: Topic,
+  text: QuestionText,
+  asked_at: Moment,
+  arriving: Date?,
+  is_settled: Bool = false,
+}
+
+// The last day that it's open, unless it's settled before then.
+pub fn Question.last_day(self) -> Date {
+  two_weeks_on = days.today(@asked_at + 24h * 14)
+  if @arriving is some(day) and day > two_weeks_on { day } else { two_weeks_on }
+}
+
+pub fn Question.is_open(self, today: Date) -> Bool { not @is_settled and today <= @last_day() }
+
+pub data QuestionIndexes { asker: store.Index<Text> }
+
+pub QuestionIndexes is store.Indexes<Text, Question> {
+  fn add_keys(edit self, _id: Text, question: Question) { @asker.add(question.asker_id) }
+}
+
 // ## The store
 
 pub type State {
   pub skippers: store.Table<Text, Skipper> = store.Table(),  // by user id
   pub anchorages: store.Table<Text, Anchorage, store.InMemory, AnchorageIndexes> = store.Table(),
+  pub questions: store.Table<Text, Question, store.InMemory, QuestionIndexes> = store.Table(),
 
   // By skipper and id. Even the keys tell who has been somewhere, so the table isn't `pub`.
   visits: store.Table<(Text, Text), Private<Visit>> = store.Table(),

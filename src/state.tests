@@ -2,16 +2,22 @@
 // would notice if a rule were weakened or removed.
 import ./visits { february }
 
-// It's 20 February. Ann left Chatham Bay on the 10th.
+// It's 20 February. Ann left Chatham Bay on the 10th, and Bo has asked about it.
 fn sample_state() -> State {
   var sample = State {}
   sample.anchorages.insert("chatham", bay("Chatham Bay"))
   force_visit(edit sample, "ann", "chatham", 10)
+  sample.questions.insert("rolly", question_by("bo"))
   sample
 }
 
 fn bay(name: AnchorageName, standing: Standing = :listed) -> Anchorage {
   Anchorage { name, island: :union, about: "", standing }
+}
+
+fn question_by(asker_id: Str, anchorage_id: Str = "chatham") -> Question {
+  asked_at = february(19).start_of_day()
+  Question { asker_id, anchorage_id, topic: :swell, text: "Rolly?", asked_at, arriving: none }
 }
 
 fn force_visit(edit db: State, skipper_id: Str, anchorage_id: Str, day: Int) {
@@ -62,4 +68,22 @@ test "a visit is to a known anchorage, on days that have come" {
   expect is_allowed("ann", db => force_visit(edit db, "ann", "chatham", 20))
   expect not is_allowed("ann", db => force_visit(edit db, "ann", "chatham", 21))
   expect not is_allowed("ann", db => force_visit(edit db, "ann", "atlantis", 20))
+}
+
+test "a question is its asker's, though a moderator can remove it" {
+  settled = Question { ..question_by("bo"), is_settled: true }
+  expect is_allowed("bo", db => db.questions.put(each("rolly", "new"), settled))
+  expect not is_allowed(each("ann", "mo"), db => db.questions.put(each("rolly", "new"), settled))
+  expect is_allowed(each("bo", "mo"), db => db.questions.remove("rolly"))
+  expect not is_allowed("ann", db => db.questions.remove("rolly"))
+}
+
+test "a question never changes, except to be settled" {
+  reworded = Question { ..question_by("bo"), text: "Calm?", is_settled: each(true, false) }
+  expect not is_allowed("bo", db => db.questions.put("rolly", reworded))
+  expect not is_allowed("ann", db => db.questions.put("rolly", question_by("ann")))
+}
+
+test "a question is about a known anchorage" {
+  expect not is_allowed("bo", db => db.questions.put("new", question_by("bo", "atlantis")))
 }

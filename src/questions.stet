@@ -1,0 +1,63 @@
+// Asking a question, reading its thread, and closing it.
+import calls
+import time
+import time { Date }
+import server/backend { Now, Tx, User }
+import ../share/days
+import ../share/topics { Topic }
+import ./state { Question, State }
+import ./threads { Summary }
+
+pub type QuestionText = state.QuestionText
+
+// Returns the new question's id.
+export mutation ask(
+  user: User,
+  edit db: State,
+  edit tx: Tx,
+  anchorage_id: Text,
+  topic: Topic,
+  text: QuestionText,
+  arriving: Date?,
+) -> Text {
+  today = days.today(tx.now)
+  db.check_may_ask(user, today)
+  if arriving is some(day) and not (0 <= time.days_between(today, day) <= 366) {
+    fail calls.invalid("Choose a day from today to a year ahead.", field: "arriving")
+  }
+
+  question = Question {
+    asker_id: user.id,
+    anchorage_id: db.anchorage_to_use(anchorage_id),
+    topic,
+    text,
+    asked_at: tx.now,
+    arriving,
+  }
+
+  id = tx.new_id()
+  db.questions.insert(id, question)
+  id
+}
+
+pub data Thread { question: Summary, last_day: Date, may_settle: Bool, may_remove: Bool }
+
+export query thread(user: User, db: State, now: Now, id: Text) -> Thread {
+  (question, today) = (db.question(id), days.today(now))
+  Thread {
+    question: Summary(db, id, question, today),
+    last_day: question.last_day(),
+    may_settle: question.is_open(today) and db.question_refusal(user, id, :settle) is none,
+    may_remove: db.question_refusal(user, id, :remove) is none,
+  }
+}
+
+// A question's words never change, so its id is all that these two decisions need.
+export mutation settle(user: User, edit db: State, id: Text) {
+  db.questions.put(id, Question { ..db.question_to(user, id, :settle), is_settled: true })
+}
+
+export mutation remove(user: User, edit db: State, id: Text) {
+  _ = db.question_to(user, id, :remove)
+  db.questions.remove(id)
+}

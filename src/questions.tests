@@ -1,0 +1,85 @@
+import server/scenarios { TestClient, move_clock }
+import ./account { joined, signed_in }
+import ./anchorages { add_bay, moderator, seen_bay }
+import ./main { play }
+import ./moderation
+import ./visits { date }
+
+with scenarios
+
+test "a question is open for two weeks, or until its asker arrives" {
+  play(() => {
+    ann = joined("ann")
+    chatham = add_bay(ann, "Chatham")
+    ids = [none, some(date("2027-03-01")), some(date("2027-03-16"))].map(
+      day => ann.send(Server.questions.ask(chatham, :swell, "Rolly?", day))
+    )
+
+    expect progress_after(14, ids) == ["open", "open", "open"]
+    expect progress_after(1, ids) == ["lapsed", "lapsed", "open"]
+    expect progress_after(1, ids) == ["lapsed", "lapsed", "lapsed"]
+  })
+}
+
+fn progress_after(day_count: Int, ids: [Text]) -> List<Text> {
+  move_clock(24h * day_count)
+  ann = signed_in("ann")
+  ids.map(id => Text(thread_of(ann, id).question.progress.name))
+}
+
+test "a question needs a listed anchorage, and a day of arrival within the coming year" {
+  play(() => {
+    (ann, mo) = (joined("ann"), moderator())
+    chatham = add_bay(mo, "Chatham")
+    for day in ["2027-02-28", "2028-03-02"] {
+      expect ann.send(Server.questions.ask(chatham, :swell, "Rolly?", date(day))) fails e
+        and e.message == "Choose a day from today to a year ahead."
+    }
+
+    expect ask_about(ann, "nowhere") fails e and e.kind is :not_found
+    mo.send(Server.moderation.retire(seen_bay(mo, chatham)))
+    expect ask_about(ann, chatham) fails e and e.message == "Chatham has been retired."
+  })
+}
+
+test "a skipper can have ten questions open" {
+  play(() => {
+    ann = joined("ann")
+    chatham = add_bay(ann, "Chatham")
+    ids = List.filled_by(10, _ => ask_about(ann, chatham))
+    expect ask_about(ann, chatham) fails e and e.message.contains("ten questions open")
+    _ = ask_about(joined("bo"), chatham)
+    ann.send(Server.questions.settle(ids[0]))
+    _ = ask_about(ann, chatham)
+  })
+}
+
+test "a thread offers each person just what the server allows them" {
+  play(() => {
+    (ann, bo, mo) = (joined("ann"), joined("bo"), moderator())
+    chatham = add_bay(ann, "Chatham")
+    for (person, may_settle, may_remove) in [
+      (copy ann, true, true),
+      (bo, false, false),
+      (mo, false, true),
+    ] {
+      id = ask_about(ann, chatham)
+      offered = thread_of(person, id)
+      expect (offered.may_settle, offered.may_remove) == (may_settle, may_remove)
+      expect may_settle != (person.send(Server.questions.settle(id)) fails _)
+      expect may_remove != (person.send(Server.questions.remove(id)) fails _)
+      expect may_remove == (thread_of(ann, id) fails _)
+    }
+  })
+}
+
+// ## Helpers
+
+// Returns the new question's id.
+pub fn ask_about(skipper: TestClient, anchorage_id: Str, text: QuestionText = "Rolly?") -> Text {
+  skipper.send(Server.questions.ask(anchorage_id, :swell, text, none))
+}
+
+pub fn thread_of(skipper: TestClient, id: Str) -> Thread {
+  skipper.send(Server.questions.thread(id))
+}
