@@ -40,13 +40,11 @@ pub fn State.standing_to_add(self, user: User) -> Standing {
 // ## Logs
 // Only its skipper may read or change a log. Moderators and admins are no exception.
 
-// Returns none if the visit is someone else's.
-pub fn open_visit(user: User, stored: Private<Visit>) -> read Visit? {
-  from stored
+// What it takes to look inside the user's own visits.
+pub fn reader_for(user: User) -> Reader {
+  claim result.owner == user.id
 
-  claim (result is not none) == (stored.owner == user.id)
-
-  stored.read(private_rows.read_as(user.id))
+  private_rows.read_as(user.id)
 }
 
 // The user's visits, by id.
@@ -54,18 +52,23 @@ pub fn State.own_log(self, user: User) -> Map<Text, Visit> {
   var log = Map<Text, Visit>()
   for row in @visits.all().under(user.id) {
     stored = row.value()
-    if open_visit(user, stored) is some(visit) { log[row.key().1] = visit }
+    if stored.read(reader_for(user)) is some(visit) { log[row.key().1] = visit }
   }
 
   log
 }
 
 pub fn State.own_visit(self, user: User, id: Str) -> Visit {
-  if @visits.get((user.id, id)) is some(stored) and open_visit(user, stored) is some(visit) {
+  if @visits.get((user.id, id)) is some(stored) and stored.read(reader_for(user)) is some(visit) {
     return visit
   }
 
   fail calls.not_found("That visit is no longer in your log.")
+}
+
+// The date that an answer by `user` would be stamped with, or none if they may not answer.
+pub fn State.stamp_for(self, user: User, anchorage_id: Str) -> Date? {
+  @last_there(reader_for(user), anchorage_id)
 }
 
 pub fn State.save_visit(edit self, user: User, id: Str, take visit: Visit) {
@@ -93,19 +96,50 @@ pub fn State.check_may_ask(self, user: User, today: Date) {
 pub type QuestionAction = settle | remove
 
 // The first row that matches wins.
-table question_rules(action: QuestionAction, is_asker: Bool, is_moderating: Bool) -> Str? {
-  :remove | _     | true => none
-  _       | false | _    => "That isn't your question."
-  _       | true  | _    => none
+table question_rules(
+  action: QuestionAction,
+  is_asker: Bool,
+  is_moderating: Bool,
+  is_answered: Bool,
+) -> Str? {
+  :remove | _     | true | _    => none
+  _       | false | _    | _    => "That isn't your question."
+  :remove | true  | _    | true => "It has been answered, so it stays for the next boat."
+  _       | true  | _    | _    => none
 }
 
 // Returns why `user` may not do `action` to this question, or none if they may. A thread asks this
 // too, so the page offers only what the server would allow.
 pub fn State.question_refusal(self, user: User, id: Str, action: QuestionAction) -> Str? {
-  question_rules(action, @question(id).asker_id == user.id, is_moderator(user))
+  is_asker = @question(id).asker_id == user.id
+  question_rules(action, is_asker, is_moderator(user), is_answered: @answers.count_under(id) > 0)
 }
 
 pub fn State.question_to(self, user: User, id: Str, action: QuestionAction) -> Question {
   if @question_refusal(user, id, action) is some(reason) { fail calls.forbidden(reason) }
   @question(id)
+}
+
+// ## Answers
+// Every skipper may read them all.
+
+pub type AnswerAction = reword | remove
+
+// Returns why `user` may not do `action` to this answer, or none if they may.
+pub fn answer_refusal(user: User, answer: Answer, action: AnswerAction) -> Str? {
+  if answer.writer_id == user.id or (action is :remove and is_moderator(user)) { return none }
+  "That isn't your answer."
+}
+
+pub fn State.answer_to(
+  self,
+  user: User,
+  question_id: Str,
+  id: Str,
+  action: AnswerAction,
+) -> Answer {
+  answer =
+    @answers.get((question_id, id)) else fail calls.not_found("That answer has been removed.")
+  if answer_refusal(user, answer, action) is some(reason) { fail calls.forbidden(reason) }
+  answer
 }

@@ -3,8 +3,10 @@ import server/scenarios { anonymous }
 import server/two_worlds
 import ./account { joined, signed_in }
 import ./anchorages { add_bay }
+import ./answers { answer }
 import ./main { play }
 import ./people { invited }
+import ./questions { ask_about }
 import ./visits { log_visit }
 
 // This fails if a user can see or change what's another's, or use what's only for staff. It finds
@@ -19,6 +21,7 @@ test "each route keeps users apart" with scenarios {
     :shared_input("/_calls/visits/add", "anchorage_id"),
     :shared_input("/_calls/questions/ask", "anchorage_id"),
     :shared("/_calls/questions/thread"),
+    :shared_input("/_calls/answers/write", "question_id"),
   ])
 }
 
@@ -55,6 +58,8 @@ fn set_up_users(name: Str) -> Customer {
   // The test takes a user's name in a reply for a leak, so the shared bay isn't named for them.
   bay = add_bay(admin, "Bay {name.size}")
   log_visit(user, bay, 10, 12)
+  _ = ask_about(user, bay)
+  answer(user, ask_about(user, bay))
   Customer {
     people: [user],
     staff: [copy admin, copy clerk],  // They may see every user's data.

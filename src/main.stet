@@ -16,9 +16,8 @@ import ./people
 import ./routes
 import ./state { database }
 
-// Only open_visit, which opens one for its own skipper, and the rules, which send nothing, can look
-// inside a saved visit.
-claim never uses private_rows.read_as except [state.open_visit, state.State.rules]
+// A saved visit can only be opened for its own skipper, or by the rules, which send nothing.
+claim never uses private_rows.read_as except [state.reader_for, state.State.rules]
 
 fn main() {
   system.private_file_modes()  // so that this machine's other users can't read what it saves

@@ -6,7 +6,7 @@ import server/backend { Now, Tx, User }
 import ../share/days
 import ../share/topics { Topic }
 import ./state { Question, State }
-import ./threads { Summary }
+import ./threads { ShownAnswer, Summary }
 
 pub type QuestionText = state.QuestionText
 
@@ -40,12 +40,22 @@ export mutation ask(
   id
 }
 
-pub data Thread { question: Summary, last_day: Date, may_settle: Bool, may_remove: Bool }
+// `my_stamp` is what an answer by the user would be stamped with, or none if they can't answer.
+pub data Thread {
+  question: Summary,
+  answers: List<ShownAnswer>,
+  my_stamp: Date?,
+  last_day: Date,
+  may_settle: Bool,
+  may_remove: Bool,
+}
 
 export query thread(user: User, db: State, now: Now, id: Text) -> Thread {
   (question, today) = (db.question(id), days.today(now))
   Thread {
     question: Summary(db, id, question, today),
+    answers: threads.answers_to(db, user, id),
+    my_stamp: db.stamp_for(user, question.anchorage_id),
     last_day: question.last_day(),
     may_settle: question.is_open(today) and db.question_refusal(user, id, :settle) is none,
     may_remove: db.question_refusal(user, id, :remove) is none,
@@ -60,4 +70,5 @@ export mutation settle(user: User, edit db: State, id: Text) {
 export mutation remove(user: User, edit db: State, id: Text) {
   _ = db.question_to(user, id, :remove)
   db.questions.remove(id)
+  _ = db.answers.remove_range(:under(id))
 }

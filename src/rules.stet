@@ -9,7 +9,7 @@ pub State is saved_state.Stored {
 
   fn rules(before: State, after: State, edit tx: saved_state.Tx) {
     // A new table won't compile until it's listed here.
-    State { skippers, anchorages, questions, visits } = after
+    State { skippers, anchorages, questions, answers, visits } = after
     by_moderator = tx.role >= Role.moderator.rank()
 
     only_own_profile = skippers.all_changes(before.skippers, (id, _, _) => id == tx.user_id)
@@ -51,10 +51,33 @@ pub State is saved_state.Stored {
     })
 
     tx.guard_rule("a question never changes, except to be settled", only_settled)
+
+    only_own_answers = answers.all_changes(before.answers, (_, was, now) => match (was, now) {
+      (_, some(answer)) => answer.writer_id == tx.user_id
+      (some(answer), none) => answer.writer_id == tx.user_id or by_moderator
+      (none, none) => true
+    })
+
+    tx.guard_rule("an answer is its writer's, though a moderator can remove it", only_own_answers)
+
+    stamped_from_log = answers.all_changes(before.answers, (key, was, now) => {
+      (none, some(answer)) = (was, now) else return true
+      before.questions.get(key.0) is some(question)
+        and before.last_there(reader, question.anchorage_id) == answer.last_there
+    })
+
+    tx.guard_rule("a new answer is stamped with its writer's last visit", stamped_from_log)
+
+    stamps_stay = answers.all_changes(before.answers, (_, was, now) => {
+      (some(written), some(answer)) = (was, now) else return true
+      answer.last_there == written.last_there and answer.writer_id == written.writer_id
+    })
+
+    tx.guard_rule("an answer keeps its stamp and its writer", stamps_stay)
   }
 
   fn invariants(before: State, after: State, edit checks: saved_state.Checks) {
-    State { anchorages, questions, .. } = after
+    State { anchorages, questions, answers, .. } = after
 
     none_removed = anchorages.all_changes(before.anchorages, (_, _, now) => now is not none)
     checks.guard_rule("an anchorage is never removed", none_removed)
@@ -62,5 +85,11 @@ pub State is saved_state.Stored {
     has_anchorage =
       questions.all_new_values(before.questions, it => it.anchorage_id, id => anchorages.has(id))
     checks.guard_rule("a question is about a known anchorage", has_anchorage)
+
+    none_left_behind = questions.all_changes(before.questions, (id, _, _) => {
+      questions.has(id) or answers.count_under(id) == 0
+    })
+
+    checks.guard_rule("a question's answers are removed with it", none_left_behind)
   }
 }

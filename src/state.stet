@@ -2,12 +2,13 @@
 // change must leave true.
 part access
 part rules
+part stamps
 
 import calls
 import time { Date }
 import server/backend { User }
 import server/members
-import server/private_rows { Private }
+import server/private_rows { Private, Reader }
 import server/saved_state
 import server/store
 import ../share/days
@@ -85,12 +86,28 @@ pub QuestionIndexes is store.Indexes<Text, Question> {
   fn add_keys(edit self, _id: Text, question: Question) { @asker.add(question.asker_id) }
 }
 
+// ## Answers
+
+pub type AnswerText = Text
+  where not it.is_blank() and it.char_count() <= 2_000, "Answer in up to 2,000 characters."
+
+// `last_there` is its stamp. That's a copy of a date in the writer's log, and not a reference to
+// the visit, so nothing that later happens to the log can move it.
+pub data Answer {
+  writer_id: Text,
+  text: AnswerText,
+  last_there: Date,
+  written_at: Moment,
+  is_reworded: Bool = false,
+}
+
 // ## The store
 
 pub type State {
   pub skippers: store.Table<Text, Skipper> = store.Table(),  // by user id
   pub anchorages: store.Table<Text, Anchorage, store.InMemory, AnchorageIndexes> = store.Table(),
   pub questions: store.Table<Text, Question, store.InMemory, QuestionIndexes> = store.Table(),
+  pub answers: store.Table<(Text, Text), Answer> = store.Table(),  // by question and id
 
   // By skipper and id. Even the keys tell who has been somewhere, so the table isn't `pub`.
   visits: store.Table<(Text, Text), Private<Visit>> = store.Table(),

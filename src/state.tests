@@ -2,12 +2,14 @@
 // would notice if a rule were weakened or removed.
 import ./visits { february }
 
-// It's 20 February. Ann left Chatham Bay on the 10th, and Bo has asked about it.
+// It's 20 February. Bo has asked two questions about Chatham Bay. Ann answered the second after
+// she left on the 3rd, and has since been back until the 10th.
 fn sample_state() -> State {
   var sample = State {}
   sample.anchorages.insert("chatham", bay("Chatham Bay"))
-  force_visit(edit sample, "ann", "chatham", 10)
-  sample.questions.insert("rolly", question_by("bo"))
+  for day in [3, 10] { force_visit(edit sample, "ann", "chatham", day) }
+  for id in ["rolly", "water"] { sample.questions.insert(id, question_by("bo")) }
+  sample.answers.insert(("water", "old"), answer_by("ann", 3))
   sample
 }
 
@@ -18,6 +20,10 @@ fn bay(name: AnchorageName, standing: Standing = :listed) -> Anchorage {
 fn question_by(asker_id: Str, anchorage_id: Str = "chatham") -> Question {
   asked_at = february(19).start_of_day()
   Question { asker_id, anchorage_id, topic: :swell, text: "Rolly?", asked_at, arriving: none }
+}
+
+fn answer_by(writer_id: Str, day: Int) -> Answer {
+  Answer { writer_id, text: "Calm.", last_there: february(day), written_at: Moment.epoch() }
 }
 
 fn force_visit(edit db: State, skipper_id: Str, anchorage_id: Str, day: Int) {
@@ -86,4 +92,30 @@ test "a question never changes, except to be settled" {
 
 test "a question is about a known anchorage" {
   expect not is_allowed("bo", db => db.questions.put("new", question_by("bo", "atlantis")))
+}
+
+test "an answer is its writer's, though a moderator can remove it" {
+  reworded = Answer { ..answer_by("ann", 3), text: "Flat calm." }
+  expect is_allowed("ann", db => db.answers.put(("water", "old"), reworded))
+  expect not is_allowed(each("bo", "mo"), db => db.answers.put(("water", "old"), reworded))
+  expect not is_allowed("ann", db => db.answers.put(("water", "new"), answer_by("bo", 10)))
+  expect is_allowed(each("ann", "mo"), db => db.answers.remove(("water", "old")))
+  expect not is_allowed("bo", db => db.answers.remove(("water", "old")))
+}
+
+test "a new answer is stamped with its writer's last visit" {
+  key = ("rolly", "new")
+  expect is_allowed("ann", db => db.answers.put(key, answer_by("ann", 10)))
+  expect not is_allowed("ann", db => db.answers.put(key, answer_by("ann", each(3, 11))))
+  expect not is_allowed("bo", db => db.answers.put(key, answer_by("bo", 10)))
+  expect not is_allowed("ann", db => db.answers.put(("gone", "new"), answer_by("ann", 10)))
+}
+
+test "an answer keeps its stamp and its writer" {
+  expect not is_allowed("ann", db => db.answers.put(("water", "old"), answer_by("ann", 10)))
+  expect not is_allowed("bo", db => db.answers.put(("water", "old"), answer_by("bo", 3)))
+}
+
+test "a question's answers are removed with it" {
+  expect not is_allowed("mo", db => db.questions.remove("water"))
 }

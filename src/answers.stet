@@ -1,0 +1,49 @@
+// Writing an answer, rewording it and removing it.
+import calls { Edit, Seen }
+import time { Date }
+import server/backend { Tx, User }
+import ./state { Answer, State }
+
+pub type AnswerText = state.AnswerText
+
+// The stamp always comes from the log. `seen_stamp` is only compared with it, so that words which
+// were written before a later visit was logged don't go out under that visit's date unnoticed.
+export mutation write(
+  user: User,
+  edit db: State,
+  edit tx: Tx,
+  question_id: Text,
+  seen_stamp: Seen<Date>,
+  text: AnswerText,
+) {
+  last_there = db.stamp_for(user, db.question(question_id).anchorage_id)
+    else fail calls.forbidden("Only someone with a logged visit to this anchorage can answer.")
+  seen_stamp.check_unchanged(
+    last_there,
+    message: "Your log has changed, and so has this answer's date. Check it, and post again.",
+  )
+
+  answer = Answer { writer_id: user.id, text, last_there, written_at: tx.now }
+  db.answers.insert((question_id, tx.new_id()), answer)
+}
+
+export mutation reword(
+  user: User,
+  edit db: State,
+  question_id: Text,
+  id: Text,
+  change: Edit<AnswerText>,
+) -> AnswerText {
+  saved = db.answer_to(user, question_id, id, :reword)
+  text = change.over(saved.text)
+  if text != saved.text {
+    db.answers.put((question_id, id), Answer { ..saved, text, is_reworded: true })
+  }
+
+  text
+}
+
+export mutation remove(user: User, edit db: State, question_id: Text, id: Text, seen: Seen<Text>) {
+  seen.check_unchanged(db.answer_to(user, question_id, id, :remove).text)
+  db.answers.remove((question_id, id))
+}

@@ -1,0 +1,137 @@
+import server/scenarios { TestClient }
+import ./account { joined }
+import ./anchorages { add_bay, moderator }
+import ./main { play }
+import ./questions { ask_about, thread_of }
+import ./threads { ShownAnswer }
+import ./visits { change_latest_visit, february, log_visit, remove_latest_visit }
+
+with scenarios
+
+test "only someone with a logged visit to that anchorage can answer" {
+  play(() => {
+    (ann, bo, mo) = (joined("ann"), joined("bo"), moderator())
+    (chatham, clifton) = (add_bay(mo, "Chatham"), add_bay(mo, "Clifton"))
+    id = ask_about(ann, chatham)
+    log_visit(bo, clifton, 10, 12)
+    write = Server.answers.write(id, Seen.of(february(12)), "Calm.")
+    for person in [copy ann, copy bo, mo] {
+      expect thread_of(person, id).my_stamp is none
+      expect person.send(write) fails e and e.kind is :forbidden
+    }
+
+    log_visit(bo, chatham, 12, 12)
+    bo.send(write)
+    expect stamps_in(ann, id) == ["bo 12"]
+  })
+}
+
+test "an answer is stamped with its writer's last day there, whatever they send" {
+  play(() => {
+    (ann, bo) = (joined("ann"), joined("bo"))
+    (chatham, clifton) = (add_bay(ann, "Chatham"), add_bay(ann, "Clifton"))
+    id = ask_about(ann, chatham)
+    for (arrived, departed) in [(1, 3), (10, 12), (5, 6)] {
+      log_visit(bo, chatham, arrived, departed)
+    }
+
+    log_visit(bo, clifton, 20, 22)
+    log_visit(ann, chatham, 25, 26)
+    for day in [3, 22, 26] {
+      expect bo.send(Server.answers.write(id, Seen.of(february(day)), "Calm.")) fails e
+        and e.message.contains("Your log has changed")
+    }
+
+    answer(bo, id)
+    expect stamps_in(ann, id) == ["bo 12"]
+  })
+}
+
+test "an answer keeps its stamp, whatever happens to the log or to its words" {
+  play(() => {
+    (ann, bo) = (joined("ann"), joined("bo"))
+    chatham = add_bay(ann, "Chatham")
+    id = ask_about(ann, chatham)
+    log_visit(bo, chatham, 1, 3)
+    answer(bo, id)
+
+    change_latest_visit(bo, 1, 9)
+    log_visit(bo, chatham, 20, 22)
+    _ = bo.send(Server.answers.reword(id, first_answer(bo, id).id, Edit.of("Calm.", "Flat calm.")))
+    expect stamps_in(ann, id) == ["bo 3"] and first_answer(ann, id).is_reworded
+
+    answer(bo, id, "Rolly now.")
+    for _ in 0..2 { remove_latest_visit(bo) }
+    expect stamps_in(ann, id) == ["bo 22", "bo 3"]
+  })
+}
+
+test "a thread goes by when each writer was there, and then by who wrote last" {
+  play(() => {
+    ann = joined("ann")
+    chatham = add_bay(ann, "Chatham")
+    id = ask_about(ann, chatham)
+    for (name, departed) in [("bo", 12), ("cy", 25), ("di", 12), ("ed", 3)] {
+      writer = joined(name)
+      log_visit(writer, chatham, 1, departed)
+      answer(writer, id)
+    }
+
+    expect stamps_in(ann, id) == ["cy 25", "di 12", "bo 12", "ed 3"]
+  })
+}
+
+test "an answer offers each person just what the server allows them" {
+  play(() => {
+    (ann, bo, mo) = (joined("ann"), joined("bo"), moderator())
+    chatham = add_bay(ann, "Chatham")
+    log_visit(bo, chatham, 1, 3)
+    for (person, may_reword, may_remove) in [
+      (copy ann, false, false),
+      (copy bo, true, true),
+      (mo, false, true),
+    ] {
+      id = ask_about(ann, chatham)
+      answer(bo, id)
+      shown = first_answer(person, id)
+      expect (shown.may_reword, shown.may_remove) == (may_reword, may_remove)
+      reword = Server.answers.reword(id, shown.id, Edit.of("Calm.", "Calm."))
+      expect may_reword != (person.send(reword) fails _)
+      remove = Server.answers.remove(id, shown.id, Seen.of("Calm."))
+      expect may_remove != (person.send(remove) fails _)
+      expect may_remove == stamps_in(ann, id).is_empty()
+    }
+  })
+}
+
+test "once a question has an answer, only a moderator can remove it" {
+  play(() => {
+    (ann, bo) = (joined("ann"), joined("bo"))
+    chatham = add_bay(ann, "Chatham")
+    id = ask_about(ann, chatham)
+    log_visit(bo, chatham, 1, 3)
+    answer(bo, id)
+    expect not thread_of(ann, id).may_remove
+    expect ann.send(Server.questions.remove(id)) fails e and e.message.contains("has been answered")
+
+    moderator().send(Server.questions.remove(id))
+    expect bo.send(Server.answers.write(id, Seen.of(february(3)), "Calm.")) fails e
+      and e.message == "That question has been removed."
+  })
+}
+
+// ## Helpers
+
+pub fn answer(writer: TestClient, question_id: Str, text: AnswerText = "Calm.") {
+  stamp = thread_of(writer, question_id).my_stamp else panic("they haven't been there")
+  writer.send(Server.answers.write(question_id, Seen.of(stamp), text))
+}
+
+fn first_answer(reader: TestClient, question_id: Str) -> ShownAnswer {
+  copy thread_of(reader, question_id).answers[0]
+}
+
+// Each answer's writer, and the day of the month on its stamp.
+pub fn stamps_in(reader: TestClient, question_id: Str) -> List<Text> {
+  thread_of(reader, question_id).answers.map(it => "{it.writer.name} {it.last_there.day}")
+}
