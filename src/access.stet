@@ -120,6 +120,28 @@ pub fn State.question_to(self, user: User, id: Str, action: QuestionAction) -> Q
   @question(id)
 }
 
+// ## Inboxes
+// To know who was asked is to know who was there, so each skipper learns only about themselves.
+
+// The ids of the questions that are waiting for the user.
+pub fn State.inbox(self, user: User, today: Date) -> List<Text> {
+  @open_question_ids(today).filter(id => @is_waiting_for(user.id, id, today))
+}
+
+// How many boats have a question, or none if it isn't the user's.
+pub fn State.boats_asked(self, user: User, question_id: Str, today: Date) -> Int? {
+  if @question(question_id).asker_id != user.id { return none }
+  @recipients(question_id, today).size
+}
+
+pub fn State.pass(edit self, user: User, question_id: Str, now: Moment) {
+  if not @is_waiting_for(user.id, question_id, days.today(now)) {
+    fail calls.not_found("That question is no longer in your inbox.")
+  }
+
+  @passes.put((question_id, user.id), now)
+}
+
 // ## Answers
 // Every skipper may read them all.
 

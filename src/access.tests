@@ -60,6 +60,7 @@ fn set_up_users(name: Str) -> Customer {
   log_visit(user, bay, 10, 12)
   _ = ask_about(user, bay)
   answer(user, ask_about(user, bay))
+  _ = ask_about(admin, bay)
   Customer {
     people: [user],
     staff: [copy admin, copy clerk],  // They may see every user's data.

@@ -45,6 +45,7 @@ pub data Thread {
   question: Summary,
   answers: List<ShownAnswer>,
   my_stamp: Date?,
+  boats_asked: Int?,  // Only its asker is told.
   last_day: Date,
   may_settle: Bool,
   may_remove: Bool,
@@ -56,6 +57,7 @@ export query thread(user: User, db: State, now: Now, id: Text) -> Thread {
     question: Summary(db, id, question, today),
     answers: threads.answers_to(db, user, id),
     my_stamp: db.stamp_for(user, question.anchorage_id),
+    boats_asked: db.boats_asked(user, id, today),
     last_day: question.last_day(),
     may_settle: question.is_open(today) and db.question_refusal(user, id, :settle) is none,
     may_remove: db.question_refusal(user, id, :remove) is none,
@@ -69,6 +71,5 @@ export mutation settle(user: User, edit db: State, id: Text) {
 
 export mutation remove(user: User, edit db: State, id: Text) {
   _ = db.question_to(user, id, :remove)
-  db.questions.remove(id)
-  _ = db.answers.remove_range(:under(id))
+  db.remove_question(id)
 }

@@ -9,7 +9,7 @@ pub State is saved_state.Stored {
 
   fn rules(before: State, after: State, edit tx: saved_state.Tx) {
     // A new table won't compile until it's listed here.
-    State { skippers, anchorages, questions, answers, visits } = after
+    State { skippers, anchorages, questions, answers, visits, passes } = after
     by_moderator = tx.role >= Role.moderator.rank()
 
     only_own_profile = skippers.all_changes(before.skippers, (id, _, _) => id == tx.user_id)
@@ -74,6 +74,12 @@ pub State is saved_state.Stored {
     })
 
     tx.guard_rule("an answer keeps its stamp and its writer", stamps_stay)
+
+    only_own_passes = passes.all_changes(before.passes, (key, _, now) => {
+      if now is none { not questions.has(key.0) } else { key.1 == tx.user_id }
+    })
+
+    tx.guard_rule("a pass is its skipper's, and lasts as long as its question", only_own_passes)
   }
 
   fn invariants(before: State, after: State, edit checks: saved_state.Checks) {

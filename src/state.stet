@@ -1,6 +1,7 @@
 // What the server saves. access.stet says who may see and do what, and rules.stet has what every
 // change must leave true.
 part access
+part routing
 part rules
 part stamps
 
@@ -15,6 +16,7 @@ import ../share/days
 import ../share/islands { Island }
 import ../share/names
 import ../share/topics { Topic }
+import ./latest { Departure }
 import ./roles { Role }
 
 // ## Skippers
@@ -25,7 +27,8 @@ pub type UserName = Text
 
 pub type BoatName = Text where it.char_count() <= 60, "Keep the boat's name to 60 characters."
 
-pub data Skipper { name: UserName, boat: BoatName = "" }
+// `is_disabled` follows their account, so that no question waits for someone who can't sign in.
+pub data Skipper { name: UserName, boat: BoatName = "", is_disabled: Bool = false }
 
 // ## Anchorages
 
@@ -57,6 +60,16 @@ pub AnchorageIndexes is store.Indexes<Text, Anchorage> {
 
 pub data Visit { anchorage_id: Text, arrived: Date, departed: Date } where arrived <= departed
 
+// The key is a visit's anchorage, its last day and its id.
+pub data VisitIndexes { departure: store.Index<(Text, Date, Text)> }
+
+pub VisitIndexes is store.Indexes<(Text, Text), Private<Visit>> {
+  fn add_keys(edit self, key: (Text, Text), stored: Private<Visit>) {
+    visit = stored.read_for_index(@departure)
+    @departure.add((visit.anchorage_id, visit.departed, key.1))
+  }
+}
+
 // ## Questions
 
 pub type QuestionText = Text
@@ -80,10 +93,13 @@ pub fn Question.last_day(self) -> Date {
 
 pub fn Question.is_open(self, today: Date) -> Bool { not @is_settled and today <= @last_day() }
 
-pub data QuestionIndexes { asker: store.Index<Text> }
+pub data QuestionIndexes { asker: store.Index<Text>, open_until: store.Index<Date> }
 
 pub QuestionIndexes is store.Indexes<Text, Question> {
-  fn add_keys(edit self, _id: Text, question: Question) { @asker.add(question.asker_id) }
+  fn add_keys(edit self, _id: Text, question: Question) {
+    @asker.add(question.asker_id)
+    if not question.is_settled { @open_until.add(question.last_day()) }
+  }
 }
 
 // ## Answers
@@ -109,11 +125,23 @@ pub type State {
   pub questions: store.Table<Text, Question, store.InMemory, QuestionIndexes> = store.Table(),
   pub answers: store.Table<(Text, Text), Answer> = store.Table(),  // by question and id
 
-  // By skipper and id. Even the keys tell who has been somewhere, so the table isn't `pub`.
-  visits: store.Table<(Text, Text), Private<Visit>> = store.Table(),
+  // Even the keys of these two tell who has been where, so they aren't `pub`. Visits are by skipper
+  // and id, and passes are by question and skipper.
+  visits: store.Table<(Text, Text), Private<Visit>, store.InMemory, VisitIndexes> = store.Table(),
+  passes: store.Table<(Text, Text), Moment> = store.Table(),
 }
 
 pub State is store.Tables
+
+pub fn State.open_question_ids(self, today: Date) -> List<Text> {
+  @questions.all_by(it => it.open_until).from(today).keys()
+}
+
+pub fn State.remove_question(edit self, id: Str) {
+  @questions.remove(id)
+  _ = @answers.remove_range(:under(id))
+  _ = @passes.remove_range(:under(id))
+}
 
 pub const database = saved_state.Database<State>.new()
 

@@ -3,13 +3,14 @@
 import ./visits { february }
 
 // It's 20 February. Bo has asked two questions about Chatham Bay. Ann answered the second after
-// she left on the 3rd, and has since been back until the 10th.
+// she left on the 3rd, and has since been back until the 10th. Cy has passed on the first.
 fn sample_state() -> State {
   var sample = State {}
   sample.anchorages.insert("chatham", bay("Chatham Bay"))
   for day in [3, 10] { force_visit(edit sample, "ann", "chatham", day) }
   for id in ["rolly", "water"] { sample.questions.insert(id, question_by("bo")) }
   sample.answers.insert(("water", "old"), answer_by("ann", 3))
+  sample.passes.insert(("rolly", "cy"), Moment.epoch())
   sample
 }
 
@@ -118,4 +119,11 @@ test "an answer keeps its stamp and its writer" {
 
 test "a question's answers are removed with it" {
   expect not is_allowed("mo", db => db.questions.remove("water"))
+}
+
+test "a pass is its skipper's, and lasts as long as its question" {
+  expect is_allowed("ann", db => db.passes.put(("rolly", "ann"), Moment.epoch()))
+  expect not is_allowed(each("bo", "mo"), db => db.passes.put(("rolly", "ann"), Moment.epoch()))
+  expect not is_allowed("bo", db => db.passes.remove(("rolly", "cy")))
+  expect is_allowed("bo", db => db.remove_question("rolly"))
 }

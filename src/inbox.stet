@@ -1,0 +1,26 @@
+// The questions that are waiting for a skipper's answer.
+import time { Date }
+import server/backend { Now, Tx, User }
+import ../share/days
+import ./state { State }
+import ./threads { Summary }
+
+// `my_stamp` is the day that the user was last there.
+pub data Waiting { question: Summary, my_stamp: Date }
+
+// The newest question comes first.
+export query list(user: User, db: State, now: Now) -> List<Waiting> {
+  today = days.today(now)
+  db.inbox(user, today).sorted().reversed().map(id => {
+    question = db.question(id)
+    my_stamp = db.stamp_for(user, question.anchorage_id) else panic("only a visitor is asked")
+    Waiting { question: Summary(db, id, question, today), my_stamp }
+  })
+}
+
+export query count(user: User, db: State, now: Now) -> Int { db.inbox(user, days.today(now)).size }
+
+// Sends the question on to the next latest visitor, if there is one.
+export mutation pass(user: User, edit db: State, edit tx: Tx, question_id: Text) {
+  db.pass(user, question_id, tx.now)
+}

@@ -1,0 +1,127 @@
+import tasks
+import server/scenarios { TestClient, move_clock }
+import ./account { joined, signed_in }
+import ./anchorages { add_bay }
+import ./answers { answer }
+import ./main { play }
+import ./people { invited }
+import ./questions { ask_about, thread_of }
+import ./visits { change_latest_visit, log_visit, remove_latest_visit }
+
+with scenarios
+
+// Ann has asked about Chatham. Bo, Cy, Di and Ed were there, and left in the opposite order.
+pub data Fleet { chatham: Text, question_id: Text, boats: Map<Text, TestClient> }
+
+pub fn fleet() -> Fleet {
+  boats = Map.of(["ann", "bo", "cy", "di", "ed"], name => (Text(name), joined(name)))
+  chatham = add_bay(boats["ann"], "Chatham")
+
+  // Neither the order of logging nor the order of arrival is the order of leaving.
+  for (name, arrived, departed) in [("cy", 14, 15), ("bo", 1, 20), ("di", 9, 10), ("ed", 4, 5)] {
+    log_visit(boats[name], chatham, arrived, departed)
+  }
+
+  Fleet { chatham, question_id: ask_about(boats["ann"], chatham), boats }
+}
+
+// The names of those whose inbox has the question.
+pub fn Fleet.asked(self) -> List<Text> {
+  @boats.keys().filter(name => {
+    @boats[name].send(Server.inbox.list()).any(it => it.question.id == @question_id)
+  })
+}
+
+fn Fleet.pass(self, name: Str) { @boats[name].send(Server.inbox.pass(@question_id)) }
+
+fn Fleet.boats_asked(self, name: Str) -> Int? { thread_of(@boats[name], @question_id).boats_asked }
+
+test "a question goes to the three who left last, each once, and never to its asker" {
+  play(() => {
+    scene = fleet()
+    expect scene.asked() == ["bo", "cy", "di"]
+
+    log_visit(scene.boats["bo"], scene.chatham, 22, 23)
+    log_visit(scene.boats["ann"], scene.chatham, 25, 26)
+    log_visit(scene.boats["ed"], add_bay(scene.boats["ed"], "Clifton"), 27, 28)
+    expect scene.asked() == ["bo", "cy", "di"]
+    expect scene.boats_asked("ann") == 3 and scene.boats_asked("bo") is none
+  })
+}
+
+test "a question follows the logs as they change" {
+  play(() => {
+    scene = fleet()
+    log_visit(scene.boats["ed"], scene.chatham, 26, 27)
+    expect scene.asked() == ["bo", "cy", "ed"]
+    change_latest_visit(scene.boats["cy"], 1, 2)
+    expect scene.asked() == ["bo", "di", "ed"]
+    for name in ["bo", "cy"] { remove_latest_visit(scene.boats[name]) }
+    expect scene.asked() == ["di", "ed"] and scene.boats_asked("ann") == 2
+  })
+}
+
+test "of two who left on the same day, the one who logged it later is asked" {
+  play(() => {
+    scene = fleet()
+    log_visit(scene.boats["ed"], scene.chatham, 8, 10)
+    expect scene.asked() == ["bo", "cy", "ed"]
+  })
+}
+
+test "a pass sends a question to the next visitor, and an answer doesn't" {
+  play(() => {
+    scene = fleet()
+    answer(scene.boats["bo"], scene.question_id)
+    expect scene.asked() == ["cy", "di"]
+    for name in ["ann", "bo", "ed"] {
+      expect scene.pass(name) fails e and e.message == "That question is no longer in your inbox."
+    }
+
+    scene.pass("cy")
+    expect scene.asked() == ["di", "ed"]
+    scene.pass("ed")
+    expect scene.asked() == ["di"] and scene.boats_asked("ann") == 2
+  })
+}
+
+test "when three pass at once, the question ends up with the one who is left" {
+  play(() => {
+    scene = fleet()
+    names = ["bo", "cy", "di"]
+    simulate(only: [], () => _ = tasks.map_index(3, i => scene.pass(names[i])))
+    expect scene.asked() == ["ed"]
+  })
+}
+
+test "a disabled skipper is passed over until they're enabled" {
+  play(() => {
+    (scene, (flo, flo_id), admin) = (fleet(), invited("flo"), signed_in("admin"))
+    log_visit(flo, scene.chatham, 26, 27)
+    expect scene.asked() == ["bo", "cy"]
+    admin.send(Server.people.set_disabled(flo_id, true))
+    expect scene.asked() == ["bo", "cy", "di"]
+    admin.send(Server.people.set_disabled(flo_id, false))
+    expect scene.asked() == ["bo", "cy"]
+  })
+}
+
+test "a question leaves the inboxes when it's settled or withdrawn" {
+  play(() => {
+    scene = fleet()
+    scene.pass("bo")
+    id = scene.question_id
+    scene.boats["ann"].send(each(Server.questions.settle(id), Server.questions.remove(id)))
+    expect scene.asked().is_empty()
+  })
+}
+
+test "a question stays in an inbox through its last day" {
+  play(() => {
+    _ = fleet()
+    move_clock(24h * 14)
+    expect signed_in("bo").send(Server.inbox.count()) == 1
+    move_clock(24h)
+    expect signed_in("bo").send(Server.inbox.count()) == 0
+  })
+}

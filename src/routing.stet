@@ -1,0 +1,38 @@
+// Whose inboxes a question is in. That's worked out from the logs each time and never saved, so it
+// can't fall behind when a visit is logged, corrected or removed.
+part of state
+
+// The ids of the skippers that a question is put to, including any who have answered it.
+fn State.recipients(self, question_id: Str, today: Date) -> List<Text> {
+  question = @questions.get(question_id) else return []
+  if not question.is_open(today) { return [] }
+
+  departures = @last_departures(question.anchorage_id, skipper_id => {
+    skipper_id != question.asker_id
+      and not @passes.has((question_id, skipper_id))
+      and not @skipper(skipper_id).is_disabled
+  })
+
+  latest.latest_visitors(departures).map(departure => departure.skipper_id)
+}
+
+// Reads back through an anchorage's visits until it has found enough skippers who can be asked. The
+// index has all that this needs, so it opens nobody's log.
+fn State.last_departures(self, anchorage_id: Str, can_ask: fn(Str) -> Bool) -> List<Departure> {
+  var found = List<Departure>()
+  for row in @visits.all_by(it => it.departure).under(anchorage_id).reversed() {
+    if found.size == latest.boats_per_question { break }
+    ((skipper_id, _), (_, day, visit_id)) = (row.key(), row.walk_key())
+    if can_ask(skipper_id) and not found.any(it => it.skipper_id == skipper_id) {
+      found.push(Departure { skipper_id, day, visit_id })
+    }
+  }
+
+  found
+}
+
+// Whether a question is in this skipper's inbox.
+fn State.is_waiting_for(self, skipper_id: Str, question_id: Str, today: Date) -> Bool {
+  @recipients(question_id, today).any(id => id == skipper_id)
+    and not @answers.all().under(question_id).values().any(it => it.writer_id == skipper_id)
+}
