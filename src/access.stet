@@ -20,9 +20,19 @@ pub fn State.anchorage(self, id: Str) -> Anchorage {
 
 // Returns the id to file a new visit or question under.
 pub fn State.anchorage_to_use(self, id: Str) -> Text {
-  anchorage = @anchorage(id)
+  kept_id = @kept_id(id)
+  anchorage = @anchorage(kept_id)
   if anchorage.standing is :retired { fail calls.invalid("{anchorage.name} has been retired.") }
-  id
+  kept_id
+}
+
+pub fn State.anchorage_to_change(self, _moderator: Staff, id: Str) -> Anchorage {
+  anchorage = @anchorage(id)
+  if anchorage.standing is :merged(kept_id) {
+    fail calls.invalid("{anchorage.name} has been merged into {@anchorage(kept_id).name}.")
+  }
+
+  anchorage
 }
 
 const max_suggestions = 10

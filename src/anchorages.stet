@@ -22,7 +22,7 @@ pub fn Entry.new(id: Str, saved: Anchorage) -> Entry {
   status: Status = match saved.standing {
     :suggested(_) => :unchecked
     :listed => :listed
-    :retired => :retired
+    :retired | :merged(_) => :retired
   }
 
   Entry { id, details: Details(saved), status }
@@ -32,26 +32,45 @@ pub fn Entry.new(id: Str, saved: Anchorage) -> Entry {
 pub data Place { id: Text, name: Text, island: Island }
 
 pub fn Place.new(db: State, id: Str) -> Place {
-  anchorage = db.anchorages.get(id) else panic("an anchorage is never removed")
-  Place { id, name: anchorage.name, island: anchorage.island }
+  kept_id = db.kept_id(id)
+  anchorage = db.anchorages.get(kept_id) else panic("an anchorage is never removed")
+  Place { id: kept_id, name: anchorage.name, island: anchorage.island }
 }
 
-pub data ListedAnchorage { key id: Text, name: Text, island: Island, about: Text, status: Status }
+pub data ListedAnchorage {
+  key id: Text,
+  name: Text,
+  island: Island,
+  about: Text,
+  status: Status,
+  other_names: List<Text>,
+}
 
 pub ListedAnchorage is fields.Fields
 
 // From north to south, and by name on each island.
 export query list(_user: User, db: State) -> List<ListedAnchorage> {
-  by_name = db.anchorages.all_by(it => it.name).map(row => listed(Entry(row.key(), row.value())))
+  by_name = db.anchorages.all_by(it => it.name).map(row => listed(db, row.key(), row.value()))
   by_name.sorted_by(it => Int(it.island))
 }
 
-fn listed(entry: Entry) -> ListedAnchorage {
-  Details { name, island, about } = entry.details
-  ListedAnchorage { id: entry.id, name, island, about, status: entry.status }
+fn listed(db: State, id: Str, saved: Anchorage) -> ListedAnchorage {
+  Anchorage { name, island, about, .. } = saved
+  status = Entry(id, saved).status
+  ListedAnchorage { id, name, island, about, status, other_names: other_names(db, id, name) }
 }
 
-export query one(_user: User, db: State, id: Text) -> Entry { Entry(id, db.anchorage(id)) }
+// A moderator may have since given the kept anchorage one of these spellings, which is left out.
+fn other_names(db: State, kept_id: Str, kept_name: Str) -> List<Text> {
+  merged = db.anchorages.get_all(db.merged_ids(kept_id))
+  merged.map(((_, other)) => Text(other.name)).filter(name => name != kept_name)
+}
+
+// For a name that has been merged, this gives the anchorage that was kept.
+export query one(_user: User, db: State, id: Text) -> Entry {
+  kept_id = db.kept_id(id)
+  Entry(kept_id, db.anchorage(kept_id))
+}
 
 // Returns the new anchorage's id.
 export mutation add(user: User, edit db: State, edit tx: Tx, details: Details) -> Text {
@@ -64,9 +83,9 @@ export mutation add(user: User, edit db: State, edit tx: Tx, details: Details) -
 // Returns the details to save under `id`, or refuses them if another anchorage has that name.
 pub fn tidied(db: State, id: Str, details: Details) -> Details {
   Details { name, island, .. } = details
-  if db.anchorages.find(it => it.name, state.name_key(island, name)) is some((other_id, other))
-      and other_id != id {
-    fail calls.invalid("{island.label} already has that one, as “{other.name}”.", field: "name")
+  if db.id_named(island, name) is some(other_id) and other_id != id {
+    other = db.anchorage(other_id)
+    fail calls.invalid("That's already on the list, as “{other.name}”.", field: "name")
   }
 
   Details { ..details, name: AnchorageName.of(Text(unicode.trim(name))) else name }

@@ -35,7 +35,7 @@ test "a name is used once on an island, however it's spelled" with scenarios {
     _ = add_bay(ann, "Windward Bay", :mayreau)
     _ = add_bay(ann, "Windward Bay", :canouan)
     expect add_bay(ann, " wind-ward bay", :mayreau) fails e
-      and e.message == "Mayreau already has that one, as “Windward Bay”."
+      and e.message == "That's already on the list, as “Windward Bay”."
   })
 }
 
@@ -61,4 +61,8 @@ pub fn add_bay(skipper: TestClient, name: Str, island: Island = :union) -> Text 
 
 pub fn seen_bay(skipper: TestClient, id: Str) -> Seen<Entry> {
   Seen.of(skipper.send(Server.anchorages.one(id)))
+}
+
+pub fn merge(skipper: TestClient, duplicate_id: Str, kept_id: Str) {
+  skipper.send(Server.moderation.merge(seen_bay(skipper, duplicate_id), seen_bay(skipper, kept_id)))
 }

@@ -5,25 +5,32 @@ import ./anchorages { Details, Entry }
 import ./state { Anchorage, State }
 import ./usual_anchorages { usual_anchorages }
 
-export mutation change(_: Staff, edit db: State, id: Text, change: Edit<Details>) -> Details {
-  saved = db.anchorage(id)
+export mutation change(staff: Staff, edit db: State, id: Text, change: Edit<Details>) -> Details {
+  saved = db.anchorage_to_change(staff, id)
   Details { name, island, about } = anchorages.tidied(db, id, change.over(Details(saved)))
   db.anchorages.put(id, Anchorage { ..saved, name, island, about })
   Details { name, island, about }
 }
 
 // Lists a suggestion, or an anchorage that was retired.
-export mutation approve(_: Staff, edit db: State, seen: Seen<Entry>) {
-  db.anchorages.put(seen.value.id, Anchorage { ..as_seen(db, seen), standing: :listed })
+export mutation approve(staff: Staff, edit db: State, seen: Seen<Entry>) {
+  db.anchorages.put(seen.value.id, Anchorage { ..as_seen(db, staff, seen), standing: :listed })
 }
 
-export mutation retire(_: Staff, edit db: State, seen: Seen<Entry>) {
-  db.anchorages.put(seen.value.id, Anchorage { ..as_seen(db, seen), standing: :retired })
+export mutation retire(staff: Staff, edit db: State, seen: Seen<Entry>) {
+  db.anchorages.put(seen.value.id, Anchorage { ..as_seen(db, staff, seen), standing: :retired })
+}
+
+// The duplicate becomes another name for the kept anchorage.
+export mutation merge(staff: Staff, edit db: State, duplicate: Seen<Entry>, kept: Seen<Entry>) {
+  if duplicate.value.id == kept.value.id { fail calls.invalid("Choose another anchorage.") }
+  _ = (as_seen(db, staff, duplicate), as_seen(db, staff, kept))
+  db.merge(duplicate.value.id, db.anchorage_to_use(kept.value.id))
 }
 
 // Returns the saved anchorage, unless it has changed since the moderator saw it.
-fn as_seen(db: State, seen: Seen<Entry>) -> Anchorage {
-  saved = db.anchorage(seen.value.id)
+fn as_seen(db: State, staff: Staff, seen: Seen<Entry>) -> Anchorage {
+  saved = db.anchorage_to_change(staff, seen.value.id)
   seen.check_unchanged(Entry(seen.value.id, saved))
   saved
 }
@@ -31,7 +38,7 @@ fn as_seen(db: State, seen: Seen<Entry>) -> Anchorage {
 // Gives a new board its list. It leaves alone any name that's already there.
 export mutation add_usual_anchorages(_: Staff, edit db: State, edit tx: Tx) {
   for Details { name, island, about } in usual_anchorages {
-    if db.anchorages.find(it => it.name, state.name_key(island, name)) is none {
+    if db.id_named(island, name) is none {
       db.anchorages.insert(tx.new_id(), Anchorage { name, island, about, standing: :listed })
     }
   }

@@ -43,7 +43,7 @@ test "a rename can't take another anchorage's name" {
     was = seen_bay(mo, id).value.details
     renamed = Edit.of(was, Details { ..was, name: "CLIFTON" })
     expect mo.send(Server.moderation.change(id, renamed)) fails e
-      and e.message.contains("already has that one")
+      and e.message.contains("already on the list")
   })
 }
 

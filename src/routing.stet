@@ -1,5 +1,5 @@
 // Whose inboxes a question is in. That's worked out from the logs each time and never saved, so it
-// can't fall behind when a visit is logged, corrected or removed.
+// can't fall behind when a visit is logged, corrected or removed, or when names are merged.
 part of state
 
 // The ids of the skippers that a question is put to, including any who have answered it.
@@ -7,17 +7,19 @@ fn State.recipients(self, question_id: Str, today: Date) -> List<Text> {
   question = @questions.get(question_id) else return []
   if not question.is_open(today) { return [] }
 
-  departures = @last_departures(question.anchorage_id, skipper_id => {
-    skipper_id != question.asker_id
-      and not @passes.has((question_id, skipper_id))
-      and not @skipper(skipper_id).is_disabled
+  departures = @all_ids(question.anchorage_id).flat_map(id => {
+    @last_departures(id, skipper_id => {
+      skipper_id != question.asker_id
+        and not @passes.has((question_id, skipper_id))
+        and not @skipper(skipper_id).is_disabled
+    })
   })
 
   latest.latest_visitors(departures).map(departure => departure.skipper_id)
 }
 
-// Reads back through an anchorage's visits until it has found enough skippers who can be asked. The
-// index has all that this needs, so it opens nobody's log.
+// Reads back through the visits under one name until it has found enough skippers who can be asked.
+// The index has all that this needs, so it opens nobody's log.
 fn State.last_departures(self, anchorage_id: Str, can_ask: fn(Str) -> Bool) -> List<Departure> {
   var found = List<Departure>()
   for row in @visits.all_by(it => it.departure).under(anchorage_id).reversed() {

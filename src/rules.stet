@@ -88,6 +88,16 @@ pub State is saved_state.Stored {
     none_removed = anchorages.all_changes(before.anchorages, (_, _, now) => now is not none)
     checks.guard_rule("an anchorage is never removed", none_removed)
 
+    // This can be broken from either end, so it's tested at both.
+    is_one_step = anchorages.all_changes(before.anchorages, (id, _, now) => {
+      some(:merged(kept_id)) = now?.standing else return true
+      anchorages.get(kept_id) is some(kept)
+        and kept.standing is not :merged(_)
+        and anchorages.count_by(it => it.merged_into, id) == 0
+    })
+
+    checks.guard_rule("a merged name leads straight to an anchorage that was kept", is_one_step)
+
     has_anchorage =
       questions.all_new_values(before.questions, it => it.anchorage_id, id => anchorages.has(id))
     checks.guard_rule("a question is about a known anchorage", has_anchorage)

@@ -6,7 +6,7 @@ fn State.last_there(self, reader: Reader, anchorage_id: Str) -> Date? {
   var latest: Date? = none
   for stored in @visits.all().under(reader.owner).values() {
     visit = stored.read(reader) else continue
-    if visit.anchorage_id != anchorage_id { continue }
+    if @kept_id(visit.anchorage_id) != @kept_id(anchorage_id) { continue }
     if latest is some(day) and day >= visit.departed { continue }
     latest = visit.departed
   }

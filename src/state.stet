@@ -1,13 +1,14 @@
 // What the server saves. access.stet says who may see and do what, and rules.stet has what every
 // change must leave true.
 part access
+part merging
 part routing
 part rules
 part stamps
 
 import calls
 import time { Date }
-import server/backend { User }
+import server/backend { Staff, User }
 import server/members
 import server/private_rows { Private, Reader }
 import server/saved_state
@@ -39,20 +40,31 @@ pub type AnchorageName = Text
 pub type About = Text where it.char_count() <= 300, "Keep this to 300 characters."
 
 // An anchorage is never removed, since logs and questions refer to it. A suggestion holds the id of
-// the skipper who made it.
-pub type Standing = suggested(Text) | listed | retired
+// the skipper who made it, and a merged name holds that of the anchorage that was kept.
+pub type Standing = suggested(Text) | listed | retired | merged(Text)
 
 pub data Anchorage { name: AnchorageName, island: Island, about: About, standing: Standing }
 
 // Two anchorages with the same key have the same name, however each is spelled.
-pub fn name_key(island: Island, name: Str) -> Text { "{island.name}/{names.plain(name)}" }
+fn name_key(island: Island, name: Str) -> Text { "{island.name}/{names.plain(name)}" }
 
-pub data AnchorageIndexes { name: store.Index<Text>, suggester: store.Index<Text> }
+pub data AnchorageIndexes {
+  name: store.Index<Text>,
+  suggester: store.Index<Text>,
+  merged_name: store.Index<Text>,
+  merged_into: store.Index<Text>,
+}
 
 pub AnchorageIndexes is store.Indexes<Text, Anchorage> {
   fn add_keys(edit self, _id: Text, anchorage: Anchorage) {
-    @name.add_unique(name_key(anchorage.island, anchorage.name))
+    key = name_key(anchorage.island, anchorage.name)
     if anchorage.standing is :suggested(skipper_id) { @suggester.add(skipper_id) }
+    if anchorage.standing is :merged(kept_id) {
+      @merged_name.add(key)
+      @merged_into.add(kept_id)
+    } else {
+      @name.add_unique(key)
+    }
   }
 }
 

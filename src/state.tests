@@ -7,6 +7,7 @@ import ./visits { february }
 fn sample_state() -> State {
   var sample = State {}
   sample.anchorages.insert("chatham", bay("Chatham Bay"))
+  sample.anchorages.insert("chatam", bay("Chatam", :merged("chatham")))
   for day in [3, 10] { force_visit(edit sample, "ann", "chatham", day) }
   for id in ["rolly", "water"] { sample.questions.insert(id, question_by("bo")) }
   sample.answers.insert(("water", "old"), answer_by("ann", 3))
@@ -126,4 +127,14 @@ test "a pass is its skipper's, and lasts as long as its question" {
   expect not is_allowed(each("bo", "mo"), db => db.passes.put(("rolly", "ann"), Moment.epoch()))
   expect not is_allowed("bo", db => db.passes.remove(("rolly", "cy")))
   expect is_allowed("bo", db => db.remove_question("rolly"))
+}
+
+test "a merged name leads straight to an anchorage that was kept" {
+  expect is_allowed("mo", db => db.anchorages.put("chattam", bay("Chattam", :merged("chatham"))))
+  astray = bay("Chattam", :merged(each("chatam", "chattam", "atlantis")))
+  expect not is_allowed("mo", db => db.anchorages.put("chattam", astray))
+  expect not is_allowed("mo", db => {
+    db.anchorages.put("clifton", bay("Clifton"))
+    db.anchorages.put("chatham", bay("Chatham Bay", :merged("clifton")))
+  })
 }

@@ -76,7 +76,10 @@ fn checked_visit(anchorage_id: Str, dates: Dates, today: Date) -> Visit {
 }
 
 fn check_is_new(db: State, user: User, id: Str, visit: Visit) {
-  if db.own_log(user).any((other_id, other) => other_id != id and other == visit) {
-    fail calls.invalid("That visit is already in your log.")
+  for other_id, other in db.own_log(user) {
+    is_same_place = db.kept_id(other.anchorage_id) == db.kept_id(visit.anchorage_id)
+    if other_id != id and is_same_place and Dates(other) == Dates(visit) {
+      fail calls.invalid("That visit is already in your log.")
+    }
   }
 }

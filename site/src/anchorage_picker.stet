@@ -31,5 +31,6 @@ fn option_for(anchorage: ListedAnchorage) -> Option {
 }
 
 fn is_match(anchorage: ListedAnchorage, typed: Str) -> Bool {
-  names.plain(option_for(anchorage).label).contains(names.plain(typed))
+  known_as = anchorage.other_names + [option_for(anchorage).label]
+  known_as.any(name => names.plain(name).contains(names.plain(typed)))
 }
