@@ -1,7 +1,15 @@
 @import "stet/look";
 
 /* The build works out the page's colors from this one. `stet doc PAGE-PARTS.look` has the other settings, and the classes. */
-@palette { color: #0b6e8a }
+@palette { color: #0b6e8a; gray: warm }
+
+:root {
+  --font-heading: "Iowan Old Style", Charter, "Palatino Linotype", Palatino, Georgia, serif;
+  --radius: .6rem;
+  --paper: light-dark(#f8f4ea, #10191d);
+}
+
+body { background: var(--paper) }
 
 .sign-in { width: 100%; max-width: 24rem; margin-inline: auto }
 .signed-out { visibility: hidden }
@@ -16,3 +24,32 @@ fieldset[name=code] { display: contents }
 .beside { margin-inline-start: .6rem }
 .tools { padding: .6rem .9rem; border: 1px dashed var(--border); border-radius: var(--radius) }
 .pair { display: grid; grid-template-columns: 1fr 1fr; gap: 1rem; align-items: start }
+
+/* Questions and answers */
+.question { position: relative; display: grid; gap: .5rem }
+.question h1, .question h3 { overflow-wrap: anywhere; font-weight: 600; line-height: 1.3 }
+.question h3 { font-family: var(--font-heading); font-size: 1.2rem }
+.question:has(.covering):hover { border-color: var(--primary) }
+.covering { color: inherit; text-decoration: none }
+.covering::after { content: ""; position: absolute; inset: 0 }
+.tags { --gap: .25rem .6rem }
+.tags a { position: relative; z-index: 1; text-decoration: none }
+.tags a:hover { text-decoration: underline }
+.byline { color: var(--muted-foreground); font-size: .85rem; overflow-wrap: anywhere }
+.byline strong { color: var(--foreground); font-weight: 600 }
+.answer { display: flex; gap: .6rem 1.25rem }
+.answer > :last-child { display: grid; flex: 1; align-content: start; gap: .4rem; min-width: 0 }
+.words { white-space: pre-line; overflow-wrap: anywhere }
+.preview { margin-top: .35rem; padding-top: .9rem; border-top: 1px solid var(--border) }
+.preview .words { display: -webkit-box; overflow: hidden; -webkit-box-orient: vertical; -webkit-line-clamp: 3 }
+
+/* The board */
+.filters { display: grid; grid-template-columns: minmax(0, 1fr) auto; gap: .5rem }
+.chips { display: flex; flex-wrap: wrap; gap: .4rem }
+.chips button { flex: none; border-radius: 2rem }
+.chips [aria-pressed=true] { background: var(--primary); color: var(--primary-foreground) }
+
+@media (width < 40rem) {
+  .answer { flex-direction: column }
+  .board .chips { flex-wrap: nowrap; overflow-x: auto; padding-block: .2rem }
+}

@@ -96,9 +96,14 @@ pub fn State.question(self, id: Str) -> Question {
 
 const max_open_questions = 10
 
+// The ids of the user's open questions, with the oldest first.
+pub fn State.open_questions_of(self, user: User, today: Date) -> List<Text> {
+  asked = @questions.all_with_key(it => it.asker, user.id).to_list()
+  asked.filter(((_, question)) => question.is_open(today)).map(((id, _)) => id)
+}
+
 pub fn State.check_may_ask(self, user: User, today: Date) {
-  asked = @questions.all_with_key(it => it.asker, user.id).values()
-  if asked.count(question => question.is_open(today)) >= max_open_questions {
+  if @open_questions_of(user, today).size >= max_open_questions {
     fail calls.forbidden("You have ten questions open. Settle one before you ask another.")
   }
 }

@@ -9,7 +9,7 @@ import ./people { invited }
 test "a new board has no anchorages, and only a skipper can see that" with scenarios, test_tabs {
   play(() => {
     expect anonymous().send(Server.anchorages.list()) fails e and e.kind is :signed_out
-    tab = open_tab("/")
+    tab = open_tab("/anchorages")
     join_by_form(tab, "ann")
     expect tab.is_visible("No anchorages are listed yet.")
 

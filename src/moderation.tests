@@ -60,14 +60,14 @@ test "adding the usual anchorages repeats none" {
 
 test "a skipper suggests an anchorage, which a moderator corrects and lists" with test_tabs {
   play(() => {
-    ann = joined("ann").open_tab("/")
+    ann = joined("ann").open_tab("/anchorages")
     ann.click("Suggest an anchorage")
     ann.type("Name", "chatam")
     ann.type("Which island", "union")
     ann.click("Add to the list")
     expect ann.is_visible("Unchecked") and not ann.is_visible("List it")
 
-    mo = moderator().open_tab("/")
+    mo = moderator().open_tab("/anchorages")
     mo.click("Check chatam")
     mo.click("Edit")
     mo.type("Name", "Chatham Bay")
@@ -83,7 +83,7 @@ test "a retired anchorage is off a skipper's list, but on a moderator's" with te
     mo = moderator()
     (_, atlantis) = (add_bay(mo, "Clifton"), add_bay(mo, "Atlantis"))
     mo.open_tab("/anchorages/{atlantis}").click("Retire")
-    expect joined("ann").open_tab("/").texts(css("tbody a")) == ["Clifton"]
-    expect mo.open_tab("/").texts(css("tbody a")) == ["Atlantis", "Clifton"]
+    expect joined("ann").open_tab("/anchorages").texts(css("tbody a")) == ["Clifton"]
+    expect mo.open_tab("/anchorages").texts(css("tbody a")) == ["Atlantis", "Clifton"]
   })
 }

@@ -9,7 +9,7 @@ import ../../src/moderation
 import ./anchorage_forms { NewAnchorageDialog }
 import ./layout { Empty, Shell }
 
-view AnchoragesScreen() at "/" in Shell {
+view AnchoragesScreen() at "/anchorages" in Shell {
   live all = await Server.anchorages.list()
   live me = await Server.account.me()
   var is_adding = false

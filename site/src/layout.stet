@@ -35,8 +35,12 @@ pub view Shell(children: view()) in Layout {
     <header>
       <a class="brand" href="/"><Icon name={icons.sailboat}/>"Ask the Boat Just Back"</a>
       <nav>
-        <a href="/" aria-current={current("")}><Icon name={icons.anchor}/>"Anchorages"</a>
+        <a href="/" aria-current={current("")}><Icon name={icons.messages_square}/>"Board"</a>
         <a href="/log" aria-current={current("log")}><Icon name={icons.notebook_pen}/>"My log"</a>
+        <a href="/anchorages" aria-current={current("anchorages")}>
+          <Icon name={icons.anchor}/>
+          "Anchorages"
+        </a>
       </nav>
       <a class="row me" href="/account" aria-label="Your account">
         <Avatar name={@me.profile.name}/>

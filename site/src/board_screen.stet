@@ -1,0 +1,86 @@
+// The first screen, which has everyone's questions.
+import icons { Icon }
+import ../../share/islands { Island }
+import ../../share/topics { Topic }
+import ../../src/account
+import ../../src/board { Filter }
+import ./layout { Empty, Shell }
+import ./question_parts { QuestionCards, topic_icon }
+
+view BoardScreen(
+  edit island: Island? = none,
+  edit topic: Topic? = none,
+  edit search: Text = "",
+  edit before: Text? = none,
+) at "/" in Shell {
+  live me = await Server.account.me()
+  live page =
+    await Server.board.page(Filter { island: @island, topic: @topic, search: @search }, @before)
+
+  <title>"Ask the Boat Just Back"</title>
+  <header>
+    <hgroup>
+      <h1>"The board"</h1>
+      <p>"Each question goes to the three boats that were there last."</p>
+    </hgroup>
+    <a class="button primary" href="/ask"><Icon name={icons.send}/>"Ask about a bay"</a>
+  </header>
+  <div class="board">
+    <div class="stack">
+      <div class="filters" on.input={@before = none}>
+        <input
+          type="search"
+          aria-label="Search"
+          placeholder="Search bays, questions and answers"
+          value={edit @search}
+        />
+        <select aria-label="Island" value={edit @island}>
+          <option value="">"All islands"</option>
+          for choice in Island.all { <option value={choice.name}>{choice.label}</option> }
+        </select>
+      </div>
+      <TopicChips
+        chosen={@topic}
+        on.choose={
+          @topic = value
+          @before = none
+        }
+      />
+      if not @page.cards.is_empty() {
+        <QuestionCards cards={@page.cards} today={@me.today}/>
+      } else if @island is none and @topic is none and @search.is_blank() {
+        <Empty icon={icons.sailboat} title="Nobody has asked anything yet.">
+          <p>"Ask about your next bay, or " <a href="/log">"log your last one"</a> "."</p>
+        </Empty>
+      } else {
+        <Empty icon={icons.binoculars} title="No questions match.">
+          <a href="/">"Show them all"</a>
+        </Empty>
+      }
+      <nav class="row" aria-label="Pages">
+        if @before is not none {
+          <button on.click={@before = none}>"Newest questions"</button>
+        }
+        if @page.next is some(next) {
+          <button class="end" on.click={@before = next}>"Older questions"</button>
+        }
+      </nav>
+    </div>
+  </div>
+}
+
+// Pressing the chosen topic again clears it.
+view TopicChips(chosen: Topic?, on.choose: Topic?) {
+  <div class="chips" role="group" aria-label="Topic">
+    for topic in Topic.all {
+      <button
+        class="small"
+        aria-pressed={topic == chosen}
+        on.click={on.choose(if topic == chosen { none } else { topic })}
+      >
+        <Icon name={topic_icon(topic)}/>
+        {topic.label}
+      </button>
+    }
+  </div>
+}

@@ -1,0 +1,77 @@
+// The parts that a question is drawn from, wherever it appears.
+import icons { Icon }
+import locale
+import time { Date }
+import widgets/relative_time { RelativeTime }
+import ../../share/topics { Topic }
+import ../../src/board { Card }
+import ../../src/threads { Byline, Summary }
+import ./stamp { Stamp }
+
+pub table topic_icon(topic: Topic) -> icons.Drawing {
+  :swell     => icons.waves
+  :moorings  => icons.life_buoy
+  :holding   => icons.anchor
+  :water     => icons.droplets
+  :ashore    => icons.tree_palm
+  :clearance => icons.flag
+  :other     => icons.compass
+}
+
+pub fn signature(skipper: Byline) -> Text {
+  if skipper.boat.is_blank() { skipper.name } else { "{skipper.name}, aboard {skipper.boat}" }
+}
+
+// Where and what a question is about.
+pub view QuestionTags(question: Summary) {
+  live place = question.place
+
+  <div class="row tags">
+    <a class="eyebrow" href="/anchorages/{@place.id}">"{@place.name} · {@place.island.label}"</a>
+    <span class="badge"><Icon name={topic_icon(question.topic)}/>{question.topic.label}</span>
+    if question.progress is :settled { <span class="badge success">"Settled"</span> }
+  </div>
+}
+
+pub view AskedBy(question: Summary, today: Date) {
+  <p class="byline">
+    "{signature(question.asker)} · "
+    <RelativeTime at={question.asked_at} is_past={true}/>
+    if question.arriving is some(day) and day >= today {
+      " · "
+      <strong>"Arriving {locale.date(day, :month_and_day)}"</strong>
+    }
+  </p>
+}
+
+pub view QuestionCards(cards: List<Card>, today: Date) {
+  <div class="stack">
+    for card in cards key card.question.id { <QuestionCard card={card} today={today}/> }
+  </div>
+}
+
+view QuestionCard(card: Card, today: Date) {
+  live question = card.question
+
+  <article class="card question">
+    <QuestionTags question={@question}/>
+    <h3><a class="covering" href="/questions/{@question.id}">{@question.text}</a></h3>
+    <AskedBy question={@question} today={today}/>
+    if card.freshest is some(answer) {
+      <div class="answer preview">
+        <Stamp day={answer.last_there} today={today}/>
+        <div>
+          <p class="words">{answer.text}</p>
+          <p class="byline">
+            {signature(answer.writer)}
+            if card.answer_count > 1 { " · Freshest of {card.answer_count} answers" }
+          </p>
+        </div>
+      </div>
+    } else if @question.progress is :open {
+      <p class="status warning">"Waiting for an answer"</p>
+    } else {
+      <p class="status">"No answers"</p>
+    }
+  </article>
+}

@@ -1,0 +1,55 @@
+// Lists of questions: everyone's, one anchorage's and a skipper's own.
+import text_search
+import time { Date }
+import server/backend { Now, User }
+import ../share/days
+import ../share/islands { Island }
+import ../share/topics { Topic }
+import ./state { State }
+import ./threads { ShownAnswer, Summary }
+
+// `freshest` is the answer at the top of the thread.
+pub data Card { question: Summary, answer_count: Int, freshest: ShownAnswer? }
+
+fn card_for(db: State, user: User, id: Str, today: Date) -> Card {
+  answers = threads.answers_to(db, user, id)
+  Card {
+    question: Summary(db, id, db.question(id), today),
+    answer_count: answers.size,
+    freshest: answers.first(),
+  }
+}
+
+pub data Filter { island: Island? = none, topic: Topic? = none, search: Text = "" }
+
+// `next` is what to pass as `before` for the following page, if there is one.
+pub data CardPage { cards: List<Card>, next: Text? }
+
+const page_size = 20
+
+// The newest question comes first.
+export query page(user: User, db: State, now: Now, filter: Filter, before: Text?) -> CardPage {
+  today = days.today(now)
+  found = db.questions.all().reversed().page(before else "", page_size, (id, question) => {
+    if is_match(db, Summary(db, id, question, today), filter) { some(Text(id)) } else { none }
+  })
+
+  CardPage { cards: found.items.map(id => card_for(db, user, id, today)), next: found.next }
+}
+
+fn is_match(db: State, question: Summary, filter: Filter) -> Bool {
+  if filter.island is some(island) and island != question.place.island { return false }
+  if filter.topic is some(topic) and topic != question.topic { return false }
+  if filter.search.is_blank() { return true }
+
+  answers = db.answers.all().under(question.id).values().map(answer => Text(answer.text))
+  place = "{question.place.name} {question.place.island.label}"
+  words = text_search.fold("{place} {question.text} {answers.join(" ")}")
+  text_search.fold(filter.search).words().list().all(word => words.contains(word))
+}
+
+// The user's own open questions, with the newest first.
+export query mine(user: User, db: State, now: Now) -> List<Card> {
+  today = days.today(now)
+  db.open_questions_of(user, today).reversed().map(id => card_for(db, user, id, today))
+}
