@@ -6,7 +6,7 @@
 :root {
   --font-heading: "Iowan Old Style", Charter, "Palatino Linotype", Palatino, Georgia, serif;
   --radius: .6rem;
-  --paper: light-dark(#f8f4ea, #10191d);
+  --paper: color-mix(in srgb, var(--warning-soft) 35%, var(--sidebar));
 }
 
 body { background: var(--paper) }
@@ -53,3 +53,17 @@ fieldset[name=code] { display: contents }
   .answer { flex-direction: column }
   .board .chips { flex-wrap: nowrap; overflow-x: auto; padding-block: .2rem }
 }
+
+/* Asking, and a thread */
+.reading { --gap: 1rem; width: 100%; max-width: 46rem; margin-inline: auto }
+.reading .row { --gap: .5rem }
+.question h1 { font-size: clamp(1.35rem, 3.5vw, 1.8rem) }
+.whereabouts { display: flex; align-items: center; gap: .5rem; color: var(--muted-foreground); font-size: .9rem }
+.whereabouts svg { flex: none }
+.heading { margin-top: .5rem; padding-top: 1rem; border-top: 1px solid var(--border) }
+.reply { padding: 1.25rem; border: 1px dashed var(--input); border-radius: var(--radius) }
+textarea { min-height: 5.5rem; width: 100% }
+.chip-choice { position: relative; display: flex; align-items: center; gap: .4rem; padding: .35rem .8rem; border: 1px solid var(--input); border-radius: 2rem; cursor: pointer }
+.chip-choice input { position: absolute; inset: 0; width: 100%; height: 100%; margin: 0; opacity: 0; cursor: inherit }
+.chip-choice:has(:checked) { border-color: var(--primary); background: var(--primary); color: var(--primary-foreground) }
+.chip-choice:has(:focus-visible) { outline: 2px solid var(--ring); outline-offset: 2px }

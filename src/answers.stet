@@ -43,7 +43,13 @@ export mutation reword(
   text
 }
 
-export mutation remove(user: User, edit db: State, question_id: Text, id: Text, seen: Seen<Text>) {
+export mutation remove(
+  user: User,
+  edit db: State,
+  question_id: Text,
+  id: Text,
+  seen: Seen<AnswerText>,
+) {
   seen.check_unchanged(db.answer_to(user, question_id, id, :remove).text)
   db.answers.remove((question_id, id))
 }

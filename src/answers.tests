@@ -1,4 +1,5 @@
-import server/scenarios { TestClient }
+import test_tabs { css }
+import server/scenarios { TestClient, becomes_true, wait }
 import ./account { joined }
 import ./anchorages { add_bay, moderator }
 import ./main { play }
@@ -117,6 +118,71 @@ test "once a question has an answer, only a moderator can remove it" {
     moderator().send(Server.questions.remove(id))
     expect bo.send(Server.answers.write(id, Seen.of(february(3)), "Calm.")) fails e
       and e.message == "That question has been removed."
+  })
+}
+
+// ## Through the page
+
+test "a skipper logs their visit from a thread, then answers, rewords and removes" with test_tabs {
+  play(() => {
+    ann = joined("ann")
+    chatham = add_bay(ann, "Chatham")
+    id = ask_about(ann, chatham)
+    log_visit(ann, chatham, 20, 25)
+    answer(ann, id, "Gusty.")
+
+    tab = joined("bo").open_tab("/questions/{id}")
+    expect not tab.is_visible("Post answer") and not tab.is_visible("Reword")
+    tab.click("I've been there")
+    tab.type("Arrived", "2027-01-02")
+    tab.type("Left", "2027-01-04")
+    tab.click("Add to my log")
+    tab.type("Your answer", "Calm.")
+    tab.click("Post answer")
+    expect tab.texts(css("article .words")) == ["Gusty.", "Calm."]
+    expect tab.texts(css("article time")) == ["Feb 25, 2027", "Jan 4, 2027"]
+    expect tab.texts(css("article .age")) == ["4 days ago", "8 weeks ago"]
+    expect tab.count(css("article .faded")) == 1 and tab.is_visible("2 answers")
+
+    tab.click("Reword")
+    tab.type("New wording", "Flat calm.")
+    tab.click("Save")
+    expect tab.is_visible("Flat calm.") and tab.is_visible("bo · written Mar 1, 2027 · reworded")
+    tab.click("Remove answer")
+    tab.click("Remove")
+    expect tab.texts(css("article .words")) == ["Gusty."]
+  })
+}
+
+test "words that were typed before a later visit don't get its date unnoticed" with test_tabs {
+  play(() => {
+    (ann, bo) = (joined("ann"), joined("bo"))
+    chatham = add_bay(ann, "Chatham")
+    id = ask_about(ann, chatham)
+    log_visit(bo, chatham, 1, 3)
+    tab = bo.open_tab("/questions/{id}")
+    tab.type("Your answer", "Calm.")
+    tab.set_network(:late_request(5s))
+    tab.click("Post answer")
+    log_visit(bo, chatham, 20, 22)
+    wait(1m)
+    expect tab.has_text(css("form"), "Your log has changed")
+    expect stamps_in(ann, id).is_empty() and tab.value("Your answer") == "Calm."
+  })
+}
+
+test "an answer is posted once, whatever the network does" with test_tabs {
+  play(() => {
+    ann = joined("ann")
+    chatham = add_bay(ann, "Chatham")
+    id = ask_about(ann, chatham)
+    log_visit(ann, chatham, 1, 3)
+    tab = ann.open_tab("/questions/{id}")
+    tab.type("Your answer", "Calm.")
+    tab.set_network(each(:lost_request(1), :lost_reply(1), :repeat(5s)))
+    tab.click("Post answer")
+    wait(45s)
+    expect stamps_in(ann, id) == ["ann 3"] and tab.value("Your answer") == ""
   })
 }
 

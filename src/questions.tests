@@ -1,9 +1,10 @@
-import server/scenarios { TestClient, move_clock }
+import test_tabs { css }
+import server/scenarios { TestClient, becomes_true, move_clock }
 import ./account { joined, signed_in }
 import ./anchorages { add_bay, moderator, seen_bay }
 import ./main { play }
 import ./moderation
-import ./visits { date }
+import ./visits { date, log_visit }
 
 with scenarios
 
@@ -70,6 +71,35 @@ test "a thread offers each person just what the server allows them" {
       expect may_remove != (person.send(Server.questions.remove(id)) fails _)
       expect may_remove == (thread_of(ann, id) fails _)
     }
+  })
+}
+
+// ## Through the page
+
+test "a skipper asks, sees how many boats have the question, and settles it" with test_tabs {
+  play(() => {
+    ann = joined("ann")
+    chatham = add_bay(ann, "Chatham")
+    tab = ann.open_tab("/ask?anchorage={chatham}")
+    tab.click("Moorings")
+    tab.type("Your question", "Any buoys?")
+    tab.type("Arriving on (optional)", "2027-03-20")
+    tab.click("Send it")
+    expect tab.texts(css("h1")) == ["Any buoys?"] and tab.is_visible("Arriving Mar 20")
+    expect tab.texts(css(".tags > *")) == ["Chatham · Union Island", "Moorings"]
+    expect tab.has_text(css(".whereabouts"), "There's no boat to ask yet.")
+
+    for name in ["bo", "cy"] { log_visit(joined(name), chatham, 1, 2) }
+    expect becomes_true(15s, () => {
+      tab.is_visible("With the 2 boats that were there last, until Mar 20.")
+    })
+
+    tab.click("I have what I need")
+    tab.click("Settle")
+    expect tab.is_visible("Settled, so it has left the inboxes.")
+    tab.click("Remove question")
+    tab.click("Remove")
+    expect tab.is_visible("Nobody has asked anything yet.")
   })
 }
 

@@ -47,7 +47,7 @@ fn progress_of(question: Question, today: Date) -> Progress {
 pub data ShownAnswer {
   key id: Text,
   writer: Byline,
-  text: Text,
+  text: state.AnswerText,
   last_there: Date,
   written_at: Moment,
   is_reworded: Bool,

@@ -23,6 +23,7 @@ pub view AnchoragePicker(all: List<ListedAnchorage>, chosen_id: Text?) {
         on.search={@typed = value}
       />
     </label>
+    <small class="muted">"Not listed? " <a href="/anchorages">"Suggest it"</a> "."</small>
   </div>
 }
 

@@ -6,11 +6,13 @@ import ./layout { Layout }
 import ./account_screen
 import ./anchorage_screen
 import ./anchorages_screen
+import ./ask_screen
 import ./board_screen
 import ./log_screen
 import ./people_screen
 import ./reset_screens
 import ./sign_in { SignInForm }
+import ./thread_screen
 
 // The page's settings, which an ordinary app leaves as they are.
 const config = site.Config {}

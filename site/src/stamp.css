@@ -6,12 +6,12 @@
   padding: .4rem .25rem;
   border: 4px double currentColor;
   border-radius: .5rem;
-  color: light-dark(#96560a, #efb968);
+  color: var(--warning);
   line-height: 1.3;
   text-align: center;
   rotate: -2deg;
 }
-.stamp.fresh { color: light-dark(#0a7250, #62d6a8) }
+.stamp.fresh { color: var(--success) }
 .stamp.faded { border: 2px dashed currentColor; color: var(--muted-foreground) }
 .stamp small { color: inherit; font-size: .65rem; font-weight: 600; letter-spacing: .1em; text-transform: uppercase }
 .stamp time { font-family: var(--font-heading); font-weight: 700; white-space: nowrap }

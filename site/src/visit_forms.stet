@@ -25,10 +25,7 @@ pub view NewVisitDialog(today: Date, anchorage_id: Text? = none, on.close) {
         <Field label="Arrived" name="arrived" type="date" required/>
         <Field label="Left" name="departed" type="date" value={today} required/>
       </div>
-      <p class="muted">
-        "Still there? Put today. If the bay isn't listed, "
-        <a href="/anchorages">"suggest it"</a> "."
-      </p>
+      <p class="muted">"Still there? Put today, and correct it when you leave."</p>
       <DialogButtons accept="Add to my log" on.cancel={on.close()}/>
     </form>
   </dialog.Dialog>
