@@ -67,3 +67,8 @@ textarea { min-height: 5.5rem; width: 100% }
 .chip-choice input { position: absolute; inset: 0; width: 100%; height: 100%; margin: 0; opacity: 0; cursor: inherit }
 .chip-choice:has(:checked) { border-color: var(--primary); background: var(--primary); color: var(--primary-foreground) }
 .chip-choice:has(:focus-visible) { outline: 2px solid var(--ring); outline-offset: 2px }
+
+/* The inbox */
+.waiting h3 a { color: inherit; text-decoration: none }
+.waiting h3 a:hover { text-decoration: underline }
+.count { min-width: 1.25rem; padding-inline: .35rem; border-radius: 1rem; background: var(--destructive-fill); color: var(--destructive-foreground); font-size: .75rem; font-weight: 600; line-height: 1.25rem; text-align: center }

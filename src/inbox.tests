@@ -1,8 +1,9 @@
 import tasks
-import server/scenarios { TestClient, move_clock }
+import test_tabs { css }
+import server/scenarios { TestClient, becomes_true, move_clock }
 import ./account { joined, signed_in }
 import ./anchorages { add_bay }
-import ./answers { answer }
+import ./answers { answer, stamps_in }
 import ./main { play }
 import ./people { invited }
 import ./questions { ask_about, thread_of }
@@ -123,5 +124,39 @@ test "a question stays in an inbox through its last day" {
     expect signed_in("bo").send(Server.inbox.count()) == 1
     move_clock(24h)
     expect signed_in("bo").send(Server.inbox.count()) == 0
+  })
+}
+
+// ## Through the page
+
+test "an inbox shows each question with the user's own date, and counts them" with test_tabs {
+  play(() => {
+    scene = fleet()
+    (ann, bo) = (scene.boats["ann"], scene.boats["bo"])
+    tab = bo.open_tab("/inbox")
+    clifton = add_bay(bo, "Clifton")
+    log_visit(bo, clifton, 26, 28)
+    _ = (ask_about(ann, clifton, "Crowded?"), ask_about(bo, clifton, "Bread?"))
+    expect becomes_true(15s, () => tab.texts(css("nav .count")) == ["2"])
+    expect tab.texts(css(".waiting h3")) == ["Crowded?", "Rolly?"]
+    expect tab.texts(css(".waiting .stamp time")) == ["Feb 28, 2027", "Feb 20, 2027"]
+    expect tab.texts(css("article:not(.waiting) h3")) == ["Bread?"]
+  })
+}
+
+test "one skipper answers from their inbox, and another passes" with test_tabs {
+  play(() => {
+    scene = fleet()
+    tabs = ["bo", "cy", "ed"].map(name => scene.boats[name].open_tab("/inbox"))
+    expect tabs[2].is_visible("Nobody is waiting on you.")
+
+    tabs[0].type("Your answer", "Calm.")
+    tabs[0].click("Post answer")
+    expect tabs[0].is_visible("Nobody is waiting on you.") and tabs[0].count(css(".count")) == 0
+    expect stamps_in(scene.boats["ann"], scene.question_id) == ["bo 20"]
+
+    tabs[1].click("Pass it on")
+    expect tabs[1].is_visible("Nobody is waiting on you.")
+    expect becomes_true(15s, () => tabs[2].is_visible("Rolly?"))
   })
 }

@@ -8,6 +8,7 @@ import ./anchorage_screen
 import ./anchorages_screen
 import ./ask_screen
 import ./board_screen
+import ./inbox_screen
 import ./log_screen
 import ./people_screen
 import ./reset_screens

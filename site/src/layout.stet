@@ -5,6 +5,7 @@ import router
 import widgets/dialog
 import widgets/toasts
 import ../../src/account
+import ../../src/inbox
 import ./sign_in { SignInAgain }
 
 // Goes around every screen, including the sign-in form.
@@ -27,6 +28,7 @@ pub view Doorway(children: view()) in Layout { <main class="flow narrow">childre
 // Goes around the screens that need an account.
 pub view Shell(children: view()) in Layout {
   live me = await Server.account.me()
+  live waiting = await Server.inbox.count()
 
   // Shows what other skippers have done meanwhile.
   task live { await Server.follow_changes() }
@@ -36,6 +38,11 @@ pub view Shell(children: view()) in Layout {
       <a class="brand" href="/"><Icon name={icons.sailboat}/>"Ask the Boat Just Back"</a>
       <nav>
         <a href="/" aria-current={current("")}><Icon name={icons.messages_square}/>"Board"</a>
+        <a href="/inbox" aria-current={current("inbox")}>
+          <Icon name={icons.inbox}/>
+          "Inbox"
+          if @waiting > 0 { <span class="count">"{@waiting}"</span> }
+        </a>
         <a href="/log" aria-current={current("log")}><Icon name={icons.notebook_pen}/>"My log"</a>
         <a href="/anchorages" aria-current={current("anchorages")}>
           <Icon name={icons.anchor}/>
