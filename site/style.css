@@ -72,3 +72,8 @@ textarea { min-height: 5.5rem; width: 100% }
 .waiting h3 a { color: inherit; text-decoration: none }
 .waiting h3 a:hover { text-decoration: underline }
 .count { min-width: 1.25rem; padding-inline: .35rem; border-radius: 1rem; background: var(--destructive-fill); color: var(--destructive-foreground); font-size: .75rem; font-weight: 600; line-height: 1.25rem; text-align: center }
+
+/* An anchorage */
+.tiles { display: grid; grid-template-columns: repeat(auto-fill, minmax(min(19rem, 100%), 1fr)); gap: 1rem }
+.word { align-content: start }
+.word .words { display: -webkit-box; overflow: hidden; -webkit-box-orient: vertical; -webkit-line-clamp: 5 }

@@ -1,6 +1,7 @@
 // The list of anchorages, as every skipper sees it. moderation.stet has what only a moderator does.
 import calls
 import fields
+import time { Date }
 import unicode
 import server/backend { Tx, User }
 import ../share/islands { Island }
@@ -66,10 +67,18 @@ fn other_names(db: State, kept_id: Str, kept_name: Str) -> List<Text> {
   merged.map(((_, other)) => Text(other.name)).filter(name => name != kept_name)
 }
 
+// `my_last_day` is from the user's own log.
+pub data Overview { entry: Entry, other_names: List<Text>, my_last_day: Date? }
+
 // For a name that has been merged, this gives the anchorage that was kept.
-export query one(_user: User, db: State, id: Text) -> Entry {
+export query one(user: User, db: State, id: Text) -> Overview {
   kept_id = db.kept_id(id)
-  Entry(kept_id, db.anchorage(kept_id))
+  saved = db.anchorage(kept_id)
+  Overview {
+    entry: Entry(kept_id, saved),
+    other_names: other_names(db, kept_id, saved.name),
+    my_last_day: db.stamp_for(user, kept_id),
+  }
 }
 
 // Returns the new anchorage's id.

@@ -60,7 +60,7 @@ pub fn add_bay(skipper: TestClient, name: Str, island: Island = :union) -> Text 
 }
 
 pub fn seen_bay(skipper: TestClient, id: Str) -> Seen<Entry> {
-  Seen.of(skipper.send(Server.anchorages.one(id)))
+  Seen.of(skipper.send(Server.anchorages.one(id)).entry)
 }
 
 pub fn merge(skipper: TestClient, duplicate_id: Str, kept_id: Str) {

@@ -20,7 +20,12 @@ fn card_for(db: State, user: User, id: Str, today: Date) -> Card {
   }
 }
 
-pub data Filter { island: Island? = none, topic: Topic? = none, search: Text = "" }
+pub data Filter {
+  anchorage_id: Text? = none,
+  island: Island? = none,
+  topic: Topic? = none,
+  search: Text = "",
+}
 
 // `next` is what to pass as `before` for the following page, if there is one.
 pub data CardPage { cards: List<Card>, next: Text? }
@@ -38,6 +43,7 @@ export query page(user: User, db: State, now: Now, filter: Filter, before: Text?
 }
 
 fn is_match(db: State, question: Summary, filter: Filter) -> Bool {
+  if filter.anchorage_id is some(id) and db.kept_id(id) != question.place.id { return false }
   if filter.island is some(island) and island != question.place.island { return false }
   if filter.topic is some(topic) and topic != question.topic { return false }
   if filter.search.is_blank() { return true }
@@ -52,4 +58,22 @@ fn is_match(db: State, question: Summary, filter: Filter) -> Bool {
 export query mine(user: User, db: State, now: Now) -> List<Card> {
   today = days.today(now)
   db.open_questions_of(user, today).reversed().map(id => card_for(db, user, id, today))
+}
+
+// For each topic that has an answer at this anchorage, the question with the freshest one. Of two
+// with the same stamp, that's the one that was written later.
+export query latest_word(user: User, db: State, now: Now, anchorage_id: Text) -> List<Card> {
+  question_ids = db.all_ids(anchorage_id)
+    .flat_map(id => { db.questions.all_with_key(it => it.anchorage, id).keys() })
+
+  cards = question_ids.map(id => card_for(db, user, id, days.today(now)))
+  Topic.all.filter_map(topic => {
+    answered = cards.filter(card => card.question.topic == topic and card.answer_count > 0)
+    answered.max_by(card => freshness(card))
+  })
+}
+
+fn freshness(card: Card) -> (Int, Int) {
+  answer = card.freshest else panic("only answered questions are compared")
+  (answer.last_there.day_number(), answer.written_at.ms())
 }

@@ -1,7 +1,7 @@
 import test_tabs { css }
 import server/scenarios { TestClient }
 import ./account { joined }
-import ./anchorages { add_bay }
+import ./anchorages { add_bay, merge, moderator }
 import ./answers { answer }
 import ./main { play }
 import ./questions { ask_about }
@@ -83,5 +83,28 @@ test "a card shows the answer from the latest visit, and the filters narrow the 
     expect tab.is_visible("No questions match.")
     tab.click("Swell")
     expect tab.texts(css("article h3")) == ["Tap?"]
+  })
+}
+
+test "an anchorage shows the freshest answer on each topic, under any of its names" with test_tabs {
+  play(() => {
+    (ann, bo) = (joined("ann"), joined("bo"))
+    ids = ["Chatham", "Chatam", "Clifton"].map(name => add_bay(ann, name))
+    for (bay, day) in [(ids[1], 20), (ids[2], 28)] { log_visit(bo, bay, 1, day) }
+    log_visit(ann, ids[0], 1, 5)
+    answer(bo, ask_about(ann, ids[1], "Calm?"), "Like glass.")
+    answer(ann, ask_about(ann, ids[0], "Rolly?"), "It was awful.")
+    answer(ann, ann.send(Server.questions.ask(ids[0], :water, "Tap?", none)), "None.")
+    _ = ann.send(Server.questions.ask(ids[0], :moorings, "Buoys?", none))
+    answer(bo, ask_about(ann, ids[2], "Windy?"), "Very.")
+    merge(moderator(), ids[1], ids[0])
+
+    tab = ann.open_tab("/anchorages/{each(ids[0], ids[1])}")
+    expect tab.texts(css("h1")) == ["Chatham"]
+    expect tab.is_visible("Also called Chatam. You were last there on Feb 5, 2027.")
+    expect tab.texts(css(".word h3")) == ["Swell", "Water & fuel"]
+    expect tab.texts(css(".word .words")) == ["Like glass.", "None."]
+    expect tab.texts(css(".word time")) == ["Feb 20, 2027", "Feb 5, 2027"]
+    expect tab.texts(css("article:not(.word) h3")) == ["Buoys?", "Tap?", "Rolly?", "Calm?"]
   })
 }

@@ -105,10 +105,15 @@ pub fn Question.last_day(self) -> Date {
 
 pub fn Question.is_open(self, today: Date) -> Bool { not @is_settled and today <= @last_day() }
 
-pub data QuestionIndexes { asker: store.Index<Text>, open_until: store.Index<Date> }
+pub data QuestionIndexes {
+  anchorage: store.Index<Text>,
+  asker: store.Index<Text>,
+  open_until: store.Index<Date>,
+}
 
 pub QuestionIndexes is store.Indexes<Text, Question> {
   fn add_keys(edit self, _id: Text, question: Question) {
+    @anchorage.add(question.anchorage_id)
     @asker.add(question.asker_id)
     if not question.is_settled { @open_until.add(question.last_day()) }
   }

@@ -1,22 +1,86 @@
-// One anchorage.
+// One anchorage: the latest word on each topic, and everything that's been asked about it.
+import icons { Icon }
+import locale
+import time { Date }
 import ../../src/account
-import ../../src/anchorages
+import ../../src/anchorages { Overview }
+import ../../src/board { Card, Filter }
 import ./anchorages_screen { StatusBadge }
-import ./layout { Shell }
+import ./layout { Empty, Shell }
 import ./moderator_tools { ModeratorTools }
+import ./question_parts { Pager, QuestionCards, signature, topic_icon }
+import ./stamp { Stamp }
+import ./visit_forms { NewVisitDialog }
 
-view AnchorageScreen(id: Text) at "/anchorages/{id}" in Shell {
-  live entry = await Server.anchorages.one(id)
+view AnchorageScreen(id: Text, edit before: Text? = none) at "/anchorages/{id}" in Shell {
+  live overview = await Server.anchorages.one(id)
+  live latest_word = await Server.board.latest_word(id)
+  live page = await Server.board.page(Filter { anchorage_id: id }, @before)
   live me = await Server.account.me()
-  live details = @entry.details
 
-  <title>{@details.name}</title>
+  <title>{@overview.entry.details.name}</title>
+  <AnchorageHeader overview={@overview} today={@me.today}/>
+  if @me.is_moderator { <ModeratorTools entry={@overview.entry}/> }
+  if not @latest_word.is_empty() {
+    <h2>"The latest word"</h2>
+    <div class="tiles">
+      for card in @latest_word key card.question.id { <WordTile card={card} today={@me.today}/> }
+    </div>
+  }
+  if @page.cards.is_empty() {
+    <Empty icon={icons.binoculars} title="Nobody has asked about this one yet."/>
+  } else {
+    <h2>"Questions"</h2>
+    <QuestionCards cards={@page.cards} today={@me.today}/>
+  }
+  <Pager before={edit @before} next={@page.next}/>
+}
+
+view AnchorageHeader(overview: Overview, today: Date) {
+  live entry = overview.entry
+  var is_logging = false
+
   <header>
     <hgroup>
-      <p class="eyebrow">{@details.island.label} <StatusBadge status={@entry.status}/></p>
-      <h1>{@details.name}</h1>
-      if not @details.about.is_blank() { <p>{@details.about}</p> }
+      <p class="eyebrow">{@entry.details.island.label} <StatusBadge status={@entry.status}/></p>
+      <h1>{@entry.details.name}</h1>
+      <p>
+        {@entry.details.about}
+        if not overview.other_names.is_empty() {
+          " Also called {locale.list(overview.other_names)}."
+        }
+        if overview.my_last_day is some(day) { " You were last there on {locale.date(day)}." }
+      </p>
     </hgroup>
+    if @entry.status is not :retired {
+      <button on.click={@is_logging = true}><Icon name={icons.notebook_pen}/>"Log a visit"</button>
+      <a class="button primary" href="/ask?anchorage={@entry.id}">
+        <Icon name={icons.send}/>
+        "Ask about it"
+      </a>
+    }
   </header>
-  if @me.is_moderator { <ModeratorTools entry={@entry}/> }
+  if @is_logging {
+    <NewVisitDialog today={today} anchorage_id={@entry.id} on.close={@is_logging = false}/>
+  }
+}
+
+view WordTile(card: Card, today: Date) {
+  answer = card.freshest else return
+  question = card.question
+
+  <article class="card question word">
+    <div class="row">
+      <h3>
+        <a class="covering row" href="/questions/{question.id}">
+          <Icon name={topic_icon(question.topic)}/>
+          {question.topic.label}
+        </a>
+      </h3>
+      <div class="end"><Stamp day={answer.last_there} today={today}/></div>
+    </div>
+    <p class="byline">"“{question.text}”"</p>
+    <p class="words">{answer.text}</p>
+    <p class="byline">{signature(answer.writer)}</p>
+  </article>
 }

@@ -5,7 +5,7 @@ import ../../share/topics { Topic }
 import ../../src/account
 import ../../src/board { Filter }
 import ./layout { Empty, Shell }
-import ./question_parts { QuestionCards, topic_icon }
+import ./question_parts { Pager, QuestionCards, topic_icon }
 
 view BoardScreen(
   edit island: Island? = none,
@@ -57,14 +57,7 @@ view BoardScreen(
           <a href="/">"Show them all"</a>
         </Empty>
       }
-      <nav class="row" aria-label="Pages">
-        if @before is not none {
-          <button on.click={@before = none}>"Newest questions"</button>
-        }
-        if @page.next is some(next) {
-          <button class="end" on.click={@before = next}>"Older questions"</button>
-        }
-      </nav>
+      <Pager before={edit @before} next={@page.next}/>
     </div>
   </div>
 }

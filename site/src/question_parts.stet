@@ -75,3 +75,14 @@ view QuestionCard(card: Card, today: Date) {
     }
   </article>
 }
+
+pub view Pager(edit before: Text?, next: Text?) {
+  <div class="row">
+    if @before is not none {
+      <button on.click={@before = none}>"Newest questions"</button>
+    }
+    if next is not none {
+      <button class="end" on.click={@before = next}>"Older questions"</button>
+    }
+  </div>
+}
