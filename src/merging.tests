@@ -1,6 +1,7 @@
 import calls { Edit }
 import tasks
-import server/scenarios { TestClient }
+import test_tabs { css }
+import server/scenarios { TestClient, becomes_true }
 import ./account { joined }
 import ./anchorages { add_bay, Details, merge, moderator, seen_bay }
 import ./answers { answer, stamps_in }
@@ -87,5 +88,29 @@ test "when two moderators merge a pair in opposite ways at once, one name is kep
     })
 
     expect mo.send(Server.anchorages.list()).size == 1
+  })
+}
+
+// ## Through the page
+
+test "a moderator is shown a likely duplicate, and merges it" with scenarios, test_tabs {
+  play(() => {
+    (ann, mo) = (joined("ann"), moderator())
+    mo.send(Server.moderation.add_usual_anchorages())
+    log_visit(ann, add_bay(ann, "Saltwhistle", :mayreau), 1, 2)
+    tab = mo.open_tab("/anchorages")
+    expect tab.is_visible("Mayreau · Looks like Salt Whistle Bay")
+    tab.click("Check Saltwhistle")
+    tab.click("Merge into another")
+    expect tab.value("Anchorage") == "Salt Whistle Bay, Mayreau"
+    tab.click("Next")
+    tab.click("Merge them")
+    expect tab.texts(css("h1")) == ["Salt Whistle Bay"] and not tab.is_visible("Merge them")
+    expect log_of(ann) == ["Salt Whistle Bay 1-2"]
+
+    tab.click("Anchorages")
+    expect not tab.is_visible("Suggestions to check")
+    tab.type("Search", "saltwhistle")
+    expect becomes_true(5s, () => tab.texts(css("tbody a")) == ["Salt Whistle Bay"])
   })
 }

@@ -20,7 +20,9 @@ view AnchorageScreen(id: Text, edit before: Text? = none) at "/anchorages/{id}" 
 
   <title>{@overview.entry.details.name}</title>
   <AnchorageHeader overview={@overview} today={@me.today}/>
-  if @me.is_moderator { <ModeratorTools entry={@overview.entry}/> }
+  if @me.is_moderator {
+    <ModeratorTools key={@overview.entry.id} entry={@overview.entry}/>
+  }
   if not @latest_word.is_empty() {
     <h2>"The latest word"</h2>
     <div class="tiles">

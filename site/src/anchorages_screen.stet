@@ -8,6 +8,7 @@ import ../../src/anchorages { ListedAnchorage, Status }
 import ../../src/moderation
 import ./anchorage_forms { NewAnchorageDialog }
 import ./layout { Empty, Shell }
+import ./merge_dialog { likely_twin }
 
 view AnchoragesScreen() at "/anchorages" in Shell {
   live all = await Server.anchorages.list()
@@ -50,7 +51,7 @@ view AnchoragesScreen() at "/anchorages" in Shell {
 view AnchorageTable(anchorages: List<ListedAnchorage>) {
   live islands = Island.all.map(it => data_table.FilterOption { value: it.name, label: it.label })
   live columns = [
-    data_table.column("name", "Anchorage"),
+    data_table.column("name", "Anchorage", also_shows: ["other_names"]),
     data_table.column("island", "Island", options: @islands),
     data_table.column("about", "Where it lies", sortable: false, cell_class: "wrap"),
   ]
@@ -67,6 +68,9 @@ view AnchorageTable(anchorages: List<ListedAnchorage>) {
         "name" => {
           <a class="row-link" href="/anchorages/{anchorage.id}">{anchorage.name}</a>
           <StatusBadge status={anchorage.status}/>
+          if not anchorage.other_names.is_empty() {
+            <small class="muted beside">"or {anchorage.other_names.join(", ")}"</small>
+          }
         }
         else => "{@table.cell_text(anchorage, field)}"
       }
@@ -84,7 +88,13 @@ view Suggestions(all: List<ListedAnchorage>) {
       <ul class="list">
         for suggestion in @waiting {
           <li>
-            <div>{suggestion.name} <small>{suggestion.island.label}</small></div>
+            <div>
+              {suggestion.name}
+              <small>
+                {suggestion.island.label}
+                if likely_twin(all, suggestion.id) is some(twin) { " · Looks like {twin.name}" }
+              </small>
+            </div>
             <a
               class="button small"
               href="/anchorages/{suggestion.id}"

@@ -4,10 +4,12 @@ import icons { Icon }
 import ../../src/anchorages { Entry }
 import ../../src/moderation
 import ./anchorage_forms { EditAnchorageDialog }
+import ./merge_dialog { MergeDialog }
 
 pub view ModeratorTools(entry: Entry) {
   live decision = calls.deciding_on(entry)
   var is_editing = false
+  var is_merging = false
 
   <div class="tools row" role="group" aria-label="Moderator's tools">
     <span class="row muted"><Icon name={icons.shield_check}/>"Moderator"</span>
@@ -18,6 +20,7 @@ pub view ModeratorTools(entry: Entry) {
         </button>
       }
       <button class="small" on.click={@is_editing = true}>"Edit"</button>
+      <button class="small" on.click={@is_merging = true}>"Merge into another"</button>
       if entry.status is not :retired {
         <button class="small" on.click={await Server.moderation.retire(@decision.seen)}>
           "Retire"
@@ -27,5 +30,8 @@ pub view ModeratorTools(entry: Entry) {
   </div>
   if @is_editing {
     <EditAnchorageDialog entry={entry} on.close={@is_editing = false}/>
+  }
+  if @is_merging {
+    <MergeDialog duplicate={entry} on.close={@is_merging = false}/>
   }
 }
