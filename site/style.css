@@ -44,10 +44,17 @@ fieldset[name=code] { display: contents }
 .preview .words { display: -webkit-box; overflow: hidden; -webkit-box-orient: vertical; -webkit-line-clamp: 3 }
 
 /* The board */
+.board { display: grid; grid-template-columns: minmax(0, 1fr) 21rem; align-items: start; gap: 2rem }
+.board aside { position: sticky; top: 5rem; display: grid; gap: .5rem; text-align: center }
 .filters { display: grid; grid-template-columns: minmax(0, 1fr) auto; gap: .5rem }
 .chips { display: flex; flex-wrap: wrap; gap: .4rem }
 .chips button { flex: none; border-radius: 2rem }
 .chips [aria-pressed=true] { background: var(--primary); color: var(--primary-foreground) }
+
+@media (width < 56rem) {
+  .board { grid-template-columns: minmax(0, 1fr) }
+  .board aside { display: none }
+}
 
 @media (width < 40rem) {
   .answer { flex-direction: column }

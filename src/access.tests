@@ -21,6 +21,7 @@ test "each route keeps users apart" with scenarios {
     :shared_input("/_calls/visits/add", "anchorage_id"),
     :shared_input("/_calls/questions/ask", "anchorage_id"),
     :shared("/_calls/questions/thread"),
+    :shared("/_calls/board/open_counts"),
     :shared("/_calls/board/page"),
     :shared("/_calls/board/latest_word"),
     :shared_input("/_calls/answers/write", "question_id"),

@@ -5,6 +5,7 @@ import server/backend { Now, User }
 import ../share/days
 import ../share/islands { Island }
 import ../share/topics { Topic }
+import ./anchorages { Place }
 import ./state { State }
 import ./threads { ShownAnswer, Summary }
 
@@ -76,4 +77,11 @@ export query latest_word(user: User, db: State, now: Now, anchorage_id: Text) ->
 fn freshness(card: Card) -> (Int, Int) {
   answer = card.freshest else panic("only answered questions are compared")
   (answer.last_there.day_number(), answer.written_at.ms())
+}
+
+// The number of open questions on each island, in the order of `Island.all`.
+export query open_counts(_user: User, db: State, now: Now) -> List<Int> {
+  open_ids = db.open_question_ids(days.today(now))
+  islands = open_ids.map(id => Place(db, db.question(id).anchorage_id).island)
+  Island.all.map(island => islands.count(it => it == island))
 }

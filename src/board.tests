@@ -1,5 +1,6 @@
 import test_tabs { css }
 import server/scenarios { TestClient }
+import ../share/names
 import ./account { joined }
 import ./anchorages { add_bay, merge, moderator }
 import ./answers { answer }
@@ -106,5 +107,22 @@ test "an anchorage shows the freshest answer on each topic, under any of its nam
     expect tab.texts(css(".word .words")) == ["Like glass.", "None."]
     expect tab.texts(css(".word time")) == ["Feb 20, 2027", "Feb 5, 2027"]
     expect tab.texts(css("article:not(.word) h3")) == ["Buoys?", "Tap?", "Rolly?", "Calm?"]
+  })
+}
+
+test "the chart counts each island's open questions, and filters by it" with test_tabs {
+  play(() => {
+    ann = joined("ann")
+    (chatham, clifton) = (add_bay(ann, "Chatham"), add_bay(ann, "Clifton"))
+    saline = add_bay(ann, "Saline", :mayreau)
+    _ = (ask_about(ann, chatham), ask_about(ann, clifton), ask_about(ann, saline, "Calm?"))
+    ann.send(Server.questions.settle(ask_about(ann, saline, "Tap?")))
+    ann.send(Server.questions.settle(ask_about(ann, add_bay(ann, "Lower Bay", :bequia))))
+
+    tab = ann.open_tab("/")
+    counted = tab.texts(css(".chart button")).filter(it => it.bytes.any(byte => byte.is_digit()))
+    expect counted.map(it => names.plain(it)) == ["mayreau1", "unionisland2"]
+    tab.click(css(".chart button", showing: "Mayreau"))
+    expect tab.texts(css("article h3")) == ["Tap?", "Calm?"] and tab.value("Island") == "mayreau"
   })
 }

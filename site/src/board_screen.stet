@@ -4,6 +4,7 @@ import ../../share/islands { Island }
 import ../../share/topics { Topic }
 import ../../src/account
 import ../../src/board { Filter }
+import ./chart { Chart }
 import ./layout { Empty, Shell }
 import ./question_parts { Pager, QuestionCards, topic_icon }
 
@@ -14,6 +15,7 @@ view BoardScreen(
   edit before: Text? = none,
 ) at "/" in Shell {
   live me = await Server.account.me()
+  live open_counts = await Server.board.open_counts()
   live page =
     await Server.board.page(Filter { island: @island, topic: @topic, search: @search }, @before)
 
@@ -59,6 +61,17 @@ view BoardScreen(
       }
       <Pager before={edit @before} next={@page.next}/>
     </div>
+    <aside>
+      <Chart
+        counts={@open_counts}
+        chosen={@island}
+        on.choose={
+          @island = value
+          @before = none
+        }
+      />
+      <small class="muted">"Open questions on each island. Not for navigation."</small>
+    </aside>
   </div>
 }
 
