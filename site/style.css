@@ -1,16 +1,86 @@
 @import "stet/look";
 
-/* The build works out the page's colors from this one. `stet doc PAGE-PARTS.look` has the other settings, and the classes. */
 @palette { color: #0b6e8a; gray: warm }
 
 :root {
+  --font-size: 15px;
   --font-heading: "Iowan Old Style", Charter, "Palatino Linotype", Palatino, Georgia, serif;
   --radius: .6rem;
-  --paper: color-mix(in srgb, var(--warning-soft) 35%, var(--sidebar));
+  --paper: color-mix(in srgb, var(--warning-soft) 30%, var(--sidebar));
 }
 
-body { background: var(--paper) }
+@media (prefers-color-scheme: dark) {
+  :root { --paper: color-mix(in srgb, var(--selected) 25%, var(--sidebar)) }
+}
 
+html, body { background: var(--paper) }
+h2 { font-family: var(--font-heading); font-size: 1.25rem }
+textarea { min-height: 5.5rem; width: 100% }
+
+/* The frame */
+.me { color: inherit; text-decoration: none }
+.shell nav a { position: relative }
+.count { min-width: 1.25rem; padding-inline: .35rem; border-radius: 1rem; background: var(--destructive-fill); color: var(--destructive-foreground); font-size: .75rem; font-weight: 600; line-height: 1.25rem; text-align: center }
+
+/* Small parts */
+.eyebrow { color: var(--primary-text); font-size: .78rem; font-weight: 600; letter-spacing: .06em; text-transform: uppercase }
+.eyebrow .badge { letter-spacing: 0; text-transform: none }
+.beside { margin-inline-start: .6rem }
+.pair { display: grid; grid-template-columns: 1fr 1fr; align-items: start; gap: 1rem }
+.pair input, .picker input { width: 100%; min-width: 0 }
+.ledger { --background: var(--card); padding-block: .5rem }
+.stats { grid-template-columns: repeat(3, 1fr) }
+.chips { display: flex; flex-wrap: wrap; gap: .4rem }
+.chips button { flex: none; border: 1px solid var(--border); border-radius: 2rem; background: var(--card) }
+.chips [aria-pressed=true] { background: var(--primary); color: var(--primary-foreground) }
+
+/* Questions and answers */
+.question { position: relative; display: grid; gap: .5rem }
+.question > *, .answer > *, .answer p { margin: 0 }
+.question h1, .question h3 { font-weight: 600; line-height: 1.3; overflow-wrap: anywhere; text-wrap: pretty }
+.question h1 { font-size: clamp(1.35rem, 3.5vw, 1.8rem) }
+.question h3 { font-family: var(--font-heading); font-size: 1.2rem }
+.question h3 a { color: inherit; text-decoration: none }
+.question:has(.covering):hover { border-color: var(--primary) }
+.covering::after { content: ""; position: absolute; inset: 0 }
+.tags { --gap: .25rem .6rem }
+.tags a { position: relative; z-index: 1; text-decoration: none }
+.tags a:hover, .waiting h3 a:hover { text-decoration: underline }
+.byline { color: var(--muted-foreground); font-size: .85rem; overflow-wrap: anywhere }
+.byline strong { color: var(--foreground); font-weight: 600; white-space: nowrap }
+.answer { display: flex; gap: .75rem 1.25rem }
+.answer > :last-child { display: grid; flex: 1; align-content: start; gap: .5rem; min-width: 0 }
+.words { white-space: pre-line; overflow-wrap: anywhere }
+.preview { margin-top: .35rem; padding-top: .9rem; border-top: 1px solid var(--border) }
+.preview .words, .word .words { display: -webkit-box; overflow: hidden; -webkit-box-orient: vertical; -webkit-line-clamp: 4 }
+
+/* The board */
+.board { display: grid; grid-template-columns: minmax(0, 1fr) 21rem; align-items: start; gap: 2rem }
+.board aside { position: sticky; top: 5rem; display: grid; gap: .5rem; text-align: center }
+.filters { display: grid; grid-template-columns: minmax(0, 1fr) auto; gap: .5rem }
+
+/* Asking, and a thread */
+.reading { --gap: 1rem; width: 100%; max-width: 50rem; margin-inline: auto }
+.reading .row { --gap: .5rem }
+.chip-choice { position: relative; display: flex; align-items: center; gap: .4rem; padding: .3rem .7rem; border: 1px solid var(--input); border-radius: 2rem; cursor: pointer }
+.chip-choice input { position: absolute; inset: 0; width: 100%; height: 100%; margin: 0; opacity: 0; cursor: inherit }
+.chip-choice:has(:checked) { border-color: var(--primary); background: var(--primary); color: var(--primary-foreground) }
+.chip-choice:has(:focus-visible) { outline: 2px solid var(--ring); outline-offset: 2px }
+.whereabouts { display: flex; align-items: center; gap: .5rem; color: var(--muted-foreground); font-size: .9rem }
+.whereabouts svg { flex: none }
+.heading { margin-top: .5rem; padding-top: 1rem; border-top: 1px solid var(--border) }
+.reply { padding: 1.25rem; border: 1px dashed var(--input); border-radius: var(--radius) }
+
+/* An anchorage */
+.tools { padding: .6rem .9rem; border: 1px dashed var(--input); border-radius: var(--radius) }
+.tiles { display: grid; grid-template-columns: repeat(auto-fill, minmax(min(19rem, 100%), 1fr)); gap: 1rem }
+.word { align-content: start }
+.word > .row { justify-content: space-between }
+
+/* Signing in */
+.welcome { display: grid; grid-template-columns: minmax(0, 26rem) minmax(0, 24rem); place-content: center; align-items: center; gap: 4rem; min-height: 100dvh; padding: 2rem 1rem }
+.welcome h1 { font-size: clamp(2rem, 6vw, 2.6rem); line-height: 1.1 }
+.welcome .sign-in { max-width: none }
 .sign-in { width: 100%; max-width: 24rem; margin-inline: auto }
 .signed-out { visibility: hidden }
 .sign-in-again { width: 26rem; border: 0; background: none; box-shadow: none }
@@ -19,68 +89,17 @@ body { background: var(--paper) }
 .sign-in-again::backdrop { background: var(--background) }
 fieldset[name=code] { display: contents }
 
-.eyebrow { color: var(--primary-text); font-size: .8rem; font-weight: 600; letter-spacing: .06em; text-transform: uppercase }
-.eyebrow .badge { letter-spacing: 0; text-transform: none }
-.beside { margin-inline-start: .6rem }
-.tools { padding: .6rem .9rem; border: 1px dashed var(--border); border-radius: var(--radius) }
-.pair { display: grid; grid-template-columns: 1fr 1fr; gap: 1rem; align-items: start }
-
-/* Questions and answers */
-.question { position: relative; display: grid; gap: .5rem }
-.question h1, .question h3 { overflow-wrap: anywhere; font-weight: 600; line-height: 1.3 }
-.question h3 { font-family: var(--font-heading); font-size: 1.2rem }
-.question:has(.covering):hover { border-color: var(--primary) }
-.covering { color: inherit; text-decoration: none }
-.covering::after { content: ""; position: absolute; inset: 0 }
-.tags { --gap: .25rem .6rem }
-.tags a { position: relative; z-index: 1; text-decoration: none }
-.tags a:hover { text-decoration: underline }
-.byline { color: var(--muted-foreground); font-size: .85rem; overflow-wrap: anywhere }
-.byline strong { color: var(--foreground); font-weight: 600 }
-.answer { display: flex; gap: .6rem 1.25rem }
-.answer > :last-child { display: grid; flex: 1; align-content: start; gap: .4rem; min-width: 0 }
-.words { white-space: pre-line; overflow-wrap: anywhere }
-.preview { margin-top: .35rem; padding-top: .9rem; border-top: 1px solid var(--border) }
-.preview .words { display: -webkit-box; overflow: hidden; -webkit-box-orient: vertical; -webkit-line-clamp: 3 }
-
-/* The board */
-.board { display: grid; grid-template-columns: minmax(0, 1fr) 21rem; align-items: start; gap: 2rem }
-.board aside { position: sticky; top: 5rem; display: grid; gap: .5rem; text-align: center }
-.filters { display: grid; grid-template-columns: minmax(0, 1fr) auto; gap: .5rem }
-.chips { display: flex; flex-wrap: wrap; gap: .4rem }
-.chips button { flex: none; border-radius: 2rem }
-.chips [aria-pressed=true] { background: var(--primary); color: var(--primary-foreground) }
-
 @media (width < 56rem) {
   .board { grid-template-columns: minmax(0, 1fr) }
-  .board aside { display: none }
+  .welcome { grid-template-columns: minmax(0, 26rem) }
+  .board aside, .welcome aside { display: none }
+}
+
+@media (width < 48rem) {
+  .count { position: absolute; top: 0; left: calc(50% + .4rem) }
 }
 
 @media (width < 40rem) {
   .answer { flex-direction: column }
   .board .chips { flex-wrap: nowrap; overflow-x: auto; padding-block: .2rem }
 }
-
-/* Asking, and a thread */
-.reading { --gap: 1rem; width: 100%; max-width: 46rem; margin-inline: auto }
-.reading .row { --gap: .5rem }
-.question h1 { font-size: clamp(1.35rem, 3.5vw, 1.8rem) }
-.whereabouts { display: flex; align-items: center; gap: .5rem; color: var(--muted-foreground); font-size: .9rem }
-.whereabouts svg { flex: none }
-.heading { margin-top: .5rem; padding-top: 1rem; border-top: 1px solid var(--border) }
-.reply { padding: 1.25rem; border: 1px dashed var(--input); border-radius: var(--radius) }
-textarea { min-height: 5.5rem; width: 100% }
-.chip-choice { position: relative; display: flex; align-items: center; gap: .4rem; padding: .35rem .8rem; border: 1px solid var(--input); border-radius: 2rem; cursor: pointer }
-.chip-choice input { position: absolute; inset: 0; width: 100%; height: 100%; margin: 0; opacity: 0; cursor: inherit }
-.chip-choice:has(:checked) { border-color: var(--primary); background: var(--primary); color: var(--primary-foreground) }
-.chip-choice:has(:focus-visible) { outline: 2px solid var(--ring); outline-offset: 2px }
-
-/* The inbox */
-.waiting h3 a { color: inherit; text-decoration: none }
-.waiting h3 a:hover { text-decoration: underline }
-.count { min-width: 1.25rem; padding-inline: .35rem; border-radius: 1rem; background: var(--destructive-fill); color: var(--destructive-foreground); font-size: .75rem; font-weight: 600; line-height: 1.25rem; text-align: center }
-
-/* An anchorage */
-.tiles { display: grid; grid-template-columns: repeat(auto-fill, minmax(min(19rem, 100%), 1fr)); gap: 1rem }
-.word { align-content: start }
-.word .words { display: -webkit-box; overflow: hidden; -webkit-box-orient: vertical; -webkit-line-clamp: 5 }

@@ -105,10 +105,12 @@ test "a skipper logs a visit, after a slip, then corrects and removes it" with t
     tab.click("Add to my log")
     expect log_of(ann) == ["Salt Whistle Bay 20-22"]
 
-    tab.click("Edit Salt Whistle Bay, Feb 22, 2027")
+    tab.click("Change Salt Whistle Bay, Feb 22, 2027")
+    tab.click("Change the dates")
     tab.type("Left", "2027-02-23")
     tab.click("Save")
-    tab.click("Remove Salt Whistle Bay, Feb 23, 2027")
+    tab.click("Change Salt Whistle Bay, Feb 23, 2027")
+    tab.click("Remove from my log")
     tab.click("Remove")
     expect tab.is_visible("Your log is empty.")
   })

@@ -3,12 +3,16 @@ import widgets/combobox { Option }
 import ../../share/names
 import ../../src/anchorages { ListedAnchorage }
 
-pub view AnchoragePicker(all: List<ListedAnchorage>, chosen_id: Text?) {
+pub view AnchoragePicker(
+  all: List<ListedAnchorage>,
+  chosen_id: Text?,
+  offers_to_suggest: Bool = true,
+) {
   var typed = ""
   live usable = all.filter(it => it.status is not :retired)
   live chosen = @usable.first_where(it => it.id == chosen_id).map(it => option_for(it))
 
-  <div>
+  <div class="picker">
     <label>
       "Anchorage"
       <combobox.SearchableSelect
@@ -23,7 +27,9 @@ pub view AnchoragePicker(all: List<ListedAnchorage>, chosen_id: Text?) {
         on.search={@typed = value}
       />
     </label>
-    <small class="muted">"Not listed? " <a href="/anchorages">"Suggest it"</a> "."</small>
+    if offers_to_suggest {
+      <small class="muted">"Not listed? " <a href="/anchorages">"Suggest it"</a> "."</small>
+    }
   </div>
 }
 

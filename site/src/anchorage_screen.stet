@@ -79,7 +79,7 @@ view WordTile(card: Card, today: Date) {
           {question.topic.label}
         </a>
       </h3>
-      <div class="end"><Stamp day={answer.last_there} today={today}/></div>
+      <Stamp day={answer.last_there} today={today}/>
     </div>
     <p class="byline">"“{question.text}”"</p>
     <p class="words">{answer.text}</p>

@@ -52,7 +52,7 @@ view AnchorageTable(anchorages: List<ListedAnchorage>) {
   live islands = Island.all.map(it => data_table.FilterOption { value: it.name, label: it.label })
   live columns = [
     data_table.column("name", "Anchorage", also_shows: ["other_names"]),
-    data_table.column("island", "Island", options: @islands),
+    data_table.column("island", "Island", options: @islands, cell_class: "card-top"),
     data_table.column("about", "Where it lies", sortable: false, cell_class: "wrap"),
   ]
   var query = data_table.Query { page_size: 50 }
@@ -62,20 +62,22 @@ view AnchorageTable(anchorages: List<ListedAnchorage>) {
     <data_table.Search table={@table}/>
     <data_table.Filter table={@table} field="island"/>
   </div>
-  <data_table.Table table={@table} label="Anchorages">
-    view cell(anchorage, field) {
-      match field {
-        "name" => {
-          <a class="row-link" href="/anchorages/{anchorage.id}">{anchorage.name}</a>
-          <StatusBadge status={anchorage.status}/>
-          if not anchorage.other_names.is_empty() {
-            <small class="muted beside">"or {anchorage.other_names.join(", ")}"</small>
+  <div class="card ledger">
+    <data_table.Table table={@table} label="Anchorages">
+      view cell(anchorage, field) {
+        match field {
+          "name" => {
+            <a class="row-link" href="/anchorages/{anchorage.id}">{anchorage.name}</a>
+            <StatusBadge status={anchorage.status}/>
+            if not anchorage.other_names.is_empty() {
+              <small class="muted beside">"or {anchorage.other_names.join(", ")}"</small>
+            }
           }
+          else => "{@table.cell_text(anchorage, field)}"
         }
-        else => "{@table.cell_text(anchorage, field)}"
       }
-    }
-  </data_table.Table>
+    </data_table.Table>
+  </div>
   if @table.page_count > 1 { <data_table.Footer table={@table}/> }
 }
 
@@ -83,7 +85,7 @@ view Suggestions(all: List<ListedAnchorage>) {
   live waiting = all.filter(it => it.status is :unchecked)
 
   if not @waiting.is_empty() {
-    <section class="card stack suggestions">
+    <section class="card stack">
       <h2>"Suggestions to check"</h2>
       <ul class="list">
         for suggestion in @waiting {

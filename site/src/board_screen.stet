@@ -33,7 +33,7 @@ view BoardScreen(
         <input
           type="search"
           aria-label="Search"
-          placeholder="Search bays, questions and answers"
+          placeholder="Search the board"
           value={edit @search}
         />
         <select aria-label="Island" value={edit @island}>

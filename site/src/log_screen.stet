@@ -5,6 +5,7 @@ import locale
 import time
 import extra/data_table
 import widgets/dialog
+import widgets/menus
 import ../../src/account
 import ../../src/visits { LoggedVisit }
 import ./layout { Empty, Shell }
@@ -54,46 +55,47 @@ view LogTable(log: List<LoggedVisit>) {
     data_table.column("dates.arrived", "Arrived"),
     data_table.column("dates.departed", "Left"),
     data_table.column("nights", "Nights", numeric: true, has_data: false),
-    data_table.actions_column("Changes", width: 104),
+    data_table.actions_column("Changes"),
   ]
   live table = data_table.table(log, it => it.id, @columns)
   var editing_id: Text? = none
 
-  <data_table.Table table={@table} label="Your visits">
-    view cell(visit, field) {
-      match field {
-        "place.name" => <a href="/anchorages/{visit.place.id}">{visit.place.name}</a>
-        "place.island" => "{visit.place.island.label}"
-        "dates.arrived" => "{locale.date(visit.dates.arrived)}"
-        "dates.departed" => "{locale.date(visit.dates.departed)}"
-        "nights" => "{nights(visit)}"
-        else => <VisitButtons visit={visit} on.edit={@editing_id = visit.id}/>
+  <div class="card ledger">
+    <data_table.Table table={@table} label="Your visits">
+      view cell(visit, field) {
+        match field {
+          "place.name" => <a href="/anchorages/{visit.place.id}">{visit.place.name}</a>
+          "place.island" => "{visit.place.island.label}"
+          "dates.arrived" => "{locale.date(visit.dates.arrived)}"
+          "dates.departed" => "{locale.date(visit.dates.departed)}"
+          "nights" => "{nights(visit)}"
+          else => <VisitMenu visit={visit} on.edit={@editing_id = visit.id}/>
+        }
       }
-    }
-  </data_table.Table>
+    </data_table.Table>
+  </div>
   if @table.page_count > 1 { <data_table.Footer table={@table}/> }
   if log.first_where(it => it.id == @editing_id) is some(visit) {
     <EditVisitDialog visit={visit} on.close={@editing_id = none}/>
   }
 }
 
-view VisitButtons(visit: LoggedVisit, on.edit) {
+view VisitMenu(visit: LoggedVisit, on.edit) {
   live decision = calls.deciding_on(visit.dates)
   live name = "{visit.place.name}, {locale.date(visit.dates.departed)}"
 
-  <button class="ghost icon small" aria-label="Edit {@name}" on.click={on.edit()}>
-    <Icon name={icons.pencil}/>
-  </button>
-  <button
-    class="ghost icon small"
-    aria-label="Remove {@name}"
-    on.click={
-      detail = "Answers that you've already written keep their dates."
-      if await dialog.confirm("Remove {@name}?", detail, accept: "Remove", is_destructive: true) {
-        await Server.visits.remove(visit.id, @decision.seen)
-      }
+  action remove() {
+    skip if running
+
+    detail = "Answers that you've already written keep their dates."
+    if await dialog.confirm("Remove {@name}?", detail, accept: "Remove", is_destructive: true) {
+      await Server.visits.remove(visit.id, @decision.seen)
     }
-  >
-    <Icon name={icons.trash_2}/>
-  </button>
+  }
+
+  <menus.Menu class="ghost icon small" aria-label="Change {@name}">
+    view label() { <Icon name={icons.ellipsis}/> }
+    <menus.MenuItem on.click={on.edit()}>"Change the dates"</menus.MenuItem>
+    <menus.MenuItem on.click={remove()}>"Remove from my log"</menus.MenuItem>
+  </menus.Menu>
 }

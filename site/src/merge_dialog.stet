@@ -35,6 +35,7 @@ pub view MergeDialog(duplicate: Entry, on.close) {
         <AnchoragePicker
           all={all.filter(it => it.id != duplicate.id)}
           chosen_id={likely_twin(all, duplicate.id)?.id}
+          offers_to_suggest={false}
         />
         <DialogButtons accept="Next" on.cancel={on.close()}/>
       </form>
