@@ -160,3 +160,17 @@ test "one skipper answers from their inbox, and another passes" with test_tabs {
     expect becomes_true(15s, () => tabs[2].is_visible("Rolly?"))
   })
 }
+
+test "a skipper who is typing can finish when a fresher boat takes their place" with test_tabs {
+  play(() => {
+    scene = fleet()
+    tab = scene.boats["di"].open_tab("/inbox")
+    tab.type("Your answer", "Calm.")
+    log_visit(scene.boats["ed"], scene.chatham, 26, 27)
+    expect becomes_true(15s, () => tab.is_visible("Leave it"))
+    expect tab.value("Your answer") == "Calm."
+    tab.click("Post answer")
+    expect tab.is_visible("Nobody is waiting on you.")
+    expect stamps_in(scene.boats["ann"], scene.question_id) == ["di 10"]
+  })
+}

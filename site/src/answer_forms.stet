@@ -9,7 +9,7 @@ import ./layout { DialogButtons }
 import ./stamp { Stamp }
 
 // `children` are any other buttons.
-pub view AnswerForm(question_id: Str, stamp: Date, today: Date, children: view()) {
+pub view AnswerForm(question_id: Str, stamp: Date, today: Date, on.post, children: view()) {
   live decision = calls.deciding_on(stamp)
 
   <div class="answer">
@@ -19,6 +19,7 @@ pub view AnswerForm(question_id: Str, stamp: Date, today: Date, children: view()
         await Server.answers.write(question_id, @decision.seen, form)
         form.reset()
         toasts.show("Your answer has been posted.", kind: :success)
+        await on.post()
       }
     >
       <div>

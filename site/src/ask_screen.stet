@@ -21,6 +21,7 @@ view AskScreen(anchorage: Text? = none) at "/ask" in Shell {
     <form
       class="card"
       on.submit={
+        // allow(unchecked-edit): It only adds, and the anchorage that it starts with is a suggestion.
         id = await Server.questions.ask(form)
         form.reset()
         router.replace("/questions/{id}")

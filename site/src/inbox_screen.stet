@@ -14,18 +14,32 @@ view InboxScreen() at "/inbox" in Shell {
   live mine = await Server.board.mine()
   live me = await Server.account.me()
 
+  // A question can leave the inbox at any moment, as when a fresher boat logs its visit. One that
+  // the skipper has begun to answer stays on the screen until they're done with it.
+  var begun = Map<Text, Waiting>()
+  live lingering = @begun.values().filter(it => not @waiting.any(item => id_of(item) == id_of(it)))
+  live shown = (@waiting + @lingering).sorted_by(id_of).reversed()
+
   <title>"Inbox"</title>
   <div class="reading stack">
     <hgroup>
       <h1>"Inbox"</h1>
       <p>"Questions about bays where yours was one of the last three boats."</p>
     </hgroup>
-    if @waiting.is_empty() {
+    if @shown.is_empty() {
       <Empty icon={icons.inbox} title="Nobody is waiting on you.">
         <p>"Keep " <a href="/log">"your log"</a> " up to date, and questions will find you."</p>
       </Empty>
     }
-    for item in @waiting key item.question.id { <WaitingCard item={item} today={@me.today}/> }
+    for item in @shown key item.question.id {
+      <WaitingCard
+        item={item}
+        today={@me.today}
+        may_pass={@waiting.has(item)}
+        on.begin={@begun[id_of(item)] = item}
+        on.finish={_ = @begun.swap_remove(id_of(item))}
+      />
+    }
     if not @mine.is_empty() {
       <h2 class="heading">"Your open questions"</h2>
       <QuestionCards cards={@mine} today={@me.today}/>
@@ -33,25 +47,35 @@ view InboxScreen() at "/inbox" in Shell {
   </div>
 }
 
-view WaitingCard(item: Waiting, today: Date) {
+fn id_of(item: Waiting) -> Text { item.question.id }
+
+view WaitingCard(item: Waiting, today: Date, may_pass: Bool, on.begin, on.finish) {
   live question = item.question
 
-  <article class="card question waiting">
+  action pass() {
+    skip if running
+
+    if may_pass {
+      await Server.inbox.pass(@question.id)
+      toasts.show("It goes to the next boat, if there is one.")
+    }
+
+    await on.finish()
+  }
+
+  <article class="card question waiting" on.input={on.begin()}>
     <QuestionTags question={@question}/>
     <h3><a href="/questions/{@question.id}">{@question.text}</a></h3>
     <AskedBy question={@question} today={today}/>
     <div class="preview">
-      <AnswerForm question_id={@question.id} stamp={item.my_stamp} today={today}>
-        <button
-          type="button"
-          class="ghost"
-          on.click={
-            await Server.inbox.pass(@question.id)
-            toasts.show("It goes to the next boat, if there is one.")
-          }
-        >
-          <Icon name={icons.forward}/>
-          "Pass it on"
+      <AnswerForm
+        question_id={@question.id}
+        stamp={item.my_stamp}
+        today={today}
+        on.post={on.finish()}
+      >
+        <button type="button" class="ghost" on.click={pass()}>
+          if may_pass { <Icon name={icons.forward}/> "Pass it on" } else { "Leave it" }
         </button>
       </AnswerForm>
     </div>

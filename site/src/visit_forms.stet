@@ -14,6 +14,7 @@ pub view NewVisitDialog(today: Date, anchorage_id: Text? = none, on.close) {
   <dialog.Dialog aria-label="Log a visit" on.close={on.close()}>
     <form
       on.submit={
+        // allow(unchecked-edit): It only adds, and what it starts with is a suggestion.
         await Server.visits.add(form)
         toasts.show("That's in your log.", kind: :success)
         on.close()
