@@ -140,7 +140,7 @@ pub fn State.question_to(self, user: User, id: Str, action: QuestionAction) -> Q
 
 // The ids of the questions that are waiting for the user.
 pub fn State.inbox(self, user: User, today: Date) -> List<Text> {
-  @open_question_ids(today).filter(id => @is_waiting_for(user.id, id, today))
+  @open_question_ids(today).filter(id => @waiting_on(id, today).has(user.id))
 }
 
 // How many boats have a question, or none if it isn't the user's.
@@ -149,12 +149,14 @@ pub fn State.boats_asked(self, user: User, question_id: Str, today: Date) -> Int
   @recipients(question_id, today).size
 }
 
-pub fn State.pass(edit self, user: User, question_id: Str, now: Moment) {
-  if not @is_waiting_for(user.id, question_id, days.today(now)) {
+pub fn State.pass(edit self, user: User, edit tx: saved_state.Tx, question_id: Str) {
+  waiting_on = @waiting_on(question_id, days.today(tx.now))
+  if not waiting_on.has(user.id) {
     fail calls.not_found("That question is no longer in your inbox.")
   }
 
-  @passes.put((question_id, user.id), now)
+  @passes.put((question_id, user.id), tx.now)
+  @tell_inboxes(edit tx, question_id, already_told: waiting_on)
 }
 
 // ## Answers

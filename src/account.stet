@@ -13,9 +13,11 @@ pub type UserName = state.UserName
 pub type BoatName = state.BoatName
 
 // The part of a skipper's row that they choose themselves.
-pub data Profile { name: UserName, boat: BoatName }
+pub data Profile { name: UserName, boat: BoatName, wants_mail: Bool }
 
-fn Profile.new(skipper: Skipper) -> Profile { Profile { name: skipper.name, boat: skipper.boat } }
+fn Profile.new(skipper: Skipper) -> Profile {
+  Profile { name: skipper.name, boat: skipper.boat, wants_mail: skipper.wants_mail }
+}
 
 pub data Me { profile: Profile, is_moderator: Bool, is_admin: Bool, today: Date }
 
@@ -30,9 +32,9 @@ export query me(user: User, db: State, now: Now) -> Me {
 
 export mutation change_profile(user: User, edit db: State, change: Edit<Profile>) -> Profile {
   saved = db.skipper(user.id)
-  Profile { name, boat } = change.over(Profile(saved))
-  db.skippers.put(user.id, Skipper { ..saved, name, boat })
-  Profile { name, boat }
+  Profile { name, boat, wants_mail } = change.over(Profile(saved))
+  db.skippers.put(user.id, Skipper { ..saved, name, boat, wants_mail })
+  Profile { name, boat, wants_mail }
 }
 
 // The page calls this twice: the first call mails a code, and the second brings it. Without that, a

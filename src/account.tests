@@ -91,6 +91,6 @@ test "a skipper gives their boat's name on joining, and can change it" with scen
     tab.type("Boat", "Frigate Bird")
     tab.click("Save")
     profile = signed_in("ann").send(Server.account.me()).profile
-    expect profile == Profile { name: "Ann Ollivierre", boat: "Frigate Bird" }
+    expect profile == Profile { name: "Ann Ollivierre", boat: "Frigate Bird", wants_mail: true }
   })
 }

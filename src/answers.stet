@@ -2,6 +2,7 @@
 import calls { Edit, Seen }
 import time { Date }
 import server/backend { Tx, User }
+import ./notices
 import ./state { Answer, State }
 
 pub type AnswerText = state.AnswerText
@@ -16,7 +17,8 @@ export mutation write(
   seen_stamp: Seen<Date>,
   text: AnswerText,
 ) {
-  last_there = db.stamp_for(user, db.question(question_id).anchorage_id)
+  question = db.question(question_id)
+  last_there = db.stamp_for(user, question.anchorage_id)
     else fail calls.forbidden("Only someone with a logged visit to this anchorage can answer.")
   seen_stamp.check_unchanged(
     last_there,
@@ -24,7 +26,11 @@ export mutation write(
   )
 
   answer = Answer { writer_id: user.id, text, last_there, written_at: tx.now }
-  db.answers.insert((question_id, tx.new_id()), answer)
+  id = tx.new_id()
+  db.answers.insert((question_id, id), answer)
+  if question.asker_id != user.id {
+    notices.tell_of_answer(edit tx, question.asker_id, question_id, id)
+  }
 }
 
 export mutation reword(

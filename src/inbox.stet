@@ -22,5 +22,5 @@ export query count(user: User, db: State, now: Now) -> Int { db.inbox(user, days
 
 // Sends the question on to the next latest visitor, if there is one.
 export mutation pass(user: User, edit db: State, edit tx: Tx, question_id: Text) {
-  db.pass(user, question_id, tx.now)
+  db.pass(user, edit tx, question_id)
 }

@@ -36,7 +36,7 @@ export mutation ask(
   }
 
   id = tx.new_id()
-  db.questions.insert(id, question)
+  db.add_question(edit tx, id, question)
   id
 }
 

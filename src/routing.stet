@@ -33,8 +33,21 @@ fn State.last_departures(self, anchorage_id: Str, can_ask: fn(Str) -> Bool) -> L
   found
 }
 
-// Whether a question is in this skipper's inbox.
-fn State.is_waiting_for(self, skipper_id: Str, question_id: Str, today: Date) -> Bool {
-  @recipients(question_id, today).any(id => id == skipper_id)
-    and not @answers.all().under(question_id).values().any(it => it.writer_id == skipper_id)
+// The ids of the skippers whose inboxes a question is in.
+fn State.waiting_on(self, question_id: Str, today: Date) -> List<Text> {
+  writer_ids = @answers.all().under(question_id).values().map(answer => answer.writer_id)
+  @recipients(question_id, today).filter(id => not writer_ids.has(id))
+}
+
+pub fn State.add_question(edit self, edit tx: saved_state.Tx, id: Str, take question: Question) {
+  @questions.insert(id, question)
+  @tell_inboxes(edit tx, id, already_told: [])
+}
+
+fn State.tell_inboxes(self, edit tx: saved_state.Tx, question_id: Str, already_told: [Text]) {
+  for skipper_id in @waiting_on(question_id, days.today(tx.now)) {
+    if not already_told.has(skipper_id) {
+      notices.tell_of_question(edit tx, skipper_id, question_id)
+    }
+  }
 }

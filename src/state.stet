@@ -18,6 +18,7 @@ import ../share/islands { Island }
 import ../share/names
 import ../share/topics { Topic }
 import ./latest { Departure }
+import ./notices
 import ./roles { Role }
 
 // ## Skippers
@@ -29,7 +30,12 @@ pub type UserName = Text
 pub type BoatName = Text where it.char_count() <= 60, "Keep the boat's name to 60 characters."
 
 // `is_disabled` follows their account, so that no question waits for someone who can't sign in.
-pub data Skipper { name: UserName, boat: BoatName = "", is_disabled: Bool = false }
+pub data Skipper {
+  name: UserName,
+  boat: BoatName = "",
+  wants_mail: Bool = true,
+  is_disabled: Bool = false,
+}
 
 // ## Anchorages
 

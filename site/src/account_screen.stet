@@ -32,9 +32,13 @@ view ProfileForm(profile: Profile) {
       toasts.show("Your profile has been saved.", kind: :success)
     }
   >
-    <h2>"How others see you"</h2>
+    <h2>"Profile"</h2>
     <Field label="Name" value={edit @draft.name} required autocomplete="name"/>
     <Field label="Boat" value={edit @draft.boat} autocomplete="off"/>
+    <label>
+      <input type="checkbox" checked={edit @draft.wants_mail}/>
+      "Email me questions and answers"
+    </label>
     <footer><button class="primary">"Save"</button></footer>
   </form>
 }
