@@ -1,17 +1,18 @@
+import calls { Edit }
 import server/access_test { Customer }
+import server/request_search
 import server/scenarios { anonymous }
 import server/two_worlds
 import ./account { joined, signed_in }
-import ./anchorages { add_bay }
+import ./anchorages { add_bay, merge }
 import ./answers { answer }
 import ./main { play }
 import ./people { invited }
-import ./questions { ask_about }
-import ./visits { log_visit }
+import ./questions { ask_about, thread_of }
+import ./visits { log_visit, stay }
 
-// This fails if a user can see or change what's another's, or use what's only for staff. It finds
-// each export by itself, so keep it when you replace the example. If the app is meant to share
-// something, list that here.
+// This fails if a skipper can see or change what's another's, or use what's only for moderators. It
+// finds each export by itself. What's meant for everyone is listed here.
 test "each route keeps users apart" with scenarios {
   set_time_limit(5m)
   access_test.run(play, set_up_users, [
@@ -28,10 +29,46 @@ test "each route keeps users apart" with scenarios {
   ])
 }
 
-// The test above lets a `:shared` route send anything. This one plays a scene twice, changing only
-// a secret, and fails if any route then sends an outsider something different. Copy it for each
-// thing that your app hides, such as a private title or a bid.
-test "only staff can tell what a member's email address is" with scenarios {
+// Each seed takes a quarter of a minute, so this names a few.
+test "no request breaks a rule or makes the server panic" with scenarios {
+  set_time_limit(5m)
+  request_search.run(play, each(0, 1, 2, 3), set_up_users)
+}
+
+// The first test lets a `:shared` route send anything. Each of these plays a scene twice, changing
+// only a secret, and fails if any route then sends an outsider something different.
+
+test "not even an admin can tell that a skipper has logged a visit" with scenarios {
+  set_time_limit(5m)
+  two_worlds.run(play, worlds => {
+    (ann, bo, admin) = (joined("ann"), joined("bo"), signed_in("admin"))
+    chatham = add_bay(admin, "Chatham")
+    _ = worlds.secretly(
+      owner: ann,
+      outsiders: [bo, admin, anonymous()],
+      () => ann.post_call(Server.visits.add(chatham, stay(10, 12))),
+    )
+  })
+}
+
+test "an asker can't tell where or when a boat has been since" with scenarios {
+  set_time_limit(5m)
+  two_worlds.run(play, worlds => {
+    (ann, bo, admin) = (joined("ann"), joined("bo"), signed_in("admin"))
+    (chatham, clifton) = (add_bay(admin, "Chatham"), add_bay(admin, "Clifton"))
+    for bay in [copy chatham, copy clifton] { log_visit(ann, bay, 1, 2) }
+    answer(ann, ask_about(bo, chatham))
+    _ = ask_about(bo, clifton)
+    _ = worlds.secretly_either(
+      owner: ann,
+      outsiders: [bo, admin],
+      () => ann.post_call(Server.visits.add(chatham, stay(10, 12))),
+      () => ann.post_call(Server.visits.add(clifton, stay(20, 25))),
+    )
+  })
+}
+
+test "only a moderator can tell what a skipper's email address is" with scenarios {
   set_time_limit(5m)
   two_worlds.run(play, worlds => {
     (admin, (bo, _)) = (signed_in("admin"), invited("bo"))
@@ -62,8 +99,13 @@ fn set_up_users(name: Str) -> Customer {
   bay = add_bay(admin, "Bay {name.size}")
   log_visit(user, bay, 10, 12)
   _ = ask_about(user, bay)
-  answer(user, ask_about(user, bay))
+  question_id = ask_about(user, bay)
+  answer(user, question_id)
+  answer_id = copy thread_of(user, question_id).answers[0].id
+  _ = user.send(Server.answers.reword(question_id, answer_id, Edit.of("Calm.", "Flat calm.")))
+  merge(admin, add_bay(admin, "Cove {name.size}"), bay)
   _ = ask_about(admin, bay)
+  log_visit(leaver, bay, 1, 2)
   Customer {
     people: [user],
     staff: [copy admin, copy clerk],  // They may see every user's data.

@@ -1,3 +1,4 @@
+import tasks
 import test_tabs { css }
 import server/scenarios { TestClient, becomes_true, wait }
 import ./account { joined }
@@ -118,6 +119,38 @@ test "once a question has an answer, only a moderator can remove it" {
     moderator().send(Server.questions.remove(id))
     expect bo.send(Server.answers.write(id, Seen.of(february(3)), "Calm.")) fails e
       and e.message == "That question has been removed."
+  })
+}
+
+test "an answer is saved once, even if the server crashes or its disk fails" {
+  play(() => {
+    (ann, bo) = (joined("ann"), joined("bo"))
+    chatham = add_bay(ann, "Chatham")
+    id = ask_about(ann, chatham)
+    log_visit(bo, chatham, 1, 3)
+    same_call = bo.with_header("idempotency-key", "first-answer")
+    write = Server.answers.write(id, Seen.of(february(3)), "Calm.")
+    _ = simulate(() => same_call.post_call(write))
+    same_call.send(write)
+    expect stamps_in(ann, id) == ["bo 3"]
+  })
+}
+
+test "if a question is withdrawn as it's answered, just one of the two happens" {
+  play(() => {
+    (ann, bo) = (joined("ann"), joined("bo"))
+    chatham = add_bay(ann, "Chatham")
+    id = ask_about(ann, chatham)
+    log_visit(bo, chatham, 1, 3)
+    simulate(only: [], () => {
+      (removed, answered) = tasks.all(
+        () => ann.post_call(Server.questions.remove(id)).status() == 200,
+        () => bo.post_call(Server.answers.write(id, Seen.of(february(3)), "Calm.")).status() == 200,
+      )
+
+      expect removed != answered
+      expect removed or stamps_in(ann, id) == ["bo 3"]
+    })
   })
 }
 
