@@ -4,6 +4,12 @@ part of state
 
 // The id of the anchorage that this one was merged into, or else its own.
 pub fn State.kept_id(self, id: Str) -> Text {
+  // The stamps' claims rest on this.
+  claim match @anchorages.row(id)?.standing {
+    some(:merged(into)) => result == into
+    else => result == id
+  }
+
   if @anchorages.get(id)?.standing is some(:merged(kept_id)) { kept_id } else { id }
 }
 

@@ -3,7 +3,7 @@ import calls { Edit, Seen }
 import server/backend { Staff, Tx }
 import ./anchorages { Details, Entry }
 import ./state { Anchorage, State }
-import ./usual_anchorages { usual_anchorages }
+import ./usual_anchorages
 
 export mutation change(staff: Staff, edit db: State, id: Text, change: Edit<Details>) -> Details {
   saved = db.anchorage_to_change(staff, id)
@@ -37,7 +37,7 @@ fn as_seen(db: State, staff: Staff, seen: Seen<Entry>) -> Anchorage {
 
 // Gives a new board its list. It leaves alone any name that's already there.
 export mutation add_usual_anchorages(_: Staff, edit db: State, edit tx: Tx) {
-  for Details { name, island, about } in usual_anchorages {
+  for Details { name, island, about } in usual_anchorages.all() {
     if db.id_named(island, name) is none {
       db.anchorages.insert(tx.new_id(), Anchorage { name, island, about, standing: :listed })
     }

@@ -4,28 +4,32 @@ part of state
 
 // The ids of the skippers that a question is put to, including any who have answered it.
 fn State.recipients(self, question_id: Str, today: Date) -> List<Text> {
+  claim result.size <= 3
+  claim every id in result { @questions.row(question_id)?.asker_id != id }
+
   question = @questions.get(question_id) else return []
   if not question.is_open(today) { return [] }
 
-  departures = @all_ids(question.anchorage_id).flat_map(id => {
-    @last_departures(id, skipper_id => {
-      skipper_id != question.asker_id
-        and not @passes.has((question_id, skipper_id))
-        and not @skipper(skipper_id).is_disabled
-    })
-  })
-
+  departures = @all_ids(question.anchorage_id).flat_map(id => @last_departures(id, question_id))
   latest.latest_visitors(departures).map(departure => departure.skipper_id)
+}
+
+fn State.can_ask(self, skipper_id: Str, question_id: Str) -> Bool {
+  @questions.get(question_id)?.asker_id != skipper_id
+    and not @passes.has((question_id, skipper_id))
+    and @skippers.get(skipper_id)?.is_disabled == false
 }
 
 // Reads back through the visits under one name until it has found enough skippers who can be asked.
 // The index has all that this needs, so it opens nobody's log.
-fn State.last_departures(self, anchorage_id: Str, can_ask: fn(Str) -> Bool) -> List<Departure> {
+fn State.last_departures(self, anchorage_id: Str, question_id: Str) -> List<Departure> {
+  claim every departure in result { @can_ask(departure.skipper_id, question_id) }
+
   var found = List<Departure>()
   for row in @visits.all_by(it => it.departure).under(anchorage_id).reversed() {
     if found.size == latest.boats_per_question { break }
     ((skipper_id, _), (_, day, visit_id)) = (row.key(), row.walk_key())
-    if can_ask(skipper_id) and not found.any(it => it.skipper_id == skipper_id) {
+    if @can_ask(skipper_id, question_id) and not found.any(it => it.skipper_id == skipper_id) {
       found.push(Departure { skipper_id, day, visit_id })
     }
   }

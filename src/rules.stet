@@ -1,5 +1,6 @@
 // The rules that every change has to follow, whichever mutation, job or sign-up made it. If one is
-// broken, nothing is saved. state.tests breaks each of them on purpose.
+// broken, nothing is saved. Each `proved require` also has `stet prove` show that no mutation could
+// break that rule, and state.tests breaks each of them on purpose.
 part of state
 
 pub State is saved_state.Stored {
@@ -8,104 +9,170 @@ pub State is saved_state.Stored {
   staff_role = Role.moderator.rank()  // The lowest rank for an export that takes `Staff`.
 
   fn rules(before: State, after: State, edit tx: saved_state.Tx) {
-    // A new table won't compile until it's listed here.
-    State { skippers, anchorages, questions, answers, visits, passes } = after
+    // A new table won't compile until it's listed here. Give it a rule.
+    State { skippers, anchorages: _, questions: _, answers: _, visits: _, passes: _ } = after
     by_moderator = tx.role >= Role.moderator.rank()
-
-    only_own_profile = skippers.all_changes(before.skippers, (id, _, _) => id == tx.user_id)
-    tx.guard_rule("only a moderator can change another's profile", by_moderator or only_own_profile)
-
-    only_suggests = anchorages.all_changes(before.anchorages, (_, was, now) => {
-      was is none and now?.standing == Standing.suggested(tx.user_id)
-    })
-
-    tx.guard_rule("only a moderator keeps the anchorages", by_moderator or only_suggests)
-
-    only_own_log = visits.all_changes(before.visits, (key, _, now) => {
-      key.0 == tx.user_id and (now?.owner else tx.user_id) == tx.user_id
-    })
-
-    tx.guard_rule("only its skipper can change a log", only_own_log)
-
     reader = private_rows.read_as(tx.user_id)
-    has_happened = visits.all_changes(before.visits, (_, _, now) => {
-      stored = now else return true
-      stored.read(reader) is some(visit)
-        and visit.departed <= days.today(tx.now)
-        and anchorages.has(visit.anchorage_id)
-    })
 
-    tx.guard_rule("a visit is to a known anchorage, on days that have come", has_happened)
+    tx.guard_rule(
+      "only a moderator can change another's profile",
+      by_moderator or skippers.all_changes(before.skippers, (id, _, _) => id == tx.user_id),
+    )
 
-    only_own_questions = questions.all_changes(before.questions, (_, was, now) => match (was, now) {
-      (_, some(question)) => question.asker_id == tx.user_id
-      (some(question), none) => question.asker_id == tx.user_id or by_moderator
-      (none, none) => true
-    })
+    kept_list = tx.keeps_rule(
+      "only a moderator keeps the anchorages",
+      by_moderator or only_suggests(before, after, tx.user_id),
+    )
+    proved require kept_list
 
-    tx.guard_rule("a question is its asker's, though a moderator can remove it", only_own_questions)
+    kept_logs =
+      tx.keeps_rule("only its skipper can change a log", only_own_log(before, after, tx.user_id))
+    proved require kept_logs
 
-    only_settled = questions.all_changes(before.questions, (_, was, now) => {
-      (some(asked), some(question)) = (was, now) else return true
-      question == Question { ..asked, is_settled: true }
-    })
+    kept_visits = tx.keeps_rule(
+      "a visit is to a known anchorage, on days that have come",
+      visits_have_happened(before, after, reader, days.today(tx.now)),
+    )
+    proved require kept_visits
 
-    tx.guard_rule("a question never changes, except to be settled", only_settled)
+    kept_askers = tx.keeps_rule(
+      "a question is its asker's, though a moderator can remove it",
+      only_own_questions(before, after, tx.user_id, by_moderator),
+    )
+    proved require kept_askers
 
-    only_own_answers = answers.all_changes(before.answers, (_, was, now) => match (was, now) {
-      (_, some(answer)) => answer.writer_id == tx.user_id
-      (some(answer), none) => answer.writer_id == tx.user_id or by_moderator
-      (none, none) => true
-    })
+    kept_questions =
+      tx.keeps_rule("a question never changes, except to be settled", only_settles(before, after))
+    proved require kept_questions
 
-    tx.guard_rule("an answer is its writer's, though a moderator can remove it", only_own_answers)
+    kept_passes = tx.keeps_rule(
+      "a pass is its skipper's, and lasts as long as its question",
+      only_own_passes(before, after, tx.user_id),
+    )
+    proved require kept_passes
 
-    stamped_from_log = answers.all_changes(before.answers, (key, was, now) => {
-      (none, some(answer)) = (was, now) else return true
-      before.questions.get(key.0) is some(question)
-        and before.last_there(reader, question.anchorage_id) == answer.last_there
-    })
+    kept_writers = tx.keeps_rule(
+      "an answer is its writer's, though a moderator can remove it",
+      only_own_answers(before, after, tx.user_id, by_moderator),
+    )
+    proved require kept_writers
 
-    tx.guard_rule("a new answer is stamped with its writer's last visit", stamped_from_log)
+    kept_new_stamps = tx.keeps_rule(
+      "a new answer is stamped with its writer's last visit",
+      stamps_come_from_log(before, after, reader),
+    )
+    proved require kept_new_stamps
 
-    stamps_stay = answers.all_changes(before.answers, (_, was, now) => {
-      (some(written), some(answer)) = (was, now) else return true
-      answer.last_there == written.last_there and answer.writer_id == written.writer_id
-    })
-
-    tx.guard_rule("an answer keeps its stamp and its writer", stamps_stay)
-
-    only_own_passes = passes.all_changes(before.passes, (key, _, now) => {
-      if now is none { not questions.has(key.0) } else { key.1 == tx.user_id }
-    })
-
-    tx.guard_rule("a pass is its skipper's, and lasts as long as its question", only_own_passes)
+    kept_old_stamps =
+      tx.keeps_rule("an answer keeps its stamp and its writer", stamps_stay(before, after))
+    proved require kept_old_stamps
   }
 
   fn invariants(before: State, after: State, edit checks: saved_state.Checks) {
     State { anchorages, questions, answers, .. } = after
 
     none_removed = anchorages.all_changes(before.anchorages, (_, _, now) => now is not none)
-    checks.guard_rule("an anchorage is never removed", none_removed)
+    kept_anchorages = checks.keeps_rule("an anchorage is never removed", none_removed)
+    proved require kept_anchorages
 
-    // This can be broken from either end, so it's tested at both.
-    is_one_step = anchorages.all_changes(before.anchorages, (id, _, now) => {
-      some(:merged(kept_id)) = now?.standing else return true
-      anchorages.get(kept_id) is some(kept)
-        and kept.standing is not :merged(_)
-        and anchorages.count_by(it => it.merged_into, id) == 0
-    })
+    checks.guard_rule(
+      "a merged name leads straight to an anchorage that was kept",
+      merges_are_one_step(before, after),
+    )
 
-    checks.guard_rule("a merged name leads straight to an anchorage that was kept", is_one_step)
-
-    has_anchorage =
+    are_known =
       questions.all_new_values(before.questions, it => it.anchorage_id, id => anchorages.has(id))
-    checks.guard_rule("a question is about a known anchorage", has_anchorage)
+    kept_places = checks.keeps_rule("a question is about a known anchorage", are_known)
+    proved require kept_places
 
     none_left_behind = questions.all_changes(before.questions, (id, _, _) => {
       questions.has(id) or answers.count_under(id) == 0
     })
 
-    checks.guard_rule("a question's answers are removed with it", none_left_behind)
+    kept_threads = checks.keeps_rule("a question's answers are removed with it", none_left_behind)
+    proved require kept_threads
   }
+}
+
+// ## Anchorages
+// In each of these, `was` is none for a row that's being added, and `now` for one that's removed.
+
+fn only_suggests(before: State, after: State, user_id: Str) -> Bool {
+  after.anchorages.all_changes(before.anchorages, (_, was, now) => {
+    was is none and now?.standing == Standing.suggested(user_id)
+  })
+}
+
+// This can be broken from either end, so it's tested at both.
+fn merges_are_one_step(before: State, after: State) -> Bool {
+  after.anchorages.all_changes(before.anchorages, (id, _, now) => {
+    some(:merged(kept_id)) = now?.standing else return true
+    after.anchorages.get(kept_id) is some(kept)
+      and kept.standing is not :merged(_)
+      and after.anchorages.count_by(it => it.merged_into, id) == 0
+  })
+}
+
+// ## Logs
+
+fn only_own_log(before: State, after: State, user_id: Str) -> Bool {
+  after.visits.all_changes(before.visits, (key, _, now) => {
+    key.0 == user_id and (now is none or now?.owner == user_id)
+  })
+}
+
+fn visits_have_happened(before: State, after: State, reader: Reader, today: Date) -> Bool {
+  after.visits.all_changes(before.visits, (_, was, now) => {
+    stored = now else return true
+    visit = stored.read(reader) else return false
+    is_same_place =
+      was is some(earlier) and earlier.read(reader)?.anchorage_id == visit.anchorage_id
+    visit.departed <= today and (is_same_place or after.anchorages.has(visit.anchorage_id))
+  })
+}
+
+// ## Questions
+
+fn only_own_questions(before: State, after: State, user_id: Str, by_moderator: Bool) -> Bool {
+  after.questions.all_changes(before.questions, (_, was, now) => {
+    if now is some(question) { return question.asker_id == user_id }
+    by_moderator or was?.asker_id == user_id
+  })
+}
+
+fn only_settles(before: State, after: State) -> Bool {
+  after.questions.all_changes(before.questions, (_, was, now) => {
+    (some(asked), some(question)) = (was, now) else return true
+    question == Question { ..asked, is_settled: true }
+  })
+}
+
+fn only_own_passes(before: State, after: State, user_id: Str) -> Bool {
+  after.passes.all_changes(before.passes, (key, _, now) => {
+    if now is none { not after.questions.has(key.0) } else { key.1 == user_id }
+  })
+}
+
+// ## Answers
+
+fn only_own_answers(before: State, after: State, user_id: Str, by_moderator: Bool) -> Bool {
+  after.answers.all_changes(before.answers, (_, was, now) => {
+    if now is some(answer) { return answer.writer_id == user_id }
+    by_moderator or was?.writer_id == user_id
+  })
+}
+
+fn stamps_come_from_log(before: State, after: State, reader: Reader) -> Bool {
+  after.answers.all_changes(before.answers, (key, was, now) => {
+    (none, some(answer)) = (was, now) else return true
+    before.questions.get(key.0) is some(question)
+      and before.last_there(reader, question.anchorage_id) == answer.last_there
+  })
+}
+
+fn stamps_stay(before: State, after: State) -> Bool {
+  after.answers.all_changes(before.answers, (_, was, now) => {
+    (some(written), some(answer)) = (was, now) else return true
+    answer.last_there == written.last_there and answer.writer_id == written.writer_id
+  })
 }
