@@ -1,12 +1,12 @@
 import test_tabs { css }
-import server/scenarios { TestClient }
+import server/scenarios { TestClient, becomes_true, move_clock }
 import ../share/names
-import ./account { joined }
+import ./account { joined, signed_in }
 import ./anchorages { add_bay, merge, moderator }
 import ./answers { answer }
 import ./main { play }
 import ./questions { ask_about }
-import ./visits { log_visit }
+import ./visits { date, log_visit }
 
 with scenarios
 
@@ -32,7 +32,7 @@ fn found(skipper: TestClient, filter: Filter) -> List<Text> {
   skipper.send(Server.board.page(filter, none)).cards.map(card => card.question.text)
 }
 
-test "the second page starts where the first one ends" {
+test "the second page starts where the first one ends" with test_tabs {
   play(() => {
     ann = joined("ann")
     chatham = add_bay(ann, "Chatham")
@@ -44,6 +44,13 @@ test "the second page starts where the first one ends" {
     expect first.cards.size == 20 and first.cards[19].question.text == "3"
     second = ann.send(Server.board.page(Filter {}, first.next))
     expect second.cards.map(card => card.question.text) == ["2", "1"] and second.next is none
+
+    // A filter starts again from the newest, or it would miss the questions on the first page.
+    tab = ann.open_tab("/")
+    tab.click("Older questions")
+    expect tab.texts(css("article h3")) == ["2", "1"]
+    tab.type("Search", "22")
+    expect becomes_true(5s, () => tab.texts(css("article h3")) == ["22"])
   })
 }
 
@@ -124,5 +131,30 @@ test "the chart counts each island's open questions, and filters by it" with tes
     expect counted.map(it => names.plain(it)) == ["mayreau1", "unionisland2"]
     tab.click(css(".chart button", showing: "Mayreau"))
     expect tab.texts(css("article h3")) == ["Tap?", "Calm?"] and tab.value("Island") == "mayreau"
+  })
+}
+
+test "as the days pass, a stamp fades and a question lapses" with test_tabs {
+  play(() => {
+    ann = joined("ann")
+    chatham = add_bay(ann, "Chatham")
+    id = ann.send(Server.questions.ask(chatham, :swell, "Rolly?", date("2027-03-02")))
+    log_visit(ann, chatham, 20, 22)
+    answer(ann, id)
+
+    (days_on, age, ink, whereabouts) = each(
+      (0, "7 days ago", "fresh", "There's no boat to ask yet."),
+      (1, "8 days ago", "plain", "There's no boat to ask yet."),
+      (23, "4 weeks ago", "plain", "It left the inboxes after Mar 15."),
+      (24, "4 weeks ago", "faded", "It left the inboxes after Mar 15."),
+    )
+
+    move_clock(24h * days_on)
+    tab = signed_in("ann").open_tab("/questions/{id}")
+    expect tab.texts(css("article .stamp > *")) == ["Last there", "Feb 22, 2027", age]
+    expect tab.count(css("article .fresh")) == if ink == "fresh" { 1 } else { 0 }
+    expect tab.count(css("article .faded")) == if ink == "faded" { 1 } else { 0 }
+    expect tab.has_text(css(".whereabouts"), whereabouts)
+    expect tab.is_visible("Arriving Mar 2") == (days_on <= 1)
   })
 }

@@ -174,3 +174,16 @@ test "a skipper who is typing can finish when a fresher boat takes their place" 
     expect stamps_in(scene.boats["ann"], scene.question_id) == ["di 10"]
   })
 }
+
+test "a skipper whose screen is out of date is told that the question has gone" with test_tabs {
+  play(() => {
+    scene = fleet()
+    tab = scene.boats["bo"].open_tab("/inbox")
+    tab.type("Your answer", "Calm.")
+    scene.boats["ann"].send(Server.questions.remove(scene.question_id))
+    tab.click("Post answer")
+    expect tab.is_visible("That question has been removed.")
+    tab.click("Leave it")
+    expect tab.is_visible("Nobody is waiting on you.")
+  })
+}
