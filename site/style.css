@@ -29,6 +29,7 @@ textarea { min-height: 5.5rem; width: 100% }
 .pair { display: grid; grid-template-columns: 1fr 1fr; align-items: start; gap: 1rem }
 .pair input, .picker input { width: 100%; min-width: 0 }
 .ledger { --background: var(--card); padding-block: .5rem }
+.columns { align-items: start }
 .stats { grid-template-columns: repeat(3, 1fr) }
 .chips { display: flex; flex-wrap: wrap; gap: .4rem }
 .chips button { flex: none; border: 1px solid var(--border); border-radius: 2rem; background: var(--card) }

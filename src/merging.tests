@@ -105,6 +105,9 @@ test "a moderator is shown a likely duplicate, and merges it" with scenarios, te
     expect tab.value("Anchorage") == "Salt Whistle Bay, Mayreau"
     tab.click("Next")
     tab.click("Merge them")
+    expect log_of(ann) == ["Saltwhistle 1-2"]
+    tab.click("They're the same place")
+    tab.click("Merge them")
     expect tab.texts(css("h1")) == ["Salt Whistle Bay"] and not tab.is_visible("Merge them")
     expect log_of(ann) == ["Salt Whistle Bay 1-2"]
 

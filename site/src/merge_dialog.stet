@@ -69,6 +69,8 @@ view Confirmation(duplicate: Entry, kept: Entry, on.close) {
       "Every answer keeps its date. "
       <strong>"This can't be undone."</strong>
     </p>
+    // Without this, a double click on Next could land on the button that merges.
+    <label><input type="checkbox" required/> "They're the same place"</label>
     <DialogButtons accept="Merge them" on.cancel={on.close()}/>
   </form>
 }
