@@ -5,7 +5,7 @@ The brief is silent on these. Each says what the app does until the owner decide
 
 - **Are the three latest visitors fixed when a question is asked?** No. An open question follows the logs, so a boat that gets back an hour later receives it, and it leaves the inbox of the one that is now fourth. That skipper can still answer it from the board.
 - **Where do duplicate names come from, if a moderator keeps the list?** A skipper who can't find a bay may suggest it, and can use it at once. It's marked as unchecked until a moderator lists it, merges it or retires it.
-- **May an asker know whether anyone got their question?** They're told how many boats have it, from none to three, but not which boats or when they were there. On a board with very few skippers, that number says something about the others' logs.
+- **May an asker know whether anyone got their question?** They're told how many boats have it, from none to three, but not which boats or when they were there. A skipper can also tell from their own inbox whether they're among the latest three. On a board with very few skippers that says something about the others' logs, and a moderator who disabled a skipper and watched the number could learn that they had been to a bay.
 
 ## Rules that always hold
 
@@ -21,7 +21,7 @@ The brief is silent on these. Each says what the app does until the owner decide
 - A visit never ends before it begins, and nobody logs a day that hasn't come yet.
 
 ### Questions
-- An open question is in the inboxes of the three skippers who left its anchorage most recently, or of all its visitors if there are fewer. It's in nobody else's.
+- An open question is in the inboxes of the three skippers who left its anchorage most recently, or of all its visitors if there are fewer, until each answers or passes. It's in nobody else's.
 - A skipper counts once, however often they've been there, and nobody is sent their own question.
 - Nobody asks, answers or passes in someone else's name.
 - A question never changes once it's asked, so its answers always answer what it says.
@@ -45,14 +45,16 @@ The brief is silent on these. Each says what the app does until the owner decide
 - Of two skippers who left on the same day, the one who logged their visit later counts as the later.
 - A skipper can pass on a question, and it then goes to the next latest visitor. A disabled skipper is passed over in the same way.
 - A skipper who has answered keeps their place among the three, so answering doesn't send the question to a fourth.
-- A question is open for 14 days, or through the asker's day of arrival if that's later. The asker can settle it sooner. It then leaves the inboxes, but can still be read and answered.
+- A question is open through the 14th day after it's asked, or through the asker's day of arrival if that's later. The asker can settle it sooner. It then leaves the inboxes, but can still be read and answered.
 - A day of arrival is optional, and is from today to a year ahead.
 - A skipper can have ten questions open at once, and ten suggestions waiting.
 - An asker can withdraw a question until it has an answer. A moderator can remove it at any time, with its answers.
 - Any visitor of the bay may answer, including the asker, and may answer again after another visit.
+- A stamp is green for a week, and fades after 30 days.
 - Of two answers with the same stamp, the one written later comes first.
 - If the writer's log changes while they're writing, the answer is refused once, so that they see its new stamp first.
 - Names are compared without case, accents, spaces or punctuation, so "Saltwhistle Bay" is "Salt Whistle Bay".
 - A merged name stays as another name for the kept anchorage, and its links lead there. A merge can't be undone.
+- Nobody is shown who suggested an anchorage.
 - A retired anchorage takes no new visits or questions. Its threads and visits stay, and a moderator can list it again.
-- A skipper gets an email when a question is asked of them or passed to them, and when their own is answered, unless they turn that off.
+- A skipper gets an email when a question is asked of them or passed to them, and when their own is answered, unless they turn that off. A question that reaches them because a log changed or names were merged sends none.
