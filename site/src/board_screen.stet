@@ -53,7 +53,9 @@ view BoardScreen(
       } else if @island is none and @topic is none and @search.is_blank() {
         <Empty icon={icons.sailboat} title="Nobody has asked anything yet.">
           <p>"Ask about your next bay, or " <a href="/log">"log your last one"</a> "."</p>
-          if @me.is_moderator { <a class="button" href="/anchorages">"Set up the anchorages"</a> }
+          if @me.is_moderator {
+            <a class="button" href="/anchorages">"Set up the anchorages"</a>
+          }
         </Empty>
       } else {
         <Empty icon={icons.binoculars} title="No questions match.">
