@@ -23,6 +23,14 @@ export mutation retire(staff: Staff, edit db: State, seen: Seen<Entry>) {
 
 // The duplicate becomes another name for the kept anchorage.
 export mutation merge(staff: Staff, edit db: State, duplicate: Seen<Entry>, kept: Seen<Entry>) {
+  // The two anchorages become one, and any other two names are one place just if they were before.
+  claim if succeeds and (old db).has_direct_merges() {
+    every id: Text {
+      was = (old db).kept_id(id)
+      db.kept_id(id) == if was == duplicate.value.id { kept.value.id } else { was }
+    }
+  }
+
   if duplicate.value.id == kept.value.id { fail calls.invalid("Choose another anchorage.") }
   _ = (as_seen(db, staff, duplicate), as_seen(db, staff, kept))
   db.merge(duplicate.value.id, db.anchorage_to_use(kept.value.id))

@@ -25,6 +25,13 @@ pub State is saved_state.Stored {
     )
     proved require kept_list
 
+    kept_merges =
+      tx.keeps_rule("a merged name stays with its anchorage", merged_names_stay(before, after))
+    proved require kept_merges
+
+    kept_through_merge = tx.keeps_rule("a merge loses nothing", merges_lose_nothing(before, after))
+    proved require kept_through_merge
+
     kept_logs =
       tx.keeps_rule("only its skipper can change a log", only_own_log(before, after, tx.user_id))
     proved require kept_logs
@@ -91,6 +98,10 @@ pub State is saved_state.Stored {
 
     kept_threads = checks.keeps_rule("a question's answers are removed with it", none_left_behind)
     proved require kept_threads
+
+    proved require if before.has_direct_merges() and checks.have_passed() {
+      after.has_direct_merges()
+    }
   }
 }
 
@@ -105,12 +116,44 @@ fn only_suggests(before: State, after: State, user_id: Str) -> Bool {
 
 // This can be broken from either end, so it's tested at both.
 fn merges_are_one_step(before: State, after: State) -> Bool {
-  after.anchorages.all_changes(before.anchorages, (id, _, now) => {
-    some(:merged(kept_id)) = now?.standing else return true
-    after.anchorages.get(kept_id) is some(kept)
-      and kept.standing is not :merged(_)
-      and after.anchorages.count_by(it => it.merged_into, id) == 0
+  State { anchorages, .. } = after
+  lead_to_kept = anchorages.all_new_values(
+    before.anchorages,
+    it => it.standing,
+    standing => {
+      :merged(kept_id) = standing else return true
+      anchorages.get(kept_id) is some(kept) and kept.standing is not :merged(_)
+    },
+  )
+
+  none_lead_to_merged = anchorages.all_changes(before.anchorages, (id, _, now) => {
+    now?.standing is not some(:merged(_)) or anchorages.count_by(it => it.merged_into, id) == 0
   })
+
+  lead_to_kept and none_lead_to_merged
+}
+
+// It's never listed again or renamed, and only moves to follow its anchorage into another merge.
+fn merged_names_stay(before: State, after: State) -> Bool {
+  after.anchorages.all_changes(before.anchorages, (_, was, now) => {
+    name = was else return true
+    :merged(into) = name.standing else return true
+    followed = if after.anchorages.get(into)?.standing is some(:merged(next)) { next } else { into }
+    now == Anchorage { ..name, standing: :merged(followed) }
+  })
+}
+
+// A moderator may remove questions and answers, but not in the change that merges a name.
+fn merges_lose_nothing(before: State, after: State) -> Bool {
+  merges_nothing = after.anchorages.all_changes(before.anchorages, (_, _, now) => {
+    now?.standing is not some(:merged(_))
+  })
+
+  merges_nothing
+    or (after.visits.all_old_rows(before.visits, _ => false)
+      and after.questions.all_old_rows(before.questions, _ => false)
+      and after.answers.all_old_rows(before.answers, _ => false)
+      and after.passes.all_old_rows(before.passes, _ => false))
 }
 
 // ## Logs

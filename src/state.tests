@@ -4,11 +4,13 @@ import ./visits { february }
 
 // It's 20 February. Bo has asked two questions about Chatham Bay. Ann answered the second after
 // she left on the 3rd, and has since been back until the 10th. Cy has passed on the first.
+// Mo has logged the bay under a name that was merged into it.
 fn sample_state() -> State {
   var sample = State {}
   sample.anchorages.insert("chatham", bay("Chatham Bay"))
   sample.anchorages.insert("chatam", bay("Chatam", :merged("chatham")))
   for day in [3, 10] { force_visit(edit sample, "ann", "chatham", day) }
+  force_visit(edit sample, "mo", "chatam", 5)
   for id in ["rolly", "water"] { sample.questions.insert(id, question_by("bo")) }
   sample.answers.insert(("water", "old"), answer_by("ann", 3))
   sample.passes.insert(("rolly", "cy"), Moment.epoch())
@@ -136,5 +138,41 @@ test "a merged name leads straight to an anchorage that was kept" {
   expect not is_allowed("mo", db => {
     db.anchorages.put("clifton", bay("Clifton"))
     db.anchorages.put("chatham", bay("Chatham Bay", :merged("clifton")))
+  })
+}
+
+test "a merged name stays with its anchorage" {
+  standing = each(Standing.listed, :retired, :suggested("mo"), :merged("clifton"))
+  expect not is_allowed("mo", db => {
+    db.anchorages.put("clifton", bay("Clifton"))
+    db.anchorages.put("chatam", bay("Chatam", standing))
+  })
+}
+
+test "a merged name isn't renamed, but follows its anchorage into another merge" {
+  expect not is_allowed("mo", db => db.anchorages.put("chatam", bay("Cove", :merged("chatham"))))
+  expect is_allowed("mo", db => merge_into_clifton(edit db))
+  expect not is_allowed("mo", db => {
+    merge_into_clifton(edit db)
+    db.anchorages.put("ashton", bay("Ashton"))
+    db.anchorages.put("chatam", bay("Chatam", :merged("ashton")))
+  })
+}
+
+fn merge_into_clifton(edit db: State) {
+  db.anchorages.put("clifton", bay("Clifton"))
+  db.merge("chatham", "clifton")
+}
+
+test "a merge loses nothing" {
+  loss = each("visit", "question", "answer")
+  is_merging = each(false, true)
+  expect is_merging != is_allowed("mo", db => {
+    if is_merging { merge_into_clifton(edit db) }
+    match loss {
+      "visit" => db.visits.remove(("mo", "5"))
+      "question" => db.remove_question("rolly")
+      else => db.answers.remove(("water", "old"))
+    }
   })
 }
