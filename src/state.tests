@@ -2,6 +2,8 @@
 // would notice if a rule were weakened or removed.
 import ./visits { february }
 
+pub fn empty_state() -> State { State {} }
+
 // It's 20 February. Bo has asked two questions about Chatham Bay. Ann answered the second after
 // she left on the 3rd, and has since been back until the 10th. Cy has passed on the first.
 // Mo has logged the bay under a name that was merged into it.

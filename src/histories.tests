@@ -1,0 +1,314 @@
+// Plays generated histories through the exports and the rules, beside a plain model of NOTES.md.
+// After each step, they have to agree on whether it was allowed, and on every inbox and thread.
+import calls { Edit, Seen }
+import server/backend { Tx, User }
+import server/saved_state
+import ../share/days
+import ../share/islands { Island }
+import ./answers
+import ./inbox
+import ./questions
+import ./roles { Role }
+import ./state { Anchorage, Skipper, State }
+import ./visits { february, stay }
+
+pub type Who = Int where 0 <= it <= 5
+pub type Bay = Int where 0 <= it <= 2
+pub type Day = Int where 1 <= it <= 6
+
+// Picks one of the questions, or one of a skipper's visits, counting round from the first.
+pub type Which = Int where 0 <= it <= 3
+
+pub type Step =
+  | visit(Who, Bay, Day)
+  | change_visit(Who, Which, Day)
+  | remove_visit(Who, Which)
+  | ask(Who, Bay)
+  | answer(Who, Which)
+  | remove_answer(Who, Which)
+  | pass(Who, Which)
+  | settle(Which)
+  | merge(Bay, Bay)
+  | set_disabled(Who, Bool)
+  | wait_a_week
+
+// ## The model
+// It has no ids, indexes or merged names. A merge just rewrites its visits and questions.
+
+data ModelVisit { who: Who, bay: Bay, day: Day }
+data ModelAnswer { who: Who, stamp: Day }
+
+data ModelQuestion {
+  asker: Who,
+  bay: Bay,
+  weeks_old: Int = 0,
+  is_settled: Bool = false,
+  passers: List<Who> = [],
+  answers: List<ModelAnswer> = [],
+}
+
+// Each list has its oldest first. `homes` has the bay that each name now stands for.
+data Model {
+  visits: List<ModelVisit> = [],
+  questions: List<ModelQuestion> = [],
+  homes: List<Bay> = [0, 1, 2],
+  disabled: List<Who> = [],
+}
+
+// Returns whether the step is allowed.
+fn Model.apply(edit self, step: Step) -> Bool {
+  match step {
+    :visit(who, bay, day) => {
+      visit = ModelVisit { who, bay: @homes[bay], day }
+      if @visits.has(visit) { return false }
+      @visits.push(visit)
+    }
+    :change_visit(who, which, day) => {
+      at = @visit_at(who, which) else return false
+      visit = ModelVisit { ..@visits[at], day }
+      if (@visits[..at] + @visits[at + 1..]).has(visit) { return false }
+      @visits[at] = visit
+    }
+    :remove_visit(who, which) => _ = @visits.remove(@visit_at(who, which) else return false)
+    :ask(who, bay) => {
+      if @questions.count(it => it.asker == who and it.is_open()) == 10 { return false }
+      @questions.push(ModelQuestion { asker: who, bay: @homes[bay] })
+    }
+    :answer(who, which) => {
+      at = which % @questions.size
+      stamp = @last_there(who, @questions[at].bay) else return false
+      @questions[at].answers.push(ModelAnswer { who, stamp })
+    }
+    :remove_answer(who, which) => {
+      edit question = @questions[which % @questions.size]
+      _ = question.answers.remove(
+        question.answers.find_where(it => it.who == who) else return false
+      )
+    }
+    :pass(who, which) => {
+      at = which % @questions.size
+      if not @is_in_inbox(@questions[at], who) { return false }
+      @questions[at].passers.push(who)
+    }
+    :settle(which) => @questions[which % @questions.size].is_settled = true
+    :merge(duplicate, kept) => {
+      (gone, home) = (copy @homes[duplicate], copy @homes[kept])
+      if gone == home { return false }
+      @homes = @homes.map(bay => if bay == gone { home } else { bay })
+      for edit visit in @visits {
+        if visit.bay == gone { visit.bay = home }
+      }
+
+      for edit question in @questions {
+        if question.bay == gone { question.bay = home }
+      }
+    }
+    :set_disabled(who, is_disabled) => {
+      @disabled.retain(other => other != who)
+      if is_disabled { @disabled.push(who) }
+    }
+    :wait_a_week => for edit question in @questions { question.weeks_old += 1 }
+  }
+
+  true
+}
+
+fn ModelQuestion.is_open(self) -> Bool { not @is_settled and @weeks_old <= 2 }
+
+fn Model.visit_at(self, who: Who, which: Which) -> Int? {
+  var own = List<Int>()
+  for at, visit in @visits {
+    if visit.who == who { own.push(at) }
+  }
+
+  if own.is_empty() { none } else { own[which % own.size] }
+}
+
+fn Model.last_there(self, who: Who, bay: Bay) -> Day? {
+  @visits.filter(it => it.who == who and it.bay == bay).map(it => it.day).max()
+}
+
+fn Model.boats_asked(self, question: ModelQuestion) -> List<Who> {
+  if not question.is_open() { return [] }
+  left_out = @disabled + question.passers + [question.asker]
+  var asked = List<Who>()
+  for day in reverse 1..=6 {
+    for visit in reverse @visits {
+      is_new = not left_out.has(visit.who) and not asked.has(visit.who)
+      if visit.day == day and visit.bay == question.bay and is_new { asked.push(visit.who) }
+    }
+  }
+
+  asked.truncate(3)
+  asked
+}
+
+fn Model.is_in_inbox(self, question: ModelQuestion, who: Who) -> Bool {
+  @boats_asked(question).has(who) and not question.answers.any(it => it.who == who)
+}
+
+// Each answer's writer, and the day of the month on its stamp.
+fn ModelQuestion.thread(self) -> List<Text> {
+  var shown = List<Text>()
+  for day in reverse 1..=6 {
+    for answer in reverse @answers {
+      if answer.stamp == day { shown.push("{answer.who} {day}") }
+    }
+  }
+
+  shown
+}
+
+// ## The app
+// A skipper's id and name are their number, and so is a bay's id.
+
+pub data App { db: State, now: backend.Now }
+
+pub fn App.new() -> App {
+  var db = state.empty_state()
+  for who in 0..=5 { db.skippers.insert("{who}", Skipper { name: "{who}" }) }
+  for bay in 0..=2 {
+    anchorage = Anchorage { name: "Bay", island: Island.all[bay], about: "", standing: :listed }
+    db.anchorages.insert("{bay}", anchorage)
+  }
+
+  App { db, now: february(7).start_of_day() + 12h }
+}
+
+pub fn user(who: Who) -> User { backend.fake_user("{who}") }
+
+pub fn App.question_ids(self) -> List<Text> { @db.questions.all().keys() }
+
+// Returns whether the step was allowed. It fails the test if a rule is broken.
+pub fn App.apply(edit self, step: Step) -> Bool {
+  @now += if step is :wait_a_week { 24h * 7 } else { 1s }
+  var after = copy @db, tx = @tx_for(step)
+  is_done = @make_change(edit after, edit tx, step) catch calls.CallError(_) { false }
+  if not is_done { return false }
+
+  saved_state.run_rules(@db, after, edit tx)
+  expect tx.broken_rule is none
+  @db = after
+  true
+}
+
+fn App.tx_for(self, step: Step) -> Tx {
+  match step {
+    :visit(who, _, _)
+      | :change_visit(who, _, _)
+      | :remove_visit(who, _)
+      | :ask(who, _)
+      | :answer(who, _)
+      | :remove_answer(who, _)
+      | :pass(who, _) => saved_state.fake_tx("{who}", @now)
+    :settle(which) => saved_state.fake_tx(@question(which).1.asker_id, @now)
+    :merge(_, _) | :set_disabled(_, _) | :wait_a_week =>
+      saved_state.fake_tx("mo", @now, Role.moderator.rank())
+  }
+}
+
+fn App.question(self, which: Which) -> (Text, state.Question) {
+  copy @db.questions.all().to_list()[which % @db.questions.size()]
+}
+
+fn App.visit(self, who: Who, which: Which) -> visits.LoggedVisit? {
+  log = visits.mine(user(who), @db).sorted_by(it => it.id[..])
+  if log.is_empty() { none } else { copy log[which % log.size] }
+}
+
+// A test can't make a `Staff`, so a moderator's steps go straight to the State. Scenes test their
+// exports. This returns false if there was nothing to act on.
+fn App.make_change(self, edit db: State, edit tx: Tx, step: Step) -> Bool {
+  me = backend.fake_user(tx.user_id)
+  match step {
+    :visit(_, bay, day) => visits.add(me, edit db, edit tx, "{bay}", stay(1, day))
+    :change_visit(who, which, day) => {
+      visit = @visit(who, which) else return false
+      _ = visits.change(me, edit db, edit tx, visit.id, Edit.of(visit.dates, stay(1, day)))
+    }
+    :remove_visit(who, which) => {
+      visit = @visit(who, which) else return false
+      visits.remove(me, edit db, visit.id, Seen.of(visit.dates))
+    }
+    :ask(_, bay) => _ = questions.ask(me, edit db, edit tx, "{bay}", :swell, "Rolly?", none)
+    :answer(_, which) => {
+      id = @question(which).0
+      stamp = questions.thread(me, db, @now, id).my_stamp else days.today(@now)
+      answers.write(me, edit db, edit tx, id, Seen.of(stamp), "Calm.")
+    }
+    :remove_answer(_, which) => {
+      id = @question(which).0
+      own = questions.thread(me, db, @now, id).answers.filter(it => it.may_remove)
+      oldest = own.min_by(it => it.written_at) else return false
+      answers.remove(me, edit db, id, oldest.id, Seen.of(oldest.text))
+    }
+    :pass(_, which) => inbox.pass(me, edit db, edit tx, @question(which).0)
+    :settle(which) => questions.settle(me, edit db, @question(which).0)
+    :merge(duplicate, kept) => {
+      (duplicate_id, kept_id) = (db.kept_id("{duplicate}"), db.kept_id("{kept}"))
+      if duplicate_id == kept_id { return false }
+      db.merge(duplicate_id, kept_id)
+    }
+    :set_disabled(who, is_disabled) =>
+      db.skippers.put("{who}", Skipper { name: "{who}", is_disabled })
+    :wait_a_week => {}
+  }
+
+  true
+}
+
+// ## Comparing them
+
+// Most questions then have more than three visitors to choose from, under several names.
+pub fn opening(days_left: [Day; 9]) -> List<Step> {
+  places: [(Who, Bay)] = [(1, 0), (2, 0), (3, 0), (4, 0), (5, 0), (0, 1), (1, 1), (2, 1), (5, 2)]
+  List.filled_by(9, i => Step.visit(places[i].0, places[i].1, days_left[i]))
+    + [Step.ask(0, 0), :ask(3, 1)]
+}
+
+fn expect_the_same_screens(app: App, model: Model) {
+  ids = app.question_ids()
+  expect ids.size == model.questions.size
+  for who in 0..=5 {
+    var waiting = List<(Text, Int)>()
+    for at, question in reverse model.questions {
+      (thread, stamp) =
+        (questions.thread(user(who), app.db, app.now, ids[at]), model.last_there(who, question.bay))
+      count = model.boats_asked(question).size
+      expect thread.boats_asked == if who == question.asker { some(count) } else { none }
+      expect thread.my_stamp == stamp.map(day => february(day))
+      expect thread.answers.map(it => "{it.writer.name} {it.last_there.day}") == question.thread()
+      if model.is_in_inbox(question, who) { waiting.push((ids[at], stamp else 0)) }
+    }
+
+    listed = inbox.list(user(who), app.db, app.now)
+    expect listed.map(it => (it.question.id, Int(it.my_stamp.day))) == waiting
+    expect inbox.count(user(who), app.db, app.now) == waiting.size
+  }
+}
+
+fn play_both(steps: [Step]) {
+  var app = App(), model = Model {}
+  for step in steps {
+    expect app.apply(step) == model.apply(step)
+    expect_the_same_screens(app, model)
+  }
+}
+
+type Steps = List<Step> where it.size <= 40
+
+test "every inbox and thread matches the model" (days_left: [Day; 9], steps: Steps) {
+  set_time_limit(2m)
+  play_both(opening(days_left) + steps)
+}
+
+// Generated histories are too short for one boat's visits to bury the others'.
+test "a boat that's always there doesn't keep a question from the others" {
+  later_days: [Day] = [2, 3, 4, 5, 6]
+  regular = later_days.flat_map(day => {
+    [Step.visit(1, 0, day), :visit(1, 1, day), :visit(1, 2, day), :visit(0, 0, day)]
+  })
+
+  others = [Step.visit(2, 0, 1), :visit(3, 0, 1), :visit(4, 1, 1), :ask(0, 0)]
+  play_both(others + regular + [Step.merge(1, 0), :merge(0, 2), :pass(1, 0), :pass(4, 0)])
+}
