@@ -64,8 +64,6 @@ pub fn State.merge(edit self, duplicate_id: Str, kept_id: Str) {
   spec start = self
   ids = @all_ids(duplicate_id)
   for done, id in ids {
-    invariant identical(self, State { ..start, anchorages: @anchorages })
-    invariant @anchorages.has_same_origin(start.anchorages)
     invariant every other: Text {
       @anchorages.row(other)
         == if ids[..done].has(other) {

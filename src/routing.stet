@@ -2,16 +2,36 @@
 // can't fall behind when a visit is logged, corrected or removed, or when names are merged.
 part of state
 
-// The ids of the skippers that a question is put to, including any who have answered it.
-fn State.recipients(self, question_id: Str, today: Date) -> List<Text> {
-  claim result.size <= 3
-  claim every id in result { @questions.row(question_id)?.asker_id != id }
+// The last visits of the skippers that a question is put to, including any who have answered it.
+fn State.recipients(self, question_id: Str, today: Date) -> List<VisitKey> {
+  claim if not @is_open(question_id, today) { result.is_empty() }
+  claim are_three_boats_at_most(result)
+  claim every key in result { @questions.row(question_id)?.asker_id != key.0 }
+  claim if @is_open(question_id, today) and @has_direct_merges() {
+    (every key in result { @counts_for(key, question_id) }) and every key: VisitKey {
+      if @counts_for(key, question_id) { @is_fairly_treated(key, result) }
+    }
+  }
 
   question = @questions.get(question_id) else return []
   if not question.is_open(today) { return [] }
+  @latest_visitors(@all_ids(question.anchorage_id), question_id)
+}
 
-  departures = @all_ids(question.anchorage_id).flat_map(id => @last_departures(id, question_id))
-  latest.latest_visitors(departures).map(departure => departure.skipper_id)
+spec fn State.is_open(self, question_id: Str, today: Date) -> Bool {
+  @questions.row(question_id) is some(question) and question.is_open(today)
+}
+
+// Whether this is a saved visit to the question's anchorage, under any of its names, by someone who
+// didn't ask it, hasn't passed on it and isn't disabled.
+spec fn State.counts_for(self, key: VisitKey, question_id: Str) -> Bool {
+  @saved_visit(key) is some(visit)
+    and @questions.row(question_id) is some(question)
+    and @kept_id(visit.anchorage_id) == @kept_id(question.anchorage_id)
+    and key.0 != question.asker_id
+    and @passes.row((question_id, key.0)) is none
+    and @skippers.row(key.0) is some(skipper)
+    and not skipper.is_disabled
 }
 
 fn State.can_ask(self, skipper_id: Str, question_id: Str) -> Bool {
@@ -20,27 +40,10 @@ fn State.can_ask(self, skipper_id: Str, question_id: Str) -> Bool {
     and @skippers.get(skipper_id)?.is_disabled == false
 }
 
-// Reads back through the visits under one name until it has found enough skippers who can be asked.
-// The index has all that this needs, so it opens nobody's log.
-fn State.last_departures(self, anchorage_id: Str, question_id: Str) -> List<Departure> {
-  claim every departure in result { @can_ask(departure.skipper_id, question_id) }
-
-  var found = List<Departure>()
-  for row in @visits.all_by(it => it.departure).under(anchorage_id).reversed() {
-    if found.size == latest.boats_per_question { break }
-    ((skipper_id, _), (_, day, visit_id)) = (row.key(), row.walk_key())
-    if @can_ask(skipper_id, question_id) and not found.any(it => it.skipper_id == skipper_id) {
-      found.push(Departure { skipper_id, day, visit_id })
-    }
-  }
-
-  found
-}
-
 // The ids of the skippers whose inboxes a question is in.
 fn State.waiting_on(self, question_id: Str, today: Date) -> List<Text> {
   writer_ids = @answers.all().under(question_id).values().map(answer => answer.writer_id)
-  @recipients(question_id, today).filter(id => not writer_ids.has(id))
+  @recipients(question_id, today).map(key => key.0).filter(id => not writer_ids.has(id))
 }
 
 pub fn State.add_question(edit self, edit tx: saved_state.Tx, id: Str, take question: Question) {

@@ -98,7 +98,7 @@ test "who is asked, and each stamp, match the model" (
   for number, step in visits.map(((who, bay, day)) => Step.visit(who, bay, day)) + more {
     apply(edit db, number, step)
     model.apply(step)
-    expect db.recipients("q", february(7)) == model.recipients()
+    expect db.recipients("q", february(7)).map(key => key.0) == model.recipients()
     for who in 0..=5 {
       expect db.last_there(private_rows.read_as("{who}"), "0") == model.last_there(who)
     }

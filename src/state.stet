@@ -1,6 +1,7 @@
 // What the server saves. access.stet says who may see and do what, and rules.stet has what every
 // change must leave true.
 part access
+part latest
 part merging
 part routing
 part rules
@@ -17,7 +18,6 @@ import ../share/days
 import ../share/islands { Island }
 import ../share/names
 import ../share/topics { Topic }
-import ./latest { Departure }
 import ./notices
 import ./roles { Role }
 
