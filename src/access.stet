@@ -140,16 +140,40 @@ pub fn State.question_to(self, user: User, id: Str, action: QuestionAction) -> Q
 
 // The ids of the questions that are waiting for the user.
 pub fn State.inbox(self, user: User, today: Date) -> List<Text> {
+  claim if @has_direct_merges() {
+    every id in result { @is_due(user.id, id, today, wins_ties: true) }
+  }
+
+  claim if @has_direct_merges() {
+    every id: Text {
+      if @is_due(user.id, id, today, wins_ties: false) { result.has(id) }
+    }
+  }
+
   @open_question_ids(today).filter(id => @waiting_on(id, today).has(user.id))
 }
 
 // How many boats have a question, or none if it isn't the user's.
 pub fn State.boats_asked(self, user: User, question_id: Str, today: Date) -> Int? {
+  claim if succeeds and result is some(count) {
+    @questions.row(question_id)?.asker_id == user.id and count <= 3
+  }
+
   if @question(question_id).asker_id != user.id { return none }
   @recipients(question_id, today).size
 }
 
 pub fn State.pass(edit self, user: User, edit tx: saved_state.Tx, question_id: Str) {
+  // It's accepted just if the question is due to them, so a refusal says no more than their inbox.
+  claim if (old self).has_direct_merges() {
+    today = days.today(old tx.now)
+    if succeeds {
+      (old self).is_due(user.id, question_id, today, wins_ties: true)
+    } else {
+      not (old self).is_due(user.id, question_id, today, wins_ties: false)
+    }
+  }
+
   waiting_on = @waiting_on(question_id, days.today(tx.now))
   if not waiting_on.has(user.id) {
     fail calls.not_found("That question is no longer in your inbox.")

@@ -10,6 +10,21 @@ pub data Waiting { question: Summary, my_stamp: Date }
 
 // The newest question comes first.
 export query list(user: User, db: State, now: Now) -> List<Waiting> {
+  claim succeeds
+  claim if succeeds and db.has_direct_merges() {
+    every it in result {
+      db.is_due(user.id, it.question.id, days.today(now), wins_ties: true)
+    }
+  }
+
+  claim if succeeds and db.has_direct_merges() {
+    every id: Text {
+      if db.is_due(user.id, id, days.today(now), wins_ties: false) {
+        result.any(it => it.question.id == id)
+      }
+    }
+  }
+
   today = days.today(now)
   db.inbox(user, today).sorted().reversed().map(id => {
     question = db.question(id)

@@ -18,22 +18,6 @@ fn State.recipients(self, question_id: Str, today: Date) -> List<VisitKey> {
   @latest_visitors(@all_ids(question.anchorage_id), question_id)
 }
 
-spec fn State.is_open(self, question_id: Str, today: Date) -> Bool {
-  @questions.row(question_id) is some(question) and question.is_open(today)
-}
-
-// Whether this is a saved visit to the question's anchorage, under any of its names, by someone who
-// didn't ask it, hasn't passed on it and isn't disabled.
-spec fn State.counts_for(self, key: VisitKey, question_id: Str) -> Bool {
-  @saved_visit(key) is some(visit)
-    and @questions.row(question_id) is some(question)
-    and @kept_id(visit.anchorage_id) == @kept_id(question.anchorage_id)
-    and key.0 != question.asker_id
-    and @passes.row((question_id, key.0)) is none
-    and @skippers.row(key.0) is some(skipper)
-    and not skipper.is_disabled
-}
-
 fn State.can_ask(self, skipper_id: Str, question_id: Str) -> Bool {
   @questions.get(question_id)?.asker_id != skipper_id
     and not @passes.has((question_id, skipper_id))
@@ -42,8 +26,38 @@ fn State.can_ask(self, skipper_id: Str, question_id: Str) -> Bool {
 
 // The ids of the skippers whose inboxes a question is in.
 fn State.waiting_on(self, question_id: Str, today: Date) -> List<Text> {
-  writer_ids = @answers.all().under(question_id).values().map(answer => answer.writer_id)
-  @recipients(question_id, today).map(key => key.0).filter(id => not writer_ids.has(id))
+  // No question bothers more than three skippers, or goes unheard while someone could answer it.
+  claim result.size <= 3
+  claim if @has_direct_merges() and @is_open(question_id, today) and result.is_empty() {
+    (every key: VisitKey { not @counts_for(key, question_id) })
+      or any id: Text { @has_answered(id, question_id) }
+  }
+
+  claim if @has_direct_merges() {
+    every id in result { @is_due(id, question_id, today, wins_ties: true) }
+  }
+
+  claim if @has_direct_merges() {
+    every id: Text {
+      if @is_due(id, question_id, today, wins_ties: false) { result.has(id) }
+    }
+  }
+
+  writer_ids = @writer_ids(question_id)
+  chosen = @recipients(question_id, today)
+  proof {
+    if @has_direct_merges() and @is_open(question_id, today) {
+      just_the_latest_are_chosen(self, chosen, question_id)
+    }
+  }
+
+  chosen.map(key => key.0).filter(id => not writer_ids.has(id))
+}
+
+fn State.writer_ids(self, question_id: Str) -> List<Text> {
+  claim every id: Text { result.has(id) == @has_answered(id, question_id) }
+
+  @answers.all().under(question_id).to_list().map(((_, answer)) => answer.writer_id)
 }
 
 pub fn State.add_question(edit self, edit tx: saved_state.Tx, id: Str, take question: Question) {
@@ -52,6 +66,13 @@ pub fn State.add_question(edit self, edit tx: saved_state.Tx, id: Str, take ques
 }
 
 fn State.tell_inboxes(self, edit tx: saved_state.Tx, question_id: Str, already_told: [Text]) {
+  claim before notices.tell_of_question(_, told_id, about) {
+    about == question_id
+      and if @has_direct_merges() {
+        @is_due(told_id, question_id, days.today(old tx.now), wins_ties: true)
+      }
+  }
+
   for skipper_id in @waiting_on(question_id, days.today(tx.now)) {
     if not already_told.has(skipper_id) {
       notices.tell_of_question(edit tx, skipper_id, question_id)

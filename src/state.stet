@@ -1,6 +1,7 @@
 // What the server saves. access.stet says who may see and do what, and rules.stet has what every
 // change must leave true.
 part access
+part due
 part latest
 part merging
 part routing
@@ -114,14 +115,14 @@ pub fn Question.is_open(self, today: Date) -> Bool { not @is_settled and today <
 pub data QuestionIndexes {
   anchorage: store.Index<Text>,
   asker: store.Index<Text>,
-  open_until: store.Index<Date>,
+  open_until: store.Index<Int>,  // A day's number, since a proof can't follow `from` on a Date.
 }
 
 pub QuestionIndexes is store.Indexes<Text, Question> {
   fn add_keys(edit self, _id: Text, question: Question) {
     @anchorage.add(question.anchorage_id)
     @asker.add(question.asker_id)
-    if not question.is_settled { @open_until.add(question.last_day()) }
+    if not question.is_settled { @open_until.add(question.last_day().day_number()) }
   }
 }
 
@@ -157,7 +158,9 @@ pub type State {
 pub State is store.Tables
 
 pub fn State.open_question_ids(self, today: Date) -> List<Text> {
-  @questions.all_by(it => it.open_until).from(today).keys()
+  claim every id: Text { result.has(id) == @is_open(id, today) }
+
+  @questions.all_by(it => it.open_until).from(today.day_number()).keys()
 }
 
 pub fn State.remove_question(edit self, id: Str) {

@@ -1,0 +1,89 @@
+// The board's main rule, in terms of the saved rows alone. None of this runs. The claims on the
+// routing and the inboxes are proved against it.
+part of state
+
+// Whether a question should be in this skipper's inbox.
+//
+// Two skippers only tie if their visits have the same day and the same id. `tx.new_id` never
+// repeats an id, but a proof doesn't know that, so the claims allow a tie to go either way.
+pub spec fn State.is_due(
+  self,
+  skipper_id: Text,
+  question_id: Str,
+  today: Date,
+  wins_ties: Bool,
+) -> Bool {
+  @is_open(question_id, today)
+    and not @has_answered(skipper_id, question_id)
+    and any visit_id: Text {
+      @counts_for((skipper_id, visit_id), question_id)
+        and not @has_three_ahead((skipper_id, visit_id), question_id, wins_ties)
+    }
+}
+
+spec fn State.is_open(self, question_id: Str, today: Date) -> Bool {
+  @questions.row(question_id) is some(question) and question.is_open(today)
+}
+
+// Whether this is a saved visit to the question's anchorage, under any of its names, by someone who
+// didn't ask it, hasn't passed on it and isn't disabled.
+spec fn State.counts_for(self, key: VisitKey, question_id: Str) -> Bool {
+  @saved_visit(key) is some(visit)
+    and @questions.row(question_id) is some(question)
+    and @kept_id(visit.anchorage_id) == @kept_id(question.anchorage_id)
+    and key.0 != question.asker_id
+    and @passes.row((question_id, key.0)) is none
+    and @skippers.row(key.0) is some(skipper)
+    and not skipper.is_disabled
+}
+
+spec fn State.has_answered(self, skipper_id: Text, question_id: Str) -> Bool {
+  any key: (Text, Text) {
+    key.0 == question_id and @answers.row(key)?.writer_id == skipper_id
+  }
+}
+
+// Whether three other skippers who count have left since this visit.
+spec fn State.has_three_ahead(self, visit: VisitKey, question_id: Str, wins_ties: Bool) -> Bool {
+  any a: VisitKey {
+    any b: VisitKey {
+      any c: VisitKey {
+        a.0 != b.0
+          and a.0 != c.0
+          and b.0 != c.0
+          and @is_ahead(a, visit, question_id, wins_ties)
+          and @is_ahead(b, visit, question_id, wins_ties)
+          and @is_ahead(c, visit, question_id, wins_ties)
+      }
+    }
+  }
+}
+
+spec fn State.is_ahead(
+  self,
+  other: VisitKey,
+  visit: VisitKey,
+  question_id: Str,
+  wins_ties: Bool,
+) -> Bool {
+  other.0 != visit.0
+    and @counts_for(other, question_id)
+    and @is_as_late(other, visit)
+    and not (wins_ties and @is_as_late(visit, other))
+}
+
+// Takes the claims of `recipients` to those of `waiting_on`.
+proof fn just_the_latest_are_chosen(db: State, chosen: [VisitKey], question_id: Str) {
+  require are_three_boats_at_most(chosen)
+  require every key in chosen { db.counts_for(key, question_id) }
+  require every key: VisitKey {
+    if db.counts_for(key, question_id) { db.is_fairly_treated(key, chosen) }
+  }
+
+  claim every key in chosen { not db.has_three_ahead(key, question_id, wins_ties: true) }
+  claim every key: VisitKey {
+    if db.counts_for(key, question_id) and not chosen.any(it => it.0 == key.0) {
+      db.has_three_ahead(key, question_id, wins_ties: false)
+    }
+  }
+}
