@@ -13,6 +13,14 @@ import ./threads { ShownAnswer, Summary }
 pub data Card { question: Summary, answer_count: Int, freshest: ShownAnswer? }
 
 fn card_for(db: State, user: User, id: Str, today: Date) -> Card {
+  // No card puts old advice in front of newer.
+  claim if succeeds and result.freshest is some(shown) { threads.is_as_saved(shown, db, id) }
+  claim every key: (Text, Text) {
+    if succeeds and key.0 == id and db.answers.row(key) is some(saved) {
+      result.freshest is some(shown) and shown.last_there >= saved.last_there
+    }
+  }
+
   answers = threads.answers_to(db, user, id)
   Card {
     question: Summary(db, id, db.question(id), today),

@@ -52,6 +52,9 @@ pub data Thread {
 }
 
 export query thread(user: User, db: State, now: Now, id: Text) -> Thread {
+  claim succeeds == db.questions.has(id)
+  claim if succeeds { threads.is_thread(result.answers, db, id) }
+
   (question, today) = (db.question(id), days.today(now))
   Thread {
     question: Summary(db, id, question, today),

@@ -73,6 +73,9 @@ pub State is saved_state.Stored {
     kept_old_stamps =
       tx.keeps_rule("an answer keeps its stamp and its writer", stamps_stay(before, after))
     proved require kept_old_stamps
+
+    // A proof doesn't know that `tx.new_id` sorts after earlier ids.
+    tx.guard_rule("a new answer's id is its thread's last", new_answers_go_last(before, after))
   }
 
   fn invariants(before: State, after: State, edit checks: saved_state.Checks) {
@@ -217,5 +220,11 @@ fn stamps_stay(before: State, after: State) -> Bool {
   after.answers.all_changes(before.answers, (_, was, now) => {
     (some(written), some(answer)) = (was, now) else return true
     answer.last_there == written.last_there and answer.writer_id == written.writer_id
+  })
+}
+
+fn new_answers_go_last(before: State, after: State) -> Bool {
+  after.answers.all_changes(before.answers, (key, was, _) => {
+    was is not none or before.answers.all().under(key.0).from(key).count() == 0
   })
 }

@@ -104,7 +104,7 @@ test "an answer is its writer's, though a moderator can remove it" {
   reworded = Answer { ..answer_by("ann", 3), text: "Flat calm." }
   expect is_allowed("ann", db => db.answers.put(("water", "old"), reworded))
   expect not is_allowed(each("bo", "mo"), db => db.answers.put(("water", "old"), reworded))
-  expect not is_allowed("ann", db => db.answers.put(("water", "new"), answer_by("bo", 10)))
+  expect not is_allowed("ann", db => db.answers.put(("rolly", "new"), answer_by("bo", 10)))
   expect is_allowed(each("ann", "mo"), db => db.answers.remove(("water", "old")))
   expect not is_allowed("bo", db => db.answers.remove(("water", "old")))
 }
@@ -120,6 +120,11 @@ test "a new answer is stamped with its writer's last visit" {
 test "an answer keeps its stamp and its writer" {
   expect not is_allowed("ann", db => db.answers.put(("water", "old"), answer_by("ann", 10)))
   expect not is_allowed("bo", db => db.answers.put(("water", "old"), answer_by("bo", 3)))
+}
+
+test "a new answer's id is its thread's last" {
+  expect is_allowed("ann", db => db.answers.put(("water", "recent"), answer_by("ann", 10)))
+  expect not is_allowed("ann", db => db.answers.put(("water", "new"), answer_by("ann", 10)))
 }
 
 test "a question's answers are removed with it" {

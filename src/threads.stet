@@ -57,29 +57,64 @@ pub data ShownAnswer {
 
 // A question's answers, in the order of its thread.
 pub fn answers_to(db: State, user: User, question_id: Str) -> List<ShownAnswer> {
-  newest_first = db.answers.all().under(question_id).reversed().map(row => {
-    answer = row.value()
-    ShownAnswer {
-      id: row.key().1,
-      writer: Byline(db, answer.writer_id),
-      text: answer.text,
-      last_there: answer.last_there,
-      written_at: answer.written_at,
-      is_reworded: answer.is_reworded,
-      may_reword: state.answer_refusal(user, answer, :reword) is none,
-      may_remove: state.answer_refusal(user, answer, :remove) is none,
-    }
+  claim is_thread(result, db, question_id)
+
+  saved = db.answers.all().under(question_id).to_list()
+  shown = saved.map(((key, answer)) => ShownAnswer {
+    id: key.1,
+    writer: Byline(db, answer.writer_id),
+    text: answer.text,
+    last_there: answer.last_there,
+    written_at: answer.written_at,
+    is_reworded: answer.is_reworded,
+    may_reword: state.answer_refusal(user, answer, :reword) is none,
+    may_remove: state.answer_refusal(user, answer, :remove) is none,
   })
 
-  latest_visit_first(newest_first)
-}
-
-// Answers with the same stamp stay in the order that they came in.
-fn latest_visit_first(answers: [ShownAnswer]) -> List<ShownAnswer> {
-  claim is_permutation(result, answers)
-  claim every i in 1..result.size {
-    result[i - 1].last_there.day_number() >= result[i].last_there.day_number()
+  prove every (key, _) in saved { key.0 == question_id }
+  prove every it in shown { is_as_saved(it, db, question_id) }
+  prove every i in 0..shown.size {
+    every j in i + 1..shown.size { shown[i].id != shown[j].id }
   }
 
-  answers.sorted_by(answer => -answer.last_there.day_number())
+  prove shown.all_distinct(it => it.id)
+
+  in_order = shown.sorted_by(it => (it.last_there.day_number(), it.id[..]))
+  prove in_order.all_distinct(it => it.id)
+  prove every i in 0..in_order.size {
+    every j in i + 1..in_order.size { comes_before(in_order[j], in_order[i]) }
+  }
+
+  in_order.reversed()
+}
+
+// It has every saved answer to the question, once and as it was saved, and nothing else.
+pub spec fn is_thread(shown: [ShownAnswer], db: State, question_id: Str) -> Bool {
+  has_only_saved = every it in shown { is_as_saved(it, db, question_id) }
+  has_all_saved = every key: (Text, Text) {
+    if key.0 == question_id and db.answers.row(key) is not none {
+      any it in shown { it.id == key.1 }
+    }
+  }
+
+  is_in_order = every i in 0..shown.size {
+    every j in i + 1..shown.size { comes_before(shown[i], shown[j]) }
+  }
+
+  has_only_saved and has_all_saved and is_in_order
+}
+
+pub spec fn is_as_saved(shown: ShownAnswer, db: State, question_id: Str) -> Bool {
+  saved = db.answers.row((question_id, shown.id)) else return false
+  writer = db.skippers.row(saved.writer_id) else return false
+  shown.last_there == saved.last_there
+    and shown.text == saved.text
+    and shown.written_at == saved.written_at
+    and shown.is_reworded == saved.is_reworded
+    and shown.writer == Byline { name: writer.name, boat: writer.boat }
+}
+
+// A rule keeps a thread's ids in the order that its answers were written.
+spec fn comes_before(a: ShownAnswer, b: ShownAnswer) -> Bool {
+  a.last_there > b.last_there or (a.last_there == b.last_there and a.id > b.id)
 }
