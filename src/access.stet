@@ -57,15 +57,48 @@ pub fn reader_for(user: User) -> Reader {
   private_rows.read_as(user.id)
 }
 
-// The user's visits, by id.
-pub fn State.own_log(self, user: User) -> Map<Text, Visit> {
-  var log = Map<Text, Visit>()
-  for row in @visits.all().under(user.id) {
-    stored = row.value()
-    if stored.read(reader_for(user)) is some(visit) { log[row.key().1] = visit }
+// Whether two states are the same but for what's hidden from the user: the others' logs, and who
+// has passed. privacy.stet compares the replies in two such states.
+pub spec fn State.differs_only_in_secrets(self, other: State, user: User) -> Bool {
+  identical(other, State { ..self, visits: other.visits, passes: other.passes })
+    and every key: VisitKey {
+      if key.0 == user.id { identical(@visits.row(key), other.visits.row(key)) }
+    }
+}
+
+// The user's visits, with their ids, in the order that they were logged.
+pub fn State.own_log(self, user: User) -> List<(Text, Visit)> {
+  claim every (id, visit) in result { @own_row(user, id) == visit }
+  claim every id: Text {
+    if @own_row(user, id) is some(visit) { result.has((id, visit)) }
+  }
+
+  claim every i in 1..result.size { result[i - 1].0 < result[i].0 }
+
+  var log = List<(Text, Visit)>()
+  rows = @visits.all().under(user.id).to_list()
+  prove every id: Text {
+    if @visits.row((user.id, id)) is some(stored) { rows.has(((user.id, id), stored)) }
+  }
+
+  for done, (key, stored) in rows {
+    invariant every (id, _) in log {
+      every i in done..rows.size { id < rows[i].0.1 }
+    }
+
+    invariant every i in 0..done {
+      if rows[i].1.read(reader_for(user)) is some(visit) { log.has((rows[i].0.1, visit)) }
+    }
+
+    if stored.read(reader_for(user)) is some(visit) { log.push((key.1, visit)) }
   }
 
   log
+}
+
+pub spec fn State.own_row(self, user: User, id: Text) -> Visit? {
+  stored = try @visits.row((user.id, id))
+  stored.read(reader_for(user))
 }
 
 pub fn State.own_visit(self, user: User, id: Str) -> Visit {

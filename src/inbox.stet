@@ -26,11 +26,15 @@ export query list(user: User, db: State, now: Now) -> List<Waiting> {
   }
 
   today = days.today(now)
-  db.inbox(user, today).sorted().reversed().map(id => {
-    question = db.question(id)
-    my_stamp = db.stamp_for(user, question.anchorage_id) else panic("only a visitor is asked")
-    Waiting { question: Summary(db, id, question, today), my_stamp }
-  })
+  db.inbox(user, today).sorted().reversed().map(id => waiting(db, user, id, today))
+}
+
+pub fn waiting(db: State, user: User, id: Str, today: Date) -> Waiting {
+  claim result.question.id == id
+
+  question = db.questions.get(id) else panic("only a saved question is in an inbox")
+  my_stamp = db.stamp_for(user, question.anchorage_id) else panic("only a visitor is asked")
+  Waiting { question: Summary(db, id, question, today), my_stamp }
 }
 
 export query count(user: User, db: State, now: Now) -> Int { db.inbox(user, days.today(now)).size }

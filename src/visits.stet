@@ -17,10 +17,9 @@ pub LoggedVisit is fields.Fields
 
 // The latest visit comes first.
 export query mine(user: User, db: State) -> List<LoggedVisit> {
-  var log = List<LoggedVisit>()
-  for id, visit in db.own_log(user) {
-    log.push(LoggedVisit { id, place: Place(db, visit.anchorage_id), dates: Dates(visit) })
-  }
+  log = db.own_log(user).map(((id, visit)) => {
+    LoggedVisit { id, place: Place(db, visit.anchorage_id), dates: Dates(visit) }
+  })
 
   log.sorted_by(it => (it.dates.departed.day_number(), it.dates.arrived.day_number())).reversed()
 }
@@ -76,7 +75,7 @@ fn checked_visit(anchorage_id: Str, dates: Dates, today: Date) -> Visit {
 }
 
 fn check_is_new(db: State, user: User, id: Str, visit: Visit) {
-  for other_id, other in db.own_log(user) {
+  for (other_id, other) in db.own_log(user) {
     is_same_place = db.kept_id(other.anchorage_id) == db.kept_id(visit.anchorage_id)
     if other_id != id and is_same_place and Dates(other) == Dates(visit) {
       fail calls.invalid("That visit is already in your log.")
