@@ -1,0 +1,226 @@
+// privacy.stet covers the queries' own code. These scenes also cover the writes, the refusals and
+// all else that the server sends, at a bay where the routing has a choice to make.
+import server/scenarios { TestClient }
+import server/two_worlds
+import ./account { joined, signed_in }
+import ./anchorages { add_bay, merge, moderator }
+import ./answers { answer }
+import ./inbox { fleet }
+import ./main { play }
+import ./people { invited }
+import ./questions { ask_about, thread_of }
+import ./visits { change_latest_visit, log_visit, stay }
+
+with scenarios
+
+// ## What stays hidden
+
+// Ann has asked about Chatham, and Chatam has been merged into it. Flo left last, but has passed.
+// So it's with Bo, Cy and Di, of whom Di has answered, and Ed and Gus are next. Nobody has been to
+// Clifton but Ed.
+data Harbour {
+  chatham: Text,
+  clifton: Text,
+  question_id: Text,
+  admin: TestClient,
+  boats: Map<Text, TestClient>,
+}
+
+fn busy_harbour() -> Harbour {
+  admin = signed_in("admin")
+  boats = Map.of(["ann", "bo", "cy", "di", "ed", "flo", "gus"], name => (Text(name), joined(name)))
+  (chatham, chatam) = (add_bay(admin, "Chatham"), add_bay(admin, "Chatam"))
+  clifton = add_bay(admin, "Clifton")
+  for (name, day) in [("flo", 27), ("cy", 20), ("ed", 9)] { log_visit(boats[name], chatam, 1, day) }
+  for (name, day) in [("bo", 22), ("di", 15), ("gus", 5)] {
+    log_visit(boats[name], chatham, 1, day)
+  }
+
+  log_visit(boats["ed"], clifton, 1, 2)
+
+  question_id = ask_about(boats["ann"], chatham)
+  merge(admin, chatam, chatham)
+  boats["flo"].send(Server.inbox.pass(question_id))
+  answer(boats["di"], question_id)
+  Harbour { chatham, clifton, question_id, admin, boats }
+}
+
+fn Harbour.outsiders(self, names: [Str]) -> List<TestClient> {
+  names.map(name => copy @boats[name]) + [copy @admin]
+}
+
+// two_worlds can't make up a merge, so each scene ends with one.
+fn Harbour.merge_clifton(self) { merge(@admin, @clifton, @chatham) }
+
+test "nobody can tell which of the latest three left last, or when" {
+  set_time_limit(5m)
+  two_worlds.run(play, worlds => {
+    harbour = busy_harbour()
+    cy = copy harbour.boats["cy"]
+    _ = worlds.secretly(
+      owner: cy,
+      outsiders: harbour.outsiders(["ann", "bo", "ed"]),
+      () => cy.post_call(Server.visits.add(harbour.clifton, stay(24, 25))),
+    )
+
+    harbour.merge_clifton()
+  })
+}
+
+test "nobody can tell of a visit that's behind the latest three" {
+  set_time_limit(5m)
+  two_worlds.run(play, worlds => {
+    harbour = busy_harbour()
+    hal = joined("hal")
+    _ = worlds.secretly(
+      owner: hal,
+      outsiders: harbour.outsiders(["ann", "ed"]),
+      () => hal.post_call(Server.visits.add(harbour.chatham, stay(3, 4))),
+    )
+
+    harbour.merge_clifton()
+  })
+}
+
+test "nobody but the next boat can tell that someone has passed" {
+  set_time_limit(5m)
+  two_worlds.run(play, worlds => {
+    harbour = busy_harbour()
+    bo = copy harbour.boats["bo"]
+    _ = worlds.secretly(
+      owner: bo,
+      outsiders: harbour.outsiders(["ann", "cy", "gus"]),
+      () => bo.post_call(Server.inbox.pass(harbour.question_id)),
+    )
+
+    harbour.merge_clifton()
+  })
+}
+
+test "the next boat can't tell who passed" {
+  set_time_limit(5m)
+  two_worlds.run(play, worlds => {
+    harbour = busy_harbour()
+    (bo, cy) = (copy harbour.boats["bo"], copy harbour.boats["cy"])
+    _ = worlds.secretly_either(
+      owner: bo,
+      outsiders: harbour.outsiders(["ed"]),
+      () => bo.post_call(Server.inbox.pass(harbour.question_id)),
+      () => cy.post_call(Server.inbox.pass(harbour.question_id)),
+    )
+
+    harbour.merge_clifton()
+  })
+}
+
+// ## What gets out
+// NOTES.md lists these for the owner. If a change stops one, take it out of there too.
+
+// The prober moves their own visit about, and watches their inbox. This returns the earliest day of
+// February that keeps the question there.
+fn probe(prober: TestClient, question_id: Str) -> Int {
+  var low = 1, high = 28
+  while low < high {
+    day = (low + high) / 2
+    change_latest_visit(prober, 1, day)
+    has_it = prober.send(Server.inbox.list()).any(it => it.question.id == question_id)
+    if has_it { high = day } else { low = day + 1 }
+  }
+
+  low
+}
+
+fn with_visit(take skipper: TestClient, anchorage_id: Str, day: Int) -> TestClient {
+  log_visit(skipper, anchorage_id, 1, day)
+  skipper
+}
+
+test "a skipper can find the day that the third-latest boat left, but not its earlier days" {
+  play(() => {
+    scene = fleet()
+    spy = with_visit(joined("spy"), scene.chatham, 1)
+    expect probe(spy, scene.question_id) == 10
+
+    change_latest_visit(scene.boats["di"], 2, 10)
+    log_visit(scene.boats["di"], scene.chatham, 1, 1)
+    expect probe(spy, scene.question_id) == 10
+  })
+}
+
+test "by a tie, a skipper can tell whether that boat's visit was logged before their own" {
+  play(() => {
+    scene = fleet()
+
+    // Ed logged his after Di did, so her day is enough for him. For Cy, it takes the day after.
+    expect probe(scene.boats["ed"], scene.question_id) == 10
+    change_latest_visit(scene.boats["ed"], 1, 28)
+    expect probe(scene.boats["cy"], scene.question_id) == 11
+  })
+}
+
+test "each extra account finds the day of one later boat" {
+  play(() => {
+    scene = fleet()
+    spy = with_visit(joined("spy"), scene.chatham, 1)
+    for (name, day) in [("second", 15), ("third", 20)] {
+      log_visit(joined(name), scene.chatham, 28, 28)
+      expect probe(spy, scene.question_id) == day
+    }
+  })
+}
+
+test "an asker is left out of their own question, which can put their name to a day" {
+  play(() => {
+    scene = fleet()
+    spy = with_visit(joined("spy"), scene.chatham, 1)
+    for name in ["second", "third"] { log_visit(joined(name), scene.chatham, 28, 28) }
+    expect probe(spy, scene.question_id) == 20
+    expect probe(spy, ask_about(scene.boats["bo"], scene.chatham)) == 15
+  })
+}
+
+test "an asker can count a quiet bay's visitors, and see one of them pass" {
+  play(() => {
+    ann = joined("ann")
+    chatham = add_bay(ann, "Chatham")
+    bo = with_visit(joined("bo"), chatham, 12)
+    id = ask_about(ann, chatham)
+    expect thread_of(ann, id).boats_asked == 1
+    bo.send(Server.inbox.pass(id))
+    expect thread_of(ann, id).boats_asked == 0
+  })
+}
+
+test "by disabling a skipper, a moderator can tell that they've been to a quiet bay" {
+  play(() => {
+    (mo, (bo, bo_id), (_, cy_id)) = (moderator(), invited("bo"), invited("cy"))
+    chatham = add_bay(mo, "Chatham")
+    log_visit(bo, chatham, 10, 12)
+    id = ask_about(mo, chatham)
+    for (skipper_id, count) in [(cy_id, 1), (bo_id, 0)] {
+      mo.send(Server.people.set_disabled(skipper_id, true))
+      expect thread_of(mo, id).boats_asked == count
+    }
+  })
+}
+
+test "with extra accounts, a moderator can find each skipper's last day at any bay" {
+  play(() => {
+    mo = moderator()
+    chatham = add_bay(mo, "Chatham")
+    skippers = [("bo", 20), ("cy", 15), ("di", 10), ("ed", 5)].map(((name, day)) => {
+      (skipper, id) = invited(name)
+      log_visit(skipper, chatham, 1, day)
+      (id, day)
+    })
+
+    for name in ["second", "third"] { log_visit(joined(name), chatham, 28, 28) }
+    (spy, question_id) = (with_visit(joined("spy"), chatham, 1), ask_about(mo, chatham))
+    for (id, _) in skippers { mo.send(Server.people.set_disabled(id, true)) }
+    for (id, day) in skippers {
+      mo.send(Server.people.set_disabled(id, false))
+      expect probe(spy, question_id) == day
+      mo.send(Server.people.set_disabled(id, true))
+    }
+  })
+}
