@@ -197,16 +197,6 @@ pub fn State.boats_asked(self, user: User, question_id: Str, today: Date) -> Int
 }
 
 pub fn State.pass(edit self, user: User, edit tx: saved_state.Tx, question_id: Str) {
-  // It's accepted just if the question is due to them, so a refusal says no more than their inbox.
-  claim if (old self).has_direct_merges() {
-    today = days.today(old tx.now)
-    if succeeds {
-      (old self).is_due(user.id, question_id, today, wins_ties: true)
-    } else {
-      not (old self).is_due(user.id, question_id, today, wins_ties: false)
-    }
-  }
-
   waiting_on = @waiting_on(question_id, days.today(tx.now))
   if not waiting_on.has(user.id) {
     fail calls.not_found("That question is no longer in your inbox.")

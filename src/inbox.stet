@@ -41,5 +41,15 @@ export query count(user: User, db: State, now: Now) -> Int { db.inbox(user, days
 
 // Sends the question on to the next latest visitor, if there is one.
 export mutation pass(user: User, edit db: State, edit tx: Tx, question_id: Text) {
+  // It's accepted just if the question is due to them, so a refusal says no more than their inbox.
+  claim if (old db).has_direct_merges() {
+    today = days.today(old tx.now)
+    if succeeds {
+      (old db).is_due(user.id, question_id, today, wins_ties: true)
+    } else {
+      not (old db).is_due(user.id, question_id, today, wins_ties: false)
+    }
+  }
+
   db.pass(user, edit tx, question_id)
 }
