@@ -3,9 +3,10 @@
 ## Open questions
 The brief is silent on these. Each says what the app does until the owner decides otherwise.
 
+- **Is it acceptable that the routing gives away when boats last left?** Nobody can open another's log, but an inbox depends on the others' logs, and anyone may make accounts and log any dates. At worst, **a moderator can find the day that each skipper last left any bay.** "What gets out", below, has the whole list. No limit is put on it today. Turning off `anyone_may_join` would stop a skipper's extra accounts, but not a moderator's, who can invite. Not passing over disabled skippers would stop a moderator from picking out one skipper. Dropping the asker's count would stop what comes from that.
+- **May an asker know whether anyone got their question?** They're told how many boats have it, from none to three, but not which.
 - **Are the three latest visitors fixed when a question is asked?** No. An open question follows the logs, so a boat that gets back an hour later receives it, and it leaves the inbox of the one that is now fourth. That skipper can still answer it from the board.
 - **Where do duplicate names come from, if a moderator keeps the list?** A skipper who can't find a bay may suggest it, and can use it at once. It's marked as unchecked until a moderator lists it, merges it or retires it.
-- **May an asker know whether anyone got their question?** They're told how many boats have it, from none to three, but not which boats or when they were there. A skipper can also tell from their own inbox whether they're among the latest three. On a board with very few skippers that says something about the others' logs, and a moderator who disabled a skipper and watched the number could learn that they had been to a bay.
 
 ## Rules that always hold
 
@@ -16,9 +17,24 @@ The brief is silent on these. Each says what the app does until the owner decide
 - An admin also gives out roles.
 
 ### Logs
-- Nobody can read another skipper's log, not even a moderator or an admin.
+- Nobody can read another skipper's log, not even a moderator or an admin. Nothing of it gets out but what's listed below.
 - Only its skipper can change a log.
 - A visit never ends before it begins, and nobody logs a day that hasn't come yet.
+
+### What gets out
+What a skipper is sent depends on the others' logs and passes in just three ways:
+1. An answer's stamp, which names its writer and their last day there.
+2. Whether each open question is in their own inbox. Its count, a refused pass and an email say the same, though an email that comes after the asking also says that someone has passed.
+3. How many boats have their own open question, from none to three.
+
+Someone who sets out to can work these out from the last two:
+- **The day that the third-latest boat left,** by moving their own visit's dates and watching their inbox. Each boat that passes or is the asker brings one earlier boat into reach. A tie also says whether that boat's visit was logged before theirs, and so roughly when it was logged.
+- **The days of the two later boats,** with an extra account for each. By trying again later, they see those days change.
+- **Whose day that is,** if that skipper has an open question about the bay, since an asker is left out of their own. A stamp with the same day suggests a name too.
+- **How many skippers have been to a bay with fewer than three,** and when one of them logs it, removes it or passes.
+- **For a moderator or an admin, whether a given skipper has been to a bay, and the day that they last left it.** Disabling a skipper takes them out of the routing, so the count or the day changes. That works on anyone whom they may disable, and signs that skipper out.
+
+The routing gives away nothing about a day of arrival, or about a skipper's earlier visits to a bay while their latest is in the log.
 
 ### Questions
 - An open question is in the inboxes of the three skippers who left its anchorage most recently, or of all its visitors if there are fewer, until each answers or passes. It's in nobody else's.
@@ -37,6 +53,7 @@ The brief is silent on these. Each says what the app does until the owner decide
 - Only a moderator can list, rename, retire or merge an anchorage.
 - No two anchorages on one island have the same name.
 - A merge loses nothing. The visits and questions under both names count for the one that's kept.
+- A merged name is never listed again, renamed or pointed at another bay. It only moves with its anchorage, when that is merged in turn.
 
 ## Other rules that a user would notice
 - "Today" is the date in the Grenadines (UTC−4), wherever the skipper is.
@@ -44,7 +61,7 @@ The brief is silent on these. Each says what the app does until the owner decide
 - A visit before 1970 is taken for a slip, and so is logging the same bay and dates twice.
 - Of two skippers who left on the same day, the one who logged their visit later counts as the later.
 - A skipper can pass on a question, and it then goes to the next latest visitor. A disabled skipper is passed over in the same way.
-- A skipper who has answered keeps their place among the three, so answering doesn't send the question to a fourth.
+- A skipper who has answered keeps their place among the three, so answering doesn't send the question to a fourth. If their answer is removed, the question is back in their inbox.
 - A question is open through the 14th day after it's asked, or through the asker's day of arrival if that's later. The asker can settle it sooner. It then leaves the inboxes, but can still be read and answered.
 - A day of arrival is optional, and is from today to a year ahead.
 - A skipper can have ten questions open at once, and ten suggestions waiting.

@@ -9,24 +9,30 @@ Open http://127.0.0.1:8081, sign in, and press "Add the usual anchorages" under 
 ## What's proved, and what's only tested
 `stet prove --thorough` checks the proofs, and `stet test --thorough --scripts` runs the tests.
 
+The proofs take the store's word for what its tables and indexes hold, and the server library's for who is signed in. They stop at what an export returns, and say nothing of a call that panics.
+
 Proved for every mutation, and checked again on each save:
 - Only someone with a logged visit can answer, and the answer is stamped with the last day of their latest visit there, under any of the anchorage's names.
 - An answer's stamp and writer never change. Only its writer can reword it, and only they or a moderator can remove it.
 - Only its skipper can change a log, and no visit ends after today. That today is the date in the Grenadines is only tested.
 - Nobody asks, answers or passes in another's name. A question never changes, except to be settled.
 - A skipper can only suggest an anchorage. Any other change to the list takes a moderator, and none is ever removed.
+- A merge changes or removes no visit, question, answer or pass. A merged name is never listed again, renamed or pointed at another bay, except to follow its anchorage into another merge.
 
-Proved in part:
-- A question is put to at most three boats, and never to its asker. Of the departures that were found, the latest three skippers' are chosen, each skipper once. Finding the departures, and filling the inboxes from that choice, are only tested, against a plain model and through the server.
-- The sort of a thread puts the latest stamp first, and loses no answer. That each screen shows that order is only tested.
-- No query can open another skipper's visit. The routing reads an index of departures without opening any, so that it gives nothing away is only tested: with and without a secret visit, a skipper and an admin are sent the same replies. NOTES.md says what an asker can tell.
+Proved of the exports that the page calls:
+- **Inboxes.** An open question is in the inboxes of the three skippers who last left its anchorage, under any of its names, until each answers or passes, and in nobody else's. Its asker, and anyone who has passed or is disabled, doesn't count, and of two on one day the visit with the later id wins. A pass is accepted just when the question is in the skipper's inbox. src/due.stet states this over the saved rows. At a bay with merged names, each day that's read from the index is also checked on every call. When a question closes, the inbox's order, that it lists a question once, and that its count and the asker's are right, are only tested.
+- **Threads.** A thread has every saved answer, once, with its saved stamp, words and writer. The latest stamp comes first, and of two with one stamp, the one with the later id. The function that makes a card for the board is proved to pick an answer with the latest stamp. Choosing the cards, and an anchorage's latest word, is only tested.
+- **Merges.** After a merge, every name of the duplicate stands for the kept anchorage, and no other name has moved.
+- **Logs.** No export can open another skipper's visit. Whatever is in the others' logs, and whoever has passed, each query gives a skipper the same reply or refusal, apart from which questions are in their inbox and how many boats have their own question. That covers the queries in src/privacy.stet, which is all but the list of people. That mutations and that list give nothing more away is only tested, by playing scenes with and without a secret. Nothing checks how long a reply takes, or the mail for leaks.
 
-Checked on each save, but not proved: an island has each name once, a merged name leads to an anchorage that was kept, and only a moderator changes another's profile.
+**Those two exceptions give away a good deal.** By moving their own dates, a skipper can find the day that the third-latest boat left a bay, and with extra accounts, the two later ones. By disabling skippers as well, a moderator can find the day that each one last left any bay. NOTES.md has the whole list, under "What gets out", and src/privacy.tests plays them.
 
-Only tested: the page, the emails, accounts, the limits, when a question closes, that a merge loses nothing, and races, lost replies and restarts. Nothing can check that a skipper's log is honest.
+Checked on each save, but not proved: an island has each name once, only a moderator changes another's profile, a thread's ids are in the order of writing, and a merged name leads straight to an anchorage that was kept. The proofs about inboxes and merges rest on that last check, which is proved to be enough.
+
+Only tested: the page, the emails, accounts, the limits, that each visit's id is later than all before it, and races, lost replies and restarts. So is that a valid change is accepted and saved as it was asked for, for which src/histories.tests plays generated histories against a plain model, and compares every inbox and thread after each step. Nothing can check that a skipper's log is honest.
 
 ## The code
-Start at src/state.stet, which has the data. src/rules.stet has the rules, src/access.stet who may do what, and src/routing.stet who is asked. Most other files in src/ export what the screens in site/src/ call, and share/ has what both sides use. After changing a saved type, run `stet accept`.
+Start at src/state.stet, which has the data. src/rules.stet has the rules, src/access.stet who may do what, and src/routing.stet and src/latest.stet who is asked. Most other files in src/ export what the screens in site/src/ call, and share/ has what both sides use. After changing a saved type, run `stet accept`.
 
 The page uses Stet's look, data_table, combobox, dialog, menus, toasts, relative_time, avatar and icons. It leaves out three parts that might have fitted:
 - zoomable, since the chart is a sketch that fits whole, with nothing more to see up close.

@@ -20,7 +20,10 @@ view LogScreen() at "/log" in Shell {
   <header>
     <hgroup>
       <h1>"My log"</h1>
-      <p>"Only you can read it. Others see a date from it only on an answer that you write."</p>
+      <p>
+        "Only you can open it. Your answers show the day that you last left a bay, and someone "
+        "determined could work that day out from who gets a question."
+      </p>
     </hgroup>
     <button class="primary" on.click={@is_adding = true}>
       <Icon name={icons.plus}/>
