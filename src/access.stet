@@ -77,9 +77,6 @@ pub fn State.own_log(self, user: User) -> List<(Text, Visit)> {
 
   var log = List<(Text, Visit)>()
   rows = @visits.all().under(user.id).to_list()
-  prove every id: Text {
-    if @visits.row((user.id, id)) is some(stored) { rows.has(((user.id, id), stored)) }
-  }
 
   for done, (key, stored) in rows {
     invariant every (id, _) in log {

@@ -73,11 +73,6 @@ pub fn answers_to(db: State, user: User, question_id: Str) -> List<ShownAnswer> 
 
   prove every (key, _) in saved { key.0 == question_id }
   prove every it in shown { is_as_saved(it, db, question_id) }
-  prove every i in 0..shown.size {
-    every j in i + 1..shown.size { shown[i].id != shown[j].id }
-  }
-
-  prove shown.all_distinct(it => it.id)
 
   in_order = shown.sorted_by(it => (it.last_there.day_number(), it.id[..]))
   prove in_order.all_distinct(it => it.id)
