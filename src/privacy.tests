@@ -191,35 +191,37 @@ test "an asker can count a quiet bay's visitors, and see one of them pass" {
   })
 }
 
-test "by disabling a skipper, a moderator can tell that they've been to a quiet bay" {
+// ## What a moderator can't add to that
+
+test "by disabling a skipper, a moderator can't tell whether they've been to a quiet bay" {
   play(() => {
     (mo, (bo, bo_id), (_, cy_id)) = (moderator(), invited("bo"), invited("cy"))
     chatham = add_bay(mo, "Chatham")
     log_visit(bo, chatham, 10, 12)
     id = ask_about(mo, chatham)
-    for (skipper_id, count) in [(cy_id, 1), (bo_id, 0)] {
+    for skipper_id in [cy_id, bo_id] {
       mo.send(Server.people.set_disabled(skipper_id, true))
-      expect thread_of(mo, id).boats_asked == count
+      expect thread_of(mo, id).boats_asked == 1
     }
   })
 }
 
-test "with extra accounts, a moderator can find each skipper's last day at any bay" {
+test "with extra accounts, a moderator finds the same day whoever is disabled" {
   play(() => {
     mo = moderator()
     chatham = add_bay(mo, "Chatham")
-    skippers = [("bo", 20), ("cy", 15), ("di", 10), ("ed", 5)].map(((name, day)) => {
+    skipper_ids = [("bo", 20), ("cy", 15), ("di", 10), ("ed", 5)].map(((name, day)) => {
       (skipper, id) = invited(name)
       log_visit(skipper, chatham, 1, day)
-      (id, day)
+      id
     })
 
     for name in ["second", "third"] { log_visit(joined(name), chatham, 28, 28) }
     (spy, question_id) = (with_visit(joined("spy"), chatham, 1), ask_about(mo, chatham))
-    for (id, _) in skippers { mo.send(Server.people.set_disabled(id, true)) }
-    for (id, day) in skippers {
+    for id in skipper_ids { mo.send(Server.people.set_disabled(id, true)) }
+    for id in skipper_ids {
       mo.send(Server.people.set_disabled(id, false))
-      expect probe(spy, question_id) == day
+      expect probe(spy, question_id) == 20
       mo.send(Server.people.set_disabled(id, true))
     }
   })
