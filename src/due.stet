@@ -26,15 +26,14 @@ spec fn State.is_open(self, question_id: Str, today: Date) -> Bool {
 }
 
 // Whether this is a saved visit to the question's anchorage, under any of its names, by someone who
-// didn't ask it, hasn't passed on it and isn't disabled.
+// didn't ask it and hasn't passed on it. Nothing about their account may come into this, or whoever
+// can change the account could watch a question move, and learn where that skipper has been.
 spec fn State.counts_for(self, key: VisitKey, question_id: Str) -> Bool {
   @saved_visit(key) is some(visit)
     and @questions.row(question_id) is some(question)
     and @kept_id(visit.anchorage_id) == @kept_id(question.anchorage_id)
     and key.0 != question.asker_id
     and @passes.row((question_id, key.0)) is none
-    and @skippers.row(key.0) is some(skipper)
-    and not skipper.is_disabled
 }
 
 spec fn State.has_answered(self, skipper_id: Text, question_id: Str) -> Bool {

@@ -52,7 +52,6 @@ data Model {
   visits: List<ModelVisit> = [],
   questions: List<ModelQuestion> = [],
   homes: List<Bay> = [0, 1, 2],
-  disabled: List<Who> = [],
 }
 
 // Returns whether the step is allowed.
@@ -103,10 +102,7 @@ fn Model.apply(edit self, step: Step) -> Bool {
         if question.bay == gone { question.bay = home }
       }
     }
-    :set_disabled(who, is_disabled) => {
-      @disabled.retain(other => other != who)
-      if is_disabled { @disabled.push(who) }
-    }
+    :set_disabled(_, _) => {}  // It moves no question.
     :wait_a_week => for edit question in @questions { question.weeks_old += 1 }
   }
 
@@ -130,7 +126,7 @@ fn Model.last_there(self, who: Who, bay: Bay) -> Day? {
 
 fn Model.boats_asked(self, question: ModelQuestion) -> List<Who> {
   if not question.is_open() { return [] }
-  left_out = @disabled + question.passers + [question.asker]
+  left_out = question.passers + [question.asker]
   var asked = List<Who>()
   for day in reverse 1..=6 {
     for visit in reverse @visits {

@@ -95,15 +95,15 @@ test "when three pass at once, the question ends up with the one who is left" {
   })
 }
 
-test "a disabled skipper is passed over until they're enabled" {
+test "a disabled skipper keeps their place until a later boat takes it" {
   play(() => {
     (scene, (flo, flo_id), admin) = (fleet(), invited("flo"), signed_in("admin"))
     log_visit(flo, scene.chatham, 26, 27)
     expect scene.asked() == ["bo", "cy"]
     admin.send(Server.people.set_disabled(flo_id, true))
-    expect scene.asked() == ["bo", "cy", "di"]
-    admin.send(Server.people.set_disabled(flo_id, false))
     expect scene.asked() == ["bo", "cy"]
+    for name in ["bo", "di", "ed"] { log_visit(scene.boats[name], scene.chatham, 27, 27) }
+    expect scene.asked() == ["bo", "di", "ed"]
   })
 }
 

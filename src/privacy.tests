@@ -193,6 +193,30 @@ test "an asker can count a quiet bay's visitors, and see one of them pass" {
 
 // ## What a moderator can't add to that
 
+test "whatever an admin does to an account, they can't tell whose a visit is" {
+  set_time_limit(5m)
+  two_worlds.run(play, worlds => {
+    (admin, (bo, bo_id), (cy, _)) = (signed_in("admin"), invited("bo"), invited("cy"))
+    chatham = add_bay(admin, "Chatham")
+    id = ask_about(admin, chatham)
+    _ = worlds.secretly_either(
+      owner: cy,
+      outsiders: [copy admin],
+      () => bo.post_call(Server.visits.add(chatham, stay(10, 12))),
+      () => cy.post_call(Server.visits.add(chatham, stay(10, 12))),
+    )
+
+    for change in [
+      Server.people.set_role(bo_id, :moderator),
+      Server.people.set_disabled(bo_id, true),
+      Server.people.set_disabled(bo_id, false),
+    ] {
+      admin.send(change)
+      _ = thread_of(admin, id)
+    }
+  })
+}
+
 test "by disabling a skipper, a moderator can't tell whether they've been to a quiet bay" {
   play(() => {
     (mo, (bo, bo_id), (_, cy_id)) = (moderator(), invited("bo"), invited("cy"))

@@ -20,7 +20,8 @@ data Model {
 fn Model.apply(edit self, step: Step) {
   match step {
     :visit(who, bay, day) => @visits.push(ModelVisit { who, bay: @homes[bay], day })
-    :pass(who) | :disable(who) => @left_out.push(who)
+    :pass(who) => @left_out.push(who)
+    :disable(_) => {}
     :merge(duplicate, kept) => {
       (gone, home) = (copy @homes[duplicate], copy @homes[kept])
       for edit bay in @homes {
