@@ -3,7 +3,8 @@
 ## Open questions
 The brief is silent on these. Each says what the app does until the owner decides otherwise.
 
-- **Is it acceptable that the routing gives away when boats last left?** Nobody can open another's log, but an inbox depends on the others' logs, and anyone may make accounts and log any dates. At worst, **a moderator can find the day that each skipper last left any bay.** "What gets out", below, has the whole list. No limit is put on it today. Turning off `anyone_may_join` would stop a skipper's extra accounts, but not a moderator's, who can invite. Not passing over disabled skippers would stop a moderator from picking out one skipper. Dropping the asker's count would stop what comes from that.
+- **Is it acceptable that the routing gives away when boats last left?** Nobody can open another's log, but an inbox depends on the others' logs, and anyone may make accounts and log any dates. At worst, **a skipper with extra accounts can find the days that the three latest boats left a bay, and can name one who has an open question about it.** "What gets out", below, has the whole list. No limit is put on it today. Turning off `anyone_may_join` would stop a skipper's extra accounts, but not a moderator's, who can invite. Dropping the asker's count would stop what comes from that.
+- **Should a disabled skipper keep their place among the three?** They do, as one who has just stopped signing in does, until later boats take it. So at a quiet bay, three false accounts can hold its questions even after they're disabled, though the questions stay on the board. Passing over them would end that, but a moderator could then find the day that any skipper last left any bay, by disabling them and watching a question move.
 - **May an asker know whether anyone got their question?** They're told how many boats have it, from none to three, but not which.
 - **Are the three latest visitors fixed when a question is asked?** No. An open question follows the logs, so a boat that gets back an hour later receives it, and it leaves the inbox of the one that is now fourth. That skipper can still answer it from the board.
 - **Where do duplicate names come from, if a moderator keeps the list?** A skipper who can't find a bay may suggest it, and can use it at once. It's marked as unchecked until a moderator lists it, merges it or retires it.
@@ -32,13 +33,13 @@ Someone who sets out to can work these out from the last two:
 - **The days of the two later boats,** with an extra account for each. By trying again later, they see those days change.
 - **Whose day that is,** if that skipper has an open question about the bay, since an asker is left out of their own. A stamp with the same day suggests a name too.
 - **How many skippers have been to a bay with fewer than three,** and when one of them logs it, removes it or passes.
-- **For a moderator or an admin, whether a given skipper has been to a bay, and the day that they last left it.** Disabling a skipper takes them out of the routing, so the count or the day changes. That works on anyone whom they may disable, and signs that skipper out.
 
 The routing gives away nothing about a day of arrival, or about a skipper's earlier visits to a bay while their latest is in the log.
 
 ### Questions
 - An open question is in the inboxes of the three skippers who left its anchorage most recently, or of all its visitors if there are fewer, until each answers or passes. It's in nobody else's.
 - A skipper counts once, however often they've been there, and nobody is sent their own question.
+- No change to a skipper's account moves a question, not even disabling it.
 - Nobody asks, answers or passes in someone else's name.
 - A question never changes once it's asked, so its answers always answer what it says.
 
@@ -60,7 +61,7 @@ The routing gives away nothing about a day of arrival, or about a skipper's earl
 - A skipper who is still at anchor logs today as their departure, and corrects it later.
 - A visit before 1970 is taken for a slip, and so is logging the same bay and dates twice.
 - Of two skippers who left on the same day, the one who logged their visit later counts as the later.
-- A skipper can pass on a question, and it then goes to the next latest visitor. A disabled skipper is passed over in the same way.
+- A skipper can pass on a question, and it then goes to the next latest visitor.
 - A skipper who has answered keeps their place among the three, so answering doesn't send the question to a fourth. If their answer is removed, the question is back in their inbox.
 - A question is open through the 14th day after it's asked, or through the asker's day of arrival if that's later. The asker can settle it sooner. It then leaves the inboxes, but can still be read and answered.
 - A day of arrival is optional, and is from today to a year ahead.

@@ -20,12 +20,12 @@ Proved for every mutation, and checked again on each save:
 - A merge changes or removes no visit, question, answer or pass. A merged name is never listed again, renamed or pointed at another bay, except to follow its anchorage into another merge.
 
 Proved of the exports that the page calls:
-- **Inboxes.** An open question is in the inboxes of the three skippers who last left its anchorage, under any of its names, until each answers or passes, and in nobody else's. Its asker, and anyone who has passed or is disabled, doesn't count, and of two on one day the visit with the later id wins. A pass is accepted just when the question is in the skipper's inbox. src/due.stet states this over the saved rows. At a bay with merged names, each day that's read from the index is also checked on every call. When a question closes, the inbox's order, that it lists a question once, and that its count and the asker's are right, are only tested.
+- **Inboxes.** An open question is in the inboxes of the three skippers who last left its anchorage, under any of its names, until each answers or passes, and in nobody else's. Its asker, and anyone who has passed, doesn't count, disabling a skipper makes no difference, and of two on one day the visit with the later id wins. A pass is accepted just when the question is in the skipper's inbox. src/due.stet states this over the saved rows. At a bay with merged names, each day that's read from the index is also checked on every call. When a question closes, the inbox's order, that it lists a question once, and that its count and the asker's are right, are only tested.
 - **Threads.** A thread has every saved answer, once, with its saved stamp, words and writer. The latest stamp comes first, and of two with one stamp, the one with the later id. The function that makes a card for the board is proved to pick an answer with the latest stamp. Choosing the cards, and an anchorage's latest word, is only tested.
 - **Merges.** After a merge, every name of the duplicate stands for the kept anchorage, and no other name has moved.
 - **Logs.** No export can open another skipper's visit. Whatever is in the others' logs, and whoever has passed, each query gives a skipper the same reply or refusal, apart from which questions are in their inbox and how many boats have their own question. That covers the queries in src/privacy.stet, which is all but the list of people. That mutations and that list give nothing more away is only tested, by playing scenes with and without a secret. Nothing checks how long a reply takes, or the mail for leaks.
 
-**Those two exceptions give away a good deal.** By moving their own dates, a skipper can find the day that the third-latest boat left a bay, and with extra accounts, the two later ones. By disabling skippers as well, a moderator can find the day that each one last left any bay. NOTES.md has the whole list, under "What gets out", and src/privacy.tests plays them.
+**Those two exceptions give away a good deal.** By moving their own dates, a skipper can find the day that the third-latest boat left a bay, and with extra accounts, the two later ones. They can put a name to the day of a skipper who has an open question about that bay. NOTES.md has the whole list, under "What gets out", and src/privacy.tests plays them.
 
 Checked on each save, but not proved: an island has each name once, only a moderator changes another's profile, a thread's ids are in the order of writing, and a merged name leads straight to an anchorage that was kept. The proofs about inboxes and merges rest on that last check, which is proved to be enough.
 

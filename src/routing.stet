@@ -19,9 +19,7 @@ fn State.recipients(self, question_id: Str, today: Date) -> List<VisitKey> {
 }
 
 fn State.can_ask(self, skipper_id: Str, question_id: Str) -> Bool {
-  @questions.get(question_id)?.asker_id != skipper_id
-    and not @passes.has((question_id, skipper_id))
-    and @skippers.get(skipper_id)?.is_disabled == false
+  @questions.get(question_id)?.asker_id != skipper_id and not @passes.has((question_id, skipper_id))
 }
 
 // The ids of the skippers whose inboxes a question is in.

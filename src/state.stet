@@ -30,7 +30,7 @@ pub type UserName = Text
 
 pub type BoatName = Text where it.char_count() <= 60, "Keep the boat's name to 60 characters."
 
-// `is_disabled` follows their account, so that no question waits for someone who can't sign in.
+// `is_disabled` follows their account, so that someone who can't sign in gets no mail.
 pub data Skipper {
   name: UserName,
   boat: BoatName = "",
