@@ -1,6 +1,6 @@
 import tasks
 import test_tabs { css }
-import server/scenarios { TestClient, becomes_true, move_clock }
+import server/scenarios { TestClient, becomes_true, move_clock, wait }
 import ./account { joined, signed_in }
 import ./anchorages { add_bay }
 import ./answers { answer, stamps_in }
@@ -172,6 +172,23 @@ test "a skipper who is typing can finish when a fresher boat takes their place" 
     tab.click("Post answer")
     expect tab.is_visible("Nobody is waiting on you.")
     expect stamps_in(scene.boats["ann"], scene.question_id) == ["di 10"]
+  })
+}
+
+test "a skipper who is typing can finish after correcting their log" with test_tabs {
+  play(() => {
+    scene = fleet()
+    tab = scene.boats["di"].open_tab("/inbox")
+    tab.type("Your answer", "Calm.")
+    change_latest_visit(scene.boats["di"], 1, 2)
+    wait(15s)
+    expect tab.is_visible("Leave it") and tab.texts(css(".stamp time")) == ["Feb 2, 2027"]
+    for _ in 0..2 {
+      tab.click("Post answer")
+      wait(2s)
+    }
+
+    expect stamps_in(scene.boats["ann"], scene.question_id) == ["di 2"]
   })
 }
 
