@@ -2,7 +2,8 @@ import tasks
 import test_tabs { css }
 import server/scenarios { TestClient, becomes_true, wait }
 import ./account { joined }
-import ./anchorages { add_bay, moderator }
+import ./anchorages { add_bay, merge, moderator }
+import ./inbox { fleet }
 import ./main { play }
 import ./questions { ask_about, thread_of }
 import ./threads { ShownAnswer }
@@ -201,6 +202,43 @@ test "words that were typed before a later visit don't get its date unnoticed" w
     wait(1m)
     expect tab.has_text(css("form"), "Your log has changed")
     expect stamps_in(ann, id).is_empty() and tab.value("Your answer") == "Calm."
+  })
+}
+
+type LogChange = correct | add | merge_in
+
+// Di left on the 10th. Her question may have left her inbox before her log changes, or because of
+// it.
+test "if the log changes under any form, the answer waits once and then goes with the date shown"
+    with test_tabs {
+  set_time_limit(5m)
+  (change, day) = each((LogChange.correct, 2), (:correct, 12), (:add, 25), (:merge_in, 25))
+  (is_in_inbox, is_overtaken) = each((true, false), (true, true), (false, false))
+  play(() => {
+    scene = fleet()
+    (ann, di) = (scene.boats["ann"], scene.boats["di"])
+    chatam = add_bay(di, "Chatam")
+    if change is :merge_in { log_visit(di, chatam, 1, day) }
+    tab = di.open_tab(if is_in_inbox { "/inbox" } else { "/questions/{scene.question_id}" })
+    tab.type("Your answer", "Calm.")
+    if is_overtaken {
+      for name in ["bo", "cy", "ed"] { log_visit(scene.boats[name], scene.chatham, 27, 28) }
+      wait(15s)
+    }
+
+    match change {
+      :correct => change_latest_visit(di, 1, day)
+      :add => log_visit(di, scene.chatham, 1, day)
+      :merge_in => merge(moderator(), scene.chatham, chatam)
+    }
+
+    wait(15s)
+    expect tab.texts(css(".stamp time")) == ["Feb {day}, 2027"]
+    tab.click("Post answer")
+    wait(2s)
+    expect stamps_in(ann, scene.question_id).is_empty()
+    tab.click("Post answer")
+    expect stamps_in(ann, scene.question_id) == ["di {day}"]
   })
 }
 
