@@ -3,6 +3,7 @@ import icons { Icon }
 import time { Date }
 import widgets/toasts
 import ../../src/account
+import ../../src/anchorages
 import ../../src/board
 import ../../src/inbox { Waiting }
 import ./answer_forms { AnswerForm }
@@ -52,6 +53,10 @@ fn id_of(item: Waiting) -> Text { item.question.id }
 view WaitingCard(item: Waiting, today: Date, may_pass: Bool, on.begin, on.finish) {
   live question = item.question
 
+  // A card that lingers has only a copy of `item`, so its stamp comes from a query of its own. The
+  // form wouldn't notice a change that came by way of a var.
+  live overview = Server.anchorages.one(@question.place.id)
+
   action pass() {
     skip if running
 
@@ -70,7 +75,7 @@ view WaitingCard(item: Waiting, today: Date, may_pass: Bool, on.begin, on.finish
     <div class="preview">
       <AnswerForm
         question_id={@question.id}
-        stamp={item.my_stamp}
+        stamp={@overview?.my_last_day else item.my_stamp}
         today={today}
         on.post={on.finish()}
       >
