@@ -28,6 +28,16 @@ test "the board is filtered by island, by topic and by words" {
   })
 }
 
+test "a search for a merged name still finds what was asked about it" {
+  play(() => {
+    (ann, mo) = (joined("ann"), moderator())
+    (tony_gibbons, margaret) = (add_bay(mo, "Tony Gibbons"), add_bay(mo, "Princess Margaret"))
+    _ = ask_about(ann, tony_gibbons, "Rolly?")
+    merge(mo, tony_gibbons, margaret)
+    expect found(ann, Filter { search: "gibbons" }) == ["Rolly?"]
+  })
+}
+
 fn found(skipper: TestClient, filter: Filter) -> List<Text> {
   skipper.send(Server.board.page(filter, none)).cards.map(card => card.question.text)
 }
