@@ -1,15 +1,17 @@
 // Plays generated histories through the exports and the rules, beside a plain model of NOTES.md.
-// After each step, they have to agree on whether it was allowed, and on every inbox and thread.
+// After each step, they have to agree on whether it was allowed, on every inbox and thread, and on
+// what the board has for each name.
 import calls { Edit, Seen }
 import server/backend { Tx, User }
 import server/saved_state
 import ../share/days
 import ../share/islands { Island }
 import ./answers
+import ./board { Filter }
 import ./inbox
 import ./questions
 import ./roles { Role }
-import ./state { Anchorage, Skipper, State }
+import ./state { Anchorage, AnchorageName, Skipper, State }
 import ./visits { february, stay }
 
 pub type Who = Int where 0 <= it <= 5
@@ -158,14 +160,16 @@ fn ModelQuestion.thread(self) -> List<Text> {
 // ## The app
 // A skipper's id and name are their number, and so is a bay's id.
 
+const bay_names: List<AnchorageName> = ["Chatham", "Saline", "Clifton"]
+
 pub data App { db: State, now: backend.Now }
 
 pub fn App.new() -> App {
   var db = state.empty_state()
   for who in 0..=5 { db.skippers.insert("{who}", Skipper { name: "{who}" }) }
   for bay in 0..=2 {
-    anchorage = Anchorage { name: "Bay", island: Island.all[bay], about: "", standing: :listed }
-    db.anchorages.insert("{bay}", anchorage)
+    (name, island) = (bay_names[bay], Island.all[bay])
+    db.anchorages.insert("{bay}", Anchorage { name, island, about: "", standing: :listed })
   }
 
   App { db, now: february(7).start_of_day() + 12h }
@@ -283,11 +287,28 @@ fn expect_the_same_screens(app: App, model: Model) {
   }
 }
 
+// Each name, whether it's searched for or linked to, finds the questions of the bay it stands for.
+fn expect_the_same_board(app: App, model: Model) {
+  ids = app.question_ids()
+  for bay, home in model.homes {
+    var newest = List<Text>()
+    for at, question in reverse model.questions {
+      if question.bay == home and newest.size < 20 { newest.push(ids[at]) }
+    }
+
+    for filter in [Filter { search: bay_names[bay] }, Filter { anchorage_id: "{bay}" }] {
+      cards = board.page(user(0), app.db, app.now, filter, none).cards
+      expect cards.map(it => it.question.id) == newest
+    }
+  }
+}
+
 fn play_both(steps: [Step]) {
   var app = App(), model = Model {}
   for step in steps {
     expect app.apply(step) == model.apply(step)
     expect_the_same_screens(app, model)
+    expect_the_same_board(app, model)
   }
 }
 
