@@ -58,7 +58,8 @@ fn is_match(db: State, question: Summary, filter: Filter) -> Bool {
   if filter.search.is_blank() { return true }
 
   answers = db.answers.all().under(question.id).values().map(answer => Text(answer.text))
-  place = "{question.place.name} {question.place.island.label}"
+  Place { id, name, island } = question.place
+  place = "{name} {anchorages.other_names(db, id, name).join(" ")} {island.label}"
   words = text_search.fold("{place} {question.text} {answers.join(" ")}")
   text_search.fold(filter.search).words().list().all(word => words.contains(word))
 }
