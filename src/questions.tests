@@ -1,7 +1,7 @@
 import test_tabs { css }
-import server/scenarios { TestClient, becomes_true, move_clock }
+import server/scenarios { TestClient, becomes_true, move_clock, wait }
 import ./account { joined, signed_in }
-import ./anchorages { add_bay, moderator, seen_bay }
+import ./anchorages { add_bay, merge, moderator, seen_bay }
 import ./main { play }
 import ./moderation
 import ./visits { date, log_visit }
@@ -100,6 +100,32 @@ test "a skipper asks, sees how many boats have the question, and settles it" wit
     tab.click("Remove question")
     tab.click("Remove")
     expect tab.is_visible("Nobody has asked anything yet.")
+  })
+}
+
+test "a question that's being written follows its bay into a merge" with test_tabs {
+  play(() => {
+    (ann, mo) = (joined("ann"), moderator())
+    (chatam, chatham) = (add_bay(mo, "Chatam"), add_bay(mo, "Chatham"))
+    tab = ann.open_tab("/ask?anchorage={chatam}")
+    tab.type("Your question", "Any buoys?")
+    merge(mo, chatam, chatham)
+    wait(15s)
+    expect tab.value("Anchorage") == "Chatham, Union Island"
+    tab.click("Send it")
+    expect tab.texts(css(".tags > *")) == ["Chatham · Union Island", "Swell"]
+  })
+}
+
+test "a thread at a retired bay doesn't wait for a visit that can't be logged" with test_tabs {
+  play(() => {
+    (ann, mo) = (joined("ann"), moderator())
+    chatham = add_bay(mo, "Chatham")
+    id = ask_about(ann, chatham)
+    mo.send(Server.moderation.retire(seen_bay(mo, chatham)))
+    tab = ann.open_tab("/questions/{id}")
+    expect not tab.is_visible("I've been there")
+    expect tab.texts(css(".whereabouts")) == ["There's no boat to ask, and this bay is retired."]
   })
 }
 
