@@ -5,6 +5,7 @@ import ./account { join_by_form, joined }
 import ./main { play }
 import ./moderation
 import ./people { invited }
+import ./questions { ask_about }
 
 test "a new board has no anchorages, and only a skipper can see that" with scenarios, test_tabs {
   play(() => {
@@ -47,6 +48,42 @@ test "a skipper can have ten suggestions waiting" with scenarios {
     _ = add_bay(joined("bo"), "Bay 11")
     mo.send(Server.moderation.approve(seen_bay(mo, ids[0])))
     _ = add_bay(ann, "Bay 10")
+  })
+}
+
+type Fate = left_alone | listed | retired | merged | merged_twice
+
+test "a form is offered just for a bay in use, and opens with it chosen" with scenarios, test_tabs {
+  set_time_limit(2m)
+  fate = each(Fate.left_alone, :listed, :retired, :merged, :merged_twice)
+  play(() => {
+    (ann, mo) = (joined("ann"), moderator())
+    ids = ["Chatam", "Chattam", "Chatham"].map(name => add_bay(ann, name))
+    question_id = ask_about(ann, ids[0])
+    match fate {
+      :left_alone => {}
+      :listed => mo.send(Server.moderation.approve(seen_bay(mo, ids[0])))
+      :retired => mo.send(Server.moderation.retire(seen_bay(mo, ids[0])))
+      :merged => merge(mo, ids[0], ids[2])
+      :merged_twice => for at in 0..2 { merge(mo, ids[at], ids[at + 1]) }
+    }
+
+    name = seen_bay(ann, ids[0]).value.details.name
+    chosen: Text = if fate is :retired { "" } else { "{name}, Union Island" }
+    expect ann.open_tab("/ask?anchorage={ids[0]}").value("Anchorage") == chosen
+    ways_in: List<(Text, Text)> = [
+      ("/anchorages/{ids[0]}", "Ask about it"),
+      ("/anchorages/{ids[0]}", "Log a visit"),
+      ("/questions/{question_id}", "I've been there"),
+    ]
+
+    for (address, button) in ways_in {
+      tab = ann.open_tab(address)
+      expect tab.is_visible(button) == (fate is not :retired)
+      if fate is :retired { continue }
+      tab.click(button)
+      expect tab.value("Anchorage") == chosen
+    }
   })
 }
 
