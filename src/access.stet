@@ -18,11 +18,15 @@ pub fn State.anchorage(self, id: Str) -> Anchorage {
   @anchorages.get(id) else fail calls.not_found("There's no such anchorage.")
 }
 
+pub fn State.is_retired(self, id: Str) -> Bool {
+  @anchorages.get(@kept_id(id))?.standing is some(:retired)
+}
+
 // Returns the id to file a new visit or question under.
 pub fn State.anchorage_to_use(self, id: Str) -> Text {
   kept_id = @kept_id(id)
   anchorage = @anchorage(kept_id)
-  if anchorage.standing is :retired { fail calls.invalid("{anchorage.name} has been retired.") }
+  if @is_retired(id) { fail calls.invalid("{anchorage.name} has been retired.") }
   kept_id
 }
 

@@ -45,6 +45,7 @@ pub data ListedAnchorage {
   about: Text,
   status: Status,
   other_names: List<Text>,
+  merged_ids: List<Text>,  // A link or an open form may still have one of these.
 }
 
 pub ListedAnchorage is fields.Fields
@@ -58,7 +59,15 @@ export query list(_user: User, db: State) -> List<ListedAnchorage> {
 fn listed(db: State, id: Str, saved: Anchorage) -> ListedAnchorage {
   Anchorage { name, island, about, .. } = saved
   status = Entry(id, saved).status
-  ListedAnchorage { id, name, island, about, status, other_names: other_names(db, id, name) }
+  ListedAnchorage {
+    id,
+    name,
+    island,
+    about,
+    status,
+    other_names: other_names(db, id, name),
+    merged_ids: db.merged_ids(id),
+  }
 }
 
 // A moderator may have since given the kept anchorage one of these spellings, which is left out.

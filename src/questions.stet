@@ -47,6 +47,7 @@ pub data Thread {
   my_stamp: Date?,
   boats_asked: Int?,  // Only its asker is told.
   last_day: Date,
+  is_bay_retired: Bool,  // Nobody can then log a visit to it.
   may_settle: Bool,
   may_remove: Bool,
 }
@@ -62,6 +63,7 @@ export query thread(user: User, db: State, now: Now, id: Text) -> Thread {
     my_stamp: db.stamp_for(user, question.anchorage_id),
     boats_asked: db.boats_asked(user, id, today),
     last_day: question.last_day(),
+    is_bay_retired: db.is_retired(question.anchorage_id),
     may_settle: question.is_open(today) and db.question_refusal(user, id, :settle) is none,
     may_remove: db.question_refusal(user, id, :remove) is none,
   }

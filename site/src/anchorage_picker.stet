@@ -10,7 +10,7 @@ pub view AnchoragePicker(
 ) {
   var typed = ""
   live usable = all.filter(it => it.status is not :retired)
-  live chosen = @usable.first_where(it => it.id == chosen_id).map(it => option_for(it))
+  live chosen = @usable.first_where(it => has_id(it, chosen_id)).map(it => option_for(it))
 
   <div class="picker">
     <label>
@@ -31,6 +31,10 @@ pub view AnchoragePicker(
       <small class="muted">"Not listed? " <a href="/anchorages">"Suggest it"</a> "."</small>
     }
   </div>
+}
+
+fn has_id(anchorage: ListedAnchorage, id: Text?) -> Bool {
+  anchorage.id == id or anchorage.merged_ids.any(merged_id => merged_id == id)
 }
 
 fn option_for(anchorage: ListedAnchorage) -> Option {

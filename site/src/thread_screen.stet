@@ -54,6 +54,7 @@ fn whereabouts(thread: Thread) -> Text {
     (:settled, _) => "Settled, so it has left the inboxes."
     (:lapsed, _) => "It left the inboxes after {until}."
     (:open, none) => "Open until {until}."
+    (:open, some(0)) if thread.is_bay_retired => "There's no boat to ask, and this bay is retired."
     (:open, some(0)) =>
       "There's no boat to ask yet. It goes to the next to log this bay, until {until}."
     (:open, some(1)) => "With the one boat that can be asked, until {until}."
@@ -145,7 +146,9 @@ view VisitFirst(thread: Thread, today: Date) {
 
   <div class="row">
     <p class="muted">"Only someone with a logged visit to {@place.name} can answer."</p>
-    <button class="end" on.click={@is_logging = true}>"I've been there"</button>
+    if not thread.is_bay_retired {
+      <button class="end" on.click={@is_logging = true}>"I've been there"</button>
+    }
   </div>
   if @is_logging {
     <NewVisitDialog today={today} anchorage_id={@place.id} on.close={@is_logging = false}/>
