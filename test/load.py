@@ -1,0 +1,112 @@
+#!/usr/bin/env python3
+# Sends the built server the costliest things that one account can, and checks that it stays quick.
+# A scene can't, since its clock stands still while the server computes.
+import email, email.policy, http.client, itertools, json, os, queue, socketserver, subprocess, sys
+import tempfile, threading, time, uuid
+
+PORT = int(os.environ["PORT"])
+codes = queue.Queue()
+
+
+class MailRelay(socketserver.StreamRequestHandler):
+    """Takes every mail, and keeps the codes to join."""
+
+    def handle(self):
+        self.wfile.write(b"220 ready\r\n")
+        for line in self.rfile:
+            if line.startswith(b"DATA"):
+                self.wfile.write(b"354 go on\r\n")
+                text = b"".join(itertools.takewhile(lambda part: part != b".\r\n", self.rfile))
+                mail = email.message_from_bytes(text, policy=email.policy.default)
+                if mail["subject"] == "Your code to join":
+                    codes.put(mail.get_content().split()[0])
+            self.wfile.write(b"221 bye\r\n" if line.startswith(b"QUIT") else b"250 ok\r\n")
+
+
+class Skipper:
+    def __init__(self, name):
+        self.connection = http.client.HTTPConnection("127.0.0.1", PORT, timeout=60)
+        self.cookie = ""
+        details = dict(name=name, boat="", email=f"{name}@example.com", password="a-password")
+        self.send("account/join", code=None, **details)
+        self.send("account/join", code=codes.get(timeout=30), **details)
+
+    def post(self, export, **arguments):
+        headers = {
+            "content-type": "application/json",
+            "cookie": self.cookie,
+            "idempotency-key": uuid.uuid4().hex,
+            "origin": f"http://127.0.0.1:{PORT}",
+        }
+        self.connection.request("POST", f"/_calls/{export}", json.dumps(arguments), headers)
+        reply = self.connection.getresponse()
+        self.cookie = reply.getheader("set-cookie", self.cookie).split(";")[0]
+        return reply.status, reply.read()
+
+    def send(self, export, **arguments):
+        status, body = self.post(export, **arguments)
+        assert status < 300, f"{export} got {status}: {body[:200]}"
+        return json.loads(body or "null")
+
+    def add_bay(self, name):
+        return self.send("anchorages/add", details=dict(name=name, island="union", about=""))
+
+    def ask(self, bay, text="Rolly?"):
+        return self.send("questions/ask", anchorage_id=bay, topic="swell", text=text, arriving=None)
+
+    def time(self, export, **arguments):
+        """The best of five tries in milliseconds, so that a busy machine doesn't count."""
+        times = []
+        while len(times) < 5 and sum(times) < 5000:
+            start = time.monotonic()
+            status, _ = self.post(export, **arguments)
+            times.append(1000 * (time.monotonic() - start))
+            assert status < 500, f"{export} got {status}"
+        return min(times)
+
+
+def expect_at_most(limit, milliseconds, what):
+    print(f"{what}: {milliseconds:.1f} ms")
+    if milliseconds > limit:
+        sys.exit(f"{what} took {milliseconds:.0f} ms, and should take at most {limit:.0f}")
+
+
+def fill_the_board(bay):
+    for number in range(10):
+        asker = Skipper(f"asker{number}")
+        for _ in range(100):
+            asker.send("questions/settle", id=asker.ask(bay, "a" * 399 + "?"))
+
+
+def check_long_arguments():
+    eve = Skipper("eve")
+    fill_the_board(eve.add_bay("Chatham"))
+    usual = eve.time("board/page", filter=dict(search="z"), before=None)
+    longest = eve.time("board/page", filter=dict(search="a " * 900_000 + "z"), before=None)
+    expect_at_most(3 * usual + 100, longest, "the longest search")
+
+
+def main():
+    socketserver.ThreadingTCPServer.daemon_threads = True
+    relay = socketserver.ThreadingTCPServer(("127.0.0.1", 0), MailRelay)
+    threading.Thread(target=relay.serve_forever, daemon=True).start()
+    with tempfile.TemporaryDirectory() as folder:
+        settings = dict(
+            os.environ,
+            DATA=f"{folder}/data",
+            SMTP=f"127.0.0.1:{relay.server_address[1]}",
+            MAIL_FROM="app@example.com",
+            SITE_URL="https://app.example",
+        )
+        server = subprocess.Popen(
+            [os.environ["PROGRAM"]], env=settings, stdout=subprocess.PIPE, stderr=subprocess.DEVNULL
+        )
+        try:
+            assert server.stdout.readline().startswith(b"ready"), "the server didn't start"
+            check_long_arguments()
+        finally:
+            server.kill()
+            server.wait()
+
+
+main()
