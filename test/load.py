@@ -66,7 +66,6 @@ class Skipper:
 
 
 def expect_at_most(limit, milliseconds, what):
-    print(f"{what}: {milliseconds:.1f} ms")
     if milliseconds > limit:
         sys.exit(f"{what} took {milliseconds:.0f} ms, and should take at most {limit:.0f}")
 
@@ -78,12 +77,29 @@ def fill_the_board(bay):
             asker.send("questions/settle", id=asker.ask(bay, "a" * 399 + "?"))
 
 
+def queries_that_take(text):
+    """Each text that a query takes. Add any new one."""
+    return [
+        ("a search", "board/page", dict(filter=dict(search=text), before=None)),
+        ("a filter's bay", "board/page", dict(filter=dict(anchorage_id=text), before=None)),
+        ("a cursor", "board/page", dict(filter={}, before=text)),
+        ("a latest word's bay", "board/latest_word", dict(anchorage_id=text)),
+        ("an anchorage's id", "anchorages/one", dict(id=text)),
+        ("a thread's id", "questions/thread", dict(id=text)),
+    ]
+
+
 def check_long_arguments():
+    """Whether it's answered or refused, no argument costs much more than a plain search."""
     eve = Skipper("eve")
     fill_the_board(eve.add_bay("Chatham"))
     usual = eve.time("board/page", filter=dict(search="z"), before=None)
-    longest = eve.time("board/page", filter=dict(search="a " * 900_000 + "z"), before=None)
-    expect_at_most(3 * usual + 100, longest, "the longest search")
+    for size in [100, 1_000, 10_000, 100_000, 1_800_000]:
+        for piece in ["z", "a ", "é", "a é "]:
+            text = piece * (size // len(json.dumps(piece)[1:-1]) - 1) + "z"
+            for what, export, arguments in queries_that_take(text):
+                took = eve.time(export, **arguments)
+                expect_at_most(3 * usual + 100, took, f"{what} of {size} bytes of '{piece}'")
 
 
 def main():
