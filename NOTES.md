@@ -73,6 +73,7 @@ The routing gives away nothing about a day of arrival, or about a skipper's earl
 - If the writer's log changes while they're writing, the answer is refused once, so that they see its new stamp first.
 - Names are compared without case, accents, spaces or punctuation, so "Saltwhistle Bay" is "Salt Whistle Bay".
 - A merged name stays as another name for the kept anchorage, so its links lead there, and a search for it finds that bay's questions. A merge can't be undone.
+- A search can have 400 characters, as a question can.
 - Nobody is shown who suggested an anchorage.
 - A retired anchorage takes no new visits or questions. Its threads and visits stay, and a moderator can list it again.
 - A skipper gets an email when a question is asked of them or passed to them, and when their own is answered, unless they turn that off. A question that reaches them because a log changed or names were merged sends none.

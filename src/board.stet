@@ -29,11 +29,14 @@ fn card_for(db: State, user: User, id: Str, today: Date) -> Card {
   }
 }
 
+// Each of its words is looked for in every thread, so its length needs a limit.
+pub type Search = Text where it.char_count() <= 400, "Search for up to 400 characters."
+
 pub data Filter {
   anchorage_id: Text? = none,
   island: Island? = none,
   topic: Topic? = none,
-  search: Text = "",
+  search: Search = "",
 }
 
 // `next` is what to pass as `before` for the following page, if there is one.
@@ -43,25 +46,35 @@ const page_size = 20
 
 // The newest question comes first.
 export query page(user: User, db: State, now: Now, filter: Filter, before: Text?) -> CardPage {
-  today = days.today(now)
+  (today, wanted) = (days.today(now), Wanted(db, filter))
   found = db.questions.all().reversed().page(before else "", page_size, (id, question) => {
-    if is_match(db, Summary(db, id, question, today), filter) { some(Text(id)) } else { none }
+    if is_match(db, Summary(db, id, question, today), wanted) { some(Text(id)) } else { none }
   })
 
   CardPage { cards: found.items.map(id => card_for(db, user, id, today)), next: found.next }
 }
 
-fn is_match(db: State, question: Summary, filter: Filter) -> Bool {
-  if filter.anchorage_id is some(id) and db.kept_id(id) != question.place.id { return false }
-  if filter.island is some(island) and island != question.place.island { return false }
-  if filter.topic is some(topic) and topic != question.topic { return false }
-  if filter.search.is_blank() { return true }
+// A filter, with the work done that would be the same for every question.
+data Wanted { kept_id: Text?, island: Island?, topic: Topic?, words: List<Text> }
+
+fn Wanted.new(db: State, filter: Filter) -> Wanted {
+  Filter { anchorage_id, island, topic, search } = filter
+  folded: Text = if search.is_blank() { "" } else { text_search.fold(search) }
+  words = folded.words().list().map(word => word.utf8_lossy())
+  Wanted { kept_id: anchorage_id.map(id => db.kept_id(id)), island, topic, words }
+}
+
+fn is_match(db: State, question: Summary, wanted: Wanted) -> Bool {
+  if wanted.kept_id is some(id) and id != question.place.id { return false }
+  if wanted.island is some(island) and island != question.place.island { return false }
+  if wanted.topic is some(topic) and topic != question.topic { return false }
+  if wanted.words.is_empty() { return true }
 
   answers = db.answers.all().under(question.id).values().map(answer => Text(answer.text))
   Place { id, name, island } = question.place
   place = "{name} {anchorages.other_names(db, id, name).join(" ")} {island.label}"
   words = text_search.fold("{place} {question.text} {answers.join(" ")}")
-  text_search.fold(filter.search).words().list().all(word => words.contains(word))
+  wanted.words.all(word => words.contains(word))
 }
 
 // The user's own open questions, with the newest first.

@@ -1,3 +1,4 @@
+import json
 import test_tabs { css }
 import server/scenarios { TestClient, becomes_true, move_clock }
 import ../share/names
@@ -25,6 +26,22 @@ test "the board is filtered by island, by topic and by words" {
     expect found(ann, Filter { search: "CAFE saline" }) == ["Tap?"]
     expect found(ann, Filter { search: "union" }) == ["Rolly?"]
     expect found(ann, Filter { search: "cafe chatham" }).is_empty()
+  })
+}
+
+test "a search can be as long as a question, and a longer one is refused" with test_tabs {
+  play(() => {
+    (ann, longest) = (joined("ann"), "é".repeat(400))
+    chatham = add_bay(ann, "Chatham")
+    _ = (ask_about(ann, chatham, longest), ask_about(ann, chatham))
+    tab = ann.open_tab("/")
+    tab.type("Search", longest)
+    expect becomes_true(5s, () => tab.texts(css("article h3")) == [longest])
+
+    too_long = "e".repeat(401)
+    body = json.fill(`{"filter": {"search": ?}}`, too_long)
+    expect ann.post("/_calls/board/page", body).contains("Search for up to 400 characters.")
+    expect ann.open_tab("/?search={too_long}").texts(css("article h3")).size == 2
   })
 }
 

@@ -3,7 +3,7 @@ import icons { Icon }
 import ../../share/islands { Island }
 import ../../share/topics { Topic }
 import ../../src/account
-import ../../src/board { Filter }
+import ../../src/board { Filter, Search }
 import ./chart { Chart }
 import ./layout { Empty, Shell }
 import ./question_parts { Pager, QuestionCards, topic_icon }
@@ -11,7 +11,7 @@ import ./question_parts { Pager, QuestionCards, topic_icon }
 view BoardScreen(
   edit island: Island? = none,
   edit topic: Topic? = none,
-  edit search: Text = "",
+  edit search: Search = "",
   edit before: Text? = none,
 ) at "/" in Shell {
   live me = await Server.account.me()
@@ -34,6 +34,7 @@ view BoardScreen(
           type="search"
           aria-label="Search"
           placeholder="Search the board"
+          maxlength="400"
           value={edit @search}
         />
         <select aria-label="Island" value={edit @island}>
