@@ -1,3 +1,4 @@
+import calls { Seen }
 import test_tabs
 import server/scenarios {
   Checkpoint, becomes_true, checkpoint, kill, last_as_reply, set_peer, start, wait,
@@ -5,7 +6,7 @@ import server/scenarios {
 import ./answers { answer }
 import ./inbox { Fleet, fleet }
 import ./main { play }
-import ./questions { ask_about }
+import ./questions { ask_about, thread_of }
 import ./visits { log_visit }
 
 with scenarios
@@ -76,5 +77,28 @@ test "mail outlasts an outage and a restart, unless its question has gone meanwh
     expect becomes_true(15m, () => since.outgoing_calls("MAIL").size >= 3)
     expect mailed(scene, since) == ["bo", "cy", "di"]
     expect last_as_reply(since.outgoing_calls("MAIL")).contains("Kept")
+  })
+}
+
+test "one skipper can't flood another with mail, even by removing what they post" {
+  set_time_limit(2m)
+  is_asking = each(true, false)
+  play(() => {
+    (scene, since) = (quiet_fleet(), checkpoint())
+    (ed, id) = (scene.boats["ed"], scene.question_id)
+    for _ in 0..110 {
+      if is_asking {
+        asked = ask_about(ed, scene.chatham) catch _ { continue }
+        wait(2s)
+        ed.send(Server.questions.remove(asked))
+      } else {
+        answer(ed, id) catch _ { continue }
+        wait(2s)
+        ed.send(Server.answers.remove(id, thread_of(ed, id).answers[0].id, Seen.of("Calm.")))
+      }
+    }
+
+    victim = if is_asking { "bo" } else { "ann" }
+    expect mailed(scene, since).count(name => name == victim) == 100
   })
 }
