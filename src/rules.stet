@@ -10,7 +10,8 @@ pub State is saved_state.Stored {
 
   fn rules(before: State, after: State, edit tx: saved_state.Tx) {
     // A new table won't compile until it's listed here. Give it a rule.
-    State { skippers, anchorages: _, questions: _, answers: _, visits: _, passes: _ } = after
+    State { skippers, anchorages: _, questions: _, answers: _, tallies: _, visits: _, passes: _ } =
+      after
     by_moderator = tx.role >= Role.moderator.rank()
     reader = private_rows.read_as(tx.user_id)
 
@@ -73,6 +74,12 @@ pub State is saved_state.Stored {
     kept_old_stamps =
       tx.keeps_rule("an answer keeps its stamp and its writer", stamps_stay(before, after))
     proved require kept_old_stamps
+
+    kept_tallies = tx.keeps_rule(
+      "every post counts toward its skipper's limit for the day",
+      posts_are_counted(before, after, tx.user_id, days.today(tx.now)),
+    )
+    proved require kept_tallies
 
     // A proof doesn't know that `tx.new_id` sorts after earlier ids.
     tx.guard_rule("a new answer's id is its thread's last", new_answers_go_last(before, after))
@@ -227,4 +234,16 @@ fn new_answers_go_last(before: State, after: State) -> Bool {
   after.answers.all_changes(before.answers, (key, was, _) => {
     was is not none or before.answers.all().under(key.0).from(key).count() == 0
   })
+}
+
+// ## Posts
+
+// A change that posts raises the user's own tally, within the limit, and nothing lowers one.
+fn posts_are_counted(before: State, after: State, user_id: Str, today: Date) -> Bool {
+  posts_nothing = after.questions.all_changes(before.questions, (_, was, _) => was is not none)
+    and after.answers.all_changes(before.answers, (_, was, _) => was is not none)
+
+  is_counted = before.posts_on(user_id, today) < after.posts_on(user_id, today) <= max_posts_a_day
+  (posts_nothing or is_counted)
+    and after.tallies.all_changes(before.tallies, (id, _, _) => id == user_id and is_counted)
 }

@@ -141,6 +141,19 @@ pub data Answer {
   is_reworded: Bool = false,
 }
 
+// ## Posts
+// A post is a question or an answer. Each is shown to everyone and sends mail, so they're limited.
+
+const max_posts_a_day = 100
+
+// How many a skipper made on the last day that they made any, including those that have been
+// removed.
+pub data Tally { day: Date, posts: Int }
+
+fn State.posts_on(self, skipper_id: Str, day: Date) -> Int {
+  if @tallies.get(skipper_id) is some(tally) and tally.day == day { tally.posts } else { 0 }
+}
+
 // ## The store
 
 pub type State {
@@ -148,6 +161,7 @@ pub type State {
   pub anchorages: store.Table<Text, Anchorage, store.InMemory, AnchorageIndexes> = store.Table(),
   pub questions: store.Table<Text, Question, store.InMemory, QuestionIndexes> = store.Table(),
   pub answers: store.Table<(Text, Text), Answer> = store.Table(),  // by question and id
+  tallies: store.Table<Text, Tally> = store.Table(),               // by user id
 
   // Even the keys of these two tell who has been where, so they aren't `pub`. Visits are by skipper
   // and id, and passes are by question and skipper.

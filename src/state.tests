@@ -6,7 +6,8 @@ pub fn empty_state() -> State { State {} }
 
 // It's 20 February. Bo has asked two questions about Chatham Bay. Ann answered the second after
 // she left on the 3rd, and has since been back until the 10th. Cy has passed on the first.
-// Mo has logged the bay under a name that was merged into it.
+// Mo has logged the bay under a name that was merged into it. Di has made 99 posts today, and
+// Ed 100.
 fn sample_state() -> State {
   var sample = State {}
   sample.anchorages.insert("chatham", bay("Chatham Bay"))
@@ -16,6 +17,11 @@ fn sample_state() -> State {
   for id in ["rolly", "water"] { sample.questions.insert(id, question_by("bo")) }
   sample.answers.insert(("water", "old"), answer_by("ann", 3))
   sample.passes.insert(("rolly", "cy"), Moment.epoch())
+  for (id, posts) in [("di", 99), ("ed", 100)] {
+    force_visit(edit sample, id, "chatham", 1)
+    sample.tallies.insert(id, Tally { day: february(20), posts })
+  }
+
   sample
 }
 
@@ -37,8 +43,20 @@ fn force_visit(edit db: State, skipper_id: Str, anchorage_id: Str, day: Int) {
   db.visits.put((skipper_id, "{day}"), Private(skipper_id, visit))
 }
 
-// Whether the rules let `user_id` make this edit to the sample. Mo is a moderator.
+// Whether the rules let `user_id` make this edit to the sample. Mo is a moderator. The edit is
+// counted as a post, so that it's only refused by the rule that a test is about.
 fn is_allowed(user_id: Str, make_edit: fn(edit State)) -> Bool {
+  is_allowed_as_it_is(user_id, db => {
+    force_tally(edit db, user_id, db.posts_on(user_id, february(20)) + 1)
+    make_edit(edit db)
+  })
+}
+
+fn force_tally(edit db: State, skipper_id: Str, posts: Int, day: Int = 20) {
+  db.tallies.put(skipper_id, Tally { day: february(day), posts })
+}
+
+fn is_allowed_as_it_is(user_id: Str, make_edit: fn(edit State)) -> Bool {
   (before, now) = (sample_state(), february(20).start_of_day() + 12h)
   role: Role = if user_id == "mo" { :moderator } else { :skipper }
   var after = copy before, tx = saved_state.fake_tx(user_id, now, role.rank())
@@ -182,4 +200,25 @@ test "a merge loses nothing" {
       else => db.answers.remove(("water", "old"))
     }
   })
+}
+
+fn force_post(edit db: State, skipper_id: Str, is_question: Bool) {
+  if is_question {
+    db.questions.put("new", question_by(skipper_id))
+  } else {
+    db.answers.put(("rolly", "new"), answer_by(skipper_id, 1))
+  }
+}
+
+test "every post counts toward its skipper's limit for the day" {
+  is_question = each(true, false)
+  expect is_allowed("di", db => force_post(edit db, "di", is_question))
+  expect not is_allowed_as_it_is("di", db => force_post(edit db, "di", is_question))
+  expect not is_allowed("ed", db => force_post(edit db, "ed", is_question))
+}
+
+test "nobody lowers a tally, or changes another's" {
+  expect not is_allowed_as_it_is("ed", db => force_tally(edit db, "ed", 1, day: each(19, 20, 21)))
+  expect not is_allowed_as_it_is("ed", db => db.tallies.remove("ed"))
+  expect not is_allowed(each("ann", "mo"), db => force_tally(edit db, "di", 100))
 }
