@@ -66,6 +66,7 @@ The routing gives away nothing about a day of arrival, or about a skipper's earl
 - A question is open through the 14th day after it's asked, or through the asker's day of arrival if that's later. The asker can settle it sooner. It then leaves the inboxes, but can still be read and answered.
 - A day of arrival is optional, and is from today to a year ahead.
 - A skipper can have ten questions open at once, and ten suggestions waiting.
+- A skipper can post 100 questions and answers a day, in all. Removing one doesn't give it back.
 - An asker can withdraw a question until it has an answer. A moderator can remove it at any time, with its answers.
 - Any visitor of the bay may answer, including the asker, and may answer again after another visit.
 - A stamp is green for a week, and fades after 30 days.

@@ -16,6 +16,7 @@ Proved for every mutation, and checked again on each save:
 - An answer's stamp and writer never change. Only its writer can reword it, and only they or a moderator can remove it.
 - Only its skipper can change a log, and no visit ends after today. That today is the date in the Grenadines is only tested.
 - Nobody asks, answers or passes in another's name. A question never changes, except to be settled.
+- A change that posts a question or an answer raises its skipper's tally for the day, which stops at 100 and can't be lowered that day.
 - A skipper can only suggest an anchorage. Any other change to the list takes a moderator, and none is ever removed.
 - A merge changes or removes no visit, question, answer or pass. A merged name is never listed again, renamed or pointed at another bay, except to follow its anchorage into another merge.
 

@@ -121,6 +121,18 @@ pub fn State.save_visit(edit self, user: User, id: Str, take visit: Visit) {
 
 pub fn State.remove_visit(edit self, user: User, id: Str) { @visits.remove((user.id, id)) }
 
+// ## Posts
+
+// Counts a question or an answer that the user is about to post, or refuses it.
+pub fn State.count_post(edit self, user: User, today: Date) {
+  posts = @posts_on(user.id, today)
+  if posts >= max_posts_a_day {
+    fail calls.forbidden("You've posted 100 times today. You can post again tomorrow.")
+  }
+
+  @tallies.put(user.id, Tally { day: today, posts: posts + 1 })
+}
+
 // ## Questions
 // Every skipper may read them all.
 

@@ -2,6 +2,7 @@
 import calls { Edit, Seen }
 import time { Date }
 import server/backend { Tx, User }
+import ../share/days
 import ./notices
 import ./state { Answer, State }
 
@@ -25,6 +26,7 @@ export mutation write(
     message: "Your log has changed, and so has this answer's date. Check it, and post again.",
   )
 
+  db.count_post(user, days.today(tx.now))
   answer = Answer { writer_id: user.id, text, last_there, written_at: tx.now }
   id = tx.new_id()
   db.answers.insert((question_id, id), answer)

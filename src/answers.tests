@@ -1,6 +1,6 @@
 import tasks
 import test_tabs { css }
-import server/scenarios { TestClient, becomes_true, wait }
+import server/scenarios { TestClient, becomes_true, move_clock, wait }
 import ./account { joined }
 import ./anchorages { add_bay, merge, moderator }
 import ./inbox { fleet }
@@ -120,6 +120,31 @@ test "once a question has an answer, only a moderator can remove it" {
     moderator().send(Server.questions.remove(id))
     expect bo.send(Server.answers.write(id, Seen.of(february(3)), "Calm.")) fails e
       and e.message == "That question has been removed."
+  })
+}
+
+test "a skipper can post a hundred times a day, and a refusal doesn't use one up" {
+  set_time_limit(2m)
+  play(() => {
+    (ann, bo) = (joined("ann"), joined("bo"))
+    (chatham, clifton) = (add_bay(ann, "Chatham"), add_bay(ann, "Clifton"))
+    for skipper in [copy ann, copy bo] { log_visit(skipper, chatham, 1, 3) }
+    id = ask_about(ann, chatham)
+    for _ in 0..10 { _ = ask_about(bo, clifton) }
+    expect ask_about(bo, clifton) fails e and e.message.contains("ten questions open")
+    write = Server.answers.write(id, Seen.of(february(3)), "Calm.")
+    for _ in 0..88 { bo.send(write) }
+    expect tasks.map_index(4, _ => bo.post_call(write).status()).sorted() == [200, 200, 403, 403]
+
+    // He can still tidy what he has written, and the limit is his alone.
+    _ = bo.send(Server.answers.reword(id, first_answer(bo, id).id, Edit.of("Calm.", "Flat calm.")))
+    bo.send(Server.answers.remove(id, first_answer(bo, id).id, Seen.of("Flat calm.")))
+    ann.send(write)
+
+    move_clock(18h)
+    expect bo.send(write) fails e and e.message.contains("posted 100 times today")
+    move_clock(1h)
+    bo.send(write)
   })
 }
 

@@ -35,6 +35,7 @@ export mutation ask(
     arriving,
   }
 
+  db.count_post(user, today)
   id = tx.new_id()
   db.add_question(edit tx, id, question)
   id
