@@ -1,8 +1,8 @@
 #!/usr/bin/env python3
 # Sends the built server the costliest things that one account can, and checks that it stays quick.
 # A scene can't, since its clock stands still while the server computes.
-import email, email.policy, http.client, itertools, json, os, queue, socketserver, subprocess, sys
-import tempfile, threading, time, uuid
+import datetime, email, email.policy, http.client, itertools, json, os, queue, socketserver
+import subprocess, sys, tempfile, threading, time, uuid
 
 PORT = int(os.environ["PORT"])
 codes = queue.Queue()
@@ -30,6 +30,7 @@ class Skipper:
         details = dict(name=name, boat="", email=f"{name}@example.com", password="a-password")
         self.send("account/join", code=None, **details)
         self.send("account/join", code=codes.get(timeout=30), **details)
+        self.today = self.send("account/me")["today"]
 
     def post(self, export, **arguments):
         headers = {
@@ -53,6 +54,12 @@ class Skipper:
 
     def ask(self, bay, text="Rolly?"):
         return self.send("questions/ask", anchorage_id=bay, topic="swell", text=text, arriving=None)
+
+    def try_to_log(self, bay, arrived_days_ago, left_days_ago):
+        today = datetime.date.fromisoformat(self.today)
+        arrived, departed = (today - datetime.timedelta(n) for n in (arrived_days_ago, left_days_ago))
+        dates = dict(arrived=str(arrived), departed=str(departed))
+        return self.post("visits/add", anchorage_id=bay, dates=dates)[0] == 200
 
     def time(self, export, **arguments):
         """The best of five tries in milliseconds, so that a busy machine doesn't count."""
@@ -102,6 +109,20 @@ def check_long_arguments():
                 expect_at_most(3 * usual + 100, took, f"{what} of {size} bytes of '{piece}'")
 
 
+def check_long_logs():
+    ann, bo, cy, di, mal = (Skipper(name) for name in ["ann", "bo", "cy", "di", "mal"])
+    bay = ann.add_bay("Clifton")
+    for skipper in [bo, cy, di]:
+        assert skipper.try_to_log(bay, 9, 7)
+    for skipper in [ann, mal] * 10:
+        skipper.ask(bay)
+
+    usual = bo.time("inbox/count")
+    for nights in range(3000):
+        mal.try_to_log(bay, nights, 0)
+    expect_at_most(3 * usual + 5, bo.time("inbox/count"), "counting another skipper's inbox")
+
+
 def main():
     socketserver.ThreadingTCPServer.daemon_threads = True
     relay = socketserver.ThreadingTCPServer(("127.0.0.1", 0), MailRelay)
@@ -120,6 +141,7 @@ def main():
         try:
             assert server.stdout.readline().startswith(b"ready"), "the server didn't start"
             check_long_arguments()
+            check_long_logs()
         finally:
             server.kill()
             server.wait()
