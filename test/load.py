@@ -110,17 +110,33 @@ def check_long_arguments():
 
 
 def check_long_logs():
-    ann, bo, cy, di, mal = (Skipper(name) for name in ["ann", "bo", "cy", "di", "mal"])
-    bay = ann.add_bay("Clifton")
+    """However someone fills their log, another skipper's screens cost what they did before."""
+    bo, cy, di = (Skipper(name) for name in ["bo", "cy", "di"])
+    busy = bo.add_bay("Clifton")
     for skipper in [bo, cy, di]:
-        assert skipper.try_to_log(bay, 9, 7)
-    for skipper in [ann, mal] * 10:
-        skipper.ask(bay)
+        assert skipper.try_to_log(busy, 9, 7)
 
-    usual = bo.time("inbox/count")
-    for nights in range(3000):
-        mal.try_to_log(bay, nights, 0)
-    expect_at_most(3 * usual + 5, bo.time("inbox/count"), "counting another skipper's inbox")
+    screens = [
+        ("inbox/count", {}),
+        ("inbox/list", {}),
+        ("questions/thread", dict(id=bo.ask(busy))),
+        ("board/page", dict(filter={}, before=None)),
+    ]
+    for number, (is_busy, is_daily) in enumerate(itertools.product([True, False], repeat=2)):
+        mal, accomplice = Skipper(f"mal{number}"), Skipper(f"accomplice{number}")
+        bay = busy if is_busy else mal.add_bay(f"Empty {number}")
+        for asker in [mal, accomplice] * 10:
+            asker.ask(bay)
+
+        usual = [bo.time(export, **arguments) for export, arguments in screens]
+        for days in range(3000):
+            is_logged = mal.try_to_log(bay, days, days if is_daily else 0)
+            assert is_logged or not is_daily, "a visit on every day for years is allowed"
+
+        log = "visits " + ("on every day" if is_daily else "that all end today")
+        log += " at a busy bay" if is_busy else " at an empty bay"
+        for (export, arguments), before in zip(screens, usual):
+            expect_at_most(3 * before + 5, bo.time(export, **arguments), f"{export}, after {log},")
 
 
 def main():
