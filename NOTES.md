@@ -59,7 +59,7 @@ The routing gives away nothing about a day of arrival, or about a skipper's earl
 ## Other rules that a user would notice
 - "Today" is the date in the Grenadines (UTC−4), wherever the skipper is.
 - A skipper who is still at anchor logs today as their departure, and corrects it later.
-- A visit before 1970 is taken for a slip, and so is logging the same bay and dates twice.
+- A visit before 1970 is taken for a slip, and so is a second visit to a bay that ends on the same day.
 - Of two skippers who left on the same day, the one who logged their visit later counts as the later.
 - A skipper can pass on a question, and it then goes to the next latest visitor.
 - A skipper who has answered keeps their place among the three, so answering doesn't send the question to a fourth. If their answer is removed, the question is back in their inbox.

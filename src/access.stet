@@ -196,7 +196,10 @@ pub fn State.inbox(self, user: User, today: Date) -> List<Text> {
     }
   }
 
-  @open_question_ids(today).filter(id => @waiting_on(id, today).has(user.id))
+  // Finding a bay's latest boats can mean reading a long way back, so that's left to its visitors.
+  @open_question_ids(today).filter(id => {
+    @has_been_to_bay_of(user.id, id) and @waiting_on(id, today).has(user.id)
+  })
 }
 
 // How many boats have a question, or none if it isn't the user's.

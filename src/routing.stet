@@ -22,6 +22,23 @@ fn State.can_ask(self, skipper_id: Str, question_id: Str) -> Bool {
   @questions.get(question_id)?.asker_id != skipper_id and not @passes.has((question_id, skipper_id))
 }
 
+fn State.has_been_to_bay_of(self, skipper_id: Str, question_id: Str) -> Bool {
+  claim if @has_direct_merges() and not result {
+    every visit_id: Text { not @counts_for((skipper_id, visit_id), question_id) }
+  }
+
+  question = @questions.get(question_id) else return false
+  @all_ids(question.anchorage_id).any(name => @has_visit_under(skipper_id, name))
+}
+
+fn State.has_visit_under(self, skipper_id: Str, name: Str) -> Bool {
+  claim every visit_id: Text {
+    if @saved_visit((skipper_id, visit_id))?.anchorage_id == name { result }
+  }
+
+  not @visits.all_with_key(it => it.visitor, (skipper_id, name)).limit(1).keys().is_empty()
+}
+
 // The ids of the skippers whose inboxes a question is in.
 fn State.waiting_on(self, question_id: Str, today: Date) -> List<Text> {
   // No question bothers more than three skippers, or goes unheard while someone could answer it.

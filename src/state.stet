@@ -79,13 +79,16 @@ pub AnchorageIndexes is store.Indexes<Text, Anchorage> {
 
 pub data Visit { anchorage_id: Text, arrived: Date, departed: Date } where arrived <= departed
 
-// The key is a visit's anchorage, its last day and its id.
-pub data VisitIndexes { departure: store.Index<(Text, Date, Text)> }
+pub data VisitIndexes {
+  departure: store.Index<(Text, Date, Text)>,  // a visit's anchorage, its last day and its id
+  visitor: store.Index<(Text, Text)>,          // its skipper and its anchorage
+}
 
 pub VisitIndexes is store.Indexes<(Text, Text), Private<Visit>> {
   fn add_keys(edit self, key: (Text, Text), stored: Private<Visit>) {
     visit = stored.read_for_index(@departure)
     @departure.add((visit.anchorage_id, visit.departed, key.1))
+    @visitor.add((key.0, visit.anchorage_id))
   }
 }
 

@@ -32,7 +32,8 @@ test "a visit that can't have happened is refused, with the reason" {
       ("2027-02-12", "2027-03-02", "That day hasn't come. If you're still there, put today."),
       ("2027-03-02", "2027-03-02", "Log a visit once you've arrived."),
       ("0027-02-12", "2027-02-13", "Check the year."),
-      ("2027-02-10", "2027-02-12", "That visit is already in your log."),
+      ("2027-02-10", "2027-02-12", "A visit there that ended on that day is already in your log."),
+      ("2027-02-11", "2027-02-12", "A visit there that ended on that day is already in your log."),
     ] {
       dates = Dates { arrived: date(arrived), departed: date(departed) }
       expect ann.send(Server.visits.add(chatham, dates)) fails e and e.message == reason
