@@ -13,7 +13,7 @@ The proofs take the store's word for what its tables and indexes hold, and the s
 
 Proved for every mutation, and checked again on each save:
 - Only someone with a logged visit can answer, and the answer is stamped with the last day of their latest visit there, under any of the anchorage's names.
-- An answer's stamp and writer never change. Only its writer can reword it, and only they or a moderator can remove it.
+- An answer's stamp, writer and time of writing never change, and no change swaps it for a new answer. Only its writer can reword it, and only they or a moderator can remove it.
 - Only its skipper can change a log, and no visit ends after today. That today is the date in the Grenadines is only tested.
 - Nobody asks, answers or passes in another's name. A question never changes, except to be settled.
 - A change that posts a question or an answer raises its skipper's tally for the day, which stops at 100 and can't be lowered that day.

@@ -75,6 +75,10 @@ pub State is saved_state.Stored {
       tx.keeps_rule("an answer keeps its stamp and its writer", stamps_stay(before, after))
     proved require kept_old_stamps
 
+    kept_old_words =
+      tx.keeps_rule("a new answer replaces no other", new_answers_replace_none(before, after))
+    proved require kept_old_words
+
     kept_tallies = tx.keeps_rule(
       "every post counts toward its skipper's limit for the day",
       posts_are_counted(before, after, tx.user_id, days.today(tx.now)),
@@ -226,8 +230,16 @@ fn stamps_come_from_log(before: State, after: State, reader: Reader) -> Bool {
 fn stamps_stay(before: State, after: State) -> Bool {
   after.answers.all_changes(before.answers, (_, was, now) => {
     (some(written), some(answer)) = (was, now) else return true
-    answer.last_there == written.last_there and answer.writer_id == written.writer_id
+    answer.last_there == written.last_there
+      and answer.writer_id == written.writer_id
+      and answer.written_at == written.written_at
   })
+}
+
+// Otherwise old words could be given a new stamp, by moving them to a new row.
+fn new_answers_replace_none(before: State, after: State) -> Bool {
+  after.answers.all_changes(before.answers, (_, was, _) => was is not none)
+    or after.answers.all_old_rows(before.answers, _ => false)
 }
 
 fn new_answers_go_last(before: State, after: State) -> Bool {

@@ -138,6 +138,16 @@ test "a new answer is stamped with its writer's last visit" {
 test "an answer keeps its stamp and its writer" {
   expect not is_allowed("ann", db => db.answers.put(("water", "old"), answer_by("ann", 10)))
   expect not is_allowed("bo", db => db.answers.put(("water", "old"), answer_by("bo", 3)))
+  redated = Answer { ..answer_by("ann", 3), written_at: february(20).start_of_day() }
+  expect not is_allowed("ann", db => db.answers.put(("water", "old"), redated))
+}
+
+test "a new answer replaces no other" {
+  is_replacing = each(false, true)
+  expect is_replacing != is_allowed("ann", db => {
+    if is_replacing { db.answers.remove(("water", "old")) }
+    db.answers.put(("water", "recent"), answer_by("ann", 10))
+  })
 }
 
 test "a new answer's id is its thread's last" {
