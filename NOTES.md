@@ -5,6 +5,9 @@ The brief is silent on these. Each says what the app does until the owner decide
 
 - **Is it acceptable that the routing gives away when boats last left?** Nobody can open another's log, but an inbox depends on the others' logs, and anyone may make accounts and log any dates. At worst, **a skipper with extra accounts can find the days that the three latest boats left a bay, and can name one who has an open question about it.** "What gets out", below, has the whole list. No limit is put on it today. Turning off `anyone_may_join` would stop a skipper's extra accounts, but not a moderator's, who can invite. Dropping the asker's count would stop what comes from that.
 - **Should a disabled skipper keep their place among the three?** They do, as one who has just stopped signing in does, until later boats take it. So at a quiet bay, three false accounts can hold its questions even after they're disabled, though the questions stay on the board. Passing over them would end that, but a moderator could then find the day that any skipper last left any bay, by disabling them and watching a question move.
+- **May two skippers go by the same name and boat?** They may, so one can write an answer that looks like another's. Only a moderator's list of people shows the addresses, and a thread doesn't say which of them wrote what. The alternative is to refuse a name and boat that are taken.
+- **Is a skipper's word enough for a visit?** It is. Anyone can log today at any bay, answer at the top of its threads, and then remove the visit. A moderator can remove the answers, one at a time, and disable the account.
+- **Should a log have a limit?** It has none but one visit to each bay for each day since 1970. A very long one slows its own skipper's saves, which hold up everyone's by about 13 ms each at 20,000 visits, and the inboxes of the one or two others at a bay that has no more visitors than that.
 - **May an asker know whether anyone got their question?** They're told how many boats have it, from none to three, but not which.
 - **Are the three latest visitors fixed when a question is asked?** No. An open question follows the logs, so a boat that gets back an hour later receives it, and it leaves the inbox of the one that is now fourth. That skipper can still answer it from the board.
 - **Where do duplicate names come from, if a moderator keeps the list?** A skipper who can't find a bay may suggest it, and can use it at once. It's marked as unchecked until a moderator lists it, merges it or retires it.
@@ -34,13 +37,13 @@ Someone who sets out to can work these out from the last two:
 - **Whose day that is,** if that skipper has an open question about the bay, since an asker is left out of their own. A stamp with the same day suggests a name too.
 - **How many skippers have been to a bay with fewer than three,** and when one of them logs it, removes it or passes.
 
-The routing gives away nothing about a day of arrival, or about a skipper's earlier visits to a bay while their latest is in the log.
+What's sent gives away nothing about a day of arrival, or about a skipper's earlier visits to a bay while their latest is in the log. But an asker's thread takes a little longer for each visit that the routing reads past, so by timing many replies they can tell roughly how often a quiet bay's few visitors have been there.
 
 ### Questions
 - An open question is in the inboxes of the three skippers who left its anchorage most recently, or of all its visitors if there are fewer, until each answers or passes. It's in nobody else's.
 - A skipper counts once, however often they've been there, and nobody is sent their own question.
 - No change to a skipper's account moves a question, not even disabling it.
-- Nobody asks, answers or passes in someone else's name.
+- Nobody asks, answers or passes from someone else's account.
 - A question never changes once it's asked, so its answers always answer what it says.
 
 ### Answers
