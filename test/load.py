@@ -30,7 +30,7 @@ class Skipper:
         details = dict(name=name, boat="", email=f"{name}@example.com", password="a-password")
         self.send("account/join", code=None, **details)
         self.send("account/join", code=codes.get(timeout=30), **details)
-        self.today = self.send("account/me")["today"]
+        self.today = datetime.date.fromisoformat(self.send("account/me")["today"])
 
     def post(self, export, **arguments):
         headers = {
@@ -56,8 +56,8 @@ class Skipper:
         return self.send("questions/ask", anchorage_id=bay, topic="swell", text=text, arriving=None)
 
     def try_to_log(self, bay, arrived_days_ago, left_days_ago):
-        today = datetime.date.fromisoformat(self.today)
-        arrived, departed = (today - datetime.timedelta(n) for n in (arrived_days_ago, left_days_ago))
+        arrived = self.today - datetime.timedelta(arrived_days_ago)
+        departed = self.today - datetime.timedelta(left_days_ago)
         dates = dict(arrived=str(arrived), departed=str(departed))
         return self.post("visits/add", anchorage_id=bay, dates=dates)[0] == 200
 
