@@ -96,10 +96,14 @@ pub State is saved_state.Stored {
     kept_anchorages = checks.keeps_rule("an anchorage is never removed", none_removed)
     proved require kept_anchorages
 
-    checks.guard_rule(
-      "a merged name leads straight to an anchorage that was kept",
-      merges_are_one_step(before, after),
-    )
+    are_one_step = merges_are_one_step(before, after)
+    checks.guard_rule("a merged name leads straight to an anchorage that was kept", are_one_step)
+
+    // These two are steps toward the last line, whose proof for a start isn't found in one go.
+    proved require if checks.have_passed() { are_one_step }
+    proved require if before.has_direct_merges() and are_one_step and checks.have_passed() {
+      after.has_direct_merges()
+    }
 
     are_known =
       questions.all_new_values(before.questions, it => it.anchorage_id, id => anchorages.has(id))
