@@ -1,16 +1,7 @@
 # Notes
 
 ## Open questions
-The brief is silent on these. Each says what the app does until the owner decides otherwise.
-
-- **Is it acceptable that the routing gives away when boats last left?** Nobody can open another's log, but an inbox depends on the others' logs, and anyone may make accounts and log any dates. At worst, **a skipper with extra accounts can find the days that the three latest boats left a bay, and can name one who has an open question about it.** "What gets out", below, has the whole list. No limit is put on it today. Turning off `anyone_may_join` would stop a skipper's extra accounts, but not a moderator's, who can invite. Dropping the asker's count would stop what comes from that.
-- **Should a disabled skipper keep their place among the three?** They do, as one who has just stopped signing in does, until later boats take it. So at a quiet bay, three false accounts can hold its questions even after they're disabled, though the questions stay on the board. Passing over them would end that, but a moderator could then find the day that any skipper last left any bay, by disabling them and watching a question move.
-- **May two skippers go by the same name and boat?** They may, so one can write an answer that looks like another's. Only a moderator's list of people shows the addresses, and a thread doesn't say which of them wrote what. The alternative is to refuse a name and boat that are taken.
-- **Is a skipper's word enough for a visit?** It is. Anyone can log today at any bay, answer at the top of its threads, and then remove the visit. A moderator can remove the answers, one at a time, and disable the account.
-- **Should a log have a limit?** It has none but one visit to each bay for each day since 1970. A very long one slows its own skipper's saves, which hold up everyone's by about 13 ms each at 20,000 visits, and the inboxes of the one or two others at a bay that has no more visitors than that.
-- **May an asker know whether anyone got their question?** They're told how many boats have it, from none to three, but not which.
-- **Are the three latest visitors fixed when a question is asked?** No. An open question follows the logs, so a boat that gets back an hour later receives it, and it leaves the inbox of the one that is now fourth. That skipper can still answer it from the board.
-- **Where do duplicate names come from, if a moderator keeps the list?** A skipper who can't find a bay may suggest it, and can use it at once. It's marked as unchecked until a moderator lists it, merges it or retires it.
+None.
 
 ## Rules that always hold
 
@@ -24,9 +15,11 @@ The brief is silent on these. Each says what the app does until the owner decide
 - Nobody can read another skipper's log, not even a moderator or an admin. Nothing of it gets out but what's listed below.
 - Only its skipper can change a log.
 - A visit never ends before it begins, and nobody logs a day that hasn't come yet.
+- A skipper's word is enough for a visit.
+- A log has no total limit, but a second visit to a bay that ends on the same day is refused.
 
 ### What gets out
-What a skipper is sent depends on the others' logs and passes in just three ways:
+The owner accepts all that's listed here, timing included. What a skipper is sent depends on the others' logs and passes in just three ways:
 1. An answer's stamp, which names its writer and their last day there.
 2. Whether each open question is in their own inbox. Its count, a refused pass and an email say the same, though an email that comes after the asking also says that someone has passed.
 3. How many boats have their own open question, from none to three.
@@ -41,8 +34,10 @@ What's sent gives away nothing about a day of arrival, or about a skipper's earl
 
 ### Questions
 - An open question is in the inboxes of the three skippers who left its anchorage most recently, or of all its visitors if there are fewer, until each answers or passes. It's in nobody else's.
+- It follows the logs. A boat that gets back an hour after the asking receives it, and it leaves the inbox of the one that is now fourth.
+- Its asker is told how many boats have it, but not which.
 - A skipper counts once, however often they've been there, and nobody is sent their own question.
-- No change to a skipper's account moves a question, not even disabling it.
+- No change to a skipper's account moves a question, not even disabling it. A disabled skipper keeps their place.
 - Nobody asks, answers or passes from someone else's account.
 - A question never changes once it's asked, so its answers always answer what it says.
 
@@ -55,21 +50,25 @@ What's sent gives away nothing about a day of arrival, or about a skipper's earl
 
 ### Anchorages
 - Only a moderator can list, rename, retire or merge an anchorage.
+- A skipper who can't find a bay may suggest it, and can use it at once. It's marked as unchecked until a moderator lists, merges or retires it.
 - No two anchorages on one island have the same name.
 - A merge loses nothing. The visits and questions under both names count for the one that's kept.
 - A merged name is never listed again, renamed or pointed at another bay. It only moves with its anchorage, when that is merged in turn.
 
+### Limits
+- A skipper can post 100 questions and answers a day, in all. Removing one doesn't give it back.
+- A search can have 400 characters, as a question can.
+
 ## Other rules that a user would notice
 - "Today" is the date in the Grenadines (UTC−4), wherever the skipper is.
 - A skipper who is still at anchor logs today as their departure, and corrects it later.
-- A visit before 1970 is taken for a slip, and so is a second visit to a bay that ends on the same day.
+- A visit before 1970 is taken for a slip.
 - Of two skippers who left on the same day, the one who logged their visit later counts as the later.
 - A skipper can pass on a question, and it then goes to the next latest visitor.
 - A skipper who has answered keeps their place among the three, so answering doesn't send the question to a fourth. If their answer is removed, the question is back in their inbox.
 - A question is open through the 14th day after it's asked, or through the asker's day of arrival if that's later. The asker can settle it sooner. It then leaves the inboxes, but can still be read and answered.
 - A day of arrival is optional, and is from today to a year ahead.
 - A skipper can have ten questions open at once, and ten suggestions waiting.
-- A skipper can post 100 questions and answers a day, in all. Removing one doesn't give it back.
 - An asker can withdraw a question until it has an answer. A moderator can remove it at any time, with its answers.
 - Any visitor of the bay may answer, including the asker, and may answer again after another visit.
 - A stamp is green for a week, and fades after 30 days.
@@ -77,7 +76,6 @@ What's sent gives away nothing about a day of arrival, or about a skipper's earl
 - If the writer's log changes while they're writing, the answer is refused once, so that they see its new stamp first.
 - Names are compared without case, accents, spaces or punctuation, so "Saltwhistle Bay" is "Salt Whistle Bay".
 - A merged name stays as another name for the kept anchorage, so its links lead there, and a search for it finds that bay's questions. A merge can't be undone.
-- A search can have 400 characters, as a question can.
 - Nobody is shown who suggested an anchorage.
 - A retired anchorage takes no new visits or questions. Its threads and visits stay, and a moderator can list it again.
 - A skipper gets an email when a question is asked of them or passed to them, and when their own is answered, unless they turn that off. A question that reaches them because a log changed or names were merged sends none.
