@@ -3,10 +3,11 @@ import test_tabs
 import server/scenarios { TestClient, wait }
 import ./account { joined, signed_in }
 import ./anchorages { add_bay }
+import ./answers { answer }
 import ./inbox { Fleet }
 import ./main { play }
 import ./people { id_of }
-import ./questions { ask_about }
+import ./questions { ask_about, thread_of }
 import ./visits { Dates, date }
 
 with scenarios
@@ -44,3 +45,42 @@ test "three dead accounts don't swallow a question" with test_tabs {
     expect scene.asked() == ["bo", "cy", "di"]
   })
 }
+
+type Manner = is_disabled | never_looks | answers | passes
+type Crowd = List<Manner> where it.size <= 7
+
+// The crowd left Chatham after Bo. Each day they do as their manner is, and then Ann presses.
+test "whoever is ahead of a skipper, the asker reaches them or gets three answers" (crowd: Crowd)
+    with test_tabs {
+  set_time_limit(2m)
+  play(() => {
+    (ann, bo, admin) = (joined("ann"), joined("bo"), signed_in("admin"))
+    chatham = add_bay(ann, "Chatham")
+    log_days_ago(bo, chatham, 10)
+    boats = List.filled_by(crowd.size, i => joined("x{i}"))
+    for i, manner in crowd {
+      log_days_ago(boats[i], chatham, i)
+      if manner is :is_disabled {
+        admin.send(Server.people.set_disabled(id_of(admin, "x{i}"), true))
+      }
+    }
+
+    id = ask_about(ann, chatham)
+    for _ in 0..=crowd.size {
+      for i, manner in crowd {
+        if manner is :answers and has_question(boats[i]) { answer(boats[i], id) }
+        if manner is :passes and has_question(boats[i]) { boats[i].send(Server.inbox.pass(id)) }
+      }
+
+      if has_question(bo) or thread_of(ann, id).answers.size == 3 { break }
+      wait(24h)
+      tab = ann.open_tab("/questions/{id}")
+      tab.click("Ask the next boats")
+      tab.close()
+    }
+
+    expect has_question(bo) == (crowd.count(manner => manner is :answers) < 3)
+  })
+}
+
+fn has_question(skipper: TestClient) -> Bool { skipper.send(Server.inbox.count()) > 0 }
