@@ -61,10 +61,13 @@ pub fn reader_for(user: User) -> Reader {
   private_rows.read_as(user.id)
 }
 
-// Whether two states are the same but for what's hidden from the user: the others' logs, and who
-// has passed. privacy.stet compares the replies in two such states.
+// Whether two states are the same but for what's hidden from the user: the others' logs, who
+// has passed, and the moves of the others' questions. privacy.stet compares two such states.
 pub spec fn State.differs_only_in_secrets(self, other: State, user: User) -> Bool {
-  identical(other, State { ..self, visits: other.visits, passes: other.passes })
+  identical(other, State { ..self, visits: other.visits, passes: other.passes, moves: other.moves })
+    and (every id: Text {
+      if @questions.row(id)?.asker_id == user.id { @moves.row(id) == other.moves.row(id) }
+    })
     and every key: VisitKey {
       if key.0 == user.id { identical(@visits.row(key), other.visits.row(key)) }
     }

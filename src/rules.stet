@@ -10,8 +10,17 @@ pub State is saved_state.Stored {
 
   fn rules(before: State, after: State, edit tx: saved_state.Tx) {
     // A new table won't compile until it's listed here. Give it a rule.
-    State { skippers, anchorages: _, questions: _, answers: _, tallies: _, visits: _, passes: _ } =
-      after
+    State {
+      skippers,
+      anchorages: _,
+      questions: _,
+      answers: _,
+      tallies: _,
+      visits: _,
+      passes: _,
+      moves: _,
+    } = after
+
     by_moderator = tx.role >= Role.moderator.rank()
     reader = private_rows.read_as(tx.user_id)
 
@@ -54,10 +63,16 @@ pub State is saved_state.Stored {
     proved require kept_questions
 
     kept_passes = tx.keeps_rule(
-      "a pass is its skipper's, and lasts as long as its question",
-      only_own_passes(before, after, tx.user_id),
+      "a pass is its skipper's or part of a move, and lasts as long as its question",
+      passes_are_own_or_moves(before, after, tx.user_id, days.today(tx.now)),
     )
     proved require kept_passes
+
+    kept_moves = tx.keeps_rule(
+      "only its asker moves a question on, once in 24 hours at most",
+      only_daily_moves(before, after, tx.user_id, tx.now),
+    )
+    proved require kept_moves
 
     kept_writers = tx.keeps_rule(
       "an answer is its writer's, though a moderator can remove it",
@@ -208,9 +223,20 @@ fn only_settles(before: State, after: State) -> Bool {
   })
 }
 
-fn only_own_passes(before: State, after: State, user_id: Str) -> Bool {
+// A move can only pass for those whose inboxes the question was in.
+fn passes_are_own_or_moves(before: State, after: State, user_id: Str, today: Date) -> Bool {
   after.passes.all_changes(before.passes, (key, _, now) => {
-    if now is none { not after.questions.has(key.0) } else { key.1 == user_id }
+    if now is none { return not after.questions.has(key.0) }
+    is_move = after.moves.get(key.0) is some(at) and before.moves.get(key.0) != at
+    key.1 == user_id or (is_move and before.waiting_on(key.0, today).has(key.1))
+  })
+}
+
+fn only_daily_moves(before: State, after: State, user_id: Str, time: Moment) -> Bool {
+  after.moves.all_changes(before.moves, (id, was, now) => {
+    if now is none { return not after.questions.has(id) }
+    question = before.questions.get(id) else return false
+    question.asker_id == user_id and now == time and time - (was else question.asked_at) >= 24h
   })
 }
 

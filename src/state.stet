@@ -167,9 +167,12 @@ pub type State {
   tallies: store.Table<Text, Tally> = store.Table(),               // by user id
 
   // Even the keys of these two tell who has been where, so they aren't `pub`. Visits are by skipper
-  // and id, and passes are by question and skipper.
+  // and id. Passes are by question and skipper, and include those who were passed over.
   visits: store.Table<(Text, Text), Private<Visit>, store.InMemory, VisitIndexes> = store.Table(),
   passes: store.Table<(Text, Text), Moment> = store.Table(),
+
+  // When each question's asker last moved it on. That tells that its bay had further visitors.
+  moves: store.Table<Text, Moment> = store.Table(),
 }
 
 pub State is store.Tables
@@ -184,6 +187,7 @@ pub fn State.remove_question(edit self, id: Str) {
   @questions.remove(id)
   _ = @answers.remove_range(:under(id))
   _ = @passes.remove_range(:under(id))
+  @moves.remove(id)
 }
 
 pub const database = saved_state.Database<State>.new()

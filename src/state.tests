@@ -6,17 +6,19 @@ pub fn empty_state() -> State { State {} }
 
 // It's 20 February. Bo has asked two questions about Chatham Bay. Ann answered the second after
 // she left on the 3rd, and has since been back until the 10th. Cy has passed on the first.
-// Mo has logged the bay under a name that was merged into it. Di has made 99 posts today, and
-// Ed 100.
+// Bo last moved the second on just 24 hours ago. Mo has logged the bay under a name that was merged
+// into it, and Flo under its own. Di has made 99 posts today, and Ed 100.
 fn sample_state() -> State {
   var sample = State {}
   sample.anchorages.insert("chatham", bay("Chatham Bay"))
   sample.anchorages.insert("chatam", bay("Chatam", :merged("chatham")))
   for day in [3, 10] { force_visit(edit sample, "ann", "chatham", day) }
   force_visit(edit sample, "mo", "chatam", 5)
+  force_visit(edit sample, "flo", "chatham", 2)
   for id in ["rolly", "water"] { sample.questions.insert(id, question_by("bo")) }
   sample.answers.insert(("water", "old"), answer_by("ann", 3))
   sample.passes.insert(("rolly", "cy"), Moment.epoch())
+  sample.moves.insert("water", noon() - 24h)
   for (id, posts) in [("di", 99), ("ed", 100)] {
     force_visit(edit sample, id, "chatham", 1)
     sample.tallies.insert(id, Tally { day: february(20), posts })
@@ -24,6 +26,8 @@ fn sample_state() -> State {
 
   sample
 }
+
+fn noon() -> Moment { february(20).start_of_day() + 12h }
 
 fn bay(name: AnchorageName, standing: Standing = :listed) -> Anchorage {
   Anchorage { name, island: :union, about: "", standing }
@@ -56,8 +60,8 @@ fn force_tally(edit db: State, skipper_id: Str, posts: Int, day: Int = 20) {
   db.tallies.put(skipper_id, Tally { day: february(day), posts })
 }
 
-fn is_allowed_as_it_is(user_id: Str, make_edit: fn(edit State)) -> Bool {
-  (before, now) = (sample_state(), february(20).start_of_day() + 12h)
+fn is_allowed_as_it_is(user_id: Str, now: Moment = noon(), make_edit: fn(edit State)) -> Bool {
+  before = sample_state()
   role: Role = if user_id == "mo" { :moderator } else { :skipper }
   var after = copy before, tx = saved_state.fake_tx(user_id, now, role.rank())
   make_edit(edit after)
@@ -159,11 +163,39 @@ test "a question's answers are removed with it" {
   expect not is_allowed("mo", db => db.questions.remove("water"))
 }
 
-test "a pass is its skipper's, and lasts as long as its question" {
+test "a pass is its skipper's or part of a move, and lasts as long as its question" {
   expect is_allowed("ann", db => db.passes.put(("rolly", "ann"), Moment.epoch()))
   expect not is_allowed(each("bo", "mo"), db => db.passes.put(("rolly", "ann"), Moment.epoch()))
   expect not is_allowed("bo", db => db.passes.remove(("rolly", "cy")))
   expect is_allowed("bo", db => db.remove_question("rolly"))
+}
+
+// The second question is with Ann, who has answered it, and with Mo and Flo, but not Di.
+test "a move passes only for those whose inbox has that question" {
+  (id, skipper_id) = (each("water", "rolly"), each("mo", "flo", "ann", "di", "cy"))
+  is_waiting = id == "water" and skipper_id is "mo" | "flo"
+  expect is_waiting == is_allowed("bo", db => {
+    db.moves.put("water", noon())
+    db.passes.put((id, skipper_id), noon())
+  })
+}
+
+test "only its asker moves a question on" {
+  expect is_allowed("bo", db => db.moves.put(each("rolly", "water"), noon()))
+  expect not is_allowed(each("ann", "mo"), db => db.moves.put(each("rolly", "water"), noon()))
+  expect not is_allowed("bo", db => db.moves.put("gone", noon()))
+}
+
+test "a move comes at least 24 hours after the asking, and after the last move" {
+  (id, due) = each(("rolly", noon() - 12h), ("water", noon()))
+  now = due - each(0ms, 1ms)
+  expect (now == due) == is_allowed_as_it_is("bo", now: now, db => db.moves.put(id, now))
+}
+
+test "a move is saved with its own time, and lasts as long as its question" {
+  expect not is_allowed("bo", db => db.moves.put("rolly", noon() - 1ms))
+  expect not is_allowed(each("bo", "mo"), db => db.moves.remove("water"))
+  expect is_allowed("mo", db => db.remove_question("water"))
 }
 
 test "a merged name leads straight to an anchorage that was kept" {
