@@ -1,7 +1,9 @@
 # Notes
 
 ## Open questions
-None.
+The ticket is silent on these. Each says what the app does until the owner decides otherwise.
+
+- **Is a boat that has already answered from the board a "further boat"?** No. "Ask the next boats" is refused if all who would take the freed places have answered, even with an earlier boat behind them, since the question would leave every inbox and reach no new one.
 
 ## Rules that always hold
 
@@ -33,12 +35,13 @@ Someone who sets out to can work these out from the last two:
 What's sent gives away nothing about a day of arrival, or about a skipper's earlier visits to a bay while their latest is in the log. But an asker's thread takes a little longer for each visit that the routing reads past, so by timing many replies they can tell roughly how often a quiet bay's few visitors have been there.
 
 ### Questions
-- An open question is in the inboxes of the three skippers who left its anchorage most recently, or of all its visitors if there are fewer, until each answers or passes. It's in nobody else's.
+- An open question is with the three skippers who left its anchorage most recently, or with all its visitors if there are fewer, apart from its asker and anyone who passed or was passed over. It's in the inbox of each until they answer, and in nobody else's.
 - It follows the logs. A boat that gets back an hour after the asking receives it, and it leaves the inbox of the one that is now fourth.
 - Its asker is told how many boats have it, but not which.
-- A skipper counts once, however often they've been there, and nobody is sent their own question.
+- A skipper counts once, however often they've been there.
 - No change to a skipper's account moves a question, not even disabling it. A disabled skipper keeps their place.
-- Nobody asks, answers or passes from someone else's account.
+- Only its asker can move a question on, once in 24 hours at most. That counts as a pass for everyone whose inbox it's in, and the asker is never told who was passed over or asked.
+- Apart from that, nobody passes for anyone else, and nobody asks or answers from someone else's account.
 - A question never changes once it's asked, so its answers always answer what it says.
 
 ### Answers
@@ -65,6 +68,9 @@ What's sent gives away nothing about a day of arrival, or about a skipper's earl
 - A visit before 1970 is taken for a slip.
 - Of two skippers who left on the same day, the one who logged their visit later counts as the later.
 - A skipper can pass on a question, and it then goes to the next latest visitor.
+- "Ask the next boats" works from 24 hours after the asking, and 24 hours after each press that was accepted. Until then the thread says when it will. If the question closes sooner, the button isn't shown.
+- A press is refused, with the reason and no change, if the question is in nobody's inbox or no further boat could be asked. A disabled skipper counts as a further boat.
+- Those who are passed over can still answer from the board. They aren't mailed about it, though an earlier email that an outage has held up still goes.
 - A skipper who has answered keeps their place among the three, so answering doesn't send the question to a fourth. If their answer is removed, the question is back in their inbox.
 - A question is open through the 14th day after it's asked, or through the asker's day of arrival if that's later. The asker can settle it sooner. It then leaves the inboxes, but can still be read and answered.
 - A day of arrival is optional, and is from today to a year ahead.
@@ -78,4 +84,4 @@ What's sent gives away nothing about a day of arrival, or about a skipper's earl
 - A merged name stays as another name for the kept anchorage, so its links lead there, and a search for it finds that bay's questions. A merge can't be undone.
 - Nobody is shown who suggested an anchorage.
 - A retired anchorage takes no new visits or questions. Its threads and visits stay, and a moderator can list it again.
-- A skipper gets an email when a question is asked of them or passed to them, and when their own is answered, unless they turn that off. A question that reaches them because a log changed or names were merged sends none.
+- A skipper gets an email when a question is asked of them, or passed or moved on to them, and when their own is answered, unless they turn that off. A question that reaches them because a log changed or names were merged sends none.

@@ -69,6 +69,8 @@ textarea { min-height: 5.5rem; width: 100% }
 .chip-choice:has(:focus-visible) { outline: 2px solid var(--ring); outline-offset: 2px }
 .whereabouts { display: flex; align-items: center; gap: .5rem; color: var(--muted-foreground); font-size: .9rem }
 .whereabouts svg { flex: none }
+.next-boats { max-width: none }
+.next-boats p { margin: 0; font-size: .9rem }
 .heading { margin-top: .5rem; padding-top: 1rem; border-top: 1px solid var(--border) }
 .reply { padding: 1.25rem; border: 1px dashed var(--input); border-radius: var(--radius) }
 

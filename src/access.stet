@@ -157,7 +157,7 @@ pub fn State.check_may_ask(self, user: User, today: Date) {
   }
 }
 
-pub type QuestionAction = settle | remove
+pub type QuestionAction = settle | move_on | remove
 
 // The first row that matches wins.
 table question_rules(
@@ -223,6 +223,39 @@ pub fn State.pass(edit self, user: User, edit tx: saved_state.Tx, question_id: S
 
   @passes.put((question_id, user.id), tx.now)
   @tell_inboxes(edit tx, question_id, already_told: waiting_on)
+}
+
+// When the user can next move a question on, or none if it isn't theirs or will have closed. This
+// doesn't depend on the logs, so that only a press tells whether there's a further boat.
+pub fn State.next_move(self, user: User, question_id: Str, now: Moment) -> Moment? {
+  question = @question(question_id)
+  if @question_refusal(user, question_id, :move_on) is not none { return none }
+  at = (@moves.get(question_id) else question.asked_at) + 24h
+  if question.is_open(days.today(if at > now { at } else { now })) { at } else { none }
+}
+
+// Passes for everyone whose inbox the question is in.
+pub fn State.move_on(edit self, user: User, edit tx: saved_state.Tx, question_id: Str) {
+  today = days.today(tx.now)
+  if not @question_to(user, question_id, :move_on).is_open(today) {
+    fail calls.invalid("This question has closed, so it's in nobody's inbox.")
+  }
+
+  if not (@next_move(user, question_id, tx.now) is some(at) and at <= tx.now) {
+    fail calls.invalid("It's too soon. These boats have 24 hours to answer.")
+  }
+
+  waiting_on = @waiting_on(question_id, today)
+  if waiting_on.is_empty() { fail calls.invalid("This question is in nobody's inbox.") }
+  for skipper_id in waiting_on { @passes.put((question_id, skipper_id), tx.now) }
+
+  // A mutation that fails saves nothing, so this takes those passes back.
+  if @waiting_on(question_id, today).is_empty() {
+    fail calls.invalid("There's no further boat to ask, so it stays where it is.")
+  }
+
+  @moves.put(question_id, tx.now)
+  @tell_inboxes(edit tx, question_id, already_told: [])
 }
 
 // ## Answers

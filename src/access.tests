@@ -1,7 +1,7 @@
 import calls { Edit }
 import server/access_test { Customer }
 import server/request_search
-import server/scenarios { anonymous }
+import server/scenarios { anonymous, move_clock }
 import server/two_worlds
 import ./account { joined, signed_in }
 import ./anchorages { add_bay, merge }
@@ -105,7 +105,15 @@ fn set_up_users(name: Str) -> Customer {
   _ = user.send(Server.answers.reword(question_id, answer_id, Edit.of("Calm.", "Flat calm.")))
   merge(admin, add_bay(admin, "Cove {name.size}"), bay)
   _ = ask_about(admin, bay)
-  log_visit(leaver, bay, 1, 2)
+
+  // A question can be moved on if it's a day old, and its bay has a fourth visitor.
+  for visitor in [copy leaver, copy clerk, copy admin, joined("crew-{name}")] {
+    log_visit(visitor, bay, 1, 2)
+  }
+
+  (moved_id, _) = (ask_about(user, bay), ask_about(user, bay))
+  move_clock(24h)
+  user.send(Server.questions.ask_next_boats(moved_id))
   Customer {
     people: [user],
     staff: [copy admin, copy clerk],  // They may see every user's data.

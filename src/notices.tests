@@ -19,7 +19,7 @@ fn quiet_fleet() -> Fleet {
 }
 
 // The names of those who have had mail, once for each message.
-fn mailed(scene: Fleet, since: Checkpoint) -> List<Text> {
+pub fn mailed(scene: Fleet, since: Checkpoint) -> List<Text> {
   wait(30s)
   scene.boats.keys().flat_map(name => {
     List.filled(since.outgoing_calls("MAIL {name}@example.com").size, name)

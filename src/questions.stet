@@ -1,4 +1,4 @@
-// Asking a question, reading its thread, and closing it.
+// Asking a question, reading its thread, moving it on, and closing it.
 import calls
 import time
 import time { Date }
@@ -41,12 +41,16 @@ export mutation ask(
   id
 }
 
+// Whether the user may press "Ask the next boats".
+pub type NextBoats = ready | not_until(Moment) | not_offered
+
 // `my_stamp` is what an answer by the user would be stamped with, or none if they can't answer.
 pub data Thread {
   question: Summary,
   answers: List<ShownAnswer>,
   my_stamp: Date?,
   boats_asked: Int?,  // Only its asker is told.
+  next_boats: NextBoats,
   last_day: Date,
   is_bay_retired: Bool,  // Nobody can then log a visit to it.
   may_settle: Bool,
@@ -63,6 +67,11 @@ export query thread(user: User, db: State, now: Now, id: Text) -> Thread {
     answers: threads.answers_to(db, user, id),
     my_stamp: db.stamp_for(user, question.anchorage_id),
     boats_asked: db.boats_asked(user, id, today),
+    next_boats: match db.next_move(user, id, now) {
+      some(at) if at <= now => :ready
+      some(at) => :not_until(at)
+      none => :not_offered
+    },
     last_day: question.last_day(),
     is_bay_retired: db.is_retired(question.anchorage_id),
     may_settle: question.is_open(today) and db.question_refusal(user, id, :settle) is none,
@@ -70,7 +79,11 @@ export query thread(user: User, db: State, now: Now, id: Text) -> Thread {
   }
 }
 
-// A question's words never change, so its id is all that these two decisions need.
+// A question's words never change, so its id is all that these decisions need.
+export mutation ask_next_boats(user: User, edit db: State, edit tx: Tx, id: Text) {
+  db.move_on(user, edit tx, id)
+}
+
 export mutation settle(user: User, edit db: State, id: Text) {
   db.questions.put(id, Question { ..db.question_to(user, id, :settle), is_settled: true })
 }

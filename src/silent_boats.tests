@@ -1,11 +1,14 @@
 // "Ask the next boats", by which an asker gets past boats that never answer.
-import test_tabs
-import server/scenarios { TestClient, wait }
+import calls { Seen }
+import tasks
+import test_tabs { css }
+import server/scenarios { TestClient, becomes_true, checkpoint, kill, move_clock, start, wait }
 import ./account { joined, signed_in }
-import ./anchorages { add_bay }
-import ./answers { answer }
-import ./inbox { Fleet }
+import ./anchorages { add_bay, moderator }
+import ./answers { answer, stamps_in }
+import ./inbox { Fleet, fleet }
 import ./main { play }
+import ./notices { mailed }
 import ./people { id_of }
 import ./questions { ask_about, thread_of }
 import ./visits { Dates, date }
@@ -34,7 +37,145 @@ fn behind_three_silent_boats(are_disabled: Bool) -> Fleet {
   Fleet { chatham, question_id: ask_about(boats["ann"], chatham), boats }
 }
 
+// Returns why the press was refused, or none if it was accepted.
+fn press(skipper: TestClient, question_id: Str) -> Text? {
+  skipper.send(Server.questions.ask_next_boats(question_id)) catch e { return e.message }
+  none
+}
+
+const too_soon = "It's too soon. These boats have 24 hours to answer."
+const no_further_boat = "There's no further boat to ask, so it stays where it is."
+
+test "each day an asker can move on to the next boats, until there are none" {
+  are_disabled = each(true, false)
+  play(() => {
+    scene = behind_three_silent_boats(are_disabled)
+    (ann, id) = (scene.boats["ann"], scene.question_id)
+    wait(23h + 59m)
+    expect press(ann, id) == too_soon and scene.asked().is_empty()
+    wait(1m)
+    first = checkpoint()
+    expect press(ann, id) is none and press(ann, id) == too_soon
+    expect scene.asked() == ["bo", "cy", "di"] and thread_of(ann, id).boats_asked == 3
+    expect mailed(scene, first) == ["bo", "cy", "di"] and first.outgoing_calls("MAIL").size == 3
+
+    // Cy keeps his place, and Bo can answer though he was passed over.
+    answer(scene.boats["cy"], id)
+    wait(24h)
+    second = checkpoint()
+    expect press(ann, id) is none
+    expect scene.asked() == ["ed"] and thread_of(ann, id).boats_asked == 2
+    expect mailed(scene, second) == ["ed"] and second.outgoing_calls("MAIL").size == 1
+    answer(scene.boats["bo"], id)
+    expect stamps_in(ann, id) == ["bo 28", "cy 27"]
+
+    kill()
+    start([])
+    expect press(ann, id) == too_soon
+    wait(24h)
+    expect press(ann, id) == no_further_boat and scene.asked() == ["ed"]
+    flo = joined("flo")
+    log_days_ago(flo, scene.chatham, 7)  // It's now 4 March, so that's ten days ago.
+    expect has_question(flo) and scene.asked() == ["ed"] and thread_of(ann, id).boats_asked == 3
+  })
+}
+
+test "only its asker can move a question on" {
+  play(() => {
+    (scene, mo) = (fleet(), moderator())
+    wait(24h)
+    for other in [copy scene.boats["bo"], mo, signed_in("admin")] {
+      expect press(other, scene.question_id) == "That isn't your question."
+      expect thread_of(other, scene.question_id).next_boats is :not_offered
+    }
+
+    expect scene.asked() == ["bo", "cy", "di"]
+  })
+}
+
+test "a question that's in nobody's inbox isn't moved on" {
+  play(() => {
+    scene = fleet()
+    (ann, id) = (scene.boats["ann"], scene.question_id)
+    (settled, lapsing) = (ask_about(ann, scene.chatham), ask_about(ann, scene.chatham))
+    wait(24h)
+    for name in ["bo", "cy", "di"] { answer(scene.boats[name], id) }
+    expect press(ann, id) == "This question is in nobody's inbox."
+
+    closed = "This question has closed, so it's in nobody's inbox."
+    ann.send(Server.questions.settle(settled))
+    expect press(ann, settled) == closed and thread_of(ann, settled).next_boats is :not_offered
+    move_clock(24h * 14)
+    expect press(ann, lapsing) == closed and thread_of(ann, lapsing).next_boats is :not_offered
+  })
+}
+
+test "a boat that has already answered isn't a further one to ask, and a refusal costs no day" {
+  play(() => {
+    scene = fleet()
+    (ann, ed, id) = (scene.boats["ann"], scene.boats["ed"], scene.question_id)
+    answer(ed, id)
+    wait(24h)
+    expect press(ann, id) == no_further_boat and scene.asked() == ["bo", "cy", "di"]
+    ed.send(Server.answers.remove(id, thread_of(ed, id).answers[0].id, Seen.of("Calm.")))
+    expect press(ann, id) is none and scene.asked() == ["ed"]
+  })
+}
+
+test "a thread promises no press for after its question has closed" {
+  play(() => {
+    scene = behind_three_silent_boats(are_disabled: false)
+    (ann, id) = (scene.boats["ann"], scene.question_id)
+    move_clock(24h * 14)
+    expect press(ann, id) is none
+    expect thread_of(ann, id).next_boats is :not_offered and press(ann, id) == too_soon
+  })
+}
+
+test "two presses at once move a question once, and an answer keeps or misses its place" {
+  play(() => {
+    scene = behind_three_silent_boats(are_disabled: false)
+    (ann, xa, id) = (scene.boats["ann"], signed_in("xa"), scene.question_id)
+    move_clock(24h)
+    write = Server.answers.write(id, Seen.of(date("2027-03-01")), "Calm.")
+    simulate(only: [], () => {
+      (first, second, _) =
+        tasks.all(() => press(ann, id), () => press(ann, id), () => xa.send(write))
+      expect [first, second].count(it => it is none) == 1 and (first else second) == too_soon
+      expect scene.asked() == ["bo", "cy"] or scene.asked() == ["bo", "cy", "di"]
+      expect thread_of(ann, id).boats_asked == 3 and stamps_in(ann, id) == ["xa 1"]
+    })
+  })
+}
+
 // ## Through the page
+
+test "a thread says when its asker can press, and why a press is refused" with test_tabs {
+  play(() => {
+    scene = fleet()
+    address = "/questions/{scene.question_id}"
+    expect not scene.boats["bo"].open_tab(address).is_visible("Ask the next boats")
+    tab = scene.boats["ann"].open_tab(address)
+    expect tab.is_disabled("Ask the next boats")
+    expect tab.texts(css(".next-boats p"))
+      == ["You can ask the next boats from Mar 2, 2027, 9:00 AM."]
+
+    move_clock(25h)
+    expect becomes_true(15s, () => tab.is_enabled("Ask the next boats"))
+    wait(1s)
+    tab.click("Ask the next boats")
+    expect tab.is_visible("With the one boat that can be asked, until Mar 15.")
+    expect tab.is_disabled("Ask the next boats")
+    expect tab.texts(css(".next-boats p"))
+      == ["You can ask the next boats from Mar 3, 2027, 10:00 AM."]
+
+    move_clock(25h)
+    expect becomes_true(15s, () => tab.is_enabled("Ask the next boats"))
+    wait(1s)
+    tab.click("Ask the next boats")
+    expect tab.is_visible(no_further_boat) and scene.asked() == ["ed"]
+  })
+}
 
 test "three dead accounts don't swallow a question" with test_tabs {
   play(() => {

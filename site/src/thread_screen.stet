@@ -5,9 +5,10 @@ import locale
 import router
 import time { Date }
 import widgets/dialog
+import widgets/toasts
 import ../../src/account
 import ../../src/answers
-import ../../src/questions { Thread }
+import ../../src/questions { NextBoats, Thread }
 import ../../src/threads { ShownAnswer }
 import ./answer_forms { AnswerForm, RewordForm }
 import ./layout { Shell }
@@ -31,6 +32,7 @@ view ThreadScreen(id: Text) at "/questions/{id}" in Shell {
       <p class="whereabouts"><Icon name={icons.radio_tower}/>{whereabouts(@thread)}</p>
       <QuestionButtons thread={@thread}/>
     </div>
+    if @thread.next_boats is not :not_offered { <AskNextBoats id={id} offer={@thread.next_boats}/> }
     <div class="row heading">
       <h2>{@thread.answers.size.with_noun("answer", "answers")}</h2>
       if @thread.answers.size > 1 { <small class="muted end">"Latest visit first"</small> }
@@ -99,6 +101,29 @@ view QuestionButtons(thread: Thread) {
       </button>
     }
   </div>
+}
+
+view AskNextBoats(id: Str, offer: NextBoats) {
+  <form
+    class="tools next-boats"
+    on.submit={
+      await Server.questions.ask_next_boats(id)
+      toasts.show("It has gone to the next boats.", kind: :success)
+    }
+  >
+    <div class="row">
+      <p class="muted">
+        if offer is :not_until(at) {
+          "You can ask the next boats from {locale.date_time(at)}."
+        } else {
+          "Still waiting? Pass over the boats that haven't answered."
+        }
+      </p>
+      <button class="small end" disabled={offer is not :ready}>
+        <Icon name={icons.forward}/>"Ask the next boats"
+      </button>
+    </div>
+  </form>
 }
 
 view AnswerCard(question_id: Str, answer: ShownAnswer, today: Date) {
