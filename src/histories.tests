@@ -29,9 +29,12 @@ pub type Step =
   | answer(Who, Which)
   | remove_answer(Who, Which)
   | pass(Who, Which)
+  | move_on(Who, Which)
+  | move_own_on(Which)
   | settle(Which)
   | merge(Bay, Bay)
   | set_disabled(Who, Bool)
+  | wait_a_day
   | wait_a_week
 
 // ## The model
@@ -43,7 +46,8 @@ data ModelAnswer { who: Who, stamp: Day }
 data ModelQuestion {
   asker: Who,
   bay: Bay,
-  weeks_old: Int = 0,
+  days_old: Int = 0,
+  may_move_on_day: Int = 1,
   is_settled: Bool = false,
   passers: List<Who> = [],
   answers: List<ModelAnswer> = [],
@@ -91,6 +95,11 @@ fn Model.apply(edit self, step: Step) -> Bool {
       if not @is_in_inbox(@questions[at], who) { return false }
       @questions[at].passers.push(who)
     }
+    :move_on(who, which) => return @move_on(who, which % @questions.size)
+    :move_own_on(which) => {
+      at = which % @questions.size
+      return @move_on(copy @questions[at].asker, at)
+    }
     :settle(which) => @questions[which % @questions.size].is_settled = true
     :merge(duplicate, kept) => {
       (gone, home) = (copy @homes[duplicate], copy @homes[kept])
@@ -105,13 +114,25 @@ fn Model.apply(edit self, step: Step) -> Bool {
       }
     }
     :set_disabled(_, _) => {}  // It moves no question.
-    :wait_a_week => for edit question in @questions { question.weeks_old += 1 }
+    :wait_a_day => for edit question in @questions { question.days_old += 1 }
+    :wait_a_week => for edit question in @questions { question.days_old += 7 }
   }
 
   true
 }
 
-fn ModelQuestion.is_open(self) -> Bool { not @is_settled and @weeks_old <= 2 }
+fn Model.move_on(edit self, who: Who, at: Int) -> Bool {
+  var question = copy @questions[at]
+  if who != question.asker or question.days_old < question.may_move_on_day { return false }
+  passed_over = @inboxes_with(question)
+  question.passers.extend(passed_over)
+  if passed_over.is_empty() or @inboxes_with(question).is_empty() { return false }
+  question.may_move_on_day = question.days_old + 1
+  @questions[at] = question
+  true
+}
+
+fn ModelQuestion.is_open(self) -> Bool { not @is_settled and @days_old <= 14 }
 
 fn Model.visit_at(self, who: Who, which: Which) -> Int? {
   var own = List<Int>()
@@ -143,6 +164,16 @@ fn Model.boats_asked(self, question: ModelQuestion) -> List<Who> {
 
 fn Model.is_in_inbox(self, question: ModelQuestion, who: Who) -> Bool {
   @boats_asked(question).has(who) and not question.answers.any(it => it.who == who)
+}
+
+fn Model.inboxes_with(self, question: ModelQuestion) -> List<Who> {
+  @boats_asked(question).filter(who => @is_in_inbox(question, who))
+}
+
+// What a thread says of "Ask the next boats".
+fn ModelQuestion.next_boats(self, who: Who) -> Str {
+  if who != @asker or not @is_open() or @may_move_on_day > 14 { return "not_offered" }
+  if @days_old < @may_move_on_day { "not_until" } else { "ready" }
 }
 
 // Each answer's writer, and the day of the month on its stamp.
@@ -181,7 +212,12 @@ pub fn App.question_ids(self) -> List<Text> { @db.questions.all().keys() }
 
 // Returns whether the step was allowed. It fails the test if a rule is broken.
 pub fn App.apply(edit self, step: Step) -> Bool {
-  @now += if step is :wait_a_week { 24h * 7 } else { 1s }
+  @now += match step {
+    :wait_a_day => 24h
+    :wait_a_week => 24h * 7
+    else => 1s
+  }
+
   var after = copy @db, tx = @tx_for(step)
   is_done = @make_change(edit after, edit tx, step) catch calls.CallError(_) { false }
   if not is_done { return false }
@@ -200,9 +236,10 @@ fn App.tx_for(self, step: Step) -> Tx {
       | :ask(who, _)
       | :answer(who, _)
       | :remove_answer(who, _)
-      | :pass(who, _) => saved_state.fake_tx("{who}", @now)
-    :settle(which) => saved_state.fake_tx(@question(which).1.asker_id, @now)
-    :merge(_, _) | :set_disabled(_, _) | :wait_a_week =>
+      | :pass(who, _)
+      | :move_on(who, _) => saved_state.fake_tx("{who}", @now)
+    :settle(which) | :move_own_on(which) => saved_state.fake_tx(@question(which).1.asker_id, @now)
+    :merge(_, _) | :set_disabled(_, _) | :wait_a_day | :wait_a_week =>
       saved_state.fake_tx("mo", @now, Role.moderator.rank())
   }
 }
@@ -243,6 +280,8 @@ fn App.make_change(self, edit db: State, edit tx: Tx, step: Step) -> Bool {
       answers.remove(me, edit db, id, oldest.id, Seen.of(oldest.text))
     }
     :pass(_, which) => inbox.pass(me, edit db, edit tx, @question(which).0)
+    :move_on(_, which) | :move_own_on(which) =>
+      questions.ask_next_boats(me, edit db, edit tx, @question(which).0)
     :settle(which) => questions.settle(me, edit db, @question(which).0)
     :merge(duplicate, kept) => {
       (duplicate_id, kept_id) = (db.kept_id("{duplicate}"), db.kept_id("{kept}"))
@@ -251,7 +290,7 @@ fn App.make_change(self, edit db: State, edit tx: Tx, step: Step) -> Bool {
     }
     :set_disabled(who, is_disabled) =>
       db.skippers.put("{who}", Skipper { name: "{who}", is_disabled })
-    :wait_a_week => {}
+    :wait_a_day | :wait_a_week => {}
   }
 
   true
@@ -276,6 +315,7 @@ fn expect_the_same_screens(app: App, model: Model) {
         (questions.thread(user(who), app.db, app.now, ids[at]), model.last_there(who, question.bay))
       count = model.boats_asked(question).size
       expect thread.boats_asked == if who == question.asker { some(count) } else { none }
+      expect thread.next_boats.name == question.next_boats(who)
       expect thread.my_stamp == stamp.map(day => february(day))
       expect thread.answers.map(it => "{it.writer.name} {it.last_there.day}") == question.thread()
       if model.is_in_inbox(question, who) { waiting.push((ids[at], stamp else 0)) }
@@ -328,4 +368,14 @@ test "a boat that's always there doesn't keep a question from the others" {
 
   others = [Step.visit(2, 0, 1), :visit(3, 0, 1), :visit(4, 1, 1), :ask(0, 0)]
   play_both(others + regular + [Step.merge(1, 0), :merge(0, 2), :pass(1, 0), :pass(4, 0)])
+}
+
+// Nor do they often last long enough for a question to be moved on more than once.
+test "a question that's moved on day after day matches the model" (
+  days_left: [Day; 9],
+  days: [Step; 6],
+) {
+  set_time_limit(2m)
+  daily = days.flat_map(step => [copy step, :wait_a_day, :move_own_on(0), :move_own_on(1)])
+  play_both(opening(days_left) + daily)
 }
