@@ -21,18 +21,23 @@ The ticket is silent on these. Each says what the app does until the owner decid
 - A log has no total limit, but a second visit to a bay that ends on the same day is refused.
 
 ### What gets out
-The owner accepts all that's listed here, timing included. What a skipper is sent depends on the others' logs and passes in just three ways:
+The owner accepts all that's listed here, timing included. What a skipper is sent depends on the others' logs and passes in just four ways:
 1. An answer's stamp, which names its writer and their last day there.
-2. Whether each open question is in their own inbox. Its count, a refused pass and an email say the same, though an email that comes after the asking also says that someone has passed.
+2. Whether each open question is in their own inbox. Its count, a refused pass and an email say the same, though an email that comes after the asking also says that someone has passed or been passed over.
 3. How many boats have their own open question, from none to three.
+4. Whether "Ask the next boats" is accepted, once its time has come, and if not, whether that's because the question is in nobody's inbox or because there's no further boat.
 
-Someone who sets out to can work these out from the last two:
+Someone who sets out to can work these out from the last three:
 - **The day that the third-latest boat left,** by moving their own visit's dates and watching their inbox. Each boat that passes or is the asker brings one earlier boat into reach. A tie also says whether that boat's visit was logged before theirs, and so roughly when it was logged.
 - **The days of the two later boats,** with an extra account for each. By trying again later, they see those days change.
 - **Whose day that is,** if that skipper has an open question about the bay, since an asker is left out of their own. A stamp with the same day suggests a name too.
 - **How many skippers have been to a bay with fewer than three,** and when one of them logs it, removes it or passes.
+- **How many have been to any bay,** by pressing each day and adding up the counts. A refused press can be repeated, so an asker also sees when a further boat logs the bay.
+- **The days that earlier boats left, back to a bay's first visitor.** Each press brings up to three more into reach of the asker's extra accounts.
+- **Whether those who have answered hold the three places,** since a press is then refused as being in nobody's inbox. When that changes, a later boat has logged the bay, or one of them has changed their log.
+- **That a question may have been moved on,** which a skipper can guess when it leaves or reaches their inbox.
 
-What's sent gives away nothing about a day of arrival, or about a skipper's earlier visits to a bay while their latest is in the log. But an asker's thread takes a little longer for each visit that the routing reads past, so by timing many replies they can tell roughly how often a quiet bay's few visitors have been there.
+What's sent gives away nothing about a day of arrival, or about a skipper's earlier visits to a bay while their latest is in the log. But an asker's thread, or a press, takes a little longer for each visit that the routing reads past, so by timing many replies they can tell roughly how often a quiet bay's few visitors have been there.
 
 ### Questions
 - An open question is with the three skippers who left its anchorage most recently, or with all its visitors if there are fewer, apart from its asker and anyone who passed or was passed over. It's in the inbox of each until they answer, and in nobody else's.

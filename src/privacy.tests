@@ -1,6 +1,6 @@
 // privacy.stet covers the queries' own code. These scenes also cover the writes, the refusals and
 // all else that the server sends, at a bay where the routing has a choice to make.
-import server/scenarios { TestClient }
+import server/scenarios { TestClient, move_clock }
 import server/two_worlds
 import ./account { joined, signed_in }
 import ./anchorages { add_bay, merge, moderator }
@@ -113,6 +113,40 @@ test "the next boat can't tell who passed" {
   })
 }
 
+// Either Bo, Hal and Cy are passed over for Ed and Gus, or Bo and Cy are for Ed and Hal.
+test "an asker can't tell who was passed over, or who was asked next" {
+  set_time_limit(5m)
+  two_worlds.run(play, worlds => {
+    (harbour, hal) = (busy_harbour(), joined("hal"))
+    _ = worlds.secretly_either(
+      owner: hal,
+      outsiders: harbour.outsiders(["ann"]),
+      () => hal.post_call(Server.visits.add(harbour.chatham, stay(20, 21))),
+      () => hal.post_call(Server.visits.add(harbour.chatham, stay(6, 7))),
+    )
+
+    move_clock(24h)
+    harbour.boats["ann"].send(Server.questions.ask_next_boats(harbour.question_id))
+    harbour.merge_clifton()
+  })
+}
+
+test "nobody whose inbox stays the same can tell that a question has been moved on" {
+  set_time_limit(5m)
+  two_worlds.run(play, worlds => {
+    harbour = busy_harbour()
+    ann = copy harbour.boats["ann"]
+    move_clock(24h)
+    _ = worlds.secretly(
+      owner: ann,
+      outsiders: harbour.outsiders(["di", "flo"]),
+      () => ann.post_call(Server.questions.ask_next_boats(harbour.question_id)),
+    )
+
+    harbour.merge_clifton()
+  })
+}
+
 // ## What gets out
 // NOTES.md lists these for the owner. If a change stops one, take it out of there too.
 
@@ -188,6 +222,46 @@ test "an asker can count a quiet bay's visitors, and see one of them pass" {
     expect thread_of(ann, id).boats_asked == 1
     bo.send(Server.inbox.pass(id))
     expect thread_of(ann, id).boats_asked == 0
+  })
+}
+
+test "by pressing, an asker can count a bay's earlier visitors, and see another log it" {
+  play(() => {
+    scene = fleet()
+    (ann, id) = (scene.boats["ann"], scene.question_id)
+    move_clock(24h)
+    ann.send(Server.questions.ask_next_boats(id))
+    expect thread_of(ann, id).boats_asked == 1
+
+    for name in ["gus", "hal"] { log_visit(joined(name), scene.chatham, 1, 2) }
+    move_clock(24h)
+    expect ann.send(Server.questions.ask_next_boats(id)) fails _
+    log_visit(joined("flo"), scene.chatham, 1, 1)
+    expect ann.send(Server.questions.ask_next_boats(id)) succeeds
+  })
+}
+
+test "with an extra account, each press brings the days of earlier boats into reach" {
+  play(() => {
+    scene = fleet()
+    for name in ["flo", "gus"] { log_visit(joined(name), scene.chatham, 1, 3) }
+    spy = with_visit(joined("spy"), scene.chatham, 1)
+    move_clock(24h)
+    scene.boats["ann"].send(Server.questions.ask_next_boats(scene.question_id))
+    expect probe(spy, scene.question_id) == 3
+  })
+}
+
+test "a refused press tells an asker that those who answered are still the latest three" {
+  play(() => {
+    scene = fleet()
+    (ann, id) = (scene.boats["ann"], scene.question_id)
+    for name in ["bo", "cy", "di"] { answer(scene.boats[name], id) }
+    move_clock(24h)
+    pressing = Server.questions.ask_next_boats(id)
+    expect ann.send(pressing) fails e and e.message.contains("nobody's inbox")
+    log_visit(scene.boats["ed"], scene.chatham, 26, 27)
+    expect ann.send(pressing) fails e and e.message.contains("no further boat")
   })
 }
 
