@@ -33,7 +33,12 @@ spec fn State.counts_for(self, key: VisitKey, question_id: Str) -> Bool {
     and @questions.row(question_id) is some(question)
     and @kept_id(visit.anchorage_id) == @kept_id(question.anchorage_id)
     and key.0 != question.asker_id
-    and @passes.row((question_id, key.0)) is none
+    and not @has_passed(key.0, question_id)
+}
+
+// Being passed over counts as a pass.
+pub spec fn State.has_passed(self, skipper_id: Text, question_id: Str) -> Bool {
+  @passes.row((question_id, skipper_id)) is not none
 }
 
 spec fn State.has_answered(self, skipper_id: Text, question_id: Str) -> Bool {

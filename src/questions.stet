@@ -81,6 +81,26 @@ export query thread(user: User, db: State, now: Now, id: Text) -> Thread {
 
 // A question's words never change, so its id is all that these decisions need.
 export mutation ask_next_boats(user: User, edit db: State, edit tx: Tx, id: Text) {
+  // It passes over just those whose inboxes it was in, and never leaves it in nobody's.
+  spec today = days.today(old tx.now)
+  claim if succeeds and (old db).has_direct_merges() {
+    every skipper_id: Text {
+      if (old db).is_due(skipper_id, id, today, wins_ties: false) { db.has_passed(skipper_id, id) }
+    }
+  }
+
+  claim if succeeds and (old db).has_direct_merges() {
+    every skipper_id: Text {
+      if db.has_passed(skipper_id, id) and not (old db).has_passed(skipper_id, id) {
+        (old db).is_due(skipper_id, id, today, wins_ties: true)
+      }
+    }
+  }
+
+  claim if succeeds and db.has_direct_merges() {
+    any skipper_id: Text { db.is_due(skipper_id, id, today, wins_ties: true) }
+  }
+
   db.move_on(user, edit tx, id)
 }
 
