@@ -3,6 +3,7 @@ import icons { Icon }
 import locale
 import time { Date }
 import widgets/relative_time { RelativeTime }
+import ../../share/signatures
 import ../../share/topics { Topic }
 import ../../src/board { Card }
 import ../../src/threads { Byline, Summary }
@@ -18,9 +19,7 @@ pub table topic_icon(topic: Topic) -> icons.Drawing {
   :other     => icons.compass
 }
 
-pub fn signature(skipper: Byline) -> Text {
-  if skipper.boat.is_blank() { skipper.name } else { "{skipper.name}, aboard {skipper.boat}" }
-}
+pub fn signature(skipper: Byline) -> Text { signatures.shown(skipper.name, skipper.boat) }
 
 // Where and what a question is about.
 pub view QuestionTags(question: Summary) {
