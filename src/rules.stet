@@ -29,6 +29,12 @@ pub State is saved_state.Stored {
       by_moderator or skippers.all_changes(before.skippers, (id, _, _) => id == tx.user_id),
     )
 
+    kept_signatures = tx.keeps_rule(
+      "nobody takes another's signature",
+      takes_no_signature(before, after, tx.user_id, by_moderator),
+    )
+    proved require kept_signatures
+
     kept_list = tx.keeps_rule(
       "only a moderator keeps the anchorages",
       by_moderator or only_suggests(before, after, tx.user_id),
@@ -138,8 +144,20 @@ pub State is saved_state.Stored {
   }
 }
 
-// ## Anchorages
+// ## Skippers
 // In each of these, `was` is none for a row that's being added, and `now` for one that's removed.
+
+// This lets off an invitation, which may be sent again under another name, and a new admin.
+fn takes_no_signature(before: State, after: State, user_id: Str, by_moderator: Bool) -> Bool {
+  after.skippers.all_changes(before.skippers, (id, was, now) => {
+    skipper = now else return true
+    if by_moderator and (id != user_id or was is none) { return true }
+    key = skipper.signature_key()
+    was?.signature_key() == key or before.skippers.count_by(it => it.signature, key) == 0
+  })
+}
+
+// ## Anchorages
 
 fn only_suggests(before: State, after: State, user_id: Str) -> Bool {
   after.anchorages.all_changes(before.anchorages, (_, was, now) => {

@@ -21,6 +21,7 @@ import ../share/names
 import ../share/topics { Topic }
 import ./notices
 import ./roles { Role }
+import ./signature_keys
 
 // ## Skippers
 
@@ -36,6 +37,15 @@ pub data Skipper {
   boat: BoatName = "",
   wants_mail: Bool = true,
   is_disabled: Bool = false,
+}
+
+fn Skipper.signature_key(self) -> Text { signature_keys.of(@name, @boat) }
+
+// This isn't unique, since invitations and older accounts may share a signature.
+pub data SkipperIndexes { signature: store.Index<Text> }
+
+pub SkipperIndexes is store.Indexes<Text, Skipper> {
+  fn add_keys(edit self, _id: Text, skipper: Skipper) { @signature.add(skipper.signature_key()) }
 }
 
 // ## Anchorages
@@ -160,7 +170,8 @@ fn State.posts_on(self, skipper_id: Str, day: Date) -> Int {
 // ## The store
 
 pub type State {
-  pub skippers: store.Table<Text, Skipper> = store.Table(),  // by user id
+  // By user id.
+  pub skippers: store.Table<Text, Skipper, store.InMemory, SkipperIndexes> = store.Table(),
   pub anchorages: store.Table<Text, Anchorage, store.InMemory, AnchorageIndexes> = store.Table(),
   pub questions: store.Table<Text, Question, store.InMemory, QuestionIndexes> = store.Table(),
   pub answers: store.Table<(Text, Text), Answer> = store.Table(),  // by question and id

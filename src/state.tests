@@ -7,9 +7,15 @@ pub fn empty_state() -> State { State {} }
 // It's 20 February. Bo has asked two questions about Chatham Bay. Ann answered the second after
 // she left on the 3rd, and has since been back until the 10th. Cy has passed on the first.
 // Bo last moved the second on just 24 hours ago. Mo has logged the bay under a name that was merged
-// into it, and Flo under its own. Di has made 99 posts today, and Ed 100.
+// into it, and Flo under its own. Di has made 99 posts today, and Ed 100. Flo has always had Bo's
+// signature.
 fn sample_state() -> State {
   var sample = State {}
+  for id in ["bo", "flo"] {
+    sample.skippers.insert(id, Skipper { name: "Bo", boat: "Sea Lark" })
+  }
+
+  for (id, name) in [("cy", "Cy"), ("mo", "Mo")] { sample.skippers.insert(id, Skipper { name }) }
   sample.anchorages.insert("chatham", bay("Chatham Bay"))
   sample.anchorages.insert("chatam", bay("Chatam", :merged("chatham")))
   for day in [3, 10] { force_visit(edit sample, "ann", "chatham", day) }
@@ -72,6 +78,14 @@ fn is_allowed_as_it_is(user_id: Str, now: Moment = noon(), make_edit: fn(edit St
 test "only a moderator can change another's profile" {
   expect is_allowed(each("ann", "mo"), db => db.skippers.put("ann", Skipper { name: "Ann" }))
   expect not is_allowed("bo", db => db.skippers.put("ann", Skipper { name: "Ann" }))
+}
+
+test "nobody takes another's signature" {
+  (id, namesake) = (each("cy", "mo", "new"), Skipper { name: "bo", boat: "SEA-LARK" })
+  expect not is_allowed(id, db => db.skippers.put(id, namesake))
+  expect is_allowed(id, db => db.skippers.put(id, Skipper { ..namesake, boat: "Sea Lark II" }))
+  expect is_allowed("flo", db => db.skippers.put("flo", Skipper { ..namesake, wants_mail: false }))
+  expect is_allowed("mo", db => db.skippers.put("invited", namesake))
 }
 
 test "only a moderator keeps the anchorages" {
