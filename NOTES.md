@@ -13,6 +13,11 @@ The ticket is silent on these. Each says what the app does until the owner decid
 - A moderator also keeps the list of anchorages, removes questions and answers, and invites and disables skippers.
 - An admin also gives out roles.
 
+### Signatures
+- Nobody joins or changes their profile so as to take the signature of another account, even a disabled or invited one. Signatures are compared as they're shown, without case, accents, spaces or punctuation.
+- Someone who is joining is only told that a signature is taken once they've given their code. That code still works when they've corrected it.
+- An invitation and a new admin aren't checked. Accounts that share a signature keep it, and can change their other settings.
+
 ### Logs
 - Nobody can read another skipper's log, not even a moderator or an admin. Nothing of it gets out but what's listed below.
 - Only its skipper can change a log.
@@ -85,7 +90,8 @@ What's sent gives away nothing about a day of arrival, or about a skipper's earl
 - A stamp is green for a week, and fades after 30 days.
 - Of two answers with the same stamp, the one written later comes first.
 - If the writer's log changes while they're writing, the answer is refused once, so that they see its new stamp first.
-- Names are compared without case, accents, spaces or punctuation, so "Saltwhistle Bay" is "Salt Whistle Bay".
+- In a signature, a sign such as + or ~ counts as punctuation, and an invisible character as a space. A picture such as ⛵ counts as a letter.
+- Anchorages' names are compared without case, accents, spaces or punctuation, so "Saltwhistle Bay" is "Salt Whistle Bay".
 - A merged name stays as another name for the kept anchorage, so its links lead there, and a search for it finds that bay's questions. A merge can't be undone.
 - Nobody is shown who suggested an anchorage.
 - A retired anchorage takes no new visits or questions. Its threads and visits stay, and a moderator can list it again.

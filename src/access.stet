@@ -11,6 +11,26 @@ pub fn State.skipper(self, id: Str) -> Skipper {
   @skippers.get(id) else panic("every account has a profile")
 }
 
+// Saves what someone has chosen for themselves, as they join or later. An account that already
+// shares its signature may keep it.
+pub fn State.save_profile(edit self, id: Str, take skipper: Skipper) {
+  key = skipper.signature_key()
+  if @skippers.get(id)?.signature_key() != key and @is_signature_taken(key) {
+    fail error.bad_request(
+      "Another skipper already signs that way. Add a surname or a boat to tell you apart."
+    )
+  }
+
+  @skippers.put(id, skipper)
+}
+
+fn State.is_signature_taken(self, key: Str) -> Bool {
+  // The rule and the code both call this, so only this claim would notice a mistake in it.
+  claim result == any id: Text { @skippers.row(id)?.signature_key() == key }
+
+  not @skippers.all_with_key(it => it.signature, key).limit(1).keys().is_empty()
+}
+
 // ## Anchorages
 // Every skipper may read them all.
 

@@ -33,7 +33,7 @@ export query me(user: User, db: State, now: Now) -> Me {
 export mutation change_profile(user: User, edit db: State, change: Edit<Profile>) -> Profile {
   saved = db.skipper(user.id)
   Profile { name, boat, wants_mail } = change.over(Profile(saved))
-  db.skippers.put(user.id, Skipper { ..saved, name, boat, wants_mail })
+  db.save_profile(user.id, Skipper { ..saved, name, boat, wants_mail })
   Profile { name, boat, wants_mail }
 }
 
@@ -54,7 +54,7 @@ export mutation join(
   if not anyone_may_join { fail calls.forbidden("You need an invitation to join.") }
   account_mail.check_can_send()
   backend.sign_up_with_code(edit session, email, password, code, database, (draft, user) => {
-    draft.state.skippers.insert(user.id, Skipper { name, boat })
+    draft.state.save_profile(user.id, Skipper { name, boat })
   })
 }
 

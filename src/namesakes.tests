@@ -1,11 +1,13 @@
 // One skipper can't take another's signature, and a moderator can tell apart two who share one.
 import calls { CallError, Edit }
+import tasks
+import test_tabs { open_tab }
 import unicode
-import server/scenarios { TestClient, anonymous, checkpoint }
+import server/scenarios { TestClient, anonymous, checkpoint, kill, start }
 import ./account { BoatName, Profile, UserName, joined, mailed_code, signed_in }
 import ./anchorages { moderator }
 import ./main { play }
-import ./people
+import ./people { id_of }
 
 with scenarios
 
@@ -47,6 +49,76 @@ test "nobody takes another's signature, by joining or by changing their profile"
       expect not can_become(cy, name, boat)
       expect not can_join("di", name, boat)
     }
+  })
+}
+
+test "a different signature is accepted, and so is a new spelling of one's own" {
+  play(() => {
+    (bo, cy) = (bo_aboard_sea_lark(), joined("cy"))
+    expect can_become(cy, "Bo", "Sea Lark II") and can_become(bo, "Bo", "Sealark")
+    expect can_join("ivan", "Иван", "") and can_join("pyotr", "Пётр", "")
+    expect not can_join("di", "ИВАН", "")
+  })
+}
+
+test "a disabled account keeps its signature, even through a restart" {
+  play(() => {
+    (_, cy, admin) = (bo_aboard_sea_lark(), joined("cy"), signed_in("admin"))
+    admin.send(Server.people.set_disabled(id_of(admin, "bo"), true))
+    kill()
+    start([])
+    expect not can_become(cy, "Bo", "Sea Lark") and not can_join("di", "Bo", "Sea Lark")
+  })
+}
+
+test "without their code, someone who is joining isn't told that a signature is taken" {
+  play(() => {
+    _ = bo_aboard_sea_lark()
+    for code in [none, some("k7qm-2x9d-ht4b")] {
+      replies = ["Bo", "Di"].map(name => {
+        anonymous()
+          .post_call(Server.account.join(name, "Sea Lark", "di@example.com", "a-password", code))
+      })
+
+      expect replies[0].status() == replies[1].status() and replies[0].body == replies[1].body
+    }
+  })
+}
+
+test "of three who want one signature at once, just one gets it" {
+  play(() => {
+    (bo, cy, since) = (joined("bo"), joined("cy"), checkpoint())
+    anonymous().send(Server.account.join("Di", "", "di@example.com", "a-password", none))
+    joining =
+      Server.account.join("Flo", "", "di@example.com", "a-password", mailed_code("di", since))
+    simulate(only: [], () => {
+      (first, second, third) = tasks.all(
+        () => can_become(bo, "Flo", ""),
+        () => can_become(cy, "FLO", ""),
+        () => is_accepted(() => anonymous().send(joining)),
+      )
+
+      expect [first, second, third].count(it => it) == 1
+    })
+  })
+}
+
+test "the longest signature can be compared" {
+  play(() => {
+    // This one character stands for 18.
+    (name, boat) = ("\u{fdfa}".repeat(100), "\u{fdfa}".repeat(60))
+    expect can_join("bo", name, boat) and not can_join("cy", name, boat)
+  })
+}
+
+test "an invitation may share a signature, which doesn't stop a change to other settings" {
+  play(() => {
+    admin = signed_in("admin")
+    admin.send(Server.people.invite("Admin", "cy@example.com", :skipper))
+    admin.send(Server.people.invite("admin", "cy@example.com", :admin))
+    saved = admin.send(Server.account.me()).profile
+    quiet = Profile { ..saved, wants_mail: false }
+    expect admin.send(Server.account.change_profile(Edit.of(saved, quiet))) == quiet
   })
 }
 
@@ -98,5 +170,41 @@ test "a signature is refused just if it's new to the account and another has it"
         }
       }
     }
+  })
+}
+
+// ## Through the page
+
+test "someone who joins under a taken signature corrects it, and uses the same code"
+    with test_tabs {
+  play(() => {
+    (_, tab, since) = (bo_aboard_sea_lark(), open_tab("/account"), checkpoint())
+    tab.click("Create an account")
+    tab.type("Email", "di@example.com")
+    tab.type("Name", "Bo")
+    tab.type("Boat", "Sea Lark")
+    tab.type("Password", "a-password")
+    tab.click("Join")
+    expect not tab.is_visible(taken)
+    tab.type("Code", mailed_code("di", since))
+    tab.click("Join")
+    expect tab.is_visible(taken)
+    tab.type("Boat", "Sea Lark II")
+    tab.click("Join")
+    expect tab.value("Name") == "Bo" and tab.is_visible("Sign out")
+  })
+}
+
+test "a skipper corrects a profile whose signature is taken" with test_tabs {
+  play(() => {
+    (_, cy) = (bo_aboard_sea_lark(), joined("cy"))
+    tab = cy.open_tab("/account")
+    tab.type("Name", "Bo")
+    tab.type("Boat", "Sea Lark")
+    tab.click("Save")
+    expect tab.is_visible(taken) and cy.send(Server.account.me()).profile.name == "cy"
+    tab.type("Boat", "Sea Lark II")
+    tab.click("Save")
+    expect not tab.is_visible(taken) and cy.send(Server.account.me()).profile.boat == "Sea Lark II"
   })
 }

@@ -65,6 +65,7 @@ Invitation is backend.Change {
     if @role is not :skipper { roles.check_at_least(staff.role, :admin) }
     member = password_reset.invite(edit tx, @email, members.as_staff(staff), database)
     members.set_role(edit tx, member.id, @role.rank(), members.as_staff(staff), database)
+    if member.id == tx.user_id { panic("someone who has signed in can't be invited") }
     db.skippers.put(member.id, Skipper { name: @name })
   }
 }

@@ -153,7 +153,7 @@ fn takes_no_signature(before: State, after: State, user_id: Str, by_moderator: B
     skipper = now else return true
     if by_moderator and (id != user_id or was is none) { return true }
     key = skipper.signature_key()
-    was?.signature_key() == key or before.skippers.count_by(it => it.signature, key) == 0
+    was?.signature_key() == key or not before.is_signature_taken(key)
   })
 }
 

@@ -9,6 +9,7 @@ part rules
 part stamps
 
 import calls
+import error
 import time { Date }
 import server/backend { Staff, User }
 import server/members

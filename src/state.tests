@@ -68,7 +68,12 @@ fn force_tally(edit db: State, skipper_id: Str, posts: Int, day: Int = 20) {
 
 fn is_allowed_as_it_is(user_id: Str, now: Moment = noon(), make_edit: fn(edit State)) -> Bool {
   before = sample_state()
-  role: Role = if user_id == "mo" { :moderator } else { :skipper }
+  role: Role = match user_id {
+    "mo" => :moderator
+    "admin" => :admin
+    else => :skipper
+  }
+
   var after = copy before, tx = saved_state.fake_tx(user_id, now, role.rank())
   make_edit(edit after)
   saved_state.run_rules(before, after, edit tx)
@@ -86,6 +91,7 @@ test "nobody takes another's signature" {
   expect is_allowed(id, db => db.skippers.put(id, Skipper { ..namesake, boat: "Sea Lark II" }))
   expect is_allowed("flo", db => db.skippers.put("flo", Skipper { ..namesake, wants_mail: false }))
   expect is_allowed("mo", db => db.skippers.put("invited", namesake))
+  expect is_allowed("admin", db => db.skippers.put("admin", namesake))
 }
 
 test "only a moderator keeps the anchorages" {
