@@ -11,6 +11,7 @@ The ticket is silent on these. Each says what the app does until the owner decid
 - A visitor who isn't signed in sees nothing but the way in.
 - A skipper reads the anchorages and every thread. They keep their own log, ask, answer, and suggest a missing anchorage.
 - A moderator also keeps the list of anchorages, removes questions and answers, and invites and disables skippers.
+- Moderators and admins, and nobody else, see the account's email address beside the question and each answer in a thread.
 - An admin also gives out roles.
 
 ### Signatures

@@ -49,6 +49,7 @@ textarea { min-height: 5.5rem; width: 100% }
 .tags a:hover, .waiting h3 a:hover { text-decoration: underline }
 .byline { color: var(--muted-foreground); font-size: .85rem; overflow-wrap: anywhere }
 .byline strong { color: var(--foreground); font-weight: 600; white-space: nowrap }
+.address { padding: .1rem .4rem; border-radius: .3rem; background: var(--selected); color: var(--foreground) }
 .answer { display: flex; gap: .75rem 1.25rem }
 .answer > :last-child { display: grid; flex: 1; align-content: start; gap: .5rem; min-width: 0 }
 .words { white-space: pre-line; overflow-wrap: anywhere }

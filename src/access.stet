@@ -5,7 +5,7 @@ part of state
 pub fn is_moderator(user: User) -> Bool { user.role >= Role.moderator.rank() }
 
 // ## Skippers
-// Every skipper may see the others' names and boats, but not their email addresses.
+// Every skipper may see the others' names and boats. Only a moderator sees their email addresses.
 
 pub fn State.skipper(self, id: Str) -> Skipper {
   @skippers.get(id) else panic("every account has a profile")

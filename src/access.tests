@@ -1,9 +1,9 @@
 import calls { Edit }
 import server/access_test { Customer }
 import server/request_search
-import server/scenarios { anonymous, move_clock }
+import server/scenarios { Reply, anonymous, move_clock }
 import server/two_worlds
-import ./account { joined, signed_in }
+import ./account { Profile, joined, signed_in }
 import ./anchorages { add_bay, merge }
 import ./answers { answer }
 import ./main { play }
@@ -79,6 +79,35 @@ test "only a moderator can tell what a skipper's email address is" with scenario
       () => admin.post_call(Server.people.invite("Ann", "amy@example.com", :skipper)),
     )
   })
+}
+
+// two_worlds hands the outsiders every word from the scene, including her password and her codes.
+test "a question or an answer tells a skipper nothing of its writer's address" with scenarios {
+  set_time_limit(5m)
+  two_worlds.run(
+    play,
+    except: ["POST /_calls/account/sign_in", "POST /_calls/account/join"],
+    worlds => {
+      (admin, bo) = (signed_in("admin"), joined("bo"))
+      chatham = add_bay(admin, "Chatham")
+      _ = worlds.secretly_either(
+        owner: admin,
+        outsiders: [bo, anonymous()],
+        () => ask_and_answer_as_ann("ann", chatham),
+        () => ask_and_answer_as_ann("amy", chatham),
+      )
+    },
+  )
+}
+
+fn ask_and_answer_as_ann(account: Str, anchorage_id: Str) -> Reply {
+  ann = joined(account)
+  saved = ann.send(Server.account.me()).profile
+  _ = ann.send(Server.account.change_profile(Edit.of(saved, Profile { ..saved, name: "Ann" })))
+  log_visit(ann, anchorage_id, 1, 2)
+  id = ask_about(ann, anchorage_id)
+  answer(ann, id)
+  ann.post_call(Server.questions.thread(id))
 }
 
 // List what a lower role may use after `except`, so that a route that's added later is refused too.

@@ -2,7 +2,7 @@
 import calls { Edit, Seen }
 import server/backend { Staff, Tx }
 import ./anchorages { Details, Entry }
-import ./state { Anchorage, State }
+import ./state { Anchorage, database, State }
 import ./usual_anchorages
 
 export mutation change(staff: Staff, edit db: State, id: Text, change: Edit<Details>) -> Details {
@@ -50,4 +50,21 @@ export mutation add_usual_anchorages(_: Staff, edit db: State, edit tx: Tx) {
       db.anchorages.insert(tx.new_id(), Anchorage { name, island, about, standing: :listed })
     }
   }
+}
+
+// The email addresses behind a thread's signatures, with the writers' by the ids of their answers.
+pub data Addresses { asker: Text, writers: Map<Text, Text> }
+
+// This is kept apart from the thread, so that what a skipper is sent has no place for an address.
+export query addresses(_: Staff, question_id: Text) -> Addresses {
+  db = database.state()
+  answers = db.answers.all().under(question_id).to_list()
+  Addresses {
+    asker: address_of(db.question(question_id).asker_id),
+    writers: Map.of(answers, ((key, answer)) => (key.1, address_of(answer.writer_id))),
+  }
+}
+
+fn address_of(skipper_id: Str) -> Text {
+  database.members().get(skipper_id)?.name else panic("an account that has posted is never removed")
 }

@@ -1,13 +1,18 @@
 // One skipper can't take another's signature, and a moderator can tell apart two who share one.
 import calls { CallError, Edit }
 import tasks
-import test_tabs { open_tab }
+import test_tabs { css, open_tab }
 import unicode
 import server/scenarios { TestClient, anonymous, checkpoint, kill, start }
 import ./account { BoatName, Profile, UserName, joined, mailed_code, signed_in }
-import ./anchorages { moderator }
+import ./anchorages { add_bay, moderator }
+import ./answers { answer }
 import ./main { play }
 import ./people { id_of }
+import ./questions { ask_about }
+import ./visits { log_visit }
+import ./reset
+import ./moderation
 
 with scenarios
 
@@ -207,4 +212,46 @@ test "a skipper corrects a profile whose signature is taken" with test_tabs {
     tab.click("Save")
     expect not tab.is_visible(taken) and cy.send(Server.account.me()).profile.boat == "Sea Lark II"
   })
+}
+
+// Invitations still give two accounts one signature, as any skipper could before.
+test "a moderator sees the address behind each signature, and a skipper is sent none"
+    with test_tabs {
+  play(() => {
+    (ann, mo, admin) = (joined("ann"), moderator(), signed_in("admin"))
+    chatham = add_bay(ann, "Chatham")
+    id = ask_about(ann, chatham)
+    for (account, day) in [("bo", 20), ("eve", 25)] {
+      since = checkpoint()
+      admin.send(Server.people.invite("Bo, aboard Sea Lark", "{account}@example.com", :skipper))
+      anonymous().send(Server.reset.set_password(mailed_code(account, since), "a-password"))
+      log_visit(signed_in(account), chatham, 1, day)
+      answer(signed_in(account), id)
+
+      tab = signed_in(account).open_tab("/account")
+      tab.click("Email me questions and answers")
+      tab.click("Save")
+      expect not signed_in(account).send(Server.account.me()).profile.wants_mail
+    }
+
+    admin.send(Server.people.set_disabled(id_of(admin, "eve"), true))
+    for staff in [mo, admin] {
+      expect signatures_shown(staff, id) == [
+        "ann ann@example.com",
+        "Bo, aboard Sea Lark eve@example.com",
+        "Bo, aboard Sea Lark bo@example.com",
+      ]
+    }
+
+    for skipper in [ann, signed_in("bo")] {
+      expect signatures_shown(skipper, id) == ["ann", "Bo, aboard Sea Lark", "Bo, aboard Sea Lark"]
+      expect not skipper.post_call(Server.questions.thread(id)).contains("@")
+      expect skipper.send(Server.moderation.addresses(id)) fails e and e.kind is :forbidden
+    }
+  })
+}
+
+fn signatures_shown(reader: TestClient, question_id: Str) -> List<Text> {
+  bylines = reader.open_tab("/questions/{question_id}").texts(css(".byline"))
+  bylines.map(byline => Text(byline.cut_text(" · ").0))
 }

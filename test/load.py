@@ -27,9 +27,12 @@ class Skipper:
     def __init__(self, name):
         self.connection = http.client.HTTPConnection("127.0.0.1", PORT, timeout=60)
         self.cookie = ""
-        details = dict(name=name, boat="", email=f"{name}@example.com", password="a-password")
-        self.send("account/join", code=None, **details)
-        self.send("account/join", code=codes.get(timeout=30), **details)
+        login = dict(email=f"{name}@example.com", password="a-password")
+        if name == "admin":
+            self.send("account/sign_in", **login)
+        else:
+            self.send("account/join", name=name, boat="", code=None, **login)
+            self.send("account/join", name=name, boat="", code=codes.get(timeout=30), **login)
         self.today = datetime.date.fromisoformat(self.send("account/me")["today"])
 
     def post(self, export, **arguments):
@@ -93,12 +96,13 @@ def queries_that_take(text):
         ("a latest word's bay", "board/latest_word", dict(anchorage_id=text)),
         ("an anchorage's id", "anchorages/one", dict(id=text)),
         ("a thread's id", "questions/thread", dict(id=text)),
+        ("the id for a thread's addresses", "moderation/addresses", dict(question_id=text)),
     ]
 
 
 def check_long_arguments():
     """Whether it's answered or refused, no argument costs much more than a plain search."""
-    eve = Skipper("eve")
+    eve = Skipper("admin")  # so that she may send every query
     fill_the_board(eve.add_bay("Chatham"))
     usual = eve.time("board/page", filter=dict(search="z"), before=None)
     for size in [100, 1_000, 10_000, 100_000, 1_800_000]:
@@ -146,6 +150,8 @@ def main():
     with tempfile.TemporaryDirectory() as folder:
         settings = dict(
             os.environ,
+            ADMIN_EMAIL="admin@example.com",
+            ADMIN_PASSWORD="a-password",
             DATA=f"{folder}/data",
             SMTP=f"127.0.0.1:{relay.server_address[1]}",
             MAIL_FROM="app@example.com",

@@ -8,7 +8,7 @@ import ../../src/board { Card, Filter }
 import ./anchorages_screen { StatusBadge }
 import ./layout { Empty, Shell }
 import ./moderator_tools { ModeratorTools }
-import ./question_parts { Pager, QuestionCards, signature, topic_icon }
+import ./question_parts { Pager, QuestionCards, Signature, topic_icon }
 import ./stamp { Stamp }
 import ./visit_forms { NewVisitDialog }
 
@@ -83,6 +83,6 @@ view WordTile(card: Card, today: Date) {
     </div>
     <p class="byline">"“{question.text}”"</p>
     <p class="words">{answer.text}</p>
-    <p class="byline">{signature(answer.writer)}</p>
+    <p class="byline"><Signature skipper={answer.writer}/></p>
   </article>
 }

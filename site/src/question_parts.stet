@@ -19,7 +19,12 @@ pub table topic_icon(topic: Topic) -> icons.Drawing {
   :other     => icons.compass
 }
 
-pub fn signature(skipper: Byline) -> Text { signatures.shown(skipper.name, skipper.boat) }
+// Only a moderator has an address to show. It's set apart, so that no name can imitate or reorder
+// it.
+pub view Signature(skipper: Byline, address: Text? = none) {
+  {signatures.shown(skipper.name, skipper.boat)}
+  if address is some(email) { " " <bdi class="address">{email}</bdi> }
+}
 
 // Where and what a question is about.
 pub view QuestionTags(question: Summary) {
@@ -32,9 +37,10 @@ pub view QuestionTags(question: Summary) {
   </div>
 }
 
-pub view AskedBy(question: Summary, today: Date) {
+pub view AskedBy(question: Summary, today: Date, address: Text? = none) {
   <p class="byline">
-    "{signature(question.asker)} · "
+    <Signature skipper={question.asker} address={address}/>
+    " · "
     <RelativeTime at={question.asked_at} is_past={true}/>
     if question.arriving is some(day) and day >= today {
       " · "
@@ -62,7 +68,7 @@ view QuestionCard(card: Card, today: Date) {
         <div>
           <p class="words">{answer.text}</p>
           <p class="byline">
-            {signature(answer.writer)}
+            <Signature skipper={answer.writer}/>
             if card.answer_count > 1 { " · Freshest of {card.answer_count} answers" }
           </p>
         </div>

@@ -8,43 +8,67 @@ import widgets/dialog
 import widgets/toasts
 import ../../src/account
 import ../../src/answers
+import ../../src/moderation { Addresses }
 import ../../src/questions { NextBoats, Thread }
 import ../../src/threads { ShownAnswer }
 import ./answer_forms { AnswerForm, RewordForm }
 import ./layout { Shell }
-import ./question_parts { AskedBy, QuestionTags, signature }
+import ./question_parts { AskedBy, QuestionTags, Signature }
 import ./stamp { Stamp }
 import ./visit_forms { NewVisitDialog }
 
 view ThreadScreen(id: Text) at "/questions/{id}" in Shell {
   live thread = await Server.questions.thread(id)
   live me = await Server.account.me()
-  live question = @thread.question
 
-  <title>"{@question.place.name}: {@question.topic.label}"</title>
+  <title>"{@thread.question.place.name}: {@thread.question.topic.label}"</title>
+  if @me.is_moderator {
+    <ModeratorsThread thread={@thread} today={@me.today}/>
+  } else {
+    <WholeThread thread={@thread} today={@me.today} addresses={none}/>
+  }
+}
+
+// Anyone else would be refused this query.
+view ModeratorsThread(thread: Thread, today: Date) {
+  live addresses = Server.moderation.addresses(thread.question.id)
+
+  <WholeThread thread={thread} today={today} addresses={@addresses}/>
+}
+
+view WholeThread(thread: Thread, today: Date, addresses: Addresses?) {
+  live question = thread.question
+
   <div class="reading stack">
     <div class="question">
       <QuestionTags question={@question}/>
       <h1>{@question.text}</h1>
-      <AskedBy question={@question} today={@me.today}/>
+      <AskedBy question={@question} today={today} address={addresses?.asker}/>
     </div>
     <div class="row">
-      <p class="whereabouts"><Icon name={icons.radio_tower}/>{whereabouts(@thread)}</p>
-      <QuestionButtons thread={@thread}/>
+      <p class="whereabouts"><Icon name={icons.radio_tower}/>{whereabouts(thread)}</p>
+      <QuestionButtons thread={thread}/>
     </div>
-    if @thread.next_boats is not :not_offered { <AskNextBoats id={id} offer={@thread.next_boats}/> }
+    if thread.next_boats is not :not_offered {
+      <AskNextBoats id={@question.id} offer={thread.next_boats}/>
+    }
     <div class="row heading">
-      <h2>{@thread.answers.size.with_noun("answer", "answers")}</h2>
-      if @thread.answers.size > 1 { <small class="muted end">"Latest visit first"</small> }
+      <h2>{thread.answers.size.with_noun("answer", "answers")}</h2>
+      if thread.answers.size > 1 { <small class="muted end">"Latest visit first"</small> }
     </div>
-    for answer in @thread.answers {
-      <AnswerCard question_id={id} answer={answer} today={@me.today}/>
+    for answer in thread.answers {
+      <AnswerCard
+        question_id={@question.id}
+        answer={answer}
+        today={today}
+        address={addresses?.writers.get(answer.id)}
+      />
     }
     <div class="reply">
-      if @thread.my_stamp is some(stamp) {
-        <AnswerForm question_id={id} stamp={stamp} today={@me.today}/>
+      if thread.my_stamp is some(stamp) {
+        <AnswerForm question_id={@question.id} stamp={stamp} today={today}/>
       } else {
-        <VisitFirst thread={@thread} today={@me.today}/>
+        <VisitFirst thread={thread} today={today}/>
       }
     </div>
   </div>
@@ -126,7 +150,7 @@ view AskNextBoats(id: Str, offer: NextBoats) {
   </form>
 }
 
-view AnswerCard(question_id: Str, answer: ShownAnswer, today: Date) {
+view AnswerCard(question_id: Str, answer: ShownAnswer, today: Date, address: Text?) {
   live decision = calls.deciding_on(answer.text)
   var is_editing = false
 
@@ -147,7 +171,8 @@ view AnswerCard(question_id: Str, answer: ShownAnswer, today: Date) {
         <p class="words">{answer.text}</p>
         <div class="row">
           <p class="byline">
-            "{signature(answer.writer)} · written {locale.moment_date(answer.written_at)}"
+            <Signature skipper={answer.writer} address={address}/>
+            " · written {locale.moment_date(answer.written_at)}"
             if answer.is_reworded { " · reworded" }
           </p>
           <div class="row end">
