@@ -21,6 +21,7 @@ The ticket is silent on these. Each says what the app does until the owner decid
 
 ### Logs
 - Nobody can read another skipper's log, not even a moderator or an admin. Nothing of it gets out but what's listed below.
+- No email tells more of another skipper's log than the screens do.
 - Only its skipper can change a log.
 - A visit never ends before it begins, and nobody logs a day that hasn't come yet.
 - A skipper's word is enough for a visit.

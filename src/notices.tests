@@ -1,13 +1,16 @@
 import calls { Seen }
 import test_tabs
 import server/scenarios {
-  Checkpoint, becomes_true, checkpoint, kill, last_as_reply, set_peer, start, wait,
+  Checkpoint, TestClient, becomes_true, checkpoint, kill, last_as_reply, move_clock, set_peer,
+  start, wait,
 }
+import ./account { joined }
+import ./anchorages { add_bay }
 import ./answers { answer }
 import ./inbox { Fleet, fleet }
 import ./main { play }
 import ./questions { ask_about, thread_of }
-import ./visits { log_visit }
+import ./visits { change_latest_visit, log_visit }
 
 with scenarios
 
@@ -101,4 +104,101 @@ test "one skipper can't flood another with mail, even by removing what they post
     victim = if is_asking { "bo" } else { "ann" }
     expect mailed(scene, since).count(name => name == victim) == 100
   })
+}
+
+// ## What a mail gives away
+// privacy.stet covers `letter_for`. These compare all that the relay is sent, so they also cover
+// what's put in a notice as it's queued, and what's added to a letter as it goes.
+
+type Other = cy | di | ed | flo
+type Day = Int where 1 <= it <= 28
+data Stay { skipper: Other, is_at_chatham: Bool = true, arrived: Day, departed: Day }
+type Stays = List<Stay> where it.size <= 8
+
+// How a question gets past those who left after Bo.
+type Onward = by_passes | by_presses
+
+// Bo left Chatham on the 20th. Ann asks and he answers, once while nobody else has a log, and again
+// after these stays. The second time, Bo's arrival differs too, and he goes back after answering.
+fn expect_the_same_mail(stays: [Stay], onward: Onward) {
+  boats = Map.of(["ann", "bo", "cy", "di", "ed", "flo"], name => (Text(name), joined(name)))
+  (ann, bo) = (boats["ann"], boats["bo"])
+  (chatham, clifton) = (add_bay(ann, "Chatham"), add_bay(ann, "Clifton"))
+  log_visit(bo, chatham, 19, 20)
+  first = mail_about_a_question(boats, chatham, onward, after_answering: () => {})
+
+  change_latest_visit(bo, 2, 20)
+  for Stay { skipper, is_at_chatham, arrived, departed } in stays {
+    bay = if is_at_chatham { chatham } else { clifton }
+    log_visit(boats[skipper.name], bay, min(arrived, departed), departed) catch e {
+      expect e.message.contains("already in your log")
+    }
+  }
+
+  second = mail_about_a_question(
+    boats,
+    chatham,
+    onward,
+    after_answering: () => log_visit(bo, chatham, 25, 26),
+  )
+  expect second == first
+}
+
+// Returns Bo's mail about a new question, and Ann's about his answer.
+fn mail_about_a_question(
+  boats: Map<Text, TestClient>,
+  anchorage_id: Str,
+  onward: Onward,
+  after_answering: fn(),
+) -> (Text, Text) {
+  (ann, bo, since) = (boats["ann"], boats["bo"], checkpoint())
+  id = ask_about(ann, anchorage_id)
+  while bo.send(Server.inbox.count()) == 0 {
+    if onward is :by_presses {
+      move_clock(24h)
+      ann.send(Server.questions.ask_next_boats(id))
+    } else {
+      ahead = boats.values().filter(boat => boat.send(Server.inbox.count()) > 0)
+      ahead[0].send(Server.inbox.pass(id))
+    }
+  }
+
+  question_mail = only_mail_to("bo", since, id)
+  set_peer("smtp", :down)
+  answer(bo, id)
+  after_answering()
+  set_peer("smtp", :ok)
+  answer_mail = only_mail_to("ann", since, id)
+  ann.send(Server.questions.settle(id))
+  (question_mail, answer_mail)
+}
+
+// Its envelope, headers and words, without the parts that differ each time.
+fn only_mail_to(name: Str, since: Checkpoint, question_id: Str) -> Text {
+  wait(2m)
+  [mail] = since.outgoing_calls("MAIL {name}@") else panic("{name} should have had one mail")
+  lines = mail.text.lines()
+    .filter(it => not it.starts_with("Date:") and not it.starts_with("Message-ID:"))
+  lines.join("\n").replace(question_id, "ID")
+}
+
+test "a mail reads the same whoever the other two boats are, and whatever their dates" {
+  (one, other) = each((Other.cy, Other.di), (:di, :ed))
+  day = each(3, 18)
+  stays = [
+    Stay { skipper: one, arrived: 1, departed: day },
+    Stay { skipper: other, arrived: day, departed: 19 },
+  ]
+  play(() => expect_the_same_mail(stays, :by_passes))
+}
+
+test "a mail doesn't tell whether the boats ahead passed or were passed over" {
+  onward = each(Onward.by_passes, :by_presses)
+  stays = Other.all.map(skipper => Stay { skipper, arrived: 21, departed: 22 })
+  play(() => expect_the_same_mail(stays, onward))
+}
+
+test "neither mail depends on the others' logs" (stays: Stays, onward: Onward) {
+  set_time_limit(2m)
+  play(() => expect_the_same_mail(stays, onward))
 }
