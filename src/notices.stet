@@ -13,9 +13,9 @@ import ./state { database, State }
 
 // A notice holds only ids, so that nothing is sent that has since been removed. It has an
 // `answer_id` if it's about an answer.
-data Notice { skipper_id: Text, question_id: Text, answer_id: Text? = none }
+pub data Notice { skipper_id: Text, question_id: Text, answer_id: Text? = none }
 
-Notice is Json { is_saved = true }
+pub Notice is Json { is_saved = true }
 
 data Notices {}
 
@@ -57,10 +57,10 @@ fn send(mailer: Mailer, site_url: Href, notice: Notice) {
   with mail.Transport = mailer.relay { jobs.require_sent(mail.try_send("", message)) }
 }
 
-data Letter { subject: Text, text: Text }
+pub data Letter { subject: Text, text: Text }
 
 // Returns none if there's no longer anything to say, or the skipper doesn't want to hear it.
-fn letter_for(db: State, notice: Notice, now: Moment) -> Letter? {
+pub fn letter_for(db: State, notice: Notice, now: Moment) -> Letter? {
   skipper = try db.skippers.get(notice.skipper_id)
   if skipper.is_disabled or not skipper.wants_mail { return none }
 

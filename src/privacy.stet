@@ -1,13 +1,14 @@
-// Proves what a skipper's queries can't give away. Each function sends the same query to two states
-// that differ in the others' logs and passes, and compares the replies, or the refusals. Only two
-// things may differ: which questions are in the user's inbox, and how many boats have their own
-// question. Nothing calls this code.
+// Proves what a skipper's queries and mail can't give away. Each function sends the same query to
+// two states that differ in the others' logs, passes and moves, and compares the replies, or the
+// refusals. Only two things may differ: which questions are in the user's inbox, and how many boats
+// have their own question. Nothing calls this code.
 import server/backend { Now, User }
 import ../share/days
 import ./account
 import ./anchorages
 import ./board
 import ./inbox
+import ./notices { Notice }
 import ./questions { Thread }
 import ./state { State }
 import ./visits
@@ -100,4 +101,18 @@ pub fn an_inbox_tells_only_its_questions(
   }
 
   agree(a, b, db => (inbox.list(user, db, now), inbox.count(user, db, now)))
+}
+
+// This covers both a question's mail and an answer's.
+pub fn a_letter_tells_nothing(
+  a: State,
+  b: State,
+  user: User,
+  now: Now,
+  notice: Notice,
+) -> ProofOnly<Bool> fails nothing {
+  proved require a.differs_only_in_secrets(b, user) and notice.skipper_id == user.id
+  claim result
+
+  agree(a, b, db => notices.letter_for(db, notice, now))
 }
