@@ -4,6 +4,7 @@
 The ticket is silent on these. Each says what the app does until the owner decides otherwise.
 
 - **Is a boat that has already answered from the board a "further boat"?** No. "Ask the next boats" is refused if all who would take the freed places have answered, even with an earlier boat behind them, since the question would leave every inbox and reach no new one.
+- **Should an email give its writer's boat?** It gives only their name, so "Bo" aboard Sea Lark and "Bo" aboard Sea Lark II read alike there. The thread that it links to has the whole signature.
 
 ## Rules that always hold
 
