@@ -4,12 +4,13 @@ import server/request_search
 import server/scenarios { Reply, anonymous, move_clock }
 import server/two_worlds
 import ./account { Profile, joined, signed_in }
-import ./anchorages { add_bay, merge }
+import ./anchorages { add_bay, merge, seen_bay }
 import ./answers { answer }
 import ./main { play }
 import ./people { invited }
 import ./questions { ask_about, thread_of }
 import ./visits { log_visit, stay }
+import ./moderation
 
 // This fails if a skipper can see or change what's another's, or use what's only for moderators. It
 // finds each export by itself. What's meant for everyone is listed here.
@@ -133,6 +134,7 @@ fn set_up_users(name: Str) -> Customer {
   answer_id = copy thread_of(user, question_id).answers[0].id
   _ = user.send(Server.answers.reword(question_id, answer_id, Edit.of("Calm.", "Flat calm.")))
   merge(admin, add_bay(admin, "Cove {name.size}"), bay)
+  admin.send(Server.moderation.approve(seen_bay(admin, bay)))
   _ = ask_about(admin, bay)
 
   // A question can be moved on if it's a day old, and its bay has a fourth visitor.
