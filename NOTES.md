@@ -3,8 +3,8 @@
 ## Open questions
 The ticket is silent on these. Each says what the app does until the owner decides otherwise.
 
-- **Is a boat that has already answered from the board a "further boat"?** No. "Ask the next boats" is refused if all who would take the freed places have answered, even with an earlier boat behind them, since the question would leave every inbox and reach no new one.
-- **Should an email give its writer's boat?** It gives only their name, so "Bo" aboard Sea Lark and "Bo" aboard Sea Lark II read alike there. The thread that it links to has the whole signature.
+- **Should a refused press still say why?** It does. But at a bay where everyone has answered, the reason now changes when one of them goes back, and if there's just one, that names them. See "That someone who answered has been back", below. One reason for both refusals would hide part of that.
+- **Should a press mail a boat that has had that question's email before?** It does, as it mails everyone whom it brings the question to. Only a skipper's own repeated pass is silent.
 
 ## Rules that always hold
 
@@ -27,11 +27,13 @@ The ticket is silent on these. Each says what the app does until the owner decid
 - A visit never ends before it begins, and nobody logs a day that hasn't come yet.
 - A skipper's word is enough for a visit.
 - A log has no total limit, but a second visit to a bay that ends on the same day is refused.
+- A trip is saved whole or not at all, and leaves the log just as logging its stops one by one would. Nothing in the log says that its visits were one trip.
+- Nobody else is told who has been back to a bay.
 
 ### What gets out
 The owner accepts all that's listed here, timing included. What a skipper is sent depends on the others' logs and passes in just four ways:
 1. An answer's stamp, which names its writer and their last day there.
-2. Whether each open question is in their own inbox. Its count, a refused pass and an email say the same, though an email that comes after the asking also says that someone has passed or been passed over.
+2. Whether each open question is in their own inbox. Its count, a refused pass and an email say the same, though an email that comes after the asking also says that someone has passed for the first time, or been passed over.
 3. How many boats have their own open question, from none to three.
 4. Whether "Ask the next boats" is accepted, once its time has come, and if not, whether that's because the question is in nobody's inbox or because there's no further boat.
 
@@ -44,17 +46,24 @@ Someone who sets out to can work these out from the last three:
 - **The days that earlier boats left, back to a bay's first visitor.** Each press brings up to three more into reach of the asker's extra accounts.
 - **Whether those who have answered hold the three places,** since a press is then refused as being in nobody's inbox. When that changes, a later boat has logged the bay, or one of them has changed their log.
 - **That a question may have been moved on,** which a skipper can guess when it leaves or reaches their inbox.
+- **That someone who answered has been back,** or has moved their last day later. An asker sees it when a press that was refused as being in nobody's inbox gets another result, though their count of under three hasn't changed. So does one whose press leaves fewer boats than the thread's writers and one more. If one skipper has answered, that names them, and their new day can then be found as above.
+- **That someone who answered may have been back and passed,** when the asker's count falls, or when the next boat is mailed although three later ones have answered.
+- **That someone who passed or was passed over may have been back,** when the count rises, or the question leaves another's inbox. A new visitor looks the same, unless a second question about the bay shows that it has none.
+- **A guess at a boat's route,** if the days that are found at several bays change together and follow on from each other. A trip looks the same as its visits logged one straight after another.
 
-What's sent gives away nothing about a day of arrival, or about a skipper's earlier visits to a bay while their latest is in the log. But an asker's thread, or a press, takes a little longer for each visit that the routing reads past, so by timing many replies they can tell roughly how often a quiet bay's few visitors have been there.
+What's sent gives away nothing about a day of arrival, or about a skipper's earlier visits to a bay while their latest is in the log, except whether that's later than the one that they passed on. But an asker's thread, or a press, takes a little longer for each visit that the routing reads past, so by timing many replies they can tell roughly how often a quiet bay's few visitors have been there.
 
 ### Questions
-- An open question is with the three skippers who left its anchorage most recently, or with all its visitors if there are fewer, apart from its asker and anyone who passed or was passed over. It's in the inbox of each until they answer, and in nobody else's.
-- It follows the logs. A boat that gets back an hour after the asking receives it, and it leaves the inbox of the one that is now fourth.
+- An open question is with the three skippers who left its anchorage most recently, or with all its visitors if there are fewer, apart from its asker and anyone whose pass still covers their last day there. It's in the inbox of each who has no answer stamped that day or later, and in nobody else's.
+- A pass, or being passed over, covers the days through the last one that the skipper's log showed there at that moment. A pass from before passes had a day covers every day.
+- It follows the logs, both ways. A boat that gets back an hour after the asking receives it, and it leaves the inbox of the one that is now fourth.
 - Its asker is told how many boats have it, but not which.
 - A skipper counts once, however often they've been there.
 - No change to a skipper's account moves a question, not even disabling it. A disabled skipper keeps their place.
 - Only its asker can move a question on, once in 24 hours at most. That counts as a pass for everyone whose inbox it's in, and the asker is never told who was passed over or asked.
-- Apart from that, nobody passes for anyone else, and nobody asks or answers from someone else's account.
+- A press is refused if it would leave the question in nobody's inbox.
+- A skipper's own pass emails nobody if they've passed or been passed over on that question before.
+- Apart from a press, nobody passes for anyone else, and nobody asks or answers from someone else's account.
 - A question never changes once it's asked, so its answers always answer what it says.
 
 ### Answers
@@ -73,18 +82,23 @@ What's sent gives away nothing about a day of arrival, or about a skipper's earl
 
 ### Limits
 - A skipper can post 100 questions and answers a day, in all. Removing one doesn't give it back.
+- A trip has 1 to 30 stops.
 - A search can have 400 characters, as a question can.
 
 ## Other rules that a user would notice
 - "Today" is the date in the Grenadines (UTC−4), wherever the skipper is.
 - A skipper who is still at anchor logs today as their departure, and corrects it later.
 - A visit before 1970 is taken for a slip.
+- Each stop of a trip begins on the day that the one before it ends, and has 0 nights or more. A refusal names the first stop that breaks a rule, and a first day that can't be right counts against stop 1.
+- A saved trip leads to the inbox, and says how many visits were logged and how many questions there are about its anchorages, including any that were there before.
+- A trip that's half typed is kept on the device until it's saved or canceled.
 - Of two skippers who left on the same day, the one who logged their visit later counts as the later.
 - A skipper can pass on a question, and it then goes to the next latest visitor.
 - "Ask the next boats" works from 24 hours after the asking, and 24 hours after each press that was accepted. Until then the thread says when it will. If the question closes sooner, the button isn't shown.
-- A press is refused, with the reason and no change, if the question is in nobody's inbox or no further boat could be asked. A disabled skipper counts as a further boat.
+- A press is refused, with the reason and no change, if the question is in nobody's inbox or no further boat could be asked. A disabled skipper counts as a further boat. One whose answer covers their last day doesn't, even with an earlier boat behind them.
 - Those who are passed over can still answer from the board. They aren't mailed about it, though an earlier email that an outage has held up still goes.
-- A skipper who has answered keeps their place among the three, so answering doesn't send the question to a fourth. If their answer is removed, the question is back in their inbox.
+- A skipper who has answered keeps their place among the three, so answering doesn't send the question to a fourth. If their answer is removed, the question is back in their inbox, unless another covers their last day.
+- When a question comes back to someone who has answered it, their inbox says that they've been back since, and shows their freshest answer above an empty box. If they pass instead, or are passed over, that frees their place, and their answer stays.
 - A question is open through the 14th day after it's asked, or through the asker's day of arrival if that's later. The asker can settle it sooner. It then leaves the inboxes, but can still be read and answered.
 - A day of arrival is optional, and is from today to a year ahead.
 - A skipper can have ten questions open at once, and ten suggestions waiting.
@@ -99,3 +113,4 @@ What's sent gives away nothing about a day of arrival, or about a skipper's earl
 - Nobody is shown who suggested an anchorage.
 - A retired anchorage takes no new visits or questions. Its threads and visits stay, and a moderator can list it again.
 - A skipper gets an email when a question is asked of them, or passed or moved on to them, and when their own is answered, unless they turn that off. A question that reaches them because a log changed or names were merged sends none.
+- Both emails give the whole signature, with the boat.
