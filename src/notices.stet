@@ -7,6 +7,7 @@ import server/jobs
 import server/mail
 import server/saved_state { Tx }
 import ../share/days
+import ../share/signatures
 import ./anchorages { Place }
 import ./mail_settings { Mailer }
 import ./state { database, State }
@@ -68,7 +69,7 @@ pub fn letter_for(db: State, notice: Notice, now: Moment) -> Letter? {
   bay = Place(db, question.anchorage_id).name
   if notice.answer_id is some(answer_id) {
     answer = try db.answers.get((notice.question_id, answer_id))
-    writer = db.skipper(answer.writer_id).name
+    writer = signature_of(db, answer.writer_id)
     return Letter {
       subject: "An answer about {bay}",
       text: "{writer}, who was last there on {answer.last_there}, says:\n\n{answer.text}",
@@ -76,9 +77,14 @@ pub fn letter_for(db: State, notice: Notice, now: Moment) -> Letter? {
   }
 
   if not question.is_open(days.today(now)) { return none }
-  asker = db.skipper(question.asker_id).name
+  asker = signature_of(db, question.asker_id)
   Letter {
     subject: "A question about {bay}",
-    text: "Yours was one of the last boats in {bay}, and {asker} asks:\n\n{question.text}",
+    text: "Yours was one of the last boats in {bay}. This is from {asker}:\n\n{question.text}",
   }
+}
+
+fn signature_of(db: State, skipper_id: Str) -> Text {
+  skipper = db.skipper(skipper_id)
+  signatures.shown(skipper.name, skipper.boat)
 }

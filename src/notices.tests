@@ -1,10 +1,10 @@
-import calls { Seen }
+import calls { Edit, Seen }
 import test_tabs
 import server/scenarios {
   Checkpoint, TestClient, becomes_true, checkpoint, kill, last_as_reply, move_clock, set_peer,
   start, wait,
 }
-import ./account { joined }
+import ./account { Profile, joined }
 import ./anchorages { add_bay }
 import ./answers { answer }
 import ./inbox { Fleet, fleet }
@@ -52,6 +52,24 @@ test "an asker gets each answer with its stamp, but not their own" {
     letter = last_as_reply(since.outgoing_calls("MAIL ann@example.com"))
     expect letter.contains("bo, who was last there on 2027-02-20") and letter.contains("Calm.")
   })
+}
+
+test "both emails give the whole signature" {
+  play(() => {
+    (scene, since) = (quiet_fleet(), checkpoint())
+    (ann, bo) = (scene.boats["ann"], scene.boats["bo"])
+    sign_as(ann, Profile { name: "Ann", boat: "Petrel", wants_mail: true })
+    sign_as(bo, Profile { name: "Bo", boat: "Sea Lark", wants_mail: true })
+    id = ask_about(ann, scene.chatham)
+    answer(bo, id)
+    expect only_mail_to("bo", since, id).contains("This is from Ann, aboard Petrel:")
+    expect only_mail_to("ann", since, id).contains("Bo, aboard Sea Lark, who was last there")
+  })
+}
+
+fn sign_as(skipper: TestClient, profile: Profile) {
+  saved = skipper.send(Server.account.me()).profile
+  _ = skipper.send(Server.account.change_profile(Edit.of(saved, profile)))
 }
 
 test "a skipper can turn the emails off" with test_tabs {
