@@ -9,7 +9,8 @@ import ./answers { answer }
 import ./main { play }
 import ./people { invited }
 import ./questions { ask_about, thread_of }
-import ./visits { log_visit, stay }
+import ./trips { Stop, Trip }
+import ./visits { february, log_visit, stay }
 import ./moderation
 
 // This fails if a skipper can see or change what's another's, or use what's only for moderators. It
@@ -21,6 +22,7 @@ test "each route keeps users apart" with scenarios {
     :shared("/_calls/reset/*"),
     :shared("/_calls/anchorages/*"),
     :shared_input("/_calls/visits/add", "anchorage_id"),
+    :shared_input("/_calls/trips/add", "anchorage_id"),
     :shared_input("/_calls/questions/ask", "anchorage_id"),
     :shared("/_calls/questions/thread"),
     :shared("/_calls/board/open_counts"),
@@ -128,6 +130,8 @@ fn set_up_users(name: Str) -> Customer {
   // The test takes a user's name in a reply for a leak, so the shared bay isn't named for them.
   bay = add_bay(admin, "Bay {name.size}")
   log_visit(user, bay, 10, 12)
+  stops = List.filled(2, Stop { anchorage_id: bay, nights: 1 })
+  _ = user.send(Server.trips.add(Trip { first_day: february(3), stops }))
   _ = ask_about(user, bay)
   question_id = ask_about(user, bay)
   answer(user, question_id)

@@ -12,6 +12,7 @@ import ./inbox
 import ./questions
 import ./roles { Role }
 import ./state { Anchorage, AnchorageName, Skipper, State }
+import ./trips { Stop, Trip }
 import ./visits { february, stay }
 
 pub type Who = Int where 0 <= it <= 5
@@ -21,8 +22,13 @@ pub type Day = Int where 1 <= it <= 6
 // Picks one of the questions, or one of a skipper's visits, counting round from the first.
 pub type Which = Int where 0 <= it <= 3
 
+// These keep a trip of three stops within the six days.
+pub type FirstDay = Int where 1 <= it <= 3
+pub type Nights = Int where 0 <= it <= 1
+
 pub type Step =
   | visit(Who, Bay, Day)
+  | trip(Who, FirstDay, [(Bay, Nights); 3])
   | change_visit(Who, Which, Day)
   | remove_visit(Who, Which)
   | ask(Who, Bay)
@@ -67,6 +73,15 @@ fn Model.apply(edit self, step: Step) -> Bool {
       visit = ModelVisit { who, bay: @homes[bay], day }
       if @visits.has(visit) { return false }
       @visits.push(visit)
+    }
+    :trip(who, first_day, stops) => {
+      var after = copy self, day: Day = first_day
+      for (bay, nights) in stops {
+        day += nights
+        if not after.apply(:visit(who, bay, day)) { return false }
+      }
+
+      self = after
     }
     :change_visit(who, which, day) => {
       at = @visit_at(who, which) else return false
@@ -231,6 +246,7 @@ pub fn App.apply(edit self, step: Step) -> Bool {
 fn App.tx_for(self, step: Step) -> Tx {
   match step {
     :visit(who, _, _)
+      | :trip(who, _, _)
       | :change_visit(who, _, _)
       | :remove_visit(who, _)
       | :ask(who, _)
@@ -259,6 +275,10 @@ fn App.make_change(self, edit db: State, edit tx: Tx, step: Step) -> Bool {
   me = backend.fake_user(tx.user_id)
   match step {
     :visit(_, bay, day) => visits.add(me, edit db, edit tx, "{bay}", stay(1, day))
+    :trip(_, first_day, route) => {
+      stops = route.map(((bay, nights)) => Stop { anchorage_id: "{bay}", nights })
+      _ = trips.add(me, edit db, edit tx, Trip { first_day: february(first_day), stops })
+    }
     :change_visit(who, which, day) => {
       visit = @visit(who, which) else return false
       _ = visits.change(me, edit db, edit tx, visit.id, Edit.of(visit.dates, stay(1, day)))

@@ -74,6 +74,8 @@ fn checked_visit(anchorage_id: Str, dates: Dates, today: Date) -> Visit {
   Visit { anchorage_id, arrived, departed }
 }
 
+pub const repeat_code = "repeated_visit"
+
 // One skipper has at most one visit to a bay that ends on each day. Finding the latest boats reads
 // back through a bay's visits, and without this, one log could put any number in the way.
 fn check_is_new(db: State, user: User, id: Str, visit: Visit) {
@@ -81,6 +83,7 @@ fn check_is_new(db: State, user: User, id: Str, visit: Visit) {
     is_same_place = db.kept_id(other.anchorage_id) == db.kept_id(visit.anchorage_id)
     if other_id != id and is_same_place and other.departed == visit.departed {
       fail calls.invalid("A visit there that ended on that day is already in your log.")
+        .with_code(repeat_code)
     }
   }
 }

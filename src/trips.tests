@@ -1,0 +1,184 @@
+import tasks
+import server/saved_state
+import server/scenarios { TestClient, checkpoint, kill, start, wait }
+import ./account { joined }
+import ./anchorages { add_bay, merge, moderator, seen_bay }
+import ./histories { App, Bay, Day, user }
+import ./inbox
+import ./main { play }
+import ./moderation
+import ./questions { ask_about }
+import ./visits { date, february, log_of, log_visit }
+
+with scenarios
+
+// Ann has asked about Admiralty Bay, Baradal and Chatham Bay, and Bo about Clifton Harbour. The
+// only visit is Bo's, to Chatham Bay in January. `bays` has each name's id.
+data Charter { ann: TestClient, bo: TestClient, mo: TestClient, bays: Map<Text, Text> }
+
+fn charter() -> Charter {
+  (ann, bo, mo) = (joined("ann"), joined("bo"), moderator())
+  names = [
+    "Admiralty Bay", "Salt Whistle Bay", "Baradal", "Petit Tabac", "Clifton Harbour", "Clifton",
+    "Chatham Bay", "Casuarina Beach",
+  ]
+
+  bays = Map.of(names, name => (Text(name), add_bay(mo, name)))
+  merge(mo, bays["Clifton"], bays["Clifton Harbour"])
+  for name in ["Admiralty Bay", "Baradal", "Chatham Bay"] { _ = ask_about(ann, bays[name]) }
+  _ = ask_about(bo, bays["Clifton Harbour"])
+  january = Dates { arrived: date("2027-01-10"), departed: date("2027-01-12") }
+  bo.send(Server.visits.add(bays["Chatham Bay"], january))
+  wait(30s)
+  Charter { ann, bo, mo, bays }
+}
+
+// Each stop's anchorage and nights, from 22 February.
+const week: [(Str, Int)] = [
+  ("Admiralty Bay", 2), ("Salt Whistle Bay", 1), ("Baradal", 0), ("Petit Tabac", 0),
+  ("Clifton Harbour", 3), ("Admiralty Bay", 1),
+]
+
+const log_after_week: List<Text> = [
+  "Admiralty Bay 28-1", "Clifton Harbour 25-28", "Petit Tabac 25-25", "Baradal 25-25",
+  "Salt Whistle Bay 24-25", "Admiralty Bay 22-24", "Chatham Bay 10-12",
+]
+
+fn Charter.sail(self, first_day: Date, route: [(Str, Int)]) -> LoggedTrip {
+  chosen = route.map(((name, nights)) => Stop { anchorage_id: @bays[name], nights })
+  @bo.send(Server.trips.add(Trip { first_day, stops: chosen }))
+}
+
+fn Charter.retire(self, name: Str) {
+  @mo.send(Server.moderation.retire(seen_bay(@mo, @bays[name])))
+}
+
+fn bays_in_inbox(skipper: TestClient) -> List<Text> {
+  skipper.send(Server.inbox.list()).map(it => it.question.place.name)
+}
+
+test "each stop becomes a visit, and brings its questions but no email" {
+  play(() => {
+    (scene, since) = (charter(), checkpoint())
+    expect scene.sail(february(22), week) == LoggedTrip { visit_count: 6, question_count: 2 }
+    kill()
+    start([])
+    expect log_of(scene.bo) == log_after_week and log_of(scene.ann).is_empty()
+    expect bays_in_inbox(scene.bo) == ["Chatham Bay", "Baradal", "Admiralty Bay"]
+    wait(30s)
+    expect since.outgoing_calls("MAIL").is_empty()
+  })
+}
+
+test "a trip is refused at its first bad stop, and none of it is saved" {
+  play(() => {
+    scene = charter()
+    too_long = week[..5] + [("Admiralty Bay", each(2, -1, 1_000_000_000))]
+    expect scene.sail(february(22), too_long) fails e and e.field == "stops[5].nights"
+    expect log_of(scene.bo) == ["Chatham Bay 10-12"]
+
+    log_visit(scene.bo, scene.bays["Clifton Harbour"], 27, 28)
+    expect scene.sail(february(22), too_long) fails e and e.message == "Stop 5: {repeated}"
+    scene.retire("Baradal")
+    expect scene.sail(february(22), too_long) fails e
+      and e.message == "Stop 3: Baradal has been retired."
+    expect log_of(scene.bo) == ["Clifton Harbour 27-28", "Chatham Bay 10-12"]
+    expect bays_in_inbox(scene.bo) == ["Chatham Bay"] and bays_in_inbox(scene.ann).is_empty()
+  })
+}
+
+test "a stop under a merged name is a stop at the anchorage that was kept" {
+  play(() => {
+    scene = charter()
+    begun = [("Clifton Harbour", 1), ("Casuarina Beach", 0)]
+    expect scene.sail(february(20), begun + [("Clifton", 0)]) fails e
+      and e.message == "Stop 3: {repeated}"
+
+    merge(scene.mo, scene.bays["Baradal"], scene.bays["Clifton Harbour"])
+    expect scene.sail(february(20), begun + [("Clifton", 1)]).visit_count == 3
+    expect log_of(scene.bo)[..3]
+      == ["Clifton Harbour 21-22", "Casuarina Beach 21-21", "Clifton Harbour 20-21"]
+    expect scene.sail(february(1), [("Clifton", 1)]).question_count == 1
+  })
+}
+
+test "a trip that can't have happened is refused, with the reason" {
+  play(() => {
+    scene = charter()
+    for count in [0, 31] {
+      expect scene.sail(date("2027-01-01"), List.filled(count, ("Baradal", 1))) fails e
+        and e.message == "A trip has from 1 to 30 stops."
+    }
+
+    for (first_day, nights, reason) in [
+      ("2027-02-20", -1, too_few_nights),
+      ("2027-02-20", 1_000_000_000, too_many_nights),
+      ("2027-02-20", Int.max_value(), too_many_nights),
+      ("2027-03-02", 0, "Log a visit once you've arrived."),
+      ("0027-02-20", 1, "Check the year."),
+    ] {
+      expect scene.sail(date(first_day), [("Baradal", nights)]) fails e
+        and e.message == "Stop 1: {reason}"
+    }
+
+    expect log_of(scene.bo) == ["Chatham Bay 10-12"]
+  })
+}
+
+test "thirty stops are logged once, even if they're sent twice at the same time" {
+  play(() => {
+    (scene, month) = (charter(), List.filled(30, ("Baradal", 1)))
+    simulate(only: [], () => {
+      counts = tasks.map_index(2, _ => scene.sail(date("2027-01-30"), month).visit_count catch e {
+        expect e.message == "Stop 1: {repeated}"
+        0
+      })
+
+      expect counts.sorted() == [0, 30] and log_of(scene.bo).size == 31
+    })
+  })
+}
+
+// ## Against logging each stop by hand
+
+type AnyNights = Int where -1 <= it <= 3
+type Route = List<(Bay, AnyNights)> where 1 <= it.size <= 5
+
+// It's 7 February, and the skipper has two visits already.
+test "a trip leaves the log as its stops would, or is refused where they would be" (
+  days_left: [Day; 9],
+  merged: (Bay, Bay),
+  first_day: Day,
+  route: Route,
+) {
+  var app = App()
+  for step in histories.opening(days_left) { _ = app.apply(step) }
+  _ = app.apply(:merge(merged.0, merged.1))
+  stops = route.map(((bay, nights)) => Stop { anchorage_id: "{bay}", nights })
+
+  var by_hand = copy app.db, at_once = copy app.db, tx = saved_state.fake_tx("1", app.now + 1s)
+  refused_at = log_one_by_one(edit by_hand, edit tx, first_day, stops)
+  _ = add(user(1), edit at_once, edit tx, Trip {
+    first_day: february(first_day),
+    stops,
+  }) catch CallError(e) {
+    expect refused_at is some(at) and e.message.starts_with("Stop {at + 1}: ")
+    return
+  }
+
+  expect refused_at is none and in_order_logged(at_once) == in_order_logged(by_hand)
+}
+
+// Returns the position of the first stop that's refused.
+fn log_one_by_one(edit db: State, edit tx: Tx, first_day: Int, stops: [Stop]) -> Int? {
+  for at, stop in stops {
+    arrived = february(first_day + stops[..at].sum(it => it.nights))
+    departed = arrived.plus_days(stop.nights) else panic("that's within a few days")
+    dates = Dates { arrived, departed }
+    visits.add(user(1), edit db, edit tx, stop.anchorage_id, dates) catch CallError(_) { return at }
+  }
+
+  none
+}
+
+fn in_order_logged(db: State) -> List<state.Visit> { db.own_log(user(1)).map(it => it.1) }
