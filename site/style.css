@@ -75,6 +75,15 @@ textarea { min-height: 5.5rem; width: 100% }
 .heading { margin-top: .5rem; padding-top: 1rem; border-top: 1px solid var(--border) }
 .reply { padding: 1.25rem; border: 1px dashed var(--input); border-radius: var(--radius) }
 
+/* A trip */
+.trip { max-width: none }
+.stop { display: grid; grid-template-columns: minmax(0, 1fr) 4rem; align-items: start; gap: .25rem .6rem; padding-top: .5rem; border-top: 1px solid var(--border) }
+.stop > .row { grid-column: 1 / -1 }
+.stop > :not(.row) { display: contents }
+.stop input { width: 100%; min-width: 0 }
+.stop .field-error { grid-column: 1 / -1; order: 1 }
+.stop:has(.field-error) strong { color: var(--destructive) }
+
 /* An anchorage */
 .tools { padding: .6rem .9rem; border: 1px dashed var(--input); border-radius: var(--radius) }
 .tiles { display: grid; grid-template-columns: repeat(auto-fill, minmax(min(19rem, 100%), 1fr)); gap: 1rem }

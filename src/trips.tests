@@ -1,6 +1,7 @@
 import tasks
+import test_tabs { BrowserTab, css }
 import server/saved_state
-import server/scenarios { TestClient, checkpoint, kill, start, wait }
+import server/scenarios { TestClient, becomes_true, checkpoint, kill, start, wait }
 import ./account { joined }
 import ./anchorages { add_bay, merge, moderator, seen_bay }
 import ./histories { App, Bay, Day, user }
@@ -136,6 +137,162 @@ test "thirty stops are logged once, even if they're sent twice at the same time"
 
       expect counts.sorted() == [0, 30] and log_of(scene.bo).size == 31
     })
+  })
+}
+
+// ## Through the page
+
+fn field_of_stop(number: Int, selector: Str) -> Text {
+  css(`[aria-label="Stop ` + "{number}\"] {selector}")
+}
+
+fn anchorage_field(number: Int) -> Text { field_of_stop(number, "[role=combobox]") }
+fn nights_field(number: Int) -> Text { field_of_stop(number, "[inputmode=numeric]") }
+
+fn type_trip(tab: BrowserTab, first_day: Str, route: [(Str, Int)]) {
+  tab.click("Log a trip")
+  tab.type("Arrived at stop 1", first_day)
+  for at, (name, nights) in route {
+    if at > 0 { tab.click("Add a stop") }
+    tab.type(anchorage_field(at + 1), name)
+    tab.click("{name}, Union Island")
+    if nights != 1 { tab.type(nights_field(at + 1), "{nights}") }
+  }
+}
+
+fn typed_stops(tab: BrowserTab) -> List<Text> {
+  List.filled_by(tab.count(css(".stop")), at => {
+    "{tab.value(anchorage_field(at + 1))} {tab.value(nights_field(at + 1))}"
+  })
+}
+
+fn as_typed(route: [(Str, Int)]) -> List<Text> {
+  route.map(((name, nights)) => "{name}, Union Island {nights}")
+}
+
+test "a skipper types a trip, and lands in their inbox, even if a reply is lost" with test_tabs {
+  play(() => {
+    scene = charter()
+    tab = scene.bo.open_tab("/log")
+    type_trip(tab, "2027-02-22", week)
+    tab.set_network(each(:ok, :lost_reply(1)))
+    tab.click("Add to my log")
+    told = "6 visits logged. 2 questions in your inbox are about this trip's anchorages."
+    expect becomes_true(15s, () => tab.is_visible(told))
+    expect tab.address() == "/inbox" and tab.count(css(".waiting")) == 3
+    expect log_of(scene.bo) == log_after_week
+
+    tab.visit("/log/trip")
+    expect typed_stops(tab) == [" 1"]
+  })
+}
+
+test "the form shows each stop's dates, as stops are typed, added and removed" with test_tabs {
+  play(() => {
+    tab = charter().bo.open_tab("/log")
+    type_trip(tab, "2027-02-22", week[..3])
+    expect tab.texts(css(".stay"))
+      == ["Feb 22 – Feb 24, 2027", "Feb 24 – Feb 25, 2027", "Feb 25, 2027"]
+    tab.click("Remove stop 1")
+    expect typed_stops(tab) == as_typed(week[1..3])
+    expect tab.texts(css(".stay")) == ["Feb 22 – Feb 23, 2027", "Feb 23, 2027"]
+    for slip in ["", "-1", "1000000000"] {
+      tab.type(nights_field(1), slip)
+      expect tab.texts(css(".stay")).all(it => it.is_empty())
+    }
+
+    for _ in 2..30 { tab.click("Add a stop") }
+    expect tab.count(css(".stop")) == 30 and tab.is_disabled("Add a stop")
+  })
+}
+
+test "removing a stop in the middle of a pick changes no other stop" with test_tabs {
+  play(() => {
+    scene = charter()
+    tab = scene.bo.open_tab("/log")
+    type_trip(tab, "2027-02-22", week[..3])
+    tab.type(anchorage_field(1), each("Petit", "Petit Tabac, Union Island"))
+    tab.click("Remove stop 1")
+    tab.type(anchorage_field(2), "casu")
+    tab.press("enter")
+    tab.click("Add to my log")
+    expect log_of(scene.bo)[..2] == ["Casuarina Beach 23-23", "Salt Whistle Bay 22-23"]
+  })
+}
+
+test "the form marks the first stop that's refused, and keeps them all" with test_tabs {
+  play(() => {
+    (scene, too_long) = (charter(), week[..5] + [("Admiralty Bay", 2)])
+    tab = scene.bo.open_tab("/log")
+    type_trip(tab, "2027-02-22", too_long)
+    for (number, reason) in [
+      (6, too_many_nights),
+      (5, repeated),
+      (3, "Baradal has been retired."),
+    ] {
+      if number == 5 { log_visit(scene.bo, scene.bays["Clifton Harbour"], 27, 28) }
+      if number == 3 { scene.retire("Baradal") }
+      wait(15s)
+      tab.click("Add to my log")
+      expect tab.texts(field_of_stop(number, ".field-error")) == ["Stop {number}: {reason}"]
+      expect tab.count(css(".field-error")) == 1 and typed_stops(tab) == as_typed(too_long)
+    }
+
+    tab.click("Remove stop 1")
+    tab.click("Add to my log")
+    expect tab.texts(field_of_stop(2, ".field-error")) == ["Stop 2: Baradal has been retired."]
+  })
+}
+
+test "a stop needs an anchorage, and follows one that's merged after it was picked" with test_tabs {
+  play(() => {
+    scene = charter()
+    tab = scene.bo.open_tab("/log")
+    type_trip(tab, "2027-02-22", [("Petit Tabac", 1)])
+    tab.click("Add a stop")
+    for typed in ["", " ", "Atlantis"] {
+      tab.type(anchorage_field(2), typed)
+      tab.click("Add to my log")
+      expect tab.count(field_of_stop(2, ".field-error")) == 1 and log_of(scene.bo).size == 1
+    }
+
+    tab.click("Remove stop 2")
+    merge(scene.mo, scene.bays["Petit Tabac"], scene.bays["Baradal"])
+    wait(15s)
+    tab.click("Add to my log")
+    expect tab.is_visible(
+      "1 visit logged. 1 question in your inbox is about this trip's anchorages."
+    )
+    expect log_of(scene.bo)[0] == "Baradal 22-23"
+  })
+}
+
+test "a trip outlasts a reload and a look at the anchorages, until it's canceled" with test_tabs {
+  play(() => {
+    tab = charter().bo.open_tab("/log")
+    type_trip(tab, "2027-02-22", week)
+    tab.click("Suggest it")
+    tab.back()
+    expect typed_stops(tab) == as_typed(week)
+    tab.reload()
+    expect typed_stops(tab) == as_typed(week)
+    tab.click("Cancel")
+    tab.click("Log a trip")
+    expect typed_stops(tab) == [" 1"]
+  })
+}
+
+test "on a phone, a trip is entered with no sideways scrolling" with test_tabs {
+  set_time_limit(2m)
+  play(() => {
+    tab = charter().bo.open_tab("/log")
+    tab.resize(390, 800)
+    type_trip(tab, "2027-02-22", week[..5] + [("Admiralty Bay", 2)])
+    tab.click("Add to my log")
+    for part in ["html", "form.trip"] { expect not tab.overflows_horizontally(css(part)) }
+    tab.type(nights_field(6), "1")
+    tab.click("Add to my log")
+    expect tab.address() == "/inbox"
   })
 }
 

@@ -1,8 +1,10 @@
-// A form's field for choosing an anchorage, which gives the form its `anchorage_id`.
+// A form's field for choosing an anchorage.
+import editing { Draft }
 import widgets/combobox { Option }
 import ../../share/names
 import ../../src/anchorages { ListedAnchorage }
 
+// This gives a form with named fields its `anchorage_id`.
 pub view AnchoragePicker(
   all: List<ListedAnchorage>,
   chosen_id: Text?,
@@ -27,10 +29,38 @@ pub view AnchoragePicker(
         on.search={@typed = value}
       />
     </label>
-    if offers_to_suggest {
-      <small class="muted">"Not listed? " <a href="/anchorages">"Suggest it"</a> "."</small>
-    }
+    if offers_to_suggest { <SuggestIt/> }
   </div>
+}
+
+// The same, for part of a draft.
+pub view AnchorageField(edit id: Draft<Text?>, all: List<ListedAnchorage>) {
+  var typed = ""
+  live usable = all.filter(it => it.status is not :retired)
+
+  // One that's been retired since it was picked stays in the field, for the server to say so.
+  live chosen = all.first_where(it => has_id(it, @id.text())).map(it => option_for(it))
+
+  <div class="picker">
+    <label>
+      "Anchorage"
+      <combobox.SelectField
+        value={edit @id}
+        options={@usable.filter(it => is_match(it, @typed)).map(option_for)}
+        saved={@chosen}
+        mode={:auto_highlight}
+        placeholder="Type a bay or an island"
+        no_options="No anchorage has that name."
+        not_an_option="Choose an anchorage from the list."
+        required
+        on.search={@typed = value}
+      />
+    </label>
+  </div>
+}
+
+pub view SuggestIt() {
+  <small class="muted">"Not listed? " <a href="/anchorages">"Suggest it"</a> "."</small>
 }
 
 fn has_id(anchorage: ListedAnchorage, id: Text?) -> Bool {

@@ -13,6 +13,7 @@ import ./log_screen
 import ./people_screen
 import ./reset_screens
 import ./thread_screen
+import ./trip_screen
 import ./welcome { Welcome }
 
 // The page's settings, which an ordinary app leaves as they are.

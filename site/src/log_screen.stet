@@ -25,10 +25,13 @@ view LogScreen() at "/log" in Shell {
         "determined could work that day out from who gets a question."
       </p>
     </hgroup>
-    <button class="primary" on.click={@is_adding = true}>
-      <Icon name={icons.plus}/>
-      "Log a visit"
-    </button>
+    <div class="row">
+      <a class="button" href="/log/trip"><Icon name={icons.route}/>"Log a trip"</a>
+      <button class="primary" on.click={@is_adding = true}>
+        <Icon name={icons.plus}/>
+        "Log a visit"
+      </button>
+    </div>
   </header>
   if @log.is_empty() {
     <Empty icon={icons.notebook_pen} title="Your log is empty.">
