@@ -115,4 +115,18 @@ fieldset[name=code] { display: contents }
 @media (width < 40rem) {
   .answer { flex-direction: column }
   .board .chips { flex-wrap: nowrap; overflow-x: auto; padding-block: .2rem }
+
+  /* A visit takes two lines: where, and then when. The row's ::before is the break between them. */
+  .log tbody tr { position: relative; display: flex; flex-wrap: wrap; gap: 0 .3rem; padding-block: .5rem; padding-inline-end: 1.75rem }
+  .log tbody tr::before { content: ""; flex-basis: 100%; order: 1 }
+  .log tbody td { display: block; flex: none; order: 0; align-self: baseline; margin: 0; padding: 0; white-space: nowrap }
+  .log tbody td::before { content: none }
+  .log tbody td:last-child { position: absolute; inset-inline-end: 0; top: 50%; translate: 0 -50% }
+  .log td.bay { flex: 1 1 0; min-width: 0; max-width: max-content; overflow: hidden; text-overflow: ellipsis }
+  .log td:is(.island, .arrived, .departed, .nights) { color: var(--muted-foreground); font-size: .8rem }
+  .log td:is(.arrived, .departed, .nights) { order: 2 }
+  .log td.arrived::after { content: " –" }
+  .log td.departed::after { content: " ·" }
+  .log td.nights span::after { content: " nights" }
+  .log td.nights .one::after { content: " night" }
 }

@@ -282,10 +282,13 @@ test "a trip outlasts a reload and a look at the anchorages, until it's canceled
   })
 }
 
-test "on a phone, a trip is entered with no sideways scrolling" with test_tabs {
+test "on a phone, a trip is entered with no sideways scrolling, and a visit takes two lines"
+    with test_tabs {
   set_time_limit(2m)
   play(() => {
-    tab = charter().bo.open_tab("/log")
+    scene = charter()
+    log_visit(scene.bo, add_bay(scene.mo, "Long Bay ".repeat(6), :petite_martinique), 1, 20)
+    tab = scene.bo.open_tab("/log")
     tab.resize(390, 800)
     type_trip(tab, "2027-02-22", week[..5] + [("Admiralty Bay", 2)])
     tab.click("Add to my log")
@@ -293,6 +296,23 @@ test "on a phone, a trip is entered with no sideways scrolling" with test_tabs {
     tab.type(nights_field(6), "1")
     tab.click("Add to my log")
     expect tab.address() == "/inbox"
+
+    tab.visit("/log")
+    expect not tab.overflows_horizontally(css("html"))
+    [rows, bays, islands, arrivals, nights] = ["tr", ".bay", ".island", ".arrived", ".nights"].map(
+      part => tab.bounding_boxes(css(".log tbody {part}"))
+    ) else panic("there are five")
+    expect rows.size == 8
+    for at, row in rows {
+      (first, second) = (bays[at], arrivals[at])
+      expect row.height < 70.0 and first.y + first.height <= second.y + 1.0
+      expect (islands[at].y - first.y).abs() < 5.0 and nights[at].y == second.y
+    }
+
+    tab.click("Change Baradal, Feb 25, 2027")
+    tab.click("Remove from my log")
+    tab.click("Remove")
+    expect tab.count(css(".log tbody tr")) == 7
   })
 }
 

@@ -56,17 +56,17 @@ fn nights(visit: LoggedVisit) -> Int {
 
 view LogTable(log: List<LoggedVisit>) {
   live columns = [
-    data_table.column("place.name", "Anchorage"),
-    data_table.column("place.island", "Island"),
-    data_table.column("dates.arrived", "Arrived"),
-    data_table.column("dates.departed", "Left"),
-    data_table.column("nights", "Nights", numeric: true, has_data: false),
+    data_table.column("place.name", "Anchorage", cell_class: "bay"),
+    data_table.column("place.island", "Island", cell_class: "island"),
+    data_table.column("dates.arrived", "Arrived", cell_class: "arrived"),
+    data_table.column("dates.departed", "Left", cell_class: "departed"),
+    data_table.column("nights", "Nights", numeric: true, cell_class: "nights", has_data: false),
     data_table.actions_column("Changes"),
   ]
   live table = data_table.table(log, it => it.id, @columns)
   var editing_id: Text? = none
 
-  <div class="card ledger">
+  <div class="card ledger log">
     <data_table.Table table={@table} label="Your visits">
       view cell(visit, field) {
         match field {
@@ -74,7 +74,7 @@ view LogTable(log: List<LoggedVisit>) {
           "place.island" => "{visit.place.island.label}"
           "dates.arrived" => "{locale.date(visit.dates.arrived)}"
           "dates.departed" => "{locale.date(visit.dates.departed)}"
-          "nights" => "{nights(visit)}"
+          "nights" => <span class.one={nights(visit) == 1}>"{nights(visit)}"</span>
           else => <VisitMenu visit={visit} on.edit={@editing_id = visit.id}/>
         }
       }
