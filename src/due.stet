@@ -41,9 +41,36 @@ pub spec fn State.has_passed(self, skipper_id: Text, question_id: Str) -> Bool {
   @passes.row((question_id, skipper_id)) is not none
 }
 
+// Whether they have an answer that covers their last day there.
 spec fn State.has_answered(self, skipper_id: Text, question_id: Str) -> Bool {
+  any day: Date {
+    @has_stamp(skipper_id, question_id, day) and @had_left_by(skipper_id, question_id, day)
+  }
+}
+
+spec fn State.has_stamp(self, skipper_id: Text, question_id: Str, day: Date) -> Bool {
   any key: (Text, Text) {
-    key.0 == question_id and @answers.row(key)?.writer_id == skipper_id
+    key.0 == question_id
+      and @answers.row(key) is some(answer)
+      and answer.writer_id == skipper_id
+      and answer.last_there == day
+  }
+}
+
+// Whether their last day at the question's anchorage is no later than this one.
+spec fn State.had_left_by(self, skipper_id: Text, question_id: Str, day: Date) -> Bool {
+  every visit_id: Text {
+    if @day_there((skipper_id, visit_id), question_id) is some(left) { left <= day }
+  }
+}
+
+// The day that a visit ended, if it was to the question's anchorage under any of its names.
+spec fn State.day_there(self, key: VisitKey, question_id: Str) -> Date? {
+  (visit, question) = (try @saved_visit(key), try @questions.row(question_id))
+  if @kept_id(visit.anchorage_id) == @kept_id(question.anchorage_id) {
+    visit.departed
+  } else {
+    none
   }
 }
 

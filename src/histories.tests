@@ -178,7 +178,9 @@ fn Model.boats_asked(self, question: ModelQuestion) -> List<Who> {
 }
 
 fn Model.is_in_inbox(self, question: ModelQuestion, who: Who) -> Bool {
-  @boats_asked(question).has(who) and not question.answers.any(it => it.who == who)
+  last_day = @last_there(who, question.bay) else return false
+  is_covered = question.answers.any(it => it.who == who and it.stamp >= last_day)
+  @boats_asked(question).has(who) and not is_covered
 }
 
 fn Model.inboxes_with(self, question: ModelQuestion) -> List<Who> {

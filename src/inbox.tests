@@ -33,9 +33,11 @@ pub fn Fleet.asked(self) -> List<Text> {
   })
 }
 
-fn Fleet.pass(self, name: Str) { @boats[name].send(Server.inbox.pass(@question_id)) }
+pub fn Fleet.pass(self, name: Str) { @boats[name].send(Server.inbox.pass(@question_id)) }
 
-fn Fleet.boats_asked(self, name: Str) -> Int? { thread_of(@boats[name], @question_id).boats_asked }
+pub fn Fleet.boats_asked(self, name: Str) -> Int? {
+  thread_of(@boats[name], @question_id).boats_asked
+}
 
 test "a question goes to the three who left last, each once, and never to its asker" {
   play(() => {

@@ -1,4 +1,4 @@
-// Finding the boats that were at an anchorage most recently. The index of departures has all that
+// Finding the boats that were at an anchorage most recently. The indexes of visits have all that
 // this needs, so it opens nobody's log.
 part of state
 
@@ -62,7 +62,7 @@ fn State.latest_visitors(self, names: [Text], question_id: Str) -> List<VisitKey
   if names.size == 1 { return @latest_under(names[0], question_id) }
 
   shortlists = names.map(name => @latest_under(name, question_id))
-  keys = @in_one_order(names, shortlists)
+  keys = @in_one_order(shortlists)
   chosen = @first_boats(keys, question_id)
   prove every i in 0..names.size {
     every key: VisitKey {
@@ -78,11 +78,10 @@ fn State.latest_visitors(self, names: [Text], question_id: Str) -> List<VisitKey
 }
 
 // Joins some visits under each name into one list, with the latest first.
-fn State.in_one_order(self, names: [Text], shortlists: [List<VisitKey>]) -> List<VisitKey> {
-  proved require shortlists.size == names.size
+fn State.in_one_order(self, shortlists: [List<VisitKey>]) -> List<VisitKey> {
   claim @are_latest_first(result)
   claim every key in result {
-    @saved_visit(key) is some(visit) and names.has(visit.anchorage_id)
+    any i in 0..shortlists.size { shortlists[i].has(key) }
   }
 
   claim every shortlist in shortlists {
@@ -90,9 +89,9 @@ fn State.in_one_order(self, names: [Text], shortlists: [List<VisitKey>]) -> List
   }
 
   var dated = List<(Date, VisitKey)>()
-  for done, name in names {
+  for done, shortlist in shortlists {
     invariant every (day, key) in dated {
-      @saved_visit(key) is some(visit) and visit.departed == day and names.has(visit.anchorage_id)
+      @saved_visit(key)?.departed == day and any i in 0..shortlists.size { shortlists[i].has(key) }
     }
 
     invariant every i in 0..done {
@@ -101,7 +100,7 @@ fn State.in_one_order(self, names: [Text], shortlists: [List<VisitKey>]) -> List
       }
     }
 
-    dated.extend(shortlists[done].map(key => (@day_left(name, key), key)))
+    dated.extend(shortlist.map(key => (@day_left(key), key)))
   }
 
   spec found = dated
@@ -216,13 +215,12 @@ fn State.last_visits(self, name: Str, count: u32) -> List<VisitKey> {
 }
 
 // A proof doesn't know what `walk_key` gives, so this checks the day by looking it up again.
-fn State.day_left(self, name: Str, key: VisitKey) -> Date {
-  claim @saved_visit(key) is some(visit) and visit.anchorage_id == name and visit.departed == result
+fn State.day_left(self, key: VisitKey) -> Date {
+  claim @saved_visit(key)?.departed == result
 
-  for row in @visits.all_by(it => it.departure).under(name).reversed() {
-    if row.key() != key { continue }
+  for row in @visits.all_by(it => it.last_day).under(key.1) {
     day = row.walk_key().1
-    if @visits.all_with_key(it => it.departure, (name, day, key.1)).keys().has(key) { return day }
+    if @visits.all_with_key(it => it.last_day, (key.1, day)).keys().has(key) { return day }
   }
 
   panic("the index has every visit")

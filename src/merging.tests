@@ -26,13 +26,14 @@ test "after a merge, the visits and questions under both names count for one" wi
     name = seen_bay(ann, duplicate).value.details.name
     expect ann.send(Server.anchorages.list()).map(it => it.id) == [kept]
     expect log_of(ed) == ["{name} 26-27", "{name} 4-5"]
-    expect scene.asked() == ["cy", "ed"]
+    expect scene.asked() == ["bo", "cy", "ed"]
     expect thread_of(ann, other_question).boats_asked == 3
     expect thread_of(scene.boats["di"], other_question).my_stamp == february(10)
 
     // Bo's later visit now counts for a new answer, but not for the old one.
     answer(bo, scene.question_id)
     expect stamps_in(ann, scene.question_id) == ["bo 23", "bo 20"]
+    expect scene.asked() == ["cy", "ed"]
   })
 }
 

@@ -58,7 +58,7 @@ fn State.waiting_on(self, question_id: Str, today: Date) -> List<Text> {
     }
   }
 
-  writer_ids = @writer_ids(question_id)
+  stamps = @stamps_on(question_id)
   chosen = @recipients(question_id, today)
   proof {
     if @has_direct_merges() and @is_open(question_id, today) {
@@ -66,13 +66,19 @@ fn State.waiting_on(self, question_id: Str, today: Date) -> List<Text> {
     }
   }
 
-  chosen.map(key => key.0).filter(id => not writer_ids.has(id))
+  chosen.filter(key => not @is_stamped(key, stamps)).map(key => key.0)
 }
 
-fn State.writer_ids(self, question_id: Str) -> List<Text> {
-  claim every id: Text { result.has(id) == @has_answered(id, question_id) }
+// Each answer's writer and stamp.
+fn State.stamps_on(self, question_id: Str) -> List<(Text, Date)> {
+  claim every it: (Text, Date) { result.has(it) == @has_stamp(it.0, question_id, it.1) }
 
-  @answers.all().under(question_id).to_list().map(((_, answer)) => answer.writer_id)
+  @answers.all().under(question_id).to_list().map(((_, it)) => (it.writer_id, it.last_there))
+}
+
+// Whether a visit's skipper has a stamp from its last day or later.
+fn State.is_stamped(self, key: VisitKey, stamps: [(Text, Date)]) -> Bool {
+  stamps.any(((writer_id, day)) => writer_id == key.0 and @day_left(key) <= day)
 }
 
 pub fn State.add_question(edit self, edit tx: saved_state.Tx, id: Str, take question: Question) {

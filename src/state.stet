@@ -93,6 +93,7 @@ pub data Visit { anchorage_id: Text, arrived: Date, departed: Date } where arriv
 pub data VisitIndexes {
   departure: store.Index<(Text, Date, Text)>,  // a visit's anchorage, its last day and its id
   visitor: store.Index<(Text, Text)>,          // its skipper and its anchorage
+  last_day: store.Index<(Text, Date)>,         // its id and its last day
 }
 
 pub VisitIndexes is store.Indexes<(Text, Text), Private<Visit>> {
@@ -100,6 +101,7 @@ pub VisitIndexes is store.Indexes<(Text, Text), Private<Visit>> {
     visit = stored.read_for_index(@departure)
     @departure.add((visit.anchorage_id, visit.departed, key.1))
     @visitor.add((key.0, visit.anchorage_id))
+    @last_day.add((key.1, visit.departed))
   }
 }
 

@@ -7,8 +7,8 @@ pub fn empty_state() -> State { State {} }
 // It's 20 February. Bo has asked two questions about Chatham Bay. Ann answered the second after
 // she left on the 3rd, and has since been back until the 10th. Cy has passed on the first.
 // Bo last moved the second on just 24 hours ago. Mo has logged the bay under a name that was merged
-// into it, and Flo under its own. Di has made 99 posts today, and Ed 100. Flo has always had Bo's
-// signature.
+// into it, and Flo under its own. Di has made 99 posts today, and Ed 100. Flo has answered the
+// second too, and has always had Bo's signature.
 fn sample_state() -> State {
   var sample = State {}
   for id in ["bo", "flo"] {
@@ -23,6 +23,7 @@ fn sample_state() -> State {
   force_visit(edit sample, "flo", "chatham", 2)
   for id in ["rolly", "water"] { sample.questions.insert(id, question_by("bo")) }
   sample.answers.insert(("water", "old"), answer_by("ann", 3))
+  sample.answers.insert(("water", "first"), answer_by("flo", 2))
   sample.passes.insert(("rolly", "cy"), Moment.epoch())
   sample.moves.insert("water", noon() - 24h)
   for (id, posts) in [("di", 99), ("ed", 100)] {
@@ -190,10 +191,10 @@ test "a pass is its skipper's or part of a move, and lasts as long as its questi
   expect is_allowed("bo", db => db.remove_question("rolly"))
 }
 
-// The second question is with Ann, who has answered it, and with Mo and Flo, but not Di.
+// The second question is with Ann, who has been back, Mo, and Flo, who has answered, but not Di.
 test "a move passes only for those whose inbox has that question" {
   (id, skipper_id) = (each("water", "rolly"), each("mo", "flo", "ann", "di", "cy"))
-  is_waiting = id == "water" and skipper_id is "mo" | "flo"
+  is_waiting = id == "water" and skipper_id is "mo" | "ann"
   expect is_waiting == is_allowed("bo", db => {
     db.moves.put("water", noon())
     db.passes.put((id, skipper_id), noon())
