@@ -236,13 +236,16 @@ pub fn State.boats_asked(self, user: User, question_id: Str, today: Date) -> Int
 }
 
 pub fn State.pass(edit self, user: User, edit tx: saved_state.Tx, question_id: Str) {
-  waiting_on = @waiting_on(question_id, days.today(tx.now))
-  if not waiting_on.has(user.id) {
-    fail calls.not_found("That question is no longer in your inbox.")
-  }
+  waiting = @waiting_since(question_id, days.today(tx.now))
+  (_, last_there) = waiting.first_where(it => it.0 == user.id)
+    else fail calls.not_found("That question is no longer in your inbox.")
 
-  @passes.put((question_id, user.id), tx.now)
-  @tell_inboxes(edit tx, question_id, already_told: waiting_on)
+  // Otherwise they could pester the next boat, by moving their dates on and passing again.
+  is_first = not @passes.has((question_id, user.id))
+  @passes.put((question_id, user.id), Pass { at: tx.now, last_there })
+  if is_first {
+    @tell_inboxes(edit tx, question_id, already_told: waiting.map(it => it.0))
+  }
 }
 
 // When the user can next move a question on, or none if it isn't theirs or will have closed. This
@@ -265,9 +268,11 @@ pub fn State.move_on(edit self, user: User, edit tx: saved_state.Tx, question_id
     fail calls.invalid("It's too soon. These boats have 24 hours to answer.")
   }
 
-  waiting_on = @waiting_on(question_id, today)
-  if waiting_on.is_empty() { fail calls.invalid("This question is in nobody's inbox.") }
-  for skipper_id in waiting_on { @passes.put((question_id, skipper_id), tx.now) }
+  waiting = @waiting_since(question_id, today)
+  if waiting.is_empty() { fail calls.invalid("This question is in nobody's inbox.") }
+  for (skipper_id, last_there) in waiting {
+    @passes.put((question_id, skipper_id), Pass { at: tx.now, last_there })
+  }
 
   // A mutation that fails saves nothing, so this takes those passes back.
   if @waiting_on(question_id, today).is_empty() {

@@ -26,8 +26,9 @@ spec fn State.is_open(self, question_id: Str, today: Date) -> Bool {
 }
 
 // Whether this is a saved visit to the question's anchorage, under any of its names, by someone who
-// didn't ask it and hasn't passed on it. Nothing about their account may come into this, or whoever
-// can change the account could watch a question move, and learn where that skipper has been.
+// didn't ask it and has no pass that covers them. Nothing about their account may come into this,
+// or whoever can change the account could watch a question move, and learn where that skipper has
+// been.
 spec fn State.counts_for(self, key: VisitKey, question_id: Str) -> Bool {
   @saved_visit(key) is some(visit)
     and @questions.row(question_id) is some(question)
@@ -36,9 +37,10 @@ spec fn State.counts_for(self, key: VisitKey, question_id: Str) -> Bool {
     and not @has_passed(key.0, question_id)
 }
 
-// Being passed over counts as a pass.
+// Whether they have a pass that covers their last day there. Being passed over counts as one.
 pub spec fn State.has_passed(self, skipper_id: Text, question_id: Str) -> Bool {
-  @passes.row((question_id, skipper_id)) is not none
+  pass = @passes.row((question_id, skipper_id)) else return false
+  if pass.last_there is some(day) { @had_left_by(skipper_id, question_id, day) } else { true }
 }
 
 // Whether they have an answer that covers their last day there.
@@ -62,6 +64,15 @@ spec fn State.had_left_by(self, skipper_id: Text, question_id: Str, day: Date) -
   every visit_id: Text {
     if @day_there((skipper_id, visit_id), question_id) is some(left) { left <= day }
   }
+}
+
+spec fn State.was_last_there(self, skipper_id: Text, question_id: Str, day: Date) -> Bool {
+  @had_left_by(skipper_id, question_id, day)
+    and any visit_id: Text { @day_there((skipper_id, visit_id), question_id) == day }
+}
+
+spec fn State.is_last_visit(self, key: VisitKey, question_id: Str) -> Bool {
+  @day_there(key, question_id) is some(day) and @had_left_by(key.0, question_id, day)
 }
 
 // The day that a visit ended, if it was to the question's anchorage under any of its names.

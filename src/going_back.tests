@@ -1,13 +1,15 @@
 // Being asked again, after a later visit than the one that an answer or a pass covers.
-import server/scenarios { checkpoint, wait }
-import ./account { joined }
+import tasks
+import server/scenarios { checkpoint, kill, start, wait }
+import ./account { joined, signed_in }
 import ./anchorages { add_bay, merge, moderator }
 import ./answers { answer, stamps_in }
 import ./inbox { Fleet }
 import ./main { play }
 import ./notices { mailed }
 import ./questions { ask_about }
-import ./visits { log_visit, remove_latest_visit }
+import ./trips { Stop, Trip }
+import ./visits { change_latest_visit, february, log_visit, remove_latest_visit }
 
 with scenarios
 
@@ -60,5 +62,94 @@ test "a merge brings a question back, unless it's been settled" {
     if is_settled { scene.boats["ann"].send(Server.questions.settle(id)) }
     merge(moderator(), duplicate, scene.chatham)
     expect scene.asked().join(" ") == if is_settled { "" } else { "bo cy di" }
+  })
+}
+
+test "a pass covers only what its skipper had seen, and only their first sends an email" {
+  play(() => {
+    (scene, since) = (chatham_bay(), checkpoint())
+    bo = scene.boats["bo"]
+    scene.pass("bo")
+    expect scene.asked() == ["cy", "di", "ed"] and mailed(scene, since) == ["ed"]
+    change_latest_visit(bo, 15, 21)
+    expect scene.asked() == ["bo", "cy", "di"]
+    change_latest_visit(bo, 15, 20)
+    expect scene.asked() == ["cy", "di", "ed"]
+
+    log_visit(bo, scene.chatham, 27, 28)
+    scene.pass("bo")
+    expect scene.asked() == ["cy", "di", "ed"]
+    kill()
+    start([])
+    expect scene.asked() == ["cy", "di", "ed"] and mailed(scene, since) == ["ed"]
+  })
+}
+
+test "someone who answered and has been back can pass, which frees their place" {
+  play(() => {
+    (scene, since) = (chatham_bay(), checkpoint())
+    bo = scene.boats["bo"]
+    answer(bo, scene.question_id)
+    log_visit(bo, scene.chatham, 27, 28)
+    scene.pass("bo")
+    expect scene.asked() == ["cy", "di", "ed"] and mailed(scene, since) == ["ann", "ed"]
+    remove_latest_visit(bo)
+    expect scene.asked() == ["cy", "di", "ed"]
+  })
+}
+
+test "being passed over frees a place too, until that skipper has been back" {
+  play(() => {
+    scene = chatham_bay()
+    (ann, bo, id) = (scene.boats["ann"], scene.boats["bo"], scene.question_id)
+    answer(bo, id)
+    log_visit(bo, scene.chatham, 27, 28)
+    wait(24h)
+    since = checkpoint()
+    ann.send(Server.questions.ask_next_boats(id))
+    expect scene.asked() == ["ed"] and scene.boats_asked("ann") == 1
+    expect stamps_in(ann, id) == ["bo 20"]
+
+    trip = Trip {
+      first_day: february(25),
+      stops: [Stop { anchorage_id: scene.chatham, nights: 2 }],
+    }
+
+    expect scene.boats["cy"].send(Server.trips.add(trip)).question_count == 1
+    expect scene.asked() == ["cy", "ed"] and scene.boats_asked("ann") == 2
+    expect mailed(scene, since) == ["ed"]
+  })
+}
+
+test "a pass by someone who was once passed over emails nobody" {
+  play(() => {
+    scene = chatham_bay()
+    for name in ["flo", "gus", "hal"] { log_visit(joined(name), scene.chatham, 15, 17) }
+    wait(24h)
+    since = checkpoint()
+    scene.boats["ann"].send(Server.questions.ask_next_boats(scene.question_id))
+    log_visit(scene.boats["bo"], scene.chatham, 27, 28)
+    remove_latest_visit(signed_in("flo"))
+    expect scene.asked() == ["bo"]
+    scene.pass("bo")
+    expect scene.asked() == ["ed"] and mailed(scene, since).is_empty()
+  })
+}
+
+test "of two passes at once by one skipper, one is accepted, and the next boat gets one email" {
+  play(() => {
+    (scene, since) = (chatham_bay(), checkpoint())
+    simulate(only: [], () => {
+      accepted = tasks.map_index(2, _ => {
+        scene.pass("bo") catch e {
+          expect e.kind is :not_found
+          return false
+        }
+
+        true
+      })
+
+      expect accepted.count(it => it) == 1 and mailed(scene, since) == ["ed"]
+    })
   })
 }

@@ -47,6 +47,7 @@ pub type Step =
 // It has no ids, indexes or merged names. A merge just rewrites its visits and questions.
 
 data ModelVisit { who: Who, bay: Bay, day: Day }
+data ModelPass { who: Who, last_day: Day }
 data ModelAnswer { who: Who, stamp: Day }
 
 data ModelQuestion {
@@ -55,7 +56,7 @@ data ModelQuestion {
   days_old: Int = 0,
   may_move_on_day: Int = 1,
   is_settled: Bool = false,
-  passers: List<Who> = [],
+  passes: List<ModelPass> = [],
   answers: List<ModelAnswer> = [],
 }
 
@@ -108,7 +109,8 @@ fn Model.apply(edit self, step: Step) -> Bool {
     :pass(who, which) => {
       at = which % @questions.size
       if not @is_in_inbox(@questions[at], who) { return false }
-      @questions[at].passers.push(who)
+      pass = @pass_by(who, @questions[at].bay)
+      @questions[at].passes.push(pass)
     }
     :move_on(who, which) => return @move_on(who, which % @questions.size)
     :move_own_on(which) => {
@@ -140,7 +142,7 @@ fn Model.move_on(edit self, who: Who, at: Int) -> Bool {
   var question = copy @questions[at]
   if who != question.asker or question.days_old < question.may_move_on_day { return false }
   passed_over = @inboxes_with(question)
-  question.passers.extend(passed_over)
+  question.passes.extend(passed_over.map(it => @pass_by(it, @questions[at].bay)))
   if passed_over.is_empty() or @inboxes_with(question).is_empty() { return false }
   question.may_move_on_day = question.days_old + 1
   @questions[at] = question
@@ -162,9 +164,14 @@ fn Model.last_there(self, who: Who, bay: Bay) -> Day? {
   @visits.filter(it => it.who == who and it.bay == bay).map(it => it.day).max()
 }
 
+fn Model.pass_by(self, who: Who, bay: Bay) -> ModelPass {
+  ModelPass { who, last_day: @last_there(who, bay) else panic("only a visitor is asked") }
+}
+
 fn Model.boats_asked(self, question: ModelQuestion) -> List<Who> {
   if not question.is_open() { return [] }
-  left_out = question.passers + [question.asker]
+  covered = question.passes.filter(it => (@last_there(it.who, question.bay) else 1) <= it.last_day)
+  left_out = covered.map(it => it.who) + [question.asker]
   var asked = List<Who>()
   for day in reverse 1..=6 {
     for visit in reverse @visits {
@@ -400,4 +407,25 @@ test "a question that's moved on day after day matches the model" (
   set_time_limit(2m)
   daily = days.flat_map(step => [copy step, :wait_a_day, :move_own_on(0), :move_own_on(1)])
   play_both(opening(days_left) + daily)
+}
+
+type Turn = log(Day) | redate(Which, Day) | unlog(Which) | answer | unanswer | pass | be_passed_over
+
+// Nor does one skipper often answer or pass, and then change their log at that same bay.
+test "a skipper who keeps going back matches the model" (left: [FirstDay; 4], turns: [Turn; 10]) {
+  set_time_limit(2m)
+  var steps = opening([left[0], left[1], left[2], left[3], 1, 1, 5, 1, 1])
+  for turn in turns {
+    match turn {
+      :log(day) => steps.push(:visit(1, 0, day))
+      :redate(which, day) => steps.push(:change_visit(1, which, day))
+      :unlog(which) => steps.push(:remove_visit(1, which))
+      :answer => steps.push(:answer(1, 0))
+      :unanswer => steps.push(:remove_answer(1, 0))
+      :pass => steps.push(:pass(1, 0))
+      :be_passed_over => steps.extend([Step.wait_a_day, :move_own_on(0)])
+    }
+  }
+
+  play_both(steps + [Step.merge(1, 0), :pass(1, 0)])
 }

@@ -22,6 +22,15 @@ spec fn State.is_as_late(self, a: VisitKey, b: VisitKey) -> Bool {
     and (first.departed.day_number(), a.1) >= (second.departed.day_number(), b.1)
 }
 
+// Whether this visit isn't the asker's, and is later than any pass of its skipper's.
+spec fn State.is_askable(self, key: VisitKey, question_id: Str) -> Bool {
+  visit = @saved_visit(key) else return false
+  @questions.row(question_id)?.asker_id != key.0
+    and if @passes.row((question_id, key.0)) is some(pass) {
+      pass.last_there is some(day) and visit.departed > day
+    }
+}
+
 spec fn State.are_latest_first(self, keys: [VisitKey]) -> Bool {
   every i in 0..keys.size {
     every j in i..keys.size { @is_as_late(keys[i], keys[j]) }
@@ -46,13 +55,13 @@ spec fn State.is_fairly_treated(self, visit: VisitKey, chosen: [VisitKey]) -> Bo
 fn State.latest_visitors(self, names: [Text], question_id: Str) -> List<VisitKey> {
   claim are_three_boats_at_most(result)
   claim every key in result {
-    @can_ask(key.0, question_id)
+    @is_askable(key, question_id)
       and @saved_visit(key) is some(visit)
       and names.has(visit.anchorage_id)
   }
 
   claim every key: VisitKey {
-    if @can_ask(key.0, question_id)
+    if @is_askable(key, question_id)
         and @saved_visit(key) is some(visit)
         and names.has(visit.anchorage_id) {
       @is_fairly_treated(key, result)
@@ -66,7 +75,7 @@ fn State.latest_visitors(self, names: [Text], question_id: Str) -> List<VisitKey
   chosen = @first_boats(keys, question_id)
   prove every i in 0..names.size {
     every key: VisitKey {
-      if @can_ask(key.0, question_id) and @saved_visit(key)?.anchorage_id == names[i] {
+      if @is_askable(key, question_id) and @saved_visit(key)?.anchorage_id == names[i] {
         @is_fairly_treated(key, chosen)
       }
     }
@@ -123,11 +132,11 @@ proof fn choosing_twice_is_fair(db: State, visit: VisitKey, first: [VisitKey], s
 fn State.latest_under(self, name: Str, question_id: Str) -> List<VisitKey> {
   claim are_three_boats_at_most(result)
   claim every key in result {
-    @can_ask(key.0, question_id) and @saved_visit(key)?.anchorage_id == name
+    @is_askable(key, question_id) and @saved_visit(key)?.anchorage_id == name
   }
 
   claim every key: VisitKey {
-    if @can_ask(key.0, question_id) and @saved_visit(key)?.anchorage_id == name {
+    if @is_askable(key, question_id) and @saved_visit(key)?.anchorage_id == name {
       @is_fairly_treated(key, result)
     }
   }
@@ -145,9 +154,9 @@ fn State.latest_under(self, name: Str, question_id: Str) -> List<VisitKey> {
 fn State.first_boats(self, keys: [VisitKey], question_id: Str) -> List<VisitKey> {
   proved require @are_latest_first(keys)
   claim are_three_boats_at_most(result)
-  claim every key in result { keys.has(key) and @can_ask(key.0, question_id) }
+  claim every key in result { keys.has(key) and @is_askable(key, question_id) }
   claim every key in keys {
-    if @can_ask(key.0, question_id) { @is_fairly_treated(key, result) }
+    if @is_askable(key, question_id) { @is_fairly_treated(key, result) }
   }
 
   var chosen = List<VisitKey>()
@@ -157,7 +166,7 @@ fn State.first_boats(self, keys: [VisitKey], question_id: Str) -> List<VisitKey>
     }
 
     is_wanted = chosen.size < boats_per_question and not chosen.any(it => it.0 == key.0)
-    if is_wanted and @can_ask(key.0, question_id) { chosen.push(key) }
+    if is_wanted and @can_ask(key, question_id) { chosen.push(key) }
   }
 
   chosen

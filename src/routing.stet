@@ -7,6 +7,10 @@ fn State.recipients(self, question_id: Str, today: Date) -> List<VisitKey> {
   claim if not @is_open(question_id, today) { result.is_empty() }
   claim are_three_boats_at_most(result)
   claim every key in result { @questions.row(question_id)?.asker_id != key.0 }
+  claim if @has_direct_merges() {
+    every key in result { @is_last_visit(key, question_id) }
+  }
+
   claim if @is_open(question_id, today) and @has_direct_merges() {
     (every key in result { @counts_for(key, question_id) }) and every key: VisitKey {
       if @counts_for(key, question_id) { @is_fairly_treated(key, result) }
@@ -18,8 +22,13 @@ fn State.recipients(self, question_id: Str, today: Date) -> List<VisitKey> {
   @latest_visitors(@all_ids(question.anchorage_id), question_id)
 }
 
-fn State.can_ask(self, skipper_id: Str, question_id: Str) -> Bool {
-  @questions.get(question_id)?.asker_id != skipper_id and not @passes.has((question_id, skipper_id))
+// Whether a skipper can be asked because of this visit. If so, they can because of their last one.
+fn State.can_ask(self, key: VisitKey, question_id: Str) -> Bool {
+  claim if @saved_visit(key) is not none { result == @is_askable(key, question_id) }
+
+  if @questions.get(question_id)?.asker_id == key.0 { return false }
+  pass = @passes.get((question_id, key.0)) else return true
+  pass.last_there is some(day) and @day_left(key) > day
 }
 
 fn State.has_been_to_bay_of(self, skipper_id: Str, question_id: Str) -> Bool {
@@ -58,6 +67,46 @@ fn State.waiting_on(self, question_id: Str, today: Date) -> List<Text> {
     }
   }
 
+  @waiting_visits(question_id, today).map(key => key.0)
+}
+
+// The same skippers, each with their last day there, which is what a pass has to hold.
+fn State.waiting_since(self, question_id: Str, today: Date) -> List<(Text, Date)> {
+  claim if @has_direct_merges() {
+    every (id, day) in result {
+      @is_due(id, question_id, today, wins_ties: true) and @was_last_there(id, question_id, day)
+    }
+  }
+
+  claim if @has_direct_merges() {
+    every id: Text {
+      if @is_due(id, question_id, today, wins_ties: false) { result.any(it => it.0 == id) }
+    }
+  }
+
+  @waiting_visits(question_id, today).map(key => (key.0, @day_left(key)))
+}
+
+// The last visits of those skippers.
+fn State.waiting_visits(self, question_id: Str, today: Date) -> List<VisitKey> {
+  claim result.size <= 3
+  claim if @has_direct_merges() and @is_open(question_id, today) and result.is_empty() {
+    (every key: VisitKey { not @counts_for(key, question_id) })
+      or any id: Text { @has_answered(id, question_id) }
+  }
+
+  claim if @has_direct_merges() {
+    every key in result {
+      @is_due(key.0, question_id, today, wins_ties: true) and @is_last_visit(key, question_id)
+    }
+  }
+
+  claim if @has_direct_merges() {
+    every id: Text {
+      if @is_due(id, question_id, today, wins_ties: false) { result.any(key => key.0 == id) }
+    }
+  }
+
   stamps = @stamps_on(question_id)
   chosen = @recipients(question_id, today)
   proof {
@@ -66,7 +115,7 @@ fn State.waiting_on(self, question_id: Str, today: Date) -> List<Text> {
     }
   }
 
-  chosen.filter(key => not @is_stamped(key, stamps)).map(key => key.0)
+  chosen.filter(key => not @is_stamped(key, stamps))
 }
 
 // Each answer's writer and stamp.

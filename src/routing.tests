@@ -6,7 +6,7 @@ type Who = Int where 0 <= it <= 5
 type Bay = Int where 0 <= it <= 2
 type Day = Int where 1 <= it <= 6
 
-type Step = visit(Who, Bay, Day) | merge(Bay, Bay) | pass(Who) | disable(Who)
+type Step = visit(Who, Bay, Day) | merge(Bay, Bay) | pass(Who, Day) | old_pass(Who) | disable(Who)
 
 data ModelVisit { who: Who, bay: Bay, day: Day }
 
@@ -14,13 +14,14 @@ data ModelVisit { who: Who, bay: Bay, day: Day }
 data Model {
   visits: List<ModelVisit> = [],
   homes: List<Bay> = [0, 1, 2],
-  left_out: List<Who> = [0],
+  passed_through: List<Int> = [0, 0, 0, 0, 0, 0],  // the last day that each skipper's pass covers
 }
 
 fn Model.apply(edit self, step: Step) {
   match step {
     :visit(who, bay, day) => @visits.push(ModelVisit { who, bay: @homes[bay], day })
-    :pass(who) => @left_out.push(who)
+    :pass(who, day) => @passed_through[who] = day
+    :old_pass(who) => @passed_through[who] = 28
     :disable(_) => {}
     :merge(duplicate, kept) => {
       (gone, home) = (copy @homes[duplicate], copy @homes[kept])
@@ -39,7 +40,7 @@ fn Model.recipients(self) -> List<Text> {
   var asked = List<Who>()
   for day in reverse 1..=6 {
     for visit in reverse @visits {
-      can_ask = not @left_out.has(visit.who) and not asked.has(visit.who)
+      can_ask = visit.who != 0 and day > @passed_through[visit.who] and not asked.has(visit.who)
       if visit.day == day and visit.bay == @homes[0] and can_ask { asked.push(visit.who) }
     }
   }
@@ -81,7 +82,9 @@ fn apply(edit db: State, number: Int, step: Step) {
       visit = Visit { anchorage_id: "{bay}", arrived: february(1), departed: february(day) }
       db.visits.insert(("{who}", number.zero_pad(6)), Private("{who}", visit))
     }
-    :pass(who) => db.passes.put(("q", "{who}"), Moment.epoch())
+    :pass(who, day) =>
+      db.passes.put(("q", "{who}"), Pass { at: Moment.epoch(), last_there: february(day) })
+    :old_pass(who) => db.passes.put(("q", "{who}"), Pass.upgrade(Moment.epoch()))
     :disable(who) => db.skippers.put("{who}", Skipper { name: "Someone", is_disabled: true })
     :merge(duplicate, kept) => {
       (duplicate_id, kept_id) = (db.kept_id("{duplicate}"), db.kept_id("{kept}"))

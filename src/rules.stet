@@ -241,12 +241,13 @@ fn only_settles(before: State, after: State) -> Bool {
   })
 }
 
-// A move can only pass for those whose inboxes the question was in.
+// A pass is only for someone whose inbox the question was in, and holds their last day there.
 fn passes_are_own_or_moves(before: State, after: State, user_id: Str, today: Date) -> Bool {
   after.passes.all_changes(before.passes, (key, _, now) => {
-    if now is none { return not after.questions.has(key.0) }
+    pass = now else return not after.questions.has(key.0)
+    day = pass.last_there else return false
     is_move = after.moves.get(key.0) is some(at) and before.moves.get(key.0) != at
-    key.1 == user_id or (is_move and before.waiting_on(key.0, today).has(key.1))
+    (key.1 == user_id or is_move) and before.waiting_since(key.0, today).has((key.1, day))
   })
 }
 

@@ -142,6 +142,15 @@ pub QuestionIndexes is store.Indexes<Text, Question> {
   }
 }
 
+// `last_there` is the skipper's last day at the bay when they passed or were passed over. It's none
+// for a pass from before that was saved, which covers every day.
+data Pass { at: Moment, last_there: Date? }
+
+Pass is store.Row {
+  version = 2
+  fn upgrade(take old: Moment) -> Pass { Pass { at: old, last_there: none } }
+}
+
 // ## Answers
 
 pub type AnswerText = Text
@@ -183,7 +192,7 @@ pub type State {
   // Even the keys of these two tell who has been where, so they aren't `pub`. Visits are by skipper
   // and id. Passes are by question and skipper, and include those who were passed over.
   visits: store.Table<(Text, Text), Private<Visit>, store.InMemory, VisitIndexes> = store.Table(),
-  passes: store.Table<(Text, Text), Moment> = store.Table(),
+  passes: store.Table<(Text, Text), Pass> = store.Table(),
 
   // When each question's asker last moved it on. That tells that its bay had further visitors.
   moves: store.Table<Text, Moment> = store.Table(),

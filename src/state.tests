@@ -24,7 +24,7 @@ fn sample_state() -> State {
   for id in ["rolly", "water"] { sample.questions.insert(id, question_by("bo")) }
   sample.answers.insert(("water", "old"), answer_by("ann", 3))
   sample.answers.insert(("water", "first"), answer_by("flo", 2))
-  sample.passes.insert(("rolly", "cy"), Moment.epoch())
+  sample.passes.insert(("rolly", "cy"), pass_on(1))
   sample.moves.insert("water", noon() - 24h)
   for (id, posts) in [("di", 99), ("ed", 100)] {
     force_visit(edit sample, id, "chatham", 1)
@@ -48,6 +48,8 @@ fn question_by(asker_id: Str, anchorage_id: Str = "chatham") -> Question {
 fn answer_by(writer_id: Str, day: Int) -> Answer {
   Answer { writer_id, text: "Calm.", last_there: february(day), written_at: Moment.epoch() }
 }
+
+fn pass_on(day: Int?) -> Pass { Pass { at: noon(), last_there: day.map(it => february(it)) } }
 
 fn force_visit(edit db: State, skipper_id: Str, anchorage_id: Str, day: Int) {
   visit = Visit { anchorage_id, arrived: february(1), departed: february(day) }
@@ -185,19 +187,28 @@ test "a question's answers are removed with it" {
 }
 
 test "a pass is its skipper's or part of a move, and lasts as long as its question" {
-  expect is_allowed("ann", db => db.passes.put(("rolly", "ann"), Moment.epoch()))
-  expect not is_allowed(each("bo", "mo"), db => db.passes.put(("rolly", "ann"), Moment.epoch()))
+  expect is_allowed("ann", db => db.passes.put(("rolly", "ann"), pass_on(10)))
+  expect not is_allowed(each("bo", "mo"), db => db.passes.put(("rolly", "ann"), pass_on(10)))
   expect not is_allowed("bo", db => db.passes.remove(("rolly", "cy")))
   expect is_allowed("bo", db => db.remove_question("rolly"))
 }
 
+test "a pass holds its skipper's last day there, and takes a question from their inbox" {
+  for day in [none, some(3), some(11)] {
+    expect not is_allowed("ann", db => db.passes.put(("rolly", "ann"), pass_on(day)))
+  }
+
+  expect not is_allowed("di", db => db.passes.put(("rolly", "di"), pass_on(1)))
+}
+
 // The second question is with Ann, who has been back, Mo, and Flo, who has answered, but not Di.
 test "a move passes only for those whose inbox has that question" {
-  (id, skipper_id) = (each("water", "rolly"), each("mo", "flo", "ann", "di", "cy"))
+  id = each("water", "rolly")
+  (skipper_id, day) = each(("mo", 5), ("flo", 2), ("ann", 10), ("di", 1), ("cy", 2))
   is_waiting = id == "water" and skipper_id is "mo" | "ann"
   expect is_waiting == is_allowed("bo", db => {
     db.moves.put("water", noon())
-    db.passes.put((id, skipper_id), noon())
+    db.passes.put((id, skipper_id), pass_on(day))
   })
 }
 
