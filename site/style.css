@@ -54,7 +54,7 @@ textarea { min-height: 5.5rem; width: 100% }
 .answer > :last-child { display: grid; flex: 1; align-content: start; gap: .5rem; min-width: 0 }
 .words { white-space: pre-line; overflow-wrap: anywhere }
 .preview { margin-top: .35rem; padding-top: .9rem; border-top: 1px solid var(--border) }
-.preview .words, .word .words { display: -webkit-box; overflow: hidden; -webkit-box-orient: vertical; -webkit-line-clamp: 4 }
+.preview:not(.earlier) .words, .word .words { display: -webkit-box; overflow: hidden; -webkit-box-orient: vertical; -webkit-line-clamp: 4 }
 
 /* The board */
 .board { display: grid; grid-template-columns: minmax(0, 1fr) 21rem; align-items: start; gap: 2rem }

@@ -1,6 +1,7 @@
 // Being asked again, after a later visit than the one that an answer or a pass covers.
 import tasks
-import server/scenarios { checkpoint, kill, start, wait }
+import test_tabs { css }
+import server/scenarios { becomes_true, checkpoint, kill, start, wait }
 import ./account { joined, signed_in }
 import ./anchorages { add_bay, merge, moderator }
 import ./answers { answer, stamps_in }
@@ -151,5 +152,32 @@ test "of two passes at once by one skipper, one is accepted, and the next boat g
 
       expect accepted.count(it => it) == 1 and mailed(scene, since) == ["ed"]
     })
+  })
+}
+
+// ## Through the page
+
+test "an inbox shows a returning skipper their freshest answer, and an empty box" with test_tabs {
+  play(() => {
+    scene = chatham_bay()
+    (bo, id) = (scene.boats["bo"], scene.question_id)
+    tab = bo.open_tab("/inbox")
+    expect tab.count(css(".earlier")) == 0
+    tab.type("Your answer", "Calm.")
+    tab.click("Post answer")
+    answer(bo, id, "Flat calm.")
+    change_latest_visit(bo, 9, 10)
+    answer(bo, id, "Calm before that too.")
+    log_visit(scene.boats["cy"], scene.chatham, 24, 25)
+    answer(scene.boats["cy"], id, "Building.")
+
+    log_visit(bo, scene.chatham, 27, 28)
+    expect becomes_true(15s, () => tab.is_visible("You've been back since you answered:"))
+    expect tab.texts(css(".earlier .words")) == ["Flat calm."] and tab.value("Your answer") == ""
+    expect tab.texts(css(".stamp time")) == ["Feb 20, 2027", "Feb 28, 2027"]
+    tab.type("Your answer", "Rolly now.")
+    tab.click("Post answer")
+    expect tab.is_visible("Nobody is waiting on you.")
+    expect stamps_in(bo, id) == ["bo 28", "cy 25", "bo 20", "bo 20", "bo 10"]
   })
 }

@@ -2,6 +2,7 @@
 // After each step, they have to agree on whether it was allowed, on every inbox and thread, and on
 // what the board has for each name.
 import calls { Edit, Seen }
+import time { Date }
 import server/backend { Tx, User }
 import server/saved_state
 import ../share/days
@@ -338,7 +339,7 @@ fn expect_the_same_screens(app: App, model: Model) {
   ids = app.question_ids()
   expect ids.size == model.questions.size
   for who in 0..=5 {
-    var waiting = List<(Text, Int)>()
+    var waiting = List<(Text, Int, Date?)>()
     for at, question in reverse model.questions {
       (thread, stamp) =
         (questions.thread(user(who), app.db, app.now, ids[at]), model.last_there(who, question.bay))
@@ -347,11 +348,15 @@ fn expect_the_same_screens(app: App, model: Model) {
       expect thread.next_boats.name == question.next_boats(who)
       expect thread.my_stamp == stamp.map(day => february(day))
       expect thread.answers.map(it => "{it.writer.name} {it.last_there.day}") == question.thread()
-      if model.is_in_inbox(question, who) { waiting.push((ids[at], stamp else 0)) }
+      if model.is_in_inbox(question, who) {
+        freshest = question.answers.filter(it => it.who == who).map(it => february(it.stamp)).max()
+        waiting.push((ids[at], stamp else 0, freshest))
+      }
     }
 
     listed = inbox.list(user(who), app.db, app.now)
-    expect listed.map(it => (it.question.id, Int(it.my_stamp.day))) == waiting
+    expect listed.map(it => (it.question.id, Int(it.my_stamp.day), it.my_answer?.last_there))
+      == waiting
     expect inbox.count(user(who), app.db, app.now) == waiting.size
   }
 }

@@ -5,8 +5,11 @@ import ../share/days
 import ./state { State }
 import ./threads { Summary }
 
-// `my_stamp` is the day that the user was last there.
-pub data Waiting { question: Summary, my_stamp: Date }
+pub data EarlierAnswer { text: Text, last_there: Date }
+
+// `my_stamp` is the day that the user was last there. If they have an answer, they've been back
+// since they wrote it.
+pub data Waiting { question: Summary, my_stamp: Date, my_answer: EarlierAnswer? }
 
 // The newest question comes first.
 export query list(user: User, db: State, now: Now) -> List<Waiting> {
@@ -34,7 +37,18 @@ pub fn waiting(db: State, user: User, id: Str, today: Date) -> Waiting {
 
   question = db.questions.get(id) else panic("only a saved question is in an inbox")
   my_stamp = db.stamp_for(user, question.anchorage_id) else panic("only a visitor is asked")
-  Waiting { question: Summary(db, id, question, today), my_stamp }
+  Waiting {
+    question: Summary(db, id, question, today),
+    my_stamp,
+    my_answer: freshest_own_answer(db, user, id),
+  }
+}
+
+// The first of theirs in the thread's order.
+fn freshest_own_answer(db: State, user: User, question_id: Str) -> EarlierAnswer? {
+  own = db.answers.all().under(question_id).to_list().filter(it => it.1.writer_id == user.id)
+  (_, answer) = try own.max_by(((key, it)) => (it.last_there.day_number(), key.1))
+  EarlierAnswer { text: answer.text, last_there: answer.last_there }
 }
 
 export query count(user: User, db: State, now: Now) -> Int { db.inbox(user, days.today(now)).size }

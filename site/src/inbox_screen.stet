@@ -9,6 +9,7 @@ import ../../src/inbox { Waiting }
 import ./answer_forms { AnswerForm }
 import ./layout { Empty, Shell }
 import ./question_parts { AskedBy, QuestionCards, QuestionTags }
+import ./stamp { Stamp }
 
 view InboxScreen() at "/inbox" in Shell {
   live waiting = await Server.inbox.list()
@@ -56,6 +57,7 @@ view WaitingCard(item: Waiting, today: Date, may_pass: Bool, on.begin, on.finish
   // A card that lingers has only a copy of `item`, so its stamp comes from a query of its own. The
   // form wouldn't notice a change that came by way of a var.
   live overview = Server.anchorages.one(@question.place.id)
+  live stamp = @overview?.my_last_day else item.my_stamp
 
   action pass() {
     skip if running
@@ -72,13 +74,17 @@ view WaitingCard(item: Waiting, today: Date, may_pass: Bool, on.begin, on.finish
     <QuestionTags question={@question}/>
     <h3><a href="/questions/{@question.id}">{@question.text}</a></h3>
     <AskedBy question={@question} today={today}/>
+    if item.my_answer is some(answer) and answer.last_there < @stamp {
+      <div class="answer preview earlier">
+        <Stamp day={answer.last_there} today={today}/>
+        <div>
+          <p class="byline"><strong>"You've been back since you answered:"</strong></p>
+          <p class="words">{answer.text}</p>
+        </div>
+      </div>
+    }
     <div class="preview">
-      <AnswerForm
-        question_id={@question.id}
-        stamp={@overview?.my_last_day else item.my_stamp}
-        today={today}
-        on.post={on.finish()}
-      >
+      <AnswerForm question_id={@question.id} stamp={@stamp} today={today} on.post={on.finish()}>
         <button type="button" class="ghost" on.click={pass()}>
           if may_pass { <Icon name={icons.forward}/> "Pass it on" } else { "Leave it" }
         </button>
