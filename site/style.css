@@ -115,8 +115,10 @@ fieldset[name=code] { display: contents }
 @media (width < 40rem) {
   .answer { flex-direction: column }
   .board .chips { flex-wrap: nowrap; overflow-x: auto; padding-block: .2rem }
+}
 
-  /* A visit takes two lines: where, and then when. The row's ::before is the break between them. */
+/* Where a table's rows are cards, a visit takes two lines. The row's ::before is the break between them. */
+@media (width <= 48rem) {
   .log tbody tr { position: relative; display: flex; flex-wrap: wrap; gap: 0 .3rem; padding-block: .5rem; padding-inline-end: 1.75rem }
   .log tbody tr::before { content: ""; flex-basis: 100%; order: 1 }
   .log tbody td { display: block; flex: none; order: 0; align-self: baseline; margin: 0; padding: 0; white-space: nowrap }
