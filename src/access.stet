@@ -133,6 +133,13 @@ pub fn State.own_visit(self, user: User, id: Str) -> Visit {
   fail calls.not_found("That visit is no longer in your log.")
 }
 
+// The ids of the user's visits that ended on this day at this anchorage, under any of its names.
+pub fn State.own_departures(self, user: User, anchorage_id: Str, day: Date) -> List<Text> {
+  @all_ids(anchorage_id).flat_map(name => {
+    @visits.all_with_key(it => it.visitor, (user.id, name, day)).keys().map(key => key.1)
+  })
+}
+
 // The date that an answer by `user` would be stamped with, or none if they may not answer.
 pub fn State.stamp_for(self, user: User, anchorage_id: Str) -> Date? {
   @last_there(reader_for(user), anchorage_id)

@@ -159,14 +159,15 @@ fn State.first_boats(self, keys: [VisitKey], question_id: Str) -> List<VisitKey>
     if @is_askable(key, question_id) { @is_fairly_treated(key, result) }
   }
 
-  var chosen = List<VisitKey>()
+  var chosen = List<VisitKey>(), seen = Set<Text>()
   for done, key in keys {
     invariant every it in chosen {
       every i in done..keys.size { @is_as_late(it, keys[i]) }
     }
 
-    is_wanted = chosen.size < boats_per_question and not chosen.any(it => it.0 == key.0)
-    if is_wanted and @can_ask(key, question_id) { chosen.push(key) }
+    if chosen.size == boats_per_question or seen.has(key.0) { continue }
+    seen.add(key.0)
+    if @can_ask(key, question_id) { chosen.push(key) }
   }
 
   chosen

@@ -45,7 +45,7 @@ fn State.has_visit_under(self, skipper_id: Str, name: Str) -> Bool {
     if @saved_visit((skipper_id, visit_id))?.anchorage_id == name { result }
   }
 
-  not @visits.all_with_key(it => it.visitor, (skipper_id, name)).limit(1).keys().is_empty()
+  not @visits.all_by(it => it.visitor).under((skipper_id, name)).limit(1).keys().is_empty()
 }
 
 // The ids of the skippers whose inboxes a question is in.

@@ -92,7 +92,7 @@ pub data Visit { anchorage_id: Text, arrived: Date, departed: Date } where arriv
 
 pub data VisitIndexes {
   departure: store.Index<(Text, Date, Text)>,  // a visit's anchorage, its last day and its id
-  visitor: store.Index<(Text, Text)>,          // its skipper and its anchorage
+  visitor: store.Index<(Text, Text, Date)>,  // its skipper, its anchorage and its last day
   last_day: store.Index<(Text, Date)>,         // its id and its last day
 }
 
@@ -100,7 +100,7 @@ pub VisitIndexes is store.Indexes<(Text, Text), Private<Visit>> {
   fn add_keys(edit self, key: (Text, Text), stored: Private<Visit>) {
     visit = stored.read_for_index(@departure)
     @departure.add((visit.anchorage_id, visit.departed, key.1))
-    @visitor.add((key.0, visit.anchorage_id))
+    @visitor.add((key.0, visit.anchorage_id, visit.departed))
     @last_day.add((key.1, visit.departed))
   }
 }

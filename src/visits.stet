@@ -79,11 +79,8 @@ pub const repeat_code = "repeated_visit"
 // One skipper has at most one visit to a bay that ends on each day. Finding the latest boats reads
 // back through a bay's visits, and without this, one log could put any number in the way.
 fn check_is_new(db: State, user: User, id: Str, visit: Visit) {
-  for (other_id, other) in db.own_log(user) {
-    is_same_place = db.kept_id(other.anchorage_id) == db.kept_id(visit.anchorage_id)
-    if other_id != id and is_same_place and other.departed == visit.departed {
-      fail calls.invalid("A visit there that ended on that day is already in your log.")
-        .with_code(repeat_code)
-    }
+  if db.own_departures(user, visit.anchorage_id, visit.departed).any(other_id => other_id != id) {
+    fail calls.invalid("A visit there that ended on that day is already in your log.")
+      .with_code(repeat_code)
   }
 }

@@ -64,6 +64,11 @@ class Skipper:
         dates = dict(arrived=str(arrived), departed=str(departed))
         return self.post("visits/add", anchorage_id=bay, dates=dates)[0] == 200
 
+    def month_at(self, bay, months_ago):
+        """A trip of the most stops that there can be."""
+        first_day = self.today - datetime.timedelta(30 * months_ago)
+        return dict(first_day=str(first_day), stops=[dict(anchorage_id=bay, nights=1)] * 30)
+
     def time(self, export, **arguments):
         """The best of five tries in milliseconds, so that a busy machine doesn't count."""
         times = []
@@ -143,6 +148,25 @@ def check_long_logs():
             expect_at_most(3 * before + 5, bo.time(export, **arguments), f"{export}, after {log},")
 
 
+def check_long_trips():
+    """Every other save waits for a trip, so it costs the same however long the log is."""
+    gus, hal = Skipper("gus"), Skipper("hal")
+    bay = gus.add_bay("Saline")
+    refused_at_the_end = gus.month_at(bay, 1)
+    refused_at_the_end["stops"][-1] = dict(anchorage_id=bay, nights=9)
+    usual = gus.time("trips/add", trip=refused_at_the_end)
+    for months_ago in range(2, 502):
+        gus.send("trips/add", trip=gus.month_at(bay, months_ago))
+    took = gus.time("trips/add", trip=refused_at_the_end)
+    expect_at_most(3 * usual + 20, took, "a trip, after 15,000 visits,")
+
+    # Nor does a pass that covers all of those cost more than being the asker does.
+    usual = gus.time("questions/thread", id=gus.ask(bay))
+    question = hal.ask(bay)
+    gus.send("inbox/pass", question_id=question)
+    expect_at_most(3 * usual + 5, hal.time("questions/thread", id=question), "a thread, after a pass,")
+
+
 def main():
     socketserver.ThreadingTCPServer.daemon_threads = True
     relay = socketserver.ThreadingTCPServer(("127.0.0.1", 0), MailRelay)
@@ -164,6 +188,7 @@ def main():
             assert server.stdout.readline().startswith(b"ready"), "the server didn't start"
             check_long_arguments()
             check_long_logs()
+            check_long_trips()
         finally:
             server.kill()
             server.wait()
