@@ -149,6 +149,19 @@ pub fn State.save_visit(edit self, user: User, id: Str, take visit: Visit) {
   @visits.put((user.id, id), Private(user.id, visit))
 }
 
+// Whether each visit that's changed since `start` is the user's, at a known anchorage, and is over.
+pub spec fn State.has_logged_past_visits(self, start: State, user: User, today: Date) -> Bool {
+  every key: VisitKey {
+    identical(@visits.row(key), start.visits.row(key))
+      or (key.0 == user.id
+        and @visits.row(key) is some(stored)
+        and stored.owner == user.id
+        and @saved_visit(key) is some(visit)
+        and visit.departed <= today
+        and @anchorages.row(visit.anchorage_id) is not none)
+  }
+}
+
 pub fn State.remove_visit(edit self, user: User, id: Str) { @visits.remove((user.id, id)) }
 
 // ## Posts
@@ -277,17 +290,46 @@ pub fn State.move_on(edit self, user: User, edit tx: saved_state.Tx, question_id
 
   waiting = @waiting_since(question_id, today)
   if waiting.is_empty() { fail calls.invalid("This question is in nobody's inbox.") }
-  for (skipper_id, last_there) in waiting {
-    @passes.put((question_id, skipper_id), Pass { at: tx.now, last_there })
+  spec start = self
+  @pass_over(question_id, waiting, tx.now)
+  @moves.put(question_id, tx.now)
+  proof {
+    if start.has_direct_merges() { passes_cover_last_days(start, self, question_id, waiting) }
   }
 
-  // A mutation that fails saves nothing, so this takes those passes back.
-  if @waiting_on(question_id, today).is_empty() {
+  // A mutation that fails saves nothing, so this takes the passes and the move back.
+  next_boats = @waiting_on(question_id, today)
+  if next_boats.is_empty() {
     fail calls.invalid("There's no further boat to ask, so it stays where it is.")
   }
 
-  @moves.put(question_id, tx.now)
+  prove if @has_direct_merges() { @is_due(next_boats[0], question_id, today, wins_ties: true) }
   @tell_inboxes(edit tx, question_id, already_told: [])
+}
+
+fn State.pass_over(edit self, question_id: Str, waiting: [(Text, Date)], at: Moment) {
+  claim identical(self, State { ..old self, passes: @passes })
+  claim @passes.has_same_origin(old @passes)
+  claim every key: (Text, Text) {
+    if key.0 == question_id and waiting.any(it => it.0 == key.1) {
+      @passes.row(key)?.last_there is some(day) and waiting.has((key.1, day))
+    } else {
+      @passes.row(key) == (old @passes).row(key)
+    }
+  }
+
+  spec start = self
+  for done, (skipper_id, last_there) in waiting {
+    invariant every key: (Text, Text) {
+      if key.0 == question_id and waiting[..done].any(it => it.0 == key.1) {
+        @passes.row(key)?.last_there is some(day) and waiting.has((key.1, day))
+      } else {
+        @passes.row(key) == start.passes.row(key)
+      }
+    }
+
+    @passes.put((question_id, skipper_id), Pass { at, last_there })
+  }
 }
 
 // ## Answers

@@ -129,3 +129,44 @@ proof fn just_the_latest_are_chosen(db: State, chosen: [VisitKey], question_id: 
     }
   }
 }
+
+spec fn State.is_covered_by(self, key: VisitKey, stamps: [(Text, Date)]) -> Bool {
+  @saved_visit(key) is some(visit) and any it in stamps { it.0 == key.0 and visit.departed <= it.1 }
+}
+
+// So the routing only has to compare a skipper's stamps with one visit.
+proof fn the_last_visit_decides(
+  db: State,
+  key: VisitKey,
+  stamps: [(Text, Date)],
+  question_id: Str,
+) {
+  require db.is_last_visit(key, question_id)
+  require every it: (Text, Date) { stamps.has(it) == db.has_stamp(it.0, question_id, it.1) }
+  claim db.is_covered_by(key, stamps) == db.has_answered(key.0, question_id)
+
+  prove every day: Date {
+    stamps.has((key.0, day)) == db.has_stamp(key.0, question_id, day)
+  }
+
+  prove every day: Date {
+    db.had_left_by(key.0, question_id, day)
+      == (db.saved_visit(key) is some(visit) and visit.departed <= day)
+  }
+}
+
+// Passes change no log, so one that holds its skipper's last day covers them.
+proof fn passes_cover_last_days(
+  start: State,
+  db: State,
+  question_id: Str,
+  waiting: [(Text, Date)],
+) {
+  require identical(db, State { ..start, passes: db.passes, moves: db.moves })
+  require every (id, day) in waiting { start.had_left_by(id, question_id, day) }
+  require every (id, _) in waiting {
+    db.passes.row((question_id, id))?.last_there is some(day) and waiting.has((id, day))
+  }
+
+  claim every (id, _) in waiting { db.has_passed(id, question_id) }
+}

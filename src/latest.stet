@@ -165,6 +165,13 @@ fn State.first_boats(self, keys: [VisitKey], question_id: Str) -> List<VisitKey>
       every i in done..keys.size { @is_as_late(it, keys[i]) }
     }
 
+    invariant every it in chosen { seen.has(it.0) }
+    invariant every i in done..keys.size {
+      if seen.has(keys[i].0) and @is_askable(keys[i], question_id) {
+        any it in chosen { it.0 == keys[i].0 }
+      }
+    }
+
     if chosen.size == boats_per_question or seen.has(key.0) { continue }
     seen.add(key.0)
     if @can_ask(key, question_id) { chosen.push(key) }

@@ -45,7 +45,15 @@ fn State.has_visit_under(self, skipper_id: Str, name: Str) -> Bool {
     if @saved_visit((skipper_id, visit_id))?.anchorage_id == name { result }
   }
 
-  not @visits.all_by(it => it.visitor).under((skipper_id, name)).limit(1).keys().is_empty()
+  keys = @visits.all_by(it => it.visitor).under((skipper_id, name)).limit(1).keys()
+  prove every key: VisitKey {
+    if @saved_visit(key) is some(visit) {
+      entry = (key.0, visit.anchorage_id, visit.departed)
+      @visits.rows_with(it => it.visitor, entry).get(key) is not none
+    }
+  }
+
+  not keys.is_empty()
 }
 
 // The ids of the skippers whose inboxes a question is in.
@@ -115,7 +123,20 @@ fn State.waiting_visits(self, question_id: Str, today: Date) -> List<VisitKey> {
     }
   }
 
-  chosen.filter(key => not @is_stamped(key, stamps))
+  prove every key in chosen {
+    if @has_direct_merges() {
+      @is_covered_by(key, stamps) == @has_answered(key.0, question_id)
+    }
+  } by {
+    the_last_visit_decides(self, key, stamps, question_id)
+  }
+
+  waiting = chosen.filter(key => not @is_stamped(key, stamps))
+  prove if @has_direct_merges() and waiting.is_empty() and not chosen.is_empty() {
+    @has_answered(chosen[0].0, question_id)
+  }
+
+  waiting
 }
 
 // Each answer's writer and stamp.
@@ -127,6 +148,8 @@ fn State.stamps_on(self, question_id: Str) -> List<(Text, Date)> {
 
 // Whether a visit's skipper has a stamp from its last day or later.
 fn State.is_stamped(self, key: VisitKey, stamps: [(Text, Date)]) -> Bool {
+  claim result == @is_covered_by(key, stamps)
+
   stamps.any(((writer_id, day)) => writer_id == key.0 and @day_left(key) <= day)
 }
 

@@ -92,7 +92,7 @@ pub data Visit { anchorage_id: Text, arrived: Date, departed: Date } where arriv
 
 pub data VisitIndexes {
   departure: store.Index<(Text, Date, Text)>,  // a visit's anchorage, its last day and its id
-  visitor: store.Index<(Text, Text, Date)>,  // its skipper, its anchorage and its last day
+  visitor: store.Index<(Text, Text, Date)>,    // its skipper, its anchorage and its last day
   last_day: store.Index<(Text, Date)>,         // its id and its last day
 }
 

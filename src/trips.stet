@@ -12,17 +12,46 @@ pub data Stop { anchorage_id: Text, nights: Int }
 
 pub data Trip { first_day: Date, stops: List<Stop> }
 
+spec fn Trip.has_stop(self, at: Int, anchorage_id: Text, dates: Dates) -> Bool {
+  @stops.get(at)?.anchorage_id == anchorage_id
+    and dates.arrived.day_number() == @day_after(at)
+    and dates.departed.day_number() == @day_after(at + 1)
+}
+
+// The number of the day that it is after this many stops.
+spec fn Trip.day_after(self, count: Int) -> Int {
+  @first_day.day_number() + @stops[..count].sum(stop => stop.nights)
+}
+
 // `question_count` is of those in the user's inbox that are about the trip's anchorages.
 pub data LoggedTrip { visit_count: Int, question_count: Int }
 
 // A mutation that fails saves nothing, so a refused stop takes back those before it.
 export mutation add(user: User, edit db: State, edit tx: Tx, trip: Trip) -> LoggedTrip {
+  // It logs the stops in order, just as "Log a visit" would, and succeeds only if they all do.
+  claim before visits.add(skipper, _, _, anchorage_id, dates) {
+    skipper.id == user.id and trip.has_stop(visits.add.calls.size, anchorage_id, dates)
+  }
+
+  claim if succeeds {
+    visits.add.calls.size == trip.stops.size and not visits.add failed _
+  }
+
+  claim if succeeds {
+    1 <= trip.stops.size <= 30 and result.visit_count == trip.stops.size
+  }
+
   if not (1 <= trip.stops.size <= max_stops) {
     fail calls.invalid("A trip has from 1 to {max_stops} stops.")
   }
 
   var arrived = trip.first_day
+  spec start = db
+  spec today = days.today(tx.now)
   for at, stop in trip.stops {
+    invariant visits.add.calls.size == at and arrived.day_number() == trip.day_after(at)
+    invariant db.has_logged_past_visits(start, user, today)
+
     if stop.nights < 0 { fail refusal(at, "nights", too_few_nights) }
     departed = arrived.plus_days(stop.nights) else fail refusal(at, "nights", too_many_nights)
     dates = Dates { arrived, departed }

@@ -25,6 +25,8 @@ export query mine(user: User, db: State) -> List<LoggedVisit> {
 }
 
 export mutation add(user: User, edit db: State, edit tx: Tx, anchorage_id: Text, dates: Dates) {
+  claim db.has_logged_past_visits(old db, user, days.today(old tx.now))
+
   id = tx.new_id()
   visit = checked_visit(db.anchorage_to_use(anchorage_id), dates, days.today(tx.now))
   check_is_new(db, user, id, visit)
