@@ -46,7 +46,7 @@ Someone who sets out to can work these out from the last three:
 - **The days that earlier boats left, back to a bay's first visitor.** Each press brings up to three more into reach of the asker's extra accounts.
 - **Whether those who have answered hold the three places,** since a press is then refused as being in nobody's inbox. When that changes, a later boat has logged the bay, or one of them has changed their log.
 - **That a question may have been moved on,** which a skipper can guess when it leaves or reaches their inbox.
-- **That someone who answered has been back,** or has moved their last day later. An asker sees it when a press that was refused as being in nobody's inbox gets another result, though their count of under three hasn't changed. So does one whose press leaves fewer boats than the thread's writers and one more. If one skipper has answered, that names them, and their new day can then be found as above.
+- **That someone who answered has been back,** or has moved their last day later. An asker sees it when a press that was refused as being in nobody's inbox gets another result, though their count of under three hasn't changed. A press that leaves no more boats than have answered suggests it too. If one skipper has answered, that names them, and their new day can then be found as above.
 - **That someone who answered may have been back and passed,** when the asker's count falls, or when the next boat is mailed although three later ones have answered.
 - **That someone who passed or was passed over may have been back,** when the count rises, or the question leaves another's inbox. A new visitor looks the same, unless a second question about the bay shows that it has none.
 - **A guess at a boat's route,** if the days that are found at several bays change together and follow on from each other. A trip looks the same as its visits logged one straight after another.

@@ -9,7 +9,8 @@ import ./inbox { fleet }
 import ./main { play }
 import ./people { invited }
 import ./questions { ask_about, thread_of }
-import ./visits { change_latest_visit, log_visit, stay }
+import ./trips { Stop, Trip }
+import ./visits { change_latest_visit, february, log_visit, stay }
 
 with scenarios
 
@@ -147,6 +148,24 @@ test "nobody whose inbox stays the same can tell that a question has been moved 
   })
 }
 
+test "nobody can tell which of two who answered has been back, or that it was on a trip" {
+  set_time_limit(5m)
+  two_worlds.run(play, worlds => {
+    harbour = busy_harbour()
+    (cy, di) = (copy harbour.boats["cy"], copy harbour.boats["di"])
+    answer(cy, harbour.question_id)
+    stops = List.filled(2, Stop { anchorage_id: harbour.chatham, nights: 1 })
+    _ = worlds.secretly_either(
+      owner: cy,
+      outsiders: harbour.outsiders(["ann", "ed"]),
+      () => cy.post_call(Server.trips.add(Trip { first_day: february(23), stops })),
+      () => di.post_call(Server.visits.add(harbour.chatham, stay(24, 25))),
+    )
+
+    harbour.merge_clifton()
+  })
+}
+
 // ## What gets out
 // NOTES.md lists these for the owner. If a change stops one, take it out of there too.
 
@@ -262,6 +281,36 @@ test "a refused press tells an asker that those who answered are still the lates
     expect ann.send(pressing) fails e and e.message.contains("nobody's inbox")
     log_visit(scene.boats["ed"], scene.chatham, 26, 27)
     expect ann.send(pressing) fails e and e.message.contains("no further boat")
+  })
+}
+
+test "at a quiet bay, an asker can tell that the one who answered has been back, and passed" {
+  play(() => {
+    ann = joined("ann")
+    chatham = add_bay(ann, "Chatham")
+    (bo, id) = (with_visit(joined("bo"), chatham, 12), ask_about(ann, chatham))
+    answer(bo, id)
+    move_clock(24h)
+    pressing = Server.questions.ask_next_boats(id)
+    expect ann.send(pressing) fails e and e.message.contains("nobody's inbox")
+    log_visit(bo, chatham, 26, 27)
+    expect ann.send(pressing) fails e and e.message.contains("no further boat")
+    expect thread_of(ann, id).boats_asked == 1
+    bo.send(Server.inbox.pass(id))
+    expect thread_of(ann, id).boats_asked == 0
+  })
+}
+
+test "with a second question, an asker can tell that someone who passed has been back" {
+  play(() => {
+    ann = joined("ann")
+    chatham = add_bay(ann, "Chatham")
+    bo = with_visit(joined("bo"), chatham, 12)
+    ids = [ask_about(ann, chatham), ask_about(ann, chatham)]
+    bo.send(Server.inbox.pass(ids[0]))
+    expect ids.filter_map(id => thread_of(ann, id).boats_asked) == [0, 1]
+    log_visit(bo, chatham, 26, 27)
+    expect ids.filter_map(id => thread_of(ann, id).boats_asked) == [1, 1]
   })
 }
 
