@@ -256,6 +256,10 @@ pub fn State.boats_asked(self, user: User, question_id: Str, today: Date) -> Int
 }
 
 pub fn State.pass(edit self, user: User, edit tx: saved_state.Tx, question_id: Str) {
+  claim if (old @passes).row((question_id, user.id)) is not none {
+    notices.tell_of_question never called
+  }
+
   waiting = @waiting_since(question_id, days.today(tx.now))
   (_, last_there) = waiting.first_where(it => it.0 == user.id)
     else fail calls.not_found("That question is no longer in your inbox.")

@@ -41,6 +41,8 @@ export mutation add(user: User, edit db: State, edit tx: Tx, trip: Trip) -> Logg
     1 <= trip.stops.size <= 30 and result.visit_count == trip.stops.size
   }
 
+  claim identical(db.answers, old db.answers)
+
   if not (1 <= trip.stops.size <= max_stops) {
     fail calls.invalid("A trip has from 1 to {max_stops} stops.")
   }

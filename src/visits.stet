@@ -26,6 +26,7 @@ export query mine(user: User, db: State) -> List<LoggedVisit> {
 
 export mutation add(user: User, edit db: State, edit tx: Tx, anchorage_id: Text, dates: Dates) {
   claim db.has_logged_past_visits(old db, user, days.today(old tx.now))
+  claim identical(db.answers, old db.answers)
 
   id = tx.new_id()
   visit = checked_visit(db.anchorage_to_use(anchorage_id), dates, days.today(tx.now))
@@ -40,6 +41,8 @@ export mutation change(
   id: Text,
   change: Edit<Dates>,
 ) -> Dates {
+  claim identical(db.answers, old db.answers)
+
   saved = db.own_visit(user, id)
   visit = checked_visit(saved.anchorage_id, change.over(Dates(saved)), days.today(tx.now))
   check_is_new(db, user, id, visit)
@@ -48,6 +51,8 @@ export mutation change(
 }
 
 export mutation remove(user: User, edit db: State, id: Text, seen: Seen<Dates>) {
+  claim identical(db.answers, old db.answers)
+
   seen.check_unchanged(Dates(db.own_visit(user, id)))
   db.remove_visit(user, id)
 }
