@@ -140,7 +140,7 @@ view AskNextBoats(id: Str, offer: NextBoats) {
         if offer is :not_until(at) {
           "You can ask the next boats from {locale.date_time(at)}."
         } else {
-          "Still waiting? Pass over the boats that haven't answered."
+          "Still waiting? Pass over the boats whose inboxes it's in."
         }
       </p>
       <button class="small end" disabled={offer is not :ready}>
