@@ -149,7 +149,8 @@ pub fn State.save_visit(edit self, user: User, id: Str, take visit: Visit) {
   @visits.put((user.id, id), Private(user.id, visit))
 }
 
-// Whether each visit that's changed since `start` is the user's, at a known anchorage, and is over.
+// Whether each visit that's changed since `start` is the user's and is over, and is at a known
+// anchorage or the one that it was at.
 pub spec fn State.has_logged_past_visits(self, start: State, user: User, today: Date) -> Bool {
   every key: VisitKey {
     identical(@visits.row(key), start.visits.row(key))
@@ -158,7 +159,8 @@ pub spec fn State.has_logged_past_visits(self, start: State, user: User, today: 
         and stored.owner == user.id
         and @saved_visit(key) is some(visit)
         and visit.departed <= today
-        and @anchorages.row(visit.anchorage_id) is not none)
+        and (@anchorages.row(visit.anchorage_id) is not none
+          or start.own_row(user, key.1)?.anchorage_id == visit.anchorage_id))
   }
 }
 

@@ -41,6 +41,7 @@ export mutation change(
   id: Text,
   change: Edit<Dates>,
 ) -> Dates {
+  claim db.has_logged_past_visits(old db, user, days.today(old tx.now))
   claim identical(db.answers, old db.answers)
 
   saved = db.own_visit(user, id)
