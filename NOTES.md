@@ -1,10 +1,9 @@
 # Notes
 
 ## Open questions
-The ticket is silent on these. Each says what the app does until the owner decides otherwise.
+Each says what the app does until the owner decides otherwise.
 
-- **Should a refused press still say why?** It does. But at a bay where everyone has answered, the reason now changes when one of them goes back, and if there's just one, that names them. See "That someone who answered has been back", below. One reason for both refusals would hide part of that.
-- **Should a press mail a boat that has had that question's email before?** It does, as it mails everyone whom it brings the question to. Only a skipper's own repeated pass is silent.
+- **Should another skipper's logged visit count toward "Last known visit"?** The ticket says that a logged visit counts, but it doesn't lift the rule that nothing of a log gets out except as listed under "What gets out". So a skipper's own visits count, and everyone's answers, but **another's visit doesn't until an answer is stamped with it.** Two skippers may therefore see different days, and a bay that only silent boats have visited says "No known visit". Counting every log would show everyone, even with no name, the latest day at each bay as soon as it's logged, and a trip as a run of dates down the list. If that's wanted, it has to be added to "What gets out", and to what My log promises.
 
 ## Rules that always hold
 
@@ -62,6 +61,7 @@ What's sent gives away nothing about a day of arrival, or about a skipper's earl
 - No change to a skipper's account moves a question, not even disabling it. A disabled skipper keeps their place.
 - Only its asker can move a question on, once in 24 hours at most. That counts as a pass for everyone whose inbox it's in, and the asker is never told who was passed over or asked.
 - A press is refused if it would leave the question in nobody's inbox.
+- A press emails every boat that it brings the question to, even one that has had that question's email before.
 - A skipper's own pass emails nobody if they've passed or been passed over on that question before.
 - Apart from a press, nobody passes for anyone else, and nobody asks or answers from someone else's account.
 - A question never changes once it's asked, so its answers always answer what it says.
@@ -80,6 +80,12 @@ What's sent gives away nothing about a day of arrival, or about a skipper's earl
 - A merge loses nothing. The visits and questions under both names count for the one that's kept.
 - A merged name is never listed again, renamed or pointed at another bay. It only moves with its anchorage, when that is merged in turn.
 
+### Last known visit
+- An anchorage's last known visit is the latest of the stamps on its answers and the last days of the skipper's own visits there, under all its names. Nobody else's log counts.
+- A stamp counts for as long as its answer is there, even if the question has closed or its writer's log has changed.
+- A skipper sees the same day for an anchorage in the list and on its page.
+- The day is one on which a boat was there, and never just the day that something was logged, asked or written.
+
 ### Limits
 - A skipper can post 100 questions and answers a day, in all. Removing one doesn't give it back.
 - A trip has 1 to 30 stops.
@@ -89,8 +95,9 @@ What's sent gives away nothing about a day of arrival, or about a skipper's earl
 - "Today" is the date in the Grenadines (UTC−4), wherever the skipper is.
 - A skipper who is still at anchor logs today as their departure, and corrects it later.
 - A visit before 1970 is taken for a slip.
-- Each stop of a trip begins on the day that the one before it ends, and has 0 nights or more. A refusal names the first stop that breaks a rule, and a first day that can't be right counts against stop 1.
+- Each stop of a trip begins on the day that the one before it ends, and has 0 nights or more. A refusal names the first stop that breaks a rule, but a first day that can't be right is refused before any of them, and marks the date.
 - A saved trip leads to the inbox, and says how many visits were logged and how many questions there are about its anchorages, including any that were there before.
+- On a phone, a message appears above the tabs, and never covers them.
 - A trip that's half typed is kept on the device until it's saved or canceled.
 - Of two skippers who left on the same day, the one who logged their visit later counts as the later.
 - A skipper can pass on a question, and it then goes to the next latest visitor.
@@ -105,6 +112,8 @@ What's sent gives away nothing about a day of arrival, or about a skipper's earl
 - An asker can withdraw a question until it has an answer. A moderator can remove it at any time, with its answers.
 - Any visitor of the bay may answer, including the asker, and may answer again after another visit.
 - A stamp is green for a week, and fades after 30 days.
+- The list of anchorages and each one's page give its last known visit, even if it's unchecked or retired. That's the date and how long ago it was, in a stamp's colours and with no name, or else "No known visit".
+- The list opens from north to south. Sorted by last known visit, "No known visit" counts as the oldest. A search doesn't look at that column.
 - Of two answers with the same stamp, the one written later comes first.
 - If the writer's log changes while they're writing, the answer is refused once, so that they see its new stamp first.
 - In a signature, a sign such as + or ~ counts as punctuation, and an invisible character as a space. A picture such as ⛵ counts as a letter.
