@@ -90,6 +90,20 @@ export query one(user: User, db: State, id: Text) -> Overview {
   }
 }
 
+// These two are apart from `list` and `one`, so that the forms and the inbox don't wait for them.
+
+pub data DatedAnchorage { anchorage: ListedAnchorage, last_known_visit: Date? }
+
+export query dated_list(user: User, db: State) -> List<DatedAnchorage> {
+  list(user, db).map(anchorage => {
+    DatedAnchorage { anchorage, last_known_visit: db.last_known_visit(user, anchorage.id) }
+  })
+}
+
+export query last_known_visit(user: User, db: State, id: Text) -> Date? {
+  db.last_known_visit(user, id)
+}
+
 // Returns the new anchorage's id.
 export mutation add(user: User, edit db: State, edit tx: Tx, details: Details) -> Text {
   id = tx.new_id()

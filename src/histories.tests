@@ -1,12 +1,13 @@
 // Plays generated histories through the exports and the rules, beside a plain model of NOTES.md.
 // After each step, they have to agree on whether it was allowed, on every inbox and thread, and on
-// what the board has for each name.
+// the questions and the last known visit under each name.
 import calls { Edit, Seen }
 import time { Date }
 import server/backend { Tx, User }
 import server/saved_state
 import ../share/days
 import ../share/islands { Island }
+import ./anchorages
 import ./answers
 import ./board { Filter }
 import ./inbox
@@ -163,6 +164,15 @@ fn Model.visit_at(self, who: Who, which: Which) -> Int? {
 
 fn Model.last_there(self, who: Who, bay: Bay) -> Day? {
   @visits.filter(it => it.who == who and it.bay == bay).map(it => it.day).max()
+}
+
+fn Model.last_known_visit(self, who: Who, bay: Bay) -> Day? {
+  for day in reverse 1..=6 {
+    is_stamped = @questions.any(it => it.bay == bay and it.answers.any(said => said.stamp == day))
+    if is_stamped or @visits.has(ModelVisit { who, bay, day }) { return day }
+  }
+
+  none
 }
 
 fn Model.pass_by(self, who: Who, bay: Bay) -> ModelPass {
@@ -377,12 +387,27 @@ fn expect_the_same_board(app: App, model: Model) {
   }
 }
 
+fn expect_the_same_last_visits(app: App, model: Model) {
+  for who in 0..=5 {
+    var listed = List<(Text, Date?)>()
+    for bay, home in model.homes {
+      day = model.last_known_visit(who, home).map(it => february(it))
+      expect anchorages.last_known_visit(user(who), app.db, "{bay}") == day
+      if bay == home { listed.push(("{bay}", day)) }
+    }
+
+    rows = anchorages.dated_list(user(who), app.db)
+    expect rows.map(it => (it.anchorage.id, it.last_known_visit)) == listed
+  }
+}
+
 fn play_both(steps: [Step]) {
   var app = App(), model = Model {}
   for step in steps {
     expect app.apply(step) == model.apply(step)
     expect_the_same_screens(app, model)
     expect_the_same_board(app, model)
+    expect_the_same_last_visits(app, model)
   }
 }
 

@@ -2,6 +2,7 @@
 // change must leave true.
 part access
 part due
+part last_known
 part latest
 part merging
 part routing

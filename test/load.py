@@ -100,6 +100,7 @@ def queries_that_take(text):
         ("a cursor", "board/page", dict(filter={}, before=text)),
         ("a latest word's bay", "board/latest_word", dict(anchorage_id=text)),
         ("an anchorage's id", "anchorages/one", dict(id=text)),
+        ("a last known visit's bay", "anchorages/last_known_visit", dict(id=text)),
         ("a thread's id", "questions/thread", dict(id=text)),
         ("the id for a thread's addresses", "moderation/addresses", dict(question_id=text)),
     ]
