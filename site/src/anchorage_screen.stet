@@ -9,17 +9,18 @@ import ./anchorages_screen { StatusBadge }
 import ./layout { Empty, Shell }
 import ./moderator_tools { ModeratorTools }
 import ./question_parts { Pager, QuestionCards, Signature, topic_icon }
-import ./stamp { Stamp }
+import ./stamp { LastKnownVisit, Stamp }
 import ./visit_forms { NewVisitDialog }
 
 view AnchorageScreen(id: Text, edit before: Text? = none) at "/anchorages/{id}" in Shell {
   live overview = await Server.anchorages.one(id)
+  live last_known_visit = await Server.anchorages.last_known_visit(id)
   live latest_word = await Server.board.latest_word(id)
   live page = await Server.board.page(Filter { anchorage_id: id }, @before)
   live me = await Server.account.me()
 
   <title>{@overview.entry.details.name}</title>
-  <AnchorageHeader overview={@overview} today={@me.today}/>
+  <AnchorageHeader overview={@overview} last_known_visit={@last_known_visit} today={@me.today}/>
   if @me.is_moderator {
     <ModeratorTools key={@overview.entry.id} entry={@overview.entry}/>
   }
@@ -38,7 +39,7 @@ view AnchorageScreen(id: Text, edit before: Text? = none) at "/anchorages/{id}" 
   <Pager before={edit @before} next={@page.next}/>
 }
 
-view AnchorageHeader(overview: Overview, today: Date) {
+view AnchorageHeader(overview: Overview, last_known_visit: Date?, today: Date) {
   live entry = overview.entry
   var is_logging = false
 
@@ -53,6 +54,7 @@ view AnchorageHeader(overview: Overview, today: Date) {
         }
         if overview.my_last_day is some(day) { " You were last there on {locale.date(day)}." }
       </p>
+      <p>"Last known visit: " <LastKnownVisit day={last_known_visit} today={today}/></p>
     </hgroup>
     if @entry.status is not :retired {
       <button on.click={@is_logging = true}><Icon name={icons.notebook_pen}/>"Log a visit"</button>

@@ -1,33 +1,41 @@
 // The list of anchorages.
+import fields
 import icons { Icon }
 import router
+import time { Date }
 import extra/data_table
 import ../../share/islands { Island }
 import ../../src/account
-import ../../src/anchorages { ListedAnchorage, Status }
+import ../../src/anchorages { DatedAnchorage, ListedAnchorage, Status }
 import ../../src/moderation
 import ./anchorage_forms { NewAnchorageDialog }
 import ./layout { Empty, Shell }
 import ./merge_dialog { likely_twin }
+import ./stamp { LastKnownVisit }
 
 view AnchoragesScreen() at "/anchorages" in Shell {
-  live all = await Server.anchorages.list()
+  live all = await Server.anchorages.dated_list()
   live me = await Server.account.me()
   var is_adding = false
 
   <title>"Anchorages"</title>
   <header>
-    <hgroup><h1>"Anchorages"</h1><p>"From St Vincent down to Carriacou."</p></hgroup>
+    <hgroup>
+      <h1>"Anchorages"</h1>
+      <p>"From St Vincent down to Carriacou."</p>
+      <p>"A last known visit comes from the answers and your own log, since the others are private."</p>
+    </hgroup>
     <button class="primary" on.click={@is_adding = true}>
       <Icon name={icons.plus}/>
       if @me.is_moderator { "Add an anchorage" } else { "Suggest an anchorage" }
     </button>
   </header>
-  if @me.is_moderator { <Suggestions all={@all}/> }
+  if @me.is_moderator { <Suggestions all={@all.map(it => it.anchorage)}/> }
   if @all.is_empty() {
     <Empty icon={icons.anchor} title="No anchorages are listed yet."/>
   } else {
-    <AnchorageTable anchorages={@all.filter(it => @me.is_moderator or it.status is not :retired)}/>
+    shown = @all.filter(it => @me.is_moderator or it.anchorage.status is not :retired)
+    <AnchorageTable rows={shown.map(row_for)} today={@me.today}/>
   }
   if @me.is_moderator {
     <p>
@@ -48,32 +56,48 @@ view AnchoragesScreen() at "/anchorages" in Shell {
   }
 }
 
-view AnchorageTable(anchorages: List<ListedAnchorage>) {
+// A table puts blanks last in both directions, so the column sorts by `sort_day`, which has none.
+data Row { anchorage: ListedAnchorage, last_known_visit: Date?, sort_day: Date }
+
+Row is fields.Fields
+
+const before_any_visit = Date.of(1, 1, 1) else panic("that is a date")
+
+fn row_for(dated: DatedAnchorage) -> Row {
+  DatedAnchorage { anchorage, last_known_visit } = dated
+  Row { anchorage, last_known_visit, sort_day: last_known_visit else before_any_visit }
+}
+
+view AnchorageTable(rows: List<Row>, today: Date) {
   live islands = Island.all.map(it => data_table.FilterOption { value: it.name, label: it.label })
   live columns = [
-    data_table.column("name", "Anchorage", also_shows: ["other_names"]),
-    data_table.column("island", "Island", options: @islands, cell_class: "card-top"),
-    data_table.column("about", "Where it lies", sortable: false, cell_class: "wrap"),
+    data_table.column("anchorage.name", "Anchorage", also_shows: ["anchorage.other_names"]),
+    data_table.column("anchorage.island", "Island", options: @islands, cell_class: "card-top"),
+    data_table.column("sort_day", "Last known visit", searchable: false),
+    data_table.column("anchorage.about", "Where it lies", sortable: false, cell_class: "wrap"),
   ]
   var query = data_table.Query { page_size: 50 }
-  live table = data_table.table(anchorages, it => it.id, @columns, @query, on.query: @query = value)
+  live table =
+    data_table.table(rows, it => it.anchorage.id, @columns, @query, on.query: @query = value)
 
   <div class="row">
     <data_table.Search table={@table}/>
-    <data_table.Filter table={@table} field="island"/>
+    <data_table.Filter table={@table} field="anchorage.island"/>
   </div>
   <div class="card ledger">
     <data_table.Table table={@table} label="Anchorages">
-      view cell(anchorage, field) {
+      view cell(row, field) {
+        anchorage = row.anchorage
         match field {
-          "name" => {
+          "anchorage.name" => {
             <a class="row-link" href="/anchorages/{anchorage.id}">{anchorage.name}</a>
             <StatusBadge status={anchorage.status}/>
             if not anchorage.other_names.is_empty() {
               <small class="muted beside">"or {anchorage.other_names.join(", ")}"</small>
             }
           }
-          else => "{@table.cell_text(anchorage, field)}"
+          "sort_day" => <LastKnownVisit day={row.last_known_visit} today={today}/>
+          else => "{@table.cell_text(row, field)}"
         }
       }
     </data_table.Table>
