@@ -47,9 +47,13 @@ export mutation add(user: User, edit db: State, edit tx: Tx, trip: Trip) -> Logg
     fail calls.invalid("A trip has from 1 to {max_stops} stops.")
   }
 
+  today = days.today(tx.now)
+  if visits.arrival_refusal(trip.first_day, today) is some(reason) {
+    fail calls.invalid("Stop 1: {reason}", field: "first_day")
+  }
+
   var arrived = trip.first_day
   spec start = db
-  spec today = days.today(tx.now)
   for at, stop in trip.stops {
     invariant visits.add.calls.size == at and arrived.day_number() == trip.day_after(at)
     invariant db.has_logged_past_visits(start, user, today)
@@ -65,7 +69,7 @@ export mutation add(user: User, edit db: State, edit tx: Tx, trip: Trip) -> Logg
   }
 
   kept_ids = trip.stops.map(stop => db.kept_id(stop.anchorage_id))
-  waiting = db.questions.get_all(db.inbox(user, days.today(tx.now)))
+  waiting = db.questions.get_all(db.inbox(user, today))
   LoggedTrip {
     visit_count: trip.stops.size,
     question_count: waiting.count(((_, it)) => kept_ids.has(db.kept_id(it.anchorage_id))),

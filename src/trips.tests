@@ -126,6 +126,23 @@ test "a trip that can't have happened is refused, with the reason" {
   })
 }
 
+test "a first day that can't be right is what's marked, whatever else is wrong" {
+  play(() => {
+    scene = charter()
+    scene.retire("Baradal")
+    for first_day in ["2027-03-02", "1969-12-31", "9999-12-31"] {
+      for stop in [("Chatham Bay", 1), ("Chatham Bay", -1), ("Baradal", 1)] {
+        expect scene.sail(date(first_day), [stop]) fails e and e.field == "first_day"
+      }
+    }
+
+    expect scene.sail(date("2027-03-01"), [("Chatham Bay", 1)]) fails e
+      and e.field == "stops[0].nights"
+    expect scene.sail(date("2027-03-01"), [("Baradal", 0)]) fails e
+      and e.field == "stops[0].anchorage_id"
+  })
+}
+
 test "thirty stops are logged once, even if they're sent twice at the same time" {
   play(() => {
     (scene, month) = (charter(), List.filled(30, ("Baradal", 1)))
@@ -313,6 +330,25 @@ test "on a phone, a trip is entered with no sideways scrolling, and a visit take
     tab.click("Remove from my log")
     tab.click("Remove")
     expect tab.count(css(".log tbody tr")) == 7
+  })
+}
+
+test "on a phone, a wrong first day is marked at the date, and can be corrected" with test_tabs {
+  set_time_limit(2m)
+  play(() => {
+    scene = charter()
+    tab = scene.bo.open_tab("/log")
+    tab.resize(390, 800)
+    type_trip(tab, "2027-03-05", week)
+    tab.click("Add to my log")
+    expect tab.texts(css(".field-error")) == ["Stop 1: Log a visit once you've arrived."]
+    expect tab.count(css(".pair .field-error")) == 1 and tab.count(css("[aria-invalid=true]")) == 1
+    expect tab.attribute("Arrived at stop 1", "aria-invalid") == "true"
+    expect tab.is_focused("Arrived at stop 1") and not tab.overflows_horizontally(css("html"))
+
+    tab.type("Arrived at stop 1", "2027-02-22")
+    tab.click("Add to my log")
+    expect log_of(scene.bo) == log_after_week
   })
 }
 

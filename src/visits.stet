@@ -66,9 +66,8 @@ fn checked_visit(anchorage_id: Str, dates: Dates, today: Date) -> Visit {
   }
 
   Dates { arrived, departed } = dates
-  if arrived.year < 1970 { fail calls.invalid("Check the year.", field: "arrived") }
-  if arrived > today {
-    fail calls.invalid("Log a visit once you've arrived.", field: "arrived")
+  if arrival_refusal(arrived, today) is some(reason) {
+    fail calls.invalid(reason, field: "arrived")
   }
 
   if departed < arrived {
@@ -80,6 +79,12 @@ fn checked_visit(anchorage_id: Str, dates: Dates, today: Date) -> Visit {
   }
 
   Visit { anchorage_id, arrived, departed }
+}
+
+// Returns why nobody can have arrived on this day, or none if they can.
+pub fn arrival_refusal(day: Date, today: Date) -> Str? {
+  if day.year < 1970 { return "Check the year." }
+  if day > today { "Log a visit once you've arrived." } else { none }
 }
 
 pub const repeat_code = "repeated_visit"
