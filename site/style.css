@@ -108,8 +108,11 @@ fieldset[name=code] { display: contents }
   .board aside, .welcome aside { display: none }
 }
 
-@media (width < 48rem) {
+@media (width <= 48rem) {
   .count { position: absolute; top: 0; left: calc(50% + .4rem) }
+
+  /* The tabs are at the bottom here, so messages go above them. */
+  .toasts { --toasts-inset: auto 1rem calc(4.5rem + env(safe-area-inset-bottom)) auto }
 }
 
 @media (width < 40rem) {

@@ -352,6 +352,22 @@ test "on a phone, a wrong first day is marked at the date, and can be corrected"
   })
 }
 
+test "the message after a trip covers none of the tabs, at any width" with test_tabs {
+  set_time_limit(2m)
+  play(() => {
+    tab = charter().bo.open_tab("/log")
+    type_trip(tab, "2027-02-22", week[..3])
+    tab.click("Add to my log")
+    wait(1s)
+    for (width, height) in [(390, 800), (320, 568), (667, 375), (768, 1024), (769, 1024)] {
+      tab.resize(width, height)
+      (message, tabs) = (tab.bounding_box(css(".toast")), tab.bounding_boxes(css(".shell nav a")))
+      expect tabs.size == 4 and not tabs.any(it => it.overlaps(message))
+      expect message.x >= 0.0 and message.x + message.width <= F64(width) and message.y >= 0.0
+    }
+  })
+}
+
 // ## Against logging each stop by hand
 
 type AnyNights = Int where -1 <= it <= 3
