@@ -1,8 +1,8 @@
 #!/usr/bin/env python3
 # Sends the built server the costliest things that one account can, and checks that it stays quick.
 # A scene can't, since its clock stands still while the server computes.
-import datetime, email, email.policy, http.client, itertools, json, os, queue, socketserver
-import subprocess, sys, tempfile, threading, time, uuid
+import contextlib, datetime, email, email.policy, http.client, itertools, json, os, queue
+import socketserver, subprocess, sys, tempfile, threading, time, uuid
 
 PORT = int(os.environ["PORT"])
 codes = queue.Queue()
@@ -12,6 +12,11 @@ class MailRelay(socketserver.StreamRequestHandler):
     """Takes every mail, and keeps the codes to join."""
 
     def handle(self):
+        # The server may be sending when it's stopped.
+        with contextlib.suppress(ConnectionError):
+            self.converse()
+
+    def converse(self):
         self.wfile.write(b"220 ready\r\n")
         for line in self.rfile:
             if line.startswith(b"DATA"):
@@ -131,6 +136,7 @@ def check_long_logs():
         ("inbox/list", {}),
         ("questions/thread", dict(id=bo.ask(busy))),
         ("board/page", dict(filter={}, before=None)),
+        ("anchorages/dated_list", {}),
     ]
     for number, (is_busy, is_daily) in enumerate(itertools.product([True, False], repeat=2)):
         mal, accomplice = Skipper(f"mal{number}"), Skipper(f"accomplice{number}")
@@ -168,6 +174,26 @@ def check_long_trips():
     expect_at_most(3 * usual + 5, hal.time("questions/thread", id=question), "a thread, after a pass,")
 
 
+def check_last_known_visits():
+    """The list stays quick behind a long log of one's own, and thousands of the longest answers."""
+    admin, ivy = Skipper("admin"), Skipper("ivy")
+    admin.send("moderation/add_usual_anchorages")
+    bays = [it["id"] for it in ivy.send("anchorages/list")]
+    for months_ago in range(1, 301):
+        ivy.send("trips/add", trip=ivy.month_at(bays[months_ago % len(bays)], months_ago + 1))
+
+    for number in range(50):
+        writer, bay = Skipper(f"writer{number}"), bays[number % len(bays)]
+        assert writer.try_to_log(bay, 5, 3)
+        stamp = str(writer.today - datetime.timedelta(3))
+        for question in [writer.ask(bay) for _ in range(10)] * 9:
+            writer.send("answers/write", question_id=question, seen_stamp=stamp, text="a" * 2000)
+
+    assert [it["last_known_visit"] for it in ivy.send("anchorages/dated_list")] == [stamp] * len(bays)
+    took = ivy.time("anchorages/dated_list")
+    expect_at_most(50, took, "the list, behind 9,000 visits and 4,500 answers,")
+
+
 def main():
     socketserver.ThreadingTCPServer.daemon_threads = True
     relay = socketserver.ThreadingTCPServer(("127.0.0.1", 0), MailRelay)
@@ -190,6 +216,7 @@ def main():
             check_long_arguments()
             check_long_logs()
             check_long_trips()
+            check_last_known_visits()
         finally:
             server.kill()
             server.wait()
