@@ -95,13 +95,25 @@ export query one(user: User, db: State, id: Text) -> Overview {
 pub data DatedAnchorage { anchorage: ListedAnchorage, last_known_visit: Date? }
 
 export query dated_list(user: User, db: State) -> List<DatedAnchorage> {
+  claim succeeds
+    and every it in result { db.is_last_known(it.last_known_visit, user, it.anchorage.id) }
+
   list(user, db).map(anchorage => {
     DatedAnchorage { anchorage, last_known_visit: db.last_known_visit(user, anchorage.id) }
   })
 }
 
 export query last_known_visit(user: User, db: State, id: Text) -> Date? {
+  claim succeeds and db.is_last_known(result, user, id)
+
   db.last_known_visit(user, id)
+}
+
+// The list and a page can't disagree, even if the page was reached by a name that's been merged.
+pub proof fn list_and_page_agree(db: State, user: User, id: Text, listed: Date?, on_page: Date?) {
+  require db.has_direct_merges()
+  require db.is_last_known(listed, user, db.kept_id(id)), db.is_last_known(on_page, user, id)
+  claim listed == on_page
 }
 
 // Returns the new anchorage's id.

@@ -65,6 +65,23 @@ pub fn a_log_tells_nothing(a: State, b: State, user: User) -> ProofOnly<Bool> fa
   agree(a, b, db => visits.mine(user, db))
 }
 
+pub fn a_last_known_visit_tells_nothing(a: State, b: State, user: User, id: Text) -> ProofOnly<Bool>
+    fails nothing {
+  proved require a.differs_only_in_secrets(b, user)
+  claim result
+
+  prove every name: Text {
+    if a.last_known_visit(user, name) returns first
+        and b.last_known_visit(user, name) returns second {
+      first == second
+    }
+  } by {
+    state.secrets_add_no_known_day(a, b, user, name)
+  }
+
+  agree(a, b, db => (anchorages.dated_list(user, db), anchorages.last_known_visit(user, db, id)))
+}
+
 pub fn a_thread_tells_only_its_askers_count(
   a: State,
   b: State,

@@ -23,7 +23,9 @@ view AnchoragesScreen() at "/anchorages" in Shell {
     <hgroup>
       <h1>"Anchorages"</h1>
       <p>"From St Vincent down to Carriacou."</p>
-      <p>"A last known visit comes from the answers and your own log, since the others are private."</p>
+      <p>
+        "A last known visit comes from the answers and your own log, since the others are private."
+      </p>
     </hgroup>
     <button class="primary" on.click={@is_adding = true}>
       <Icon name={icons.plus}/>
