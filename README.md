@@ -1,6 +1,6 @@
 # Ask the Boat Just Back
 
-A skippers' question board for the Grenadines. Skippers keep a private log of their anchorages, a visit or a whole trip at a time, and a question about a bay goes to the inboxes of its three latest visitors. If they stay silent for a day, its asker can move it on to the next boats. Each answer is stamped, for good, with the day that its writer was last there, and a skipper who has been back since they answered or passed is asked again. Moderators keep the list of anchorages and merge duplicate names. NOTES.md has the rules and the open questions.
+A skippers' question board for the Grenadines. Skippers keep a private log of their anchorages, a visit or a whole trip at a time, and a question about a bay goes to the inboxes of its three latest visitors. If they stay silent for a day, its asker can move it on to the next boats. Each answer is stamped, for good, with the day that its writer was last there, and a skipper who has been back since they answered or passed is asked again. Each anchorage shows its last known visit, from its answers and the skipper's own log. **Another skipper's visit doesn't count until an answer is stamped with it,** since logs are private. Moderators keep the list of anchorages and merge duplicate names. NOTES.md has the rules and the open questions.
 
     ADMIN_EMAIL=you@example.com ADMIN_PASSWORD=… stet run --watch
 
@@ -26,10 +26,11 @@ Proved for every mutation, and checked again on each save:
 
 Proved of the exports that the page calls:
 - **Inboxes.** An open question is in the inboxes of the three skippers who last left its anchorage, under any of its names, unless they have an answer stamped with their last day there or later, and in nobody else's. Its asker doesn't count, and nor does anyone whose last day there is no later than when they passed or were passed over, or whose pass has no day. Disabling a skipper makes no difference, and of two on one day the visit with the later id wins. A pass is accepted just when the question is in the skipper's inbox. src/due.stet states this over the saved rows. Each day that's read from an index is also checked on every call. When a question closes, the inbox's order, that it lists a question once, which earlier answer it shows, and that its count and the asker's are right, are only tested.
-- **Trips.** A trip that's accepted has 1 to 30 stops, and has put each through "Log a visit" once, in order, with the dates that follow from its first day and the nights. It fails if any of those does. That a failed trip saves nothing is the store's word, and is tested. That a good trip is accepted, which stop a refusal names, and the count of questions, are only tested.
+- **Trips.** A trip that's accepted has 1 to 30 stops, and has put each through "Log a visit" once, in order, with the dates that follow from its first day and the nights. It fails if any of those does. That a failed trip saves nothing is the store's word, and is tested. That a good trip is accepted, which stop or field a refusal marks, and the count of questions, are only tested.
 - **Going back.** Logging a visit or a trip, changing a visit and removing one leave every answer as it was. A skipper's own pass queues no question's mail if they've passed or been passed over on it before. That a change to a log sends none is only tested.
 - **"Ask the next boats".** A press that's accepted passes over just those whose inboxes the question was in, and leaves it in at least one inbox. That a press is accepted when it should be, the reason for a refusal, and the time that the thread gives, are only tested.
 - **Threads.** A thread has every saved answer, once, with its saved stamp, words and writer. The latest stamp comes first, and of two with one stamp, the one with the later id. The function that makes a card for the board is proved to pick an answer with the latest stamp. Choosing the cards, and an anchorage's latest word, is only tested.
+- **Last known visit.** The day that a skipper is sent for an anchorage is the latest of the stamps on its answers and the last days of their own visits there, under all its names, and there's none only if there's no such day. So it's never just the day that something was logged, asked or written. With the same saved data, the list and the page give the same day, even by a merged name's link. That the list has every anchorage, and the age, the colours and the sorting, are only tested.
 - **Merges.** After a merge, every name of the duplicate stands for the kept anchorage, and no other name has moved.
 - **Logs.** No export can open another skipper's visit. Whatever is in the others' logs, whoever has passed, and whether the others' questions have been moved on, each query gives a skipper the same reply or refusal, apart from which questions are in their inbox and how many boats have their own question. That covers the queries in src/privacy.stet, which is all but the moderators' list of people and a thread's addresses. That those two and the mutations give away no more than NOTES.md lists is only tested, by playing scenes with and without a secret. Nothing checks how long a reply takes, which does give a little away.
 - **Mail.** The subject and words of a question's mail or an answer's, and whether there's one to send for a queued notice, are the same whatever the others' logs, passes and moves. That nothing of those gets into a notice as it's queued, or into a mail as it's sent, is only tested, by comparing whole mails in src/notices.tests.
@@ -38,7 +39,7 @@ Proved of the exports that the page calls:
 
 Checked on each save, but not proved: an island has each name once, only a moderator changes another's profile, a thread's ids are in the order of writing, and a merged name leads straight to an anchorage that was kept. The proofs about inboxes and merges rest on that last check, which is proved to be enough.
 
-Only tested: the page, the board's search, that emails are sent, accounts, that only a moderator sees an address, the other limits, that a repeated visit is refused, that each visit's id is later than all before it, and races, lost replies and restarts. So is that a valid change is accepted and saved as it was asked for, for which src/histories.tests plays generated histories against a plain model, and compares every inbox and thread, and the board under each name, after each step. test/load.py checks on the built server that neither a long argument nor another skipper's long log makes a screen slow, and that a long log doesn't slow a trip. That a store from before passes had a day opens, with its passes lasting, was tried by hand, and the tests cover only the conversion. Nothing can check that a skipper's log is honest.
+Only tested: the page, the board's search, that emails are sent, accounts, that only a moderator sees an address, the other limits, that a repeated visit is refused, that each visit's id is later than all before it, and races, lost replies and restarts. So is that a valid change is accepted and saved as it was asked for, for which src/histories.tests plays generated histories against a plain model, and compares every inbox and thread, and the board and the last known visit under each name, after each step. test/load.py checks on the built server that neither a long argument nor another skipper's long log makes a screen slow, that a long log doesn't slow a trip, and that the list of anchorages stays quick with thousands of visits and answers. That a store from before passes had a day opens, with its passes lasting, was tried by hand, and the tests cover only the conversion. Nothing can check that a skipper's log is honest.
 
 ## The code
 Start at src/state.stet, which has the data. src/rules.stet has the rules, src/access.stet who may do what, and src/routing.stet and src/latest.stet who is asked. Most other files in src/ export what the screens in site/src/ call, and share/ has what both sides use. After changing a saved type, run `stet accept`.
