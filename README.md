@@ -11,35 +11,54 @@ Nobody can take another skipper's signature, which is their name and boat. But *
 ## What's proved, and what's only tested
 `stet prove --thorough` checks the proofs, and `stet test --thorough --scripts` runs the tests.
 
-The proofs take the store's word for what its tables and indexes hold, and the server library's for who is signed in. They stop at what an export returns, and say nothing of a call that panics.
+These gaps apply to every proof below:
+- **They cover the server, and stop at its replies.** The page is only tested.
+- **Most say what an accepted change can't do.** That a valid change is accepted, and saved as it was asked for, is only tested.
+- **A "day there" is whatever a skipper's log says.** Nothing checks that it's true. "Log a visit" starts with today as the day of leaving, so a skipper who overlooks that logs today.
+- That "today" is the date in the Grenadines, and when a question closes, are only tested.
+- They trust the store for what's saved, and the server library for who is signed in. They say nothing of a call that panics.
 
-Proved for every mutation, and checked again on each save:
-- Only someone with a logged visit can answer, and the answer is stamped with the last day of their latest visit there, under any of the anchorage's names.
-- An answer's stamp, writer and time of writing never change, and no change swaps it for a new answer. Only its writer can reword it, and only they or a moderator can remove it.
-- Only its skipper can change a log, and no visit ends after today. That today is the date in the Grenadines is only tested.
+Proved of every change, and checked again on each save:
+- Only someone with a logged visit can answer, and the answer is stamped with their last day there, under any of the anchorage's names.
+- An answer's stamp, writer and time of writing never change, and no single change swaps it for a new answer. Only its writer can reword it, and only they or a moderator can remove it.
+- Only its skipper can change a log, and no visit ends after today.
 - Nobody asks or answers from another's account. A question never changes, except to be settled.
-- Only its asker can move a question on, at least 24 hours after the asking and after the last move. Nobody passes for another but in such a move, and a pass is only for someone whose inbox the question was in. It holds their last day there.
-- No join, and no change to one's own profile, gives an account a signature that another has. That leaves out a new admin's first profile, and a moderator's change to another's, which is how an invitation is saved. Which spellings count as one signature is only tested.
-- A change that posts a question or an answer raises its skipper's tally for the day, which stops at 100 and can't be lowered that day.
-- A skipper can only suggest an anchorage. Any other change to the list takes a moderator, and none is ever removed.
+- Only its asker can move a question on, at least 24 hours after the asking and after the last move. That's the only way to pass for someone else. A pass is only for a skipper whose inbox had the question, and it records their last day there.
+- Nobody takes another's signature by joining, or by changing their own profile. Invitations and new admins are exempt. Which spellings count as one signature is only tested.
+- Posting a question or an answer counts toward its skipper's limit of 100 a day, and nothing lowers that day's count.
+- A skipper can only suggest an anchorage. Any other change to the list takes a moderator, and no anchorage is ever removed.
 - A merge changes or removes no visit, question, answer or pass. A merged name is never listed again, renamed or pointed at another bay, except to follow its anchorage into another merge.
 
-Proved of the exports that the page calls:
-- **Inboxes.** An open question is in the inboxes of the three skippers who last left its anchorage, under any of its names, unless they have an answer stamped with their last day there or later, and in nobody else's. Its asker doesn't count, and nor does anyone whose last day there is no later than when they passed or were passed over, or whose pass has no day. Disabling a skipper makes no difference, and of two on one day the visit with the later id wins. A pass is accepted just when the question is in the skipper's inbox. src/due.stet states this over the saved rows. Each day that's read from an index is also checked on every call. When a question closes, the inbox's order, that it lists a question once, which earlier answer it shows, and that its count and the asker's are right, are only tested.
-- **Trips.** A trip that's accepted has 1 to 30 stops, and has put each through "Log a visit" once, in order, with the dates that follow from its first day and the nights. It fails if any of those does. That a failed trip saves nothing is the store's word, and is tested. That a good trip is accepted, which stop or field a refusal marks, and the count of questions, are only tested.
-- **Going back.** Logging a visit or a trip, changing a visit and removing one leave every answer as it was. A skipper's own pass queues no question's mail if they've passed or been passed over on it before. That a change to a log sends none is only tested.
-- **"Ask the next boats".** A press that's accepted passes over just those whose inboxes the question was in, and leaves it in at least one inbox. That a press is accepted when it should be, the reason for a refusal, and the time that the thread gives, are only tested.
-- **Threads.** A thread has every saved answer, once, with its saved stamp, words and writer. The latest stamp comes first, and of two with one stamp, the one with the later id. The function that makes a card for the board is proved to pick an answer with the latest stamp. Choosing the cards, and an anchorage's latest word, is only tested.
-- **Last known visit.** The day that a skipper is sent for an anchorage is the latest of the stamps on its answers and the last days of their own visits there, under all its names, and there's none only if there's no such day. So it's never just the day that something was logged, asked or written. With the same saved data, the list and the page give the same day, even by a merged name's link. That the list has every anchorage, and the age, the colours and the sorting, are only tested.
+Proved of particular features:
+- **Inboxes.** An open question is with the three skippers who last left its anchorage, under any of its names, and is in nobody else's inbox. src/due.stet has the exact rule.
+  - Its asker doesn't count. Nor does a skipper who has passed or been passed over, until they log a later day there. A pass from before passes had a day lasts for good. A disabled skipper still counts.
+  - Each of the three has it in their inbox, unless they have an answer stamped with their last day there or later.
+  - A skipper can pass on a question if it's in their inbox, and not otherwise.
+  - Only tested: the inbox's order, that it lists a question once, what it shows with each question, and its count and the asker's. So is that the visit logged later wins a tie, since the proof goes by the visits' ids.
+- **Trips.** An accepted trip has 1 to 30 stops. Each went through "Log a visit" once, in order, with the dates that follow from the first day and the nights. If a stop is refused, so is the trip. Only tested: that a refused trip saves nothing, which stop or field is marked, and the count of questions.
+- **Going back.** Logging a visit or a trip, changing a visit and removing one leave every answer as it was. A skipper's own pass doesn't mail the question to anyone if they've passed or been passed over on it before. That a change to a log sends no mail is only tested.
+- **"Ask the next boats".** An accepted press passes over just those whose inboxes had the question, and leaves it in at least one inbox, which may be a disabled skipper's. The reason for a refusal, and the time that the thread gives, are only tested.
+- **Threads.** A thread has every saved answer, once, with its saved stamp, words and writer, and the latest stamp comes first. A card on the board has an answer with the latest stamp. Which cards are shown, and an anchorage's latest word, are only tested.
+- **Last known visit.** It's the latest of the stamps on an anchorage's answers and the last days of the skipper's own visits there, under all its names. It's "No known visit" only if there's no such day. A skipper gets the same day in the list and on the anchorage's page, even by a merged name's link. Only tested: that the list has every anchorage, and the age, the colours and the sorting.
 - **Merges.** After a merge, every name of the duplicate stands for the kept anchorage, and no other name has moved.
-- **Logs.** No export can open another skipper's visit. Whatever is in the others' logs, whoever has passed, and whether the others' questions have been moved on, each query gives a skipper the same reply or refusal, apart from which questions are in their inbox and how many boats have their own question. That covers the queries in src/privacy.stet, which is all but the moderators' list of people and a thread's addresses. That those two and the mutations give away no more than NOTES.md lists is only tested, by playing scenes with and without a secret. Nothing checks how long a reply takes, which does give a little away.
-- **Mail.** The subject and words of a question's mail or an answer's, and whether there's one to send for a queued notice, are the same whatever the others' logs, passes and moves. That nothing of those gets into a notice as it's queued, or into a mail as it's sent, is only tested, by comparing whole mails in src/notices.tests.
+- **Logs.** What a skipper reads doesn't depend on the others' logs, on who has passed, or on whether the others' questions have been moved on. There are two exceptions: which questions are in their inbox, and how many boats have their own question. src/privacy.stet has the proof.
+  - Only tested: that saving or being refused a change gives away no more than NOTES.md lists, and the same for the moderators' list of people and a thread's addresses. The server can see who left each bay and when, since it needs that to send questions.
+  - Nothing checks how long a reply takes, which does give a little away.
+- **Mail.** The subject and words of an email about a question or an answer don't depend on the others' logs, passes or moves. That nothing of those gets in as it's queued or sent is only tested.
 
 **The inboxes, the asker's count and "Ask the next boats" give away a good deal.** By moving their own dates, a skipper can find the day that the third-latest boat left a bay, and with extra accounts, the two later ones. By moving their own question on each day, they can count a bay's visitors, and reach the days of the earlier ones. They can put a name to the day of a skipper who has an open question about that bay. At a quiet bay, an asker can tell that someone who answered has been back. NOTES.md has the whole list, under "What gets out", and src/privacy.tests plays them.
 
-Checked on each save, but not proved: an island has each name once, only a moderator changes another's profile, a thread's ids are in the order of writing, and a merged name leads straight to an anchorage that was kept. The proofs about inboxes and merges rest on that last check, which is proved to be enough.
+Checked as the server runs, but not proved:
+- An island has each name once.
+- Only a moderator changes another's profile.
+- A thread's answers are saved in the order of writing. Given that, it's proved that of two with one stamp, the later comes first.
+- A merged name leads straight to an anchorage that was kept. The proofs about inboxes, merges and the last known visit rest on this.
+- Each day of leaving that's read from an index, to choose the boats, is that visit's own.
 
-Only tested: the page, the board's search, that emails are sent, accounts, that only a moderator sees an address, the other limits, that a repeated visit is refused, that each visit's id is later than all before it, and races, lost replies and restarts. So is that a valid change is accepted and saved as it was asked for, for which src/histories.tests plays generated histories against a plain model, and compares every inbox and thread, and the board and the last known visit under each name, after each step. test/load.py checks on the built server that neither a long argument nor another skipper's long log makes a screen slow, that a long log doesn't slow a trip, and that the list of anchorages stays quick with thousands of visits and answers. That a store from before passes had a day opens, with its passes lasting, was tried by hand, and the tests cover only the conversion. Nothing can check that a skipper's log is honest.
+Only tested, besides the above: the searches, that emails are sent, accounts, that only a moderator sees an address, the other limits, that a repeated visit is refused, and races, lost replies and restarts.
+- src/histories.tests plays generated histories against a plain model. After each step it compares every inbox and thread, the board, and each last known visit.
+- test/load.py checks that the built server stays quick with long arguments, long logs, and thousands of visits and answers.
+- Opening a store from before passes had a day was tried by hand. The tests cover only the conversion of a pass.
 
 ## The code
 Start at src/state.stet, which has the data. src/rules.stet has the rules, src/access.stet who may do what, and src/routing.stet and src/latest.stet who is asked. Most other files in src/ export what the screens in site/src/ call, and share/ has what both sides use. After changing a saved type, run `stet accept`.
