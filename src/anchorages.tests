@@ -96,6 +96,12 @@ pub fn add_bay(skipper: TestClient, name: Str, island: Island = :union) -> Text 
   skipper.send(Server.anchorages.add(Details { name, island, about: "" }))
 }
 
+// Adds the usual anchorages, and returns their ids by name.
+pub fn usual_bays(staff: TestClient) -> Map<Text, Text> {
+  staff.send(Server.moderation.add_usual_anchorages())
+  Map.of(staff.send(Server.anchorages.list()), it => (it.name, it.id))
+}
+
 pub fn seen_bay(skipper: TestClient, id: Str) -> Seen<Entry> {
   Seen.of(skipper.send(Server.anchorages.one(id)).entry)
 }

@@ -1,9 +1,10 @@
 import test_tabs { css }
 import server/scenarios { TestClient, kill, move_clock, start }
 import ./account { joined, signed_in }
-import ./anchorages { add_bay, moderator, seen_bay }
+import ./anchorages { add_bay, moderator, seen_bay, usual_bays }
 import ./main { play }
 import ./moderation
+import ./questions { ask_about }
 
 with scenarios
 
@@ -114,6 +115,29 @@ test "a skipper logs a visit, after a slip, then corrects and removes it" with t
     tab.click("Remove from my log")
     tab.click("Remove")
     expect tab.is_visible("Your log is empty.")
+  })
+}
+
+test "a visit with no day of leaving isn't saved, so November's advice is stamped November"
+    with test_tabs {
+  play(() => {
+    (ann, bo) = (joined("ann"), joined("bo"))
+    chatham = copy usual_bays(moderator())["Chatham Bay"]
+    tab = bo.open_tab("/questions/{ask_about(ann, chatham)}")
+    tab.click("I've been there")
+    tab.type("Arrived", "2026-11-03")
+    tab.click("Add to my log")
+    expect log_of(bo).is_empty()
+    expect tab.value("Left") == ""
+      and tab.is_focused("Left")
+      and tab.count(css(".field-error")) == 1
+
+    tab.type("Left", "2026-11-05")
+    tab.click("Add to my log")
+    tab.type("Your answer", "Calm.")
+    tab.click("Post answer")
+    expect tab.texts(css("article .stamp time")) == ["Nov 5, 2026"]
+    expect ann.open_tab("/anchorages/{chatham}").texts(css(".last-known time")) == ["Nov 5, 2026"]
   })
 }
 
