@@ -1,5 +1,5 @@
-import test_tabs { css }
-import server/scenarios { TestClient, kill, move_clock, start }
+import test_tabs { BrowserTab, css }
+import server/scenarios { TestClient, kill, move_clock, start, wait }
 import ./account { joined, signed_in }
 import ./anchorages { add_bay, moderator, seen_bay, usual_bays }
 import ./main { play }
@@ -139,6 +139,76 @@ test "a visit with no day of leaving isn't saved, so November's advice is stampe
     expect tab.texts(css("article .stamp time")) == ["Nov 5, 2026"]
     expect ann.open_tab("/anchorages/{chatham}").texts(css(".last-known time")) == ["Nov 5, 2026"]
   })
+}
+
+type DaysAgo = Int where 0 <= it <= 3
+type WayIn = my_log | bays_page | thread
+type FormStep = arrived(DaysAgo) | left(DaysAgo) | still_there | save | enter | cancel | next_day
+type FormSteps = List<FormStep> where it.size <= 8
+
+test "every visit that the form saves has the days that its skipper chose for it" (
+  way_in: WayIn,
+  steps: FormSteps,
+) with test_tabs {
+  set_time_limit(3m)
+  play(() => {
+    bo = joined("bo")
+    chatham = add_bay(bo, "Chatham")
+    (address, button): (Text, Text) = match way_in {
+      :my_log => ("/log", "Log a visit")
+      :bays_page => ("/anchorages/{chatham}", "Log a visit")
+      :thread => ("/questions/{ask_about(bo, chatham)}", "I've been there")
+    }
+
+    tab = bo.open_tab(address)
+    var today = date("2027-03-01"), arrived: Date? = none, left: Date? = none
+    for step in steps + [:arrived(3), :save] {
+      if not tab.is_visible("Add to my log") {
+        tab.click(button)
+        if way_in is :my_log {
+          tab.type("Anchorage", "Chath")
+          tab.click("Chatham, Union Island")
+        }
+
+        (arrived, left) = (none, none)
+      }
+
+      match step {
+        :arrived(days_ago) => arrived = type_day(tab, "Arrived", today, days_ago)
+        :left(days_ago) => left = type_day(tab, "Left", today, days_ago)
+        :still_there => {
+          tab.click("Still there")
+          left = today
+        }
+        :save => tab.click("Add to my log")
+        :enter => tab.press_in("Arrived", "enter")
+        :cancel => tab.click("Cancel")
+        :next_day => {
+          move_clock(24h)
+          today = today.plus_days(1) else panic("that's within a few days")
+        }
+      }
+
+      wait(3s)
+      logged = bo.send(Server.visits.mine()).map(it => it.dates)
+      if step is :save | :enter
+          and arrived is some(first)
+          and left is some(last)
+          and first <= last {
+        expect logged == [Dates { arrived: first, departed: last }]
+        remove_latest_visit(bo)
+        wait(3s)
+      } else {
+        expect logged.is_empty()
+      }
+    }
+  })
+}
+
+fn type_day(tab: BrowserTab, field: Str, today: Date, days_ago: DaysAgo) -> Date {
+  day = today.plus_days(-days_ago) else panic("that's within a few days")
+  tab.type(field, "{day}")
+  day
 }
 
 test "the log shows each visit, and counts visits, anchorages and nights" with test_tabs {
