@@ -24,6 +24,7 @@ Each says what the app does until the owner decides otherwise.
 - No email tells more of another skipper's log than the screens do.
 - Only its skipper can change a log.
 - A visit never ends before it begins, and nobody logs a day that hasn't come yet.
+- No visit ends on a day just because that's when it was logged.
 - A skipper's word is enough for a visit.
 - A log has no total limit, but a second visit to a bay that ends on the same day is refused.
 - A trip is saved whole or not at all, and leaves the log just as logging its stops one by one would. Nothing in the log says that its visits were one trip.
@@ -93,7 +94,7 @@ What's sent gives away nothing about a day of arrival, or about a skipper's earl
 
 ## Other rules that a user would notice
 - "Today" is the date in the Grenadines (UTC−4), wherever the skipper is.
-- A skipper who is still at anchor logs today as their departure, and corrects it later.
+- "Left" starts empty wherever a visit is logged, and the form doesn't save without it. A skipper who is still at anchor presses "Still there", which puts today in it and saves nothing, and corrects it later. A stay may be of any length.
 - A visit before 1970 is taken for a slip.
 - Each stop of a trip begins on the day that the one before it ends, and has 0 nights or more. A refusal names the first stop that breaks a rule, but a first day that can't be right is refused before any of them, and marks the date.
 - A saved trip leads to the inbox, and says how many visits were logged and how many questions there are about its anchorages, including any that were there before.

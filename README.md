@@ -14,7 +14,7 @@ Nobody can take another skipper's signature, which is their name and boat. But *
 These gaps apply to every proof below:
 - **They cover the server, and stop at its replies.** The page is only tested.
 - **Most say what an accepted change can't do.** That a valid change is accepted, and saved as it was asked for, is only tested.
-- **A "day there" is whatever a skipper's log says.** Nothing checks that it's true. "Log a visit" starts with today as the day of leaving, so a skipper who overlooks that logs today.
+- **A "day there" is whatever a skipper's log says.** Nothing checks that it's true. That "Log a visit" sends only days that the skipper chose is only tested.
 - That "today" is the date in the Grenadines, and when a question closes, are only tested.
 - They trust the store for what's saved, and the server library for who is signed in. They say nothing of a call that panics.
 

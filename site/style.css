@@ -28,6 +28,7 @@ textarea { min-height: 5.5rem; width: 100% }
 .beside { margin-inline-start: .6rem }
 .pair { display: grid; grid-template-columns: 1fr 1fr; align-items: start; gap: 1rem }
 .pair input, .picker input { width: 100%; min-width: 0 }
+.still-there { flex-wrap: nowrap; justify-content: space-between }
 .ledger { --background: var(--card); padding-block: .5rem }
 .columns { align-items: start }
 .stats { grid-template-columns: repeat(3, 1fr) }

@@ -98,7 +98,7 @@ test "a skipper logs a visit, after a slip, then corrects and removes it" with t
     tab.click("Log a visit")
     tab.type("Anchorage", "saltwh")
     tab.click("Salt Whistle Bay, Mayreau")
-    expect tab.value("Left") == "2027-03-01"
+    expect tab.value("Left") == ""
     tab.type("Arrived", "2027-02-20")
     tab.type("Left", "2027-02-19")
     tab.click("Add to my log")
@@ -138,6 +138,33 @@ test "a visit with no day of leaving isn't saved, so November's advice is stampe
     tab.click("Post answer")
     expect tab.texts(css("article .stamp time")) == ["Nov 5, 2026"]
     expect ann.open_tab("/anchorages/{chatham}").texts(css(".last-known time")) == ["Nov 5, 2026"]
+  })
+}
+
+test "“Still there” puts today in “Left” and saves nothing, and a long stay is accepted"
+    with test_tabs {
+  play(() => {
+    (cy, bays) = (joined("cy"), usual_bays(moderator()))
+    tab = cy.open_tab("/anchorages/{bays["Baradal"]}")
+    tab.click("Log a visit")
+    expect tab.value("Left") == ""
+    tab.type("Arrived", "2027-02-27")
+    tab.click("Add to my log")
+    expect tab.count(css(".field-error")) == 1
+    tab.click("Still there")
+    wait(5s)
+    expect tab.value("Left") == "2027-03-01" and tab.count(css(".field-error")) == 0
+    expect log_of(cy).is_empty()
+    tab.click("Add to my log")
+    expect log_of(cy) == ["Baradal 27-1"]
+
+    tab.visit("/anchorages/{bays["Tyrrel Bay"]}")
+    tab.click("Log a visit")
+    tab.type("Arrived", "2026-11-03")
+    tab.type("Left", "2027-03-01")
+    tab.click("Add to my log")
+    tab.click("My log")
+    expect tab.texts(css("td.nights")) == ["2", "118"]
   })
 }
 

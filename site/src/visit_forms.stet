@@ -1,5 +1,6 @@
 // The dialogs that log a visit and correct one.
 import editing { Draft }
+import form_state
 import time { Date }
 import widgets/dialog
 import widgets/toasts
@@ -13,6 +14,7 @@ pub view NewVisitDialog(today: Date, anchorage_id: Text? = none, on.close) {
 
   <dialog.Dialog aria-label="Log a visit" on.close={on.close()}>
     <form
+      id="new-visit"
       on.submit={
         // allow(unchecked-edit): It only adds, and what it starts with is a suggestion.
         await Server.visits.add(form)
@@ -24,9 +26,18 @@ pub view NewVisitDialog(today: Date, anchorage_id: Text? = none, on.close) {
       if @all is some(all) { <AnchoragePicker all={all} chosen_id={anchorage_id}/> }
       <div class="pair">
         <Field label="Arrived" name="arrived" type="date" required/>
-        <Field label="Left" name="departed" type="date" value={today} required/>
+        <Field label="Left" name="departed" type="date" required/>
       </div>
-      <p class="muted">"Still there? Put today, and correct it when you leave."</p>
+      <div class="row still-there">
+        <small class="muted">"Not left yet? Put today, and correct it when you leave."</small>
+        <button
+          type="button"
+          class="small"
+          on.click={await form_state.enter("new-visit", "departed", "{today}")}
+        >
+          "Still there"
+        </button>
+      </div>
       <DialogButtons accept="Add to my log" on.cancel={on.close()}/>
     </form>
   </dialog.Dialog>
