@@ -1,8 +1,9 @@
 import test_tabs { css }
-import server/scenarios { becomes_true }
-import ./account { joined }
-import ./anchorages { add_bay, moderator, seen_bay }
+import server/scenarios { becomes_true, wait }
+import ./account { joined, signed_in }
+import ./anchorages { add_bay, merge, moderator, seen_bay, usual_bays }
 import ./main { play }
+import ./questions { ask_about }
 
 with scenarios
 
@@ -85,5 +86,30 @@ test "a retired anchorage is off a skipper's list, but on a moderator's" with te
     mo.open_tab("/anchorages/{atlantis}").click("Retire")
     expect joined("ann").open_tab("/anchorages").texts(css("tbody a")) == ["Clifton"]
     expect mo.open_tab("/anchorages").texts(css("tbody a")) == ["Atlantis", "Clifton"]
+  })
+}
+
+// ## A merge under an open page
+
+const changed = "changed since you opened it"
+
+test "“Retire” on a suggestion doesn't retire the bay that it has just been merged into"
+    with test_tabs {
+  play(() => {
+    (ann, admin, mo) = (joined("ann"), signed_in("admin"), moderator())
+    (harbour, clifton) = (copy usual_bays(mo)["Clifton Harbour"], add_bay(joined("bo"), "Clifton"))
+    tab = mo.open_tab("/anchorages/{clifton}")
+    wait(5s)
+    merge(admin, clifton, harbour)
+    wait(300ms)
+    tab.click("Retire")
+    expect seen_bay(ann, harbour).value.status is :listed
+    expect tab.has_text(css("body"), changed)
+    _ = ask_about(ann, harbour)
+
+    wait(1s)
+    tab.click("Retire")
+    expect seen_bay(ann, harbour).value.status is :retired
+    expect not tab.has_text(css("body"), changed)
   })
 }
