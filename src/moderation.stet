@@ -6,6 +6,8 @@ import ./state { Anchorage, database, State }
 import ./usual_anchorages
 
 export mutation change(staff: Staff, edit db: State, id: Text, change: Edit<Details>) -> Details {
+  claim changes_only(old db, db, id)
+
   saved = db.anchorage_to_change(staff, id)
   Details { name, island, about } = anchorages.tidied(db, id, change.over(Details(saved)))
   db.anchorages.put(id, Anchorage { ..saved, name, island, about })
@@ -14,11 +16,22 @@ export mutation change(staff: Staff, edit db: State, id: Text, change: Edit<Deta
 
 // Lists a suggestion, or an anchorage that was retired.
 export mutation approve(staff: Staff, edit db: State, seen: Seen<Entry>) {
+  claim changes_only(old db, db, seen.value.id)
+
   db.anchorages.put(seen.value.id, Anchorage { ..as_seen(db, staff, seen), standing: :listed })
 }
 
 export mutation retire(staff: Staff, edit db: State, seen: Seen<Entry>) {
+  claim changes_only(old db, db, seen.value.id)
+
   db.anchorages.put(seen.value.id, Anchorage { ..as_seen(db, staff, seen), standing: :retired })
+}
+
+// No other anchorage has changed, not even one that this has been merged into.
+spec fn changes_only(before: State, after: State, id: Text) -> Bool {
+  every other: Text {
+    other == id or after.anchorages.row(other) == before.anchorages.row(other)
+  }
 }
 
 // The duplicate becomes another name for the kept anchorage.

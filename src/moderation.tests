@@ -1,7 +1,7 @@
-import test_tabs { css }
-import server/scenarios { becomes_true, wait }
+import test_tabs { BrowserTab, css }
+import server/scenarios { TestClient, becomes_true, wait }
 import ./account { joined, signed_in }
-import ./anchorages { add_bay, merge, moderator, seen_bay, usual_bays }
+import ./anchorages { add_bay, merge, Status, moderator, seen_bay, usual_bays }
 import ./main { play }
 import ./questions { ask_about }
 
@@ -111,5 +111,116 @@ test "“Retire” on a suggestion doesn't retire the bay that it has just been 
     tab.click("Retire")
     expect seen_bay(ann, harbour).value.status is :retired
     expect not tab.has_text(css("body"), changed)
+  })
+}
+
+// What else happens after the merge, before the press reaches the server.
+type Meanwhile =
+  | nothing
+  | press_on_its_way
+  | merged_again
+  | renamed
+  | retired
+  | own_save
+  | long_wait
+
+test "after another's merge, any press changes nothing, and the next changes just the bay shown" (
+  opened_as: Status,
+  is_kept_listed: Bool,
+  would_list: Bool,
+  is_double_click: Bool,
+) with test_tabs {
+  set_time_limit(2m)
+  meanwhile = Meanwhile.all[each(0..Meanwhile.all.size)]
+  play(() => {
+    (ann, admin, mo) = (joined("ann"), signed_in("admin"), moderator())
+    (opened, kept) = (add_bay(ann, "Clifton"), add_bay(ann, "Harbour"))
+    set_status(admin, opened, opened_as)
+    set_status(admin, kept, if is_kept_listed { :listed } else { :unchecked })
+    tab = mo.open_tab("/anchorages/{opened}")
+    if meanwhile is :press_on_its_way {
+      tab.set_network(:late_request(5s))
+      _ = press(tab, would_list, is_double_click)
+    }
+
+    merge(admin, opened, kept)
+    wait(3s)
+    match meanwhile {
+      :nothing | :press_on_its_way => {}
+      :merged_again => merge(admin, kept, add_bay(ann, "Town"))
+      :renamed => {
+        was = seen_bay(admin, kept).value.details
+        _ = admin.send(Server.moderation.change(kept, Edit.of(was, Details {
+          ..was,
+          name: "Port",
+        })))
+      }
+      :retired => set_status(admin, kept, :retired)
+      :own_save => {
+        tab.click("Log a visit")
+        tab.type("Arrived", "2027-02-27")
+        tab.click("Still there")
+        tab.click("Add to my log")
+      }
+      :long_wait => wait(15m)
+    }
+
+    var expected = statuses(ann)
+    wait(3s)
+    if meanwhile is not :press_on_its_way { _ = press(tab, would_list, is_double_click) }
+    wait(3s)
+    expect statuses(ann) == expected
+    expect tab.has_text(css("body"), changed)
+
+    shown = copy tab.texts(css("h1"))[0]
+    expected[shown] = press(tab, would_list, false)
+    expect statuses(ann) == expected
+  })
+}
+
+fn set_status(staff: TestClient, id: Str, status: Status) {
+  match status {
+    :unchecked => {}
+    :listed => staff.send(Server.moderation.approve(seen_bay(staff, id)))
+    :retired => staff.send(Server.moderation.retire(seen_bay(staff, id)))
+  }
+}
+
+fn statuses(skipper: TestClient) -> Map<Text, Status> {
+  Map.of(skipper.send(Server.anchorages.list()), it => (it.name, it.status))
+}
+
+// Returns the status that the button stands for. Only an unchecked anchorage has a choice of two.
+fn press(tab: BrowserTab, would_list: Bool, is_double_click: Bool) -> Status {
+  labels: List<Text> = ["List it", "List it again", "Retire"]
+  shown = labels.filter(label => tab.is_visible(label))
+  label = shown[if would_list { 0 } else { shown.size - 1 }]
+  if is_double_click { tab.double_click(label) } else { tab.click(label) }
+  if label == "Retire" { :retired } else { :listed }
+}
+
+test "a dialog that's open during another's merge changes no other bay" with test_tabs {
+  (is_editing, is_kept_merged) = each((true, false), (false, false), (false, true))
+  play(() => {
+    (admin, mo) = (signed_in("admin"), moderator())
+    ids = ["Clifton", "Clifton Harbour", "Ashton"].map(name => add_bay(mo, name))
+    tab = mo.open_tab("/anchorages/{ids[0]}")
+    if is_editing {
+      tab.click("Edit")
+      tab.type("Name", "Clifton Town")
+    } else {
+      for button in ["Merge into another", "Next", "They're the same place"] { tab.click(button) }
+    }
+
+    merge(admin, ids[if is_kept_merged { 1 } else { 0 }], ids[2])
+    before = mo.send(Server.anchorages.list())
+    wait(3s)
+    expect tab.is_visible(css("dialog")) == is_kept_merged
+    if is_kept_merged {
+      tab.click("Merge them")
+      expect tab.has_text(css("dialog"), changed)
+    }
+
+    expect mo.send(Server.anchorages.list()) == before
   })
 }
