@@ -76,6 +76,7 @@ What's sent gives away nothing about a day of arrival, or about a skipper's earl
 
 ### Anchorages
 - Only a moderator can list, rename, retire or merge an anchorage.
+- A moderator's press only ever changes the anchorage that they meant it for.
 - A skipper who can't find a bay may suggest it, and can use it at once. It's marked as unchecked until a moderator lists, merges or retires it.
 - No two anchorages on one island have the same name.
 - A merge loses nothing. The visits and questions under both names count for the one that's kept.
@@ -120,6 +121,7 @@ What's sent gives away nothing about a day of arrival, or about a skipper's earl
 - In a signature, a sign such as + or ~ counts as punctuation, and an invisible character as a space. A picture such as ⛵ counts as a letter.
 - Anchorages' names are compared without case, accents, spaces or punctuation, so "Saltwhistle Bay" is "Salt Whistle Bay".
 - A merged name stays as another name for the kept anchorage, so its links lead there, and a search for it finds that bay's questions. A merge can't be undone.
+- If someone else's merge turns an open page into another bay's, a moderator's next "Retire", "List it" or "List it again" changes nothing, and says that this has changed since they opened it. After that they work as usual. Their own merge in another tab counts as someone else's. Opening a merged name's link afterwards stops nothing.
 - Nobody is shown who suggested an anchorage.
 - A retired anchorage takes no new visits or questions. Its threads and visits stay, and a moderator can list it again.
 - A skipper gets an email when a question is asked of them, or passed or moved on to them, and when their own is answered, unless they turn that off. A question that reaches them because a log changed or names were merged sends none.

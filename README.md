@@ -41,6 +41,7 @@ Proved of particular features:
 - **Threads.** A thread has every saved answer, once, with its saved stamp, words and writer, and the latest stamp comes first. A card on the board has an answer with the latest stamp. Which cards are shown, and an anchorage's latest word, are only tested.
 - **Last known visit.** It's the latest of the stamps on an anchorage's answers and the last days of the skipper's own visits there, under all its names. It's "No known visit" only if there's no such day. A skipper gets the same day in the list and on the anchorage's page, even by a merged name's link. Only tested: that the list has every anchorage, and the age, the colours and the sorting.
 - **Merges.** After a merge, every name of the duplicate stands for the kept anchorage, and no other name has moved.
+- **A moderator's changes.** Editing, listing or retiring an anchorage changes no other, not even one that it has been merged into. That the page sends the one that the moderator meant is only tested.
 - **Logs.** What a skipper reads doesn't depend on the others' logs, on who has passed, or on whether the others' questions have been moved on. There are two exceptions: which questions are in their inbox, and how many boats have their own question. src/privacy.stet has the proof.
   - Only tested: that saving or being refused a change gives away no more than NOTES.md lists, and the same for the moderators' list of people and a thread's addresses. The server can see who left each bay and when, since it needs that to send questions.
   - Nothing checks how long a reply takes, which does give a little away.

@@ -53,7 +53,9 @@ pub fn State.anchorage_to_use(self, id: Str) -> Text {
 pub fn State.anchorage_to_change(self, _moderator: Staff, id: Str) -> Anchorage {
   anchorage = @anchorage(id)
   if anchorage.standing is :merged(kept_id) {
-    fail calls.invalid("{anchorage.name} has been merged into {@anchorage(kept_id).name}.")
+    merge = "{anchorage.name} has been merged into {@anchorage(kept_id).name}."
+    fail calls.invalid("That wasn't saved, because this has changed since you opened it. {merge}")
+      .with_code(merged_code)
   }
 
   anchorage

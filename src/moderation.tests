@@ -192,8 +192,7 @@ fn statuses(skipper: TestClient) -> Map<Text, Status> {
 
 // Returns the status that the button stands for. Only an unchecked anchorage has a choice of two.
 fn press(tab: BrowserTab, would_list: Bool, is_double_click: Bool) -> Status {
-  labels: List<Text> = ["List it", "List it again", "Retire"]
-  shown = labels.filter(label => tab.is_visible(label))
+  shown = tab.texts(css(".tools button")).filter(it => it == "Retire" or it.starts_with("List it"))
   label = shown[if would_list { 0 } else { shown.size - 1 }]
   if is_double_click { tab.double_click(label) } else { tab.click(label) }
   if label == "Retire" { :retired } else { :listed }
@@ -222,5 +221,39 @@ test "a dialog that's open during another's merge changes no other bay" with tes
     }
 
     expect mo.send(Server.anchorages.list()) == before
+  })
+}
+
+test "nobody is stopped by a merge of their own, or by one from before they opened the page"
+    with test_tabs {
+  is_own_merge = each(true, false)
+  play(() => {
+    (admin, mo) = (signed_in("admin"), moderator())
+    (harbour, clifton) = (add_bay(mo, "Clifton Harbour"), add_bay(joined("bo"), "Clifton"))
+    if not is_own_merge { merge(admin, clifton, harbour) }
+    tab = mo.open_tab("/anchorages/{clifton}")
+    if is_own_merge {
+      for button in ["Merge into another", "Next", "They're the same place", "Merge them"] {
+        tab.click(button)
+      }
+    }
+
+    tab.click("Retire")
+    expect seen_bay(mo, harbour).value.status is :retired
+  })
+}
+
+test "a press is still stopped once if someone else has only changed the bay" with test_tabs {
+  play(() => {
+    (admin, mo) = (signed_in("admin"), moderator())
+    clifton = add_bay(joined("bo"), "Clifton")
+    tab = mo.open_tab("/anchorages/{clifton}")
+    set_status(admin, clifton, :listed)
+    for status in [Status.listed, :retired] {
+      wait(3s)
+      tab.click("Retire")
+      expect seen_bay(mo, clifton).value.status == status
+      expect tab.has_text(css("body"), changed) == (status is :listed)
+    }
   })
 }

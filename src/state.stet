@@ -19,6 +19,7 @@ import server/saved_state
 import server/store
 import ../share/days
 import ../share/islands { Island }
+import ../share/merges { merged_code }
 import ../share/names
 import ../share/topics { Topic }
 import ./notices
