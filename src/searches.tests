@@ -1,8 +1,10 @@
 // The two searches: the board's, and the one in the list of anchorages.
 import test_tabs { BrowserTab, css }
+import text_search
 import server/scenarios { wait }
+import ../share/islands { Island }
 import ./account { joined }
-import ./anchorages { add_bay, merge, moderator, usual_bays }
+import ./anchorages { add_bay, Details, merge, moderator, usual_bays }
 import ./main { play }
 import ./questions { ask_about }
 
@@ -60,5 +62,89 @@ test "both searches find a merged name, however it's spelled" {
     merge(mo, add_bay(bo, "Port Elizabeth", :bequia), admiralty)
     expect search(bo.open_tab("/anchorages"), "Portelizabeth") == ["Admiralty Bay"]
     expect search(bo.open_tab("/"), "Portelizabeth") == ["Rolly?"]
+  })
+}
+
+// ## Any spelling
+// Names and searches are built from a few parts, so the test knows which are the same name without
+// taking a spelling apart.
+
+table Part | usual: Str | accented: Str {
+  st       | "St"       | "Št"
+  vincent  | "Vincent"  | "Vinçént"
+  salt     | "Salt"     | "Sält"
+}
+
+table Gap | text: Str {
+  joined  | ""
+  space   | " "
+  hyphen  | "-"
+  stop    | "."
+  quote   | "’"
+}
+
+type Style = usual | capitals | accented
+type Spelling = List<(Part, Style, Gap)> where 1 <= it.size <= 3
+
+fn spelled(spelling: Spelling) -> Text {
+  pieces = spelling.map(((part, style, gap)) => match style {
+    :usual => "{part.usual}{gap.text}"
+    :capitals => "{part.usual.upper_ascii()}{gap.text}"
+    :accented => "{part.accented}{gap.text}"
+  })
+
+  pieces.join("")
+}
+
+fn parts_of(spelling: Spelling) -> Text { spelling.map(it => "<{it.0.name}>").join("") }
+
+// Words that are no part of a name.
+table Other | text: Str {
+  water     | "water"
+  run_on    | "anywater"
+  dash      | "-"
+  shout     | "!!!"
+  russian   | "вода"
+}
+
+type Word = name(Spelling) | other(Other)
+type Words = List<Word> where 1 <= it.size <= 2
+
+fn typed(word: Word) -> Text {
+  match word {
+    :name(spelling) => spelled(spelling).replace(" ", "")
+    :other(other) => other.text
+  }
+}
+
+test "both searches find a bay just if each word is in its text, or is part of one of its names" (
+  name: Spelling,
+  merged_name: Spelling,
+  is_on_st_vincent: Bool,
+  searches: [Words; 12],
+) {
+  set_time_limit(2m)
+  play(() => {
+    (mo, words_about_it) = (moderator(), "Any water!!!")
+    island: Island = if is_on_st_vincent { :st_vincent } else { :bequia }
+    details = Details { name: spelled(name), island, about: words_about_it }
+    id = mo.send(Server.anchorages.add(details))
+    merge(mo, add_bay(mo, spelled(merged_name)), id)
+    _ = ask_about(mo, id, words_about_it)
+
+    text = "{spelled(name)} {spelled(merged_name)} {island.label} {words_about_it}"
+    var names: List<Text> = [parts_of(name), parts_of(merged_name)]
+    if is_on_st_vincent { names.push("<st><vincent>") }
+    tabs = [mo.open_tab("/"), mo.open_tab("/anchorages")]
+    for words in searches {
+      is_found = words.all(word => {
+        text_search.contains(text, typed(word))
+          or (word is :name(spelling) and names.any(it => it.contains(parts_of(spelling))))
+      })
+
+      for tab in tabs {
+        expect search(tab, words.map(typed).join(" ")).is_empty() != is_found
+      }
+    }
   })
 }
