@@ -1,9 +1,9 @@
 // Lists of questions: everyone's, one anchorage's and a skipper's own.
-import text_search
 import time { Date }
 import server/backend { Now, User }
 import ../share/days
 import ../share/islands { Island }
+import ../share/searching
 import ../share/topics { Topic }
 import ./anchorages { Place }
 import ./state { State }
@@ -55,12 +55,11 @@ export query page(user: User, db: State, now: Now, filter: Filter, before: Text?
 }
 
 // A filter, with the work done that would be the same for every question.
-data Wanted { kept_id: Text?, island: Island?, topic: Topic?, words: List<Text> }
+data Wanted { kept_id: Text?, island: Island?, topic: Topic?, words: List<searching.Word> }
 
 fn Wanted.new(db: State, filter: Filter) -> Wanted {
   Filter { anchorage_id, island, topic, search } = filter
-  folded: Text = if search.is_blank() { "" } else { text_search.fold(search) }
-  words = folded.words().list().map(word => word.utf8_lossy())
+  words = searching.words_of(search)
   Wanted { kept_id: anchorage_id.map(id => db.kept_id(id)), island, topic, words }
 }
 
@@ -72,9 +71,8 @@ fn is_match(db: State, question: Summary, wanted: Wanted) -> Bool {
 
   answers = db.answers.all().under(question.id).values().map(answer => Text(answer.text))
   Place { id, name, island } = question.place
-  place = "{name} {anchorages.other_names(db, id, name).join(" ")} {island.label}"
-  words = text_search.fold("{place} {question.text} {answers.join(" ")}")
-  wanted.words.all(word => words.contains(word))
+  bay_names = anchorages.other_names(db, id, name) + [name]
+  searching.finds(wanted.words, bay_names, island, "{question.text} {answers.join(" ")}")
 }
 
 // The user's own open questions, with the newest first.

@@ -5,6 +5,7 @@ import router
 import time { Date }
 import extra/data_table
 import ../../share/islands { Island }
+import ../../share/searching
 import ../../src/account
 import ../../src/anchorages { DatedAnchorage, ListedAnchorage, Status }
 import ../../src/moderation
@@ -37,7 +38,7 @@ view AnchoragesScreen() at "/anchorages" in Shell {
     <Empty icon={icons.anchor} title="No anchorages are listed yet."/>
   } else {
     shown = @all.filter(it => @me.is_moderator or it.anchorage.status is not :retired)
-    <AnchorageTable rows={shown.map(row_for)} today={@me.today}/>
+    <AnchorageTable anchorages={shown} today={@me.today}/>
   }
   if @me.is_moderator {
     <p>
@@ -59,28 +60,45 @@ view AnchoragesScreen() at "/anchorages" in Shell {
 }
 
 // A table puts blanks last in both directions, so the column sorts by `sort_day`, which has none.
-data Row { anchorage: ListedAnchorage, last_known_visit: Date?, sort_day: Date }
+// Its search only knows exact spellings, so a row that ours finds is given the words in `found_by`.
+data Row { anchorage: ListedAnchorage, last_known_visit: Date?, sort_day: Date, found_by: Text }
 
 Row is fields.Fields
 
 const before_any_visit = Date.of(1, 1, 1) else panic("that is a date")
 
-fn row_for(dated: DatedAnchorage) -> Row {
-  DatedAnchorage { anchorage, last_known_visit } = dated
-  Row { anchorage, last_known_visit, sort_day: last_known_visit else before_any_visit }
+fn rows_for(anchorages: [DatedAnchorage], search: Str) -> List<Row> {
+  words = searching.words_of(search)
+  anchorages.map(dated => {
+    DatedAnchorage { anchorage, last_known_visit } = dated
+    ListedAnchorage { name, other_names, island, about, .. } = anchorage
+    Row {
+      anchorage,
+      last_known_visit,
+      sort_day: last_known_visit else before_any_visit,
+      found_by: if searching.finds(words, other_names + [name], island, about) {
+        search
+      } else {
+        ""
+      },
+    }
+  })
 }
 
-view AnchorageTable(rows: List<Row>, today: Date) {
+view AnchorageTable(anchorages: List<DatedAnchorage>, today: Date) {
   live islands = Island.all.map(it => data_table.FilterOption { value: it.name, label: it.label })
   live columns = [
-    data_table.column("anchorage.name", "Anchorage", also_shows: ["anchorage.other_names"]),
+    data_table.column("anchorage.name", "Anchorage", also_shows: [
+      "anchorage.other_names", "found_by",
+    ]),
     data_table.column("anchorage.island", "Island", options: @islands, cell_class: "card-top"),
     data_table.column("sort_day", "Last known visit", searchable: false),
     data_table.column("anchorage.about", "Where it lies", sortable: false, cell_class: "wrap"),
   ]
   var query = data_table.Query { page_size: 50 }
+  live rows = rows_for(anchorages, @query.search)
   live table =
-    data_table.table(rows, it => it.anchorage.id, @columns, @query, on.query: @query = value)
+    data_table.table(@rows, it => it.anchorage.id, @columns, @query, on.query: @query = value)
 
   <div class="row">
     <data_table.Search table={@table}/>
