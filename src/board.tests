@@ -1,9 +1,9 @@
 import json
-import test_tabs { css }
-import server/scenarios { TestClient, becomes_true, move_clock }
+import test_tabs { BrowserTab, css }
+import server/scenarios { TestClient, becomes_true, move_clock, wait }
 import ../share/names
 import ./account { joined, signed_in }
-import ./anchorages { add_bay, merge, moderator }
+import ./anchorages { add_bay, merge, moderator, usual_bays }
 import ./answers { answer }
 import ./main { play }
 import ./questions { ask_about }
@@ -183,5 +183,47 @@ test "as the days pass, a stamp fades and a question lapses" with test_tabs {
     expect tab.count(css("article .faded")) == if ink == "faded" { 1 } else { 0 }
     expect tab.has_text(css(".whereabouts"), whereabouts)
     expect tab.is_visible("Arriving Mar 2") == (days_on <= 1)
+  })
+}
+
+// ## Turning the page
+
+// Asks and settles "Question 1" onward.
+fn ask_many(skipper: TestClient, anchorage_id: Str, count: Int) {
+  for number in 1..=count {
+    skipper.send(Server.questions.settle(ask_about(skipper, anchorage_id, "Question {number}")))
+  }
+}
+
+// Whether all of a question's words are below the header, and above any tabs at the bottom.
+fn is_in_view(tab: BrowserTab, height: Int, number: Int) -> Bool {
+  words = tab.bounding_box(css("article h3", text: "Question {number}"))
+  (header, tabs) = (tab.bounding_box(css(".shell > header")), tab.bounding_box(css(".shell nav")))
+  words.y >= max(0.0, header.y + header.height)
+    and words.y + words.height <= F64(height)
+    and not words.overlaps(tabs)
+}
+
+test "each page of questions opens at its first one" with test_tabs {
+  set_time_limit(2m)
+  play(() => {
+    (ann, bo) = (joined("ann"), joined("bo"))
+    harbour = copy usual_bays(moderator())["Clifton Harbour"]
+    ask_many(ann, harbour, 45)
+    for width in [390, 1_280] {
+      for address in ["/", "/anchorages/{harbour}"].map(it => Text(it)) {
+        tab = bo.open_tab(address)
+        tab.resize(width, 800)
+        for (button, first) in [
+          ("Older questions", 25), ("Older questions", 5), ("Newest questions", 45),
+        ] {
+          tab.click(button)
+          wait(1s)
+          expect is_in_view(tab, 800, first)
+        }
+
+        tab.close()
+      }
+    }
   })
 }
