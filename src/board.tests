@@ -2,6 +2,7 @@ import json
 import test_tabs { BrowserTab, css }
 import server/scenarios { TestClient, becomes_true, move_clock, wait }
 import ../share/names
+import ../share/topics { Topic }
 import ./account { joined, signed_in }
 import ./anchorages { add_bay, merge, moderator, usual_bays }
 import ./answers { answer }
@@ -224,6 +225,52 @@ test "each page of questions opens at its first one" with test_tabs {
 
         tab.close()
       }
+    }
+  })
+}
+
+// The bay has a latest word on every topic, which puts its questions far down its page.
+test "on any screen, a press shows the new page's first question, and nothing else moves the reader"
+    with test_tabs {
+  set_time_limit(3m)
+  (width, height) = each((320, 568), (768, 1_024), (844, 390), (1_280, 800))
+  play(() => {
+    (ann, bo) = (joined("ann"), joined("bo"))
+    chatham = add_bay(ann, "Chatham")
+    log_visit(ann, chatham, 1, 2)
+    for topic in Topic.all {
+      answer(ann, ann.send(Server.questions.ask(chatham, topic, "{topic.label}?", none)))
+    }
+
+    ask_many(ann, chatham, 41)
+    var newest = 41
+    addresses: List<Text> = ["/", "/?search=question", "/anchorages/{chatham}"]
+    for address in addresses {
+      tab = bo.open_tab(address)
+      tab.resize(width, height)
+      for (button, first) in [("Older questions", newest - 20), ("Newest questions", newest)] {
+        // On a slow line, the reader may scroll on before the new page comes.
+        tab.set_network(:late_reply(1s), only: "board/page")
+        tab.press_in(button, "enter")
+        tab.scroll_by(css("main"), 0.0, 10_000.0)
+        wait(3s)
+        expect is_in_view(tab, height, first)
+      }
+
+      for button in ["Older questions", "Newest questions"] {
+        tab.click(button)
+        wait(1s)
+        reading = copy tab.texts(css("article:not(.word) h3"))[12]
+        tab.hover(css("article h3", text: reading))
+        newest += 1
+        id = ask_about(ann, chatham, "Question {newest}")
+        answer(ann, id)
+        ann.send(Server.questions.settle(id))
+        wait(3s)
+        expect 0.0 < tab.bounding_box(css("article h3", text: reading)).y < F64(height)
+      }
+
+      tab.close()
     }
   })
 }
