@@ -113,6 +113,7 @@ What's sent gives away nothing about a day of arrival, or about a skipper's earl
 - A skipper can have ten questions open at once, and ten suggestions waiting.
 - An asker can withdraw a question until it has an answer. A moderator can remove it at any time, with its answers.
 - Any visitor of the bay may answer, including the asker, and may answer again after another visit.
+- After "Older questions" or "Newest questions", the new page's first question is in view, clear of the header. A question or an answer that arrives leaves the reader where they are.
 - A stamp is green for a week, and fades after 30 days.
 - The list of anchorages and each one's page give its last known visit, even if it's unchecked or retired. That's the date and how long ago it was, in a stamp's colours and with no name, or else "No known visit".
 - The list opens from north to south. Sorted by last known visit, "No known visit" counts as the oldest. A search doesn't look at that column.

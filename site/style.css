@@ -37,6 +37,7 @@ textarea { min-height: 5.5rem; width: 100% }
 .chips [aria-pressed=true] { background: var(--primary); color: var(--primary-foreground) }
 
 /* Questions and answers */
+#questions { scroll-margin-top: 4.5rem; outline: none }
 .question { position: relative; display: grid; gap: .5rem }
 .question > *, .answer > *, .answer p { margin: 0 }
 .question h1, .question h3 { font-weight: 600; line-height: 1.3; overflow-wrap: anywhere; text-wrap: pretty }

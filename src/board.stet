@@ -39,8 +39,9 @@ pub data Filter {
   search: Search = "",
 }
 
-// `next` is what to pass as `before` for the following page, if there is one.
-pub data CardPage { cards: List<Card>, next: Text? }
+// `before` is what was passed for this page, and `next` is what to pass for the following one, if
+// there is one.
+pub data CardPage { cards: List<Card>, before: Text?, next: Text? }
 
 const page_size = 20
 
@@ -51,7 +52,7 @@ export query page(user: User, db: State, now: Now, filter: Filter, before: Text?
     if is_match(db, Summary(db, id, question, today), wanted) { some(Text(id)) } else { none }
   })
 
-  CardPage { cards: found.items.map(id => card_for(db, user, id, today)), next: found.next }
+  CardPage { cards: found.items.map(id => card_for(db, user, id, today)), before, next: found.next }
 }
 
 // A filter, with the work done that would be the same for every question.

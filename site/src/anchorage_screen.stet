@@ -36,7 +36,7 @@ view AnchorageScreen(id: Text, edit before: Text? = none) at "/anchorages/{id}" 
     <h2>"Questions"</h2>
     <QuestionCards cards={@page.cards} today={@me.today}/>
   }
-  <Pager before={edit @before} next={@page.next}/>
+  <Pager before={edit @before} page={@page}/>
 }
 
 view AnchorageHeader(overview: Overview, last_known_visit: Date?, today: Date) {

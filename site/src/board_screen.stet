@@ -63,7 +63,7 @@ view BoardScreen(
           <a href="/">"Show them all"</a>
         </Empty>
       }
-      <Pager before={edit @before} next={@page.next}/>
+      <Pager before={edit @before} page={@page}/>
     </div>
     <aside>
       <Chart

@@ -5,7 +5,7 @@ import time { Date }
 import widgets/relative_time { RelativeTime }
 import ../../share/signatures
 import ../../share/topics { Topic }
-import ../../src/board { Card }
+import ../../src/board { Card, CardPage }
 import ../../src/threads { Byline, Summary }
 import ./stamp { Stamp }
 
@@ -50,7 +50,7 @@ pub view AskedBy(question: Summary, today: Date, address: Text? = none) {
 }
 
 pub view QuestionCards(cards: List<Card>, today: Date) {
-  <div class="stack">
+  <div id="questions" class="stack" tabindex="-1">
     for card in cards key card.question.id { <QuestionCard card={card} today={today}/> }
   </div>
 }
@@ -81,13 +81,27 @@ view QuestionCard(card: Card, today: Date) {
   </article>
 }
 
-pub view Pager(edit before: Text?, next: Text?) {
+// Goes below a page's QuestionCards, and takes the reader to the top of those after a press.
+pub view Pager(edit before: Text?, page: CardPage) {
+  var is_turning = false
+
+  fn turn_to(cursor: Text?) { (@before, @is_turning) = (cursor, true) }
+
+  // The old page stays on the screen until the new one has come.
+  task show_first_question {
+    run while @is_turning and page.before == @before
+
+    Window.focus("questions")
+    Window.scroll_to("questions")
+    @is_turning = false
+  }
+
   <div class="row">
     if @before is not none {
-      <button on.click={@before = none}>"Newest questions"</button>
+      <button on.click={turn_to(none)}>"Newest questions"</button>
     }
-    if next is not none {
-      <button class="end" on.click={@before = next}>"Older questions"</button>
+    if page.next is not none {
+      <button class="end" on.click={turn_to(page.next)}>"Older questions"</button>
     }
   </div>
 }
