@@ -1,10 +1,14 @@
 // Whatever people type, every screen fits a phone, a tablet and a desktop.
+import calls { Edit }
 import test_tabs { BoundingBox, BrowserTab, css }
-import server/scenarios
-import ./account { joined }
-import ./anchorages { add_bay, merge, moderator, usual_bays }
+import server/scenarios { TestClient, wait }
+import ./account { joined, Profile, signed_in }
+import ./anchorages { add_bay, Details, merge, moderator, usual_bays }
+import ./answers { answer }
 import ./main { play }
+import ./questions { ask_about }
 import ./visits { log_visit }
+import ./people
 
 with scenarios, test_tabs
 
@@ -48,5 +52,112 @@ test "one bay's names don't hide the list's islands or its last known visits" {
       tab.resize(width, 800)
       expect_whole_rows(tab, width)
     }
+  })
+}
+
+// ## Every field at its longest
+
+// The page's styles change at 640, 769 and 896 pixels, where each layout is at its tightest.
+const widths: [Int] = [320, 390, 640, 768, 769, 820, 844, 896, 1_280]
+
+// `size` characters of `pattern`, of which the last tells one such text from another.
+fn filled(pattern: Str, size: Int, mark: Int = 0) -> Text {
+  "{pattern.repeat(size).first_bytes(size - 1)}{mark}"
+}
+
+fn with_longest_profile(skipper: TestClient, pattern: Str, mark: Int) -> TestClient {
+  was = skipper.send(Server.account.me()).profile
+  longest = Profile { ..was, name: filled(pattern, 100, mark), boat: filled(pattern, 60) }
+  _ = skipper.send(Server.account.change_profile(Edit.of(was, longest)))
+  copy skipper
+}
+
+fn add_longest_bay(skipper: TestClient, pattern: Str, mark: Int) -> Text {
+  (name, about) = (filled(pattern, 60, mark), filled(pattern, 300))
+  skipper.send(Server.anchorages.add(Details { name, island: :petite_martinique, about }))
+}
+
+// The parts that could be scrolled sideways, or that something could spill out of.
+const containers: [Str] = [
+  "html", ".shell > header", "main", ".card", ".ledger > *", "dialog", "[role=listbox]", "#notices",
+]
+
+fn expect_to_fit(tab: BrowserTab) {
+  present = containers.filter(box => tab.is_visible(css(box)))
+  for width in widths {
+    tab.resize(width, 800)
+    too_wide = present.filter(box => tab.overflows_horizontally(css(box)))
+    expect (tab.address(), width, too_wide) == (tab.address(), width, [])
+
+    header = tab.bounding_box(css(".shell > header"))
+    for part in tab.bounding_boxes(css(".brand, .me")) {
+      expect header.y <= part.y and part.y + part.height <= header.y + header.height
+    }
+
+    if tab.address() == "/anchorages" { expect_whole_rows(tab, width) }
+  }
+}
+
+test "nothing that anyone types makes a screen, a table or a dialog scroll sideways" {
+  set_time_limit(5m)
+  pattern =
+    each("W", "Peter and Susan ", "https://www.example.com/maps/place/@12.6111,-61.4502,17z")
+  play(() => {
+    ann = with_longest_profile(joined("a".repeat(64)), pattern, 1)
+    admin = with_longest_profile(signed_in("admin"), pattern, 2)
+    admin.send(
+      Server.people.invite(filled(pattern, 100, 3), "{"w".repeat(64)}@example.com", :skipper)
+    )
+    bay = add_longest_bay(admin, pattern, 0)
+    for mark in 1..=5 { merge(admin, add_longest_bay(ann, pattern, mark), bay) }
+    twin = add_bay(ann, filled(pattern, 60).first_bytes(59), :petite_martinique)
+    for skipper in [copy ann, copy admin] { log_visit(skipper, bay, 10, 12) }
+    question = ask_about(ann, bay, filled(pattern, 400))
+    for skipper in [copy ann, copy admin] { answer(skipper, question, filled(pattern, 2_000)) }
+    log_visit(admin, bay, 20, 22)
+    _ = ask_about(admin, twin, filled(pattern, 400))
+
+    tab = admin.open_tab("/")
+    screens: List<Text> = [
+      "/?search={filled(pattern, 400)}", "/", "/questions/{question}", "/inbox", "/log",
+      "/anchorages", "/anchorages/{bay}", "/ask?anchorage={bay}", "/account", "/people",
+    ]
+
+    for address in screens {
+      tab.visit(address)
+      expect_to_fit(tab)
+    }
+
+    // Each of these shows a bay's name in a dialog, a list of choices or a refusal.
+    visit = "Change {filled(pattern, 60)}, Feb 22, 2027"
+    presses: List<(Text, List<Text>)> = [
+      ("/log", [copy visit, "Change the dates"]),
+      ("/log", [visit, "Remove from my log"]),
+      ("/log", ["Log a visit", "Anchorage"]),
+      ("/log/trip", ["Anchorage"]),
+      ("/questions/{question}", ["Reword"]),
+      ("/anchorages/{twin}", ["Merge into another"]),
+      ("/anchorages/{twin}", ["Merge into another", "Next"]),
+    ]
+
+    for (address, targets) in presses {
+      tab.visit(address)
+      for target in targets { tab.click(target) }
+      expect_to_fit(tab)
+    }
+
+    tab.visit("/anchorages/{twin}")
+    tab.click("Edit")
+    tab.type("Name", filled(pattern, 60))
+    tab.click("Save")
+    expect tab.has_text(css("dialog"), "already on the list")
+    expect_to_fit(tab)
+
+    tab.click("Cancel")
+    merge(admin, twin, bay)
+    wait(3s)
+    tab.click("Retire")
+    expect tab.has_text(css("#notices"), "has been merged")
+    expect_to_fit(tab)
   })
 }
