@@ -88,6 +88,10 @@ What's sent gives away nothing about a day of arrival, or about a skipper's earl
 - A skipper sees the same day for an anchorage in the list and on its page.
 - The day is one on which a boat was there, and never just the day that something was logged, asked or written.
 
+### Screens
+- At any width from 320 to 1,280 pixels, nothing that anyone types makes a screen or its table scroll sideways.
+- At those widths, every row of the list of anchorages shows its whole name, island and last known visit.
+
 ### Limits
 - A skipper can post 100 questions and answers a day, in all. Removing one doesn't give it back.
 - A trip has 1 to 30 stops.
@@ -100,6 +104,7 @@ What's sent gives away nothing about a day of arrival, or about a skipper's earl
 - Each stop of a trip begins on the day that the one before it ends, and has 0 nights or more. A refusal names the first stop that breaks a rule, but a first day that can't be right is refused before any of them, and marks the date.
 - A saved trip leads to the inbox, and says how many visits were logged and how many questions there are about its anchorages, including any that were there before.
 - On a phone, a message appears above the tabs, and never covers them.
+- Long words and names wrap. Where there's only one line for a name, it ends in "…": a skipper's own in the header, a bay's in My log on a phone, and the bay that a suggestion looks like.
 - A trip that's half typed is kept on the device until it's saved or canceled.
 - Of two skippers who left on the same day, the one who logged their visit later counts as the later.
 - A skipper can pass on a question, and it then goes to the next latest visitor.

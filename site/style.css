@@ -14,11 +14,19 @@
 }
 
 html, body { background: var(--paper) }
+
+/* A word that someone typed may be wider than the screen. The page's own labels stay whole. */
+body { overflow-wrap: anywhere }
+button, .button, .badge, nav, th, dt { overflow-wrap: normal }
+[role=option] { white-space: normal; overflow-wrap: anywhere }
+
 h2 { font-family: var(--font-heading); font-size: 1.25rem }
 textarea { min-height: 5.5rem; width: 100% }
 
 /* The frame */
-.me { color: inherit; text-decoration: none }
+.me { flex: 1 1 0; flex-wrap: nowrap; justify-content: end; min-width: 2.25rem; max-width: max-content; color: inherit; text-decoration: none }
+.me .wide-only { overflow: hidden; text-overflow: ellipsis; white-space: nowrap }
+.shell nav { flex-shrink: 0 }
 .shell nav a { position: relative }
 .count { min-width: 1.25rem; padding-inline: .35rem; border-radius: 1rem; background: var(--destructive-fill); color: var(--destructive-foreground); font-size: .75rem; font-weight: 600; line-height: 1.25rem; text-align: center }
 
@@ -40,7 +48,7 @@ textarea { min-height: 5.5rem; width: 100% }
 #questions { scroll-margin-top: 4.5rem; outline: none }
 .question { position: relative; display: grid; gap: .5rem }
 .question > *, .answer > *, .answer p { margin: 0 }
-.question h1, .question h3 { font-weight: 600; line-height: 1.3; overflow-wrap: anywhere; text-wrap: pretty }
+.question h1, .question h3 { font-weight: 600; line-height: 1.3; text-wrap: pretty }
 .question h1 { font-size: clamp(1.35rem, 3.5vw, 1.8rem) }
 .question h3 { font-family: var(--font-heading); font-size: 1.2rem }
 .question h3 a { color: inherit; text-decoration: none }
@@ -49,12 +57,12 @@ textarea { min-height: 5.5rem; width: 100% }
 .tags { --gap: .25rem .6rem }
 .tags a { position: relative; z-index: 1; text-decoration: none }
 .tags a:hover, .waiting h3 a:hover { text-decoration: underline }
-.byline { color: var(--muted-foreground); font-size: .85rem; overflow-wrap: anywhere }
+.byline { color: var(--muted-foreground); font-size: .85rem }
 .byline strong { color: var(--foreground); font-weight: 600; white-space: nowrap }
 .address { padding: .1rem .4rem; border-radius: .3rem; background: var(--selected); color: var(--foreground) }
 .answer { display: flex; gap: .75rem 1.25rem }
 .answer > :last-child { display: grid; flex: 1; align-content: start; gap: .5rem; min-width: 0 }
-.words { white-space: pre-line; overflow-wrap: anywhere }
+.words { white-space: pre-line }
 .preview { margin-top: .35rem; padding-top: .9rem; border-top: 1px solid var(--border) }
 .preview:not(.earlier) .words, .word .words { display: -webkit-box; overflow: hidden; -webkit-box-orient: vertical; -webkit-line-clamp: 4 }
 
@@ -120,6 +128,10 @@ fieldset[name=code] { display: contents }
 @media (width < 40rem) {
   .answer { flex-direction: column }
   .board .chips { flex-wrap: nowrap; overflow-x: auto; padding-block: .2rem }
+}
+
+@media (width > 48rem) {
+  .log td.bay { white-space: normal }
 }
 
 /* Where a table's rows are cards, a visit takes two lines. The row's ::before is the break between them. */

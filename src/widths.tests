@@ -62,7 +62,13 @@ const widths: [Int] = [320, 390, 640, 768, 769, 820, 844, 896, 1_280]
 
 // `size` characters of `pattern`, of which the last tells one such text from another.
 fn filled(pattern: Str, size: Int, mark: Int = 0) -> Text {
-  "{pattern.repeat(size).first_bytes(size - 1)}{mark}"
+  var text = ""
+  for letter in pattern.repeat(size).chars {
+    if text.char_count() == size - 1 { break }
+    text.push_char(letter)
+  }
+
+  "{text}{mark}"
 }
 
 fn with_longest_profile(skipper: TestClient, pattern: Str, mark: Int) -> TestClient {
@@ -79,7 +85,8 @@ fn add_longest_bay(skipper: TestClient, pattern: Str, mark: Int) -> Text {
 
 // The parts that could be scrolled sideways, or that something could spill out of.
 const containers: [Str] = [
-  "html", ".shell > header", "main", ".card", ".ledger > *", "dialog", "[role=listbox]", "#notices",
+  "html", ".shell > header", "nav", "main", ".card", ".ledger > *", "dialog", "[role=listbox]",
+  "#notices",
 ]
 
 fn expect_to_fit(tab: BrowserTab) {
@@ -110,7 +117,11 @@ test "nothing that anyone types makes a screen, a table or a dialog scroll sidew
     )
     bay = add_longest_bay(admin, pattern, 0)
     for mark in 1..=5 { merge(admin, add_longest_bay(ann, pattern, mark), bay) }
-    twin = add_bay(ann, filled(pattern, 60).first_bytes(59), :petite_martinique)
+    twin = add_bay(
+      ann,
+      filled(pattern, 60).strip_suffix("0") else panic("that is its mark"),
+      :petite_martinique,
+    )
     for skipper in [copy ann, copy admin] { log_visit(skipper, bay, 10, 12) }
     question = ask_about(ann, bay, filled(pattern, 400))
     for skipper in [copy ann, copy admin] { answer(skipper, question, filled(pattern, 2_000)) }

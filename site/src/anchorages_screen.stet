@@ -88,7 +88,7 @@ fn rows_for(anchorages: [DatedAnchorage], search: Str) -> List<Row> {
 view AnchorageTable(anchorages: List<DatedAnchorage>, today: Date) {
   live islands = Island.all.map(it => data_table.FilterOption { value: it.name, label: it.label })
   live columns = [
-    data_table.column("anchorage.name", "Anchorage", also_shows: [
+    data_table.column("anchorage.name", "Anchorage", cell_class: "wrap", also_shows: [
       "anchorage.other_names", "found_by",
     ]),
     data_table.column("anchorage.island", "Island", options: @islands, cell_class: "card-top"),
