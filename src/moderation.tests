@@ -257,3 +257,20 @@ test "a press is still stopped once if someone else has only changed the bay" wi
     }
   })
 }
+
+test "a refused press's message covers none of the tabs, at any width" with test_tabs {
+  set_time_limit(2m)
+  play(() => {
+    mo = moderator()
+    (harbour, clifton) = (add_bay(mo, "Clifton Harbour"), add_bay(mo, "Clifton"))
+    tab = mo.open_tab("/anchorages/{clifton}")
+    merge(signed_in("admin"), clifton, harbour)
+    wait(3s)
+    tab.click("Retire")
+    for (width, height) in [(390, 800), (320, 568), (667, 375), (768, 1024), (769, 1024)] {
+      tab.resize(width, height)
+      (message, tabs) = (tab.bounding_box(css("#notices")), tab.bounding_boxes(css(".shell nav a")))
+      expect tabs.size == 4 and not tabs.any(it => it.overlaps(message)) and message.y >= 0.0
+    }
+  })
+}
