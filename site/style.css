@@ -122,7 +122,9 @@ fieldset[name=code] { display: contents }
   .count { position: absolute; top: 0; left: calc(50% + .4rem) }
 
   /* The tabs are at the bottom here, so messages go above them. */
-  .toasts { --toasts-inset: auto 1rem calc(4.5rem + env(safe-area-inset-bottom)) auto }
+  :root { --above-tabs: calc(4.5rem + env(safe-area-inset-bottom)) }
+  .toasts { --toasts-inset: auto 1rem var(--above-tabs) auto }
+  #notices { bottom: var(--above-tabs) }
 }
 
 @media (width < 40rem) {
