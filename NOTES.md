@@ -1,9 +1,7 @@
 # Notes
 
 ## Open questions
-Each says what the app does until the owner decides otherwise.
-
-- **Should another skipper's logged visit count toward "Last known visit"?** The ticket says that a logged visit counts, but it doesn't lift the rule that nothing of a log gets out except as listed under "What gets out". So a skipper's own visits count, and everyone's answers, but **another's visit doesn't until an answer is stamped with it.** Two skippers may therefore see different days, and a bay that only silent boats have visited says "No known visit". Counting every log would show everyone, even with no name, the latest day at each bay as soon as it's logged, and a trip as a run of dates down the list. If that's wanted, it has to be added to "What gets out", and to what My log promises.
+None. The owner has settled those that REVIEWS.md raises: each of those rules stays as it is.
 
 ## Rules that always hold
 
@@ -83,7 +81,7 @@ What's sent gives away nothing about a day of arrival, or about a skipper's earl
 - A merged name is never listed again, renamed or pointed at another bay. It only moves with its anchorage, when that is merged in turn.
 
 ### Last known visit
-- An anchorage's last known visit is the latest of the stamps on its answers and the last days of the skipper's own visits there, under all its names. Nobody else's log counts.
+- An anchorage's last known visit is the latest of the stamps on its answers and the last days of the skipper's own visits there, under all its names. Another skipper's visit doesn't count until an answer is stamped with it, so two skippers may see different days.
 - A stamp counts for as long as its answer is there, even if the question has closed or its writer's log has changed.
 - A skipper sees the same day for an anchorage in the list and on its page.
 - The day is one on which a boat was there, and never just the day that something was logged, asked or written.

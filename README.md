@@ -1,6 +1,6 @@
 # Ask the Boat Just Back
 
-A skippers' question board for the Grenadines. Skippers keep a private log of their anchorages, a visit or a whole trip at a time, and a question about a bay goes to the inboxes of its three latest visitors. If they stay silent for a day, its asker can move it on to the next boats. Each answer is stamped, for good, with the day that its writer was last there, and a skipper who has been back since they answered or passed is asked again. Each anchorage shows its last known visit, from its answers and the skipper's own log. **Another skipper's visit doesn't count until an answer is stamped with it,** since logs are private. Moderators keep the list of anchorages and merge duplicate names. NOTES.md has the rules and the open questions.
+A skippers' question board for the Grenadines. Skippers keep a private log of their anchorages, a visit or a whole trip at a time, and a question about a bay goes to the inboxes of its three latest visitors. If they stay silent for a day, its asker can move it on to the next boats. Each answer is stamped, for good, with the day that its writer was last there, and a skipper who has been back since they answered or passed is asked again. Each anchorage shows its last known visit, from its answers and the skipper's own log. **Another skipper's visit doesn't count until an answer is stamped with it,** since logs are private. Moderators keep the list of anchorages and merge duplicate names. NOTES.md has the rules.
 
     ADMIN_EMAIL=you@example.com ADMIN_PASSWORD=… stet run --watch
 
@@ -58,6 +58,8 @@ Checked as the server runs, but not proved:
 
 Only tested, besides the above: the searches, that emails are sent, accounts, that only a moderator sees an address, the other limits, that a repeated visit is refused, and races, lost replies and restarts.
 - src/histories.tests plays generated histories against a plain model. After each step it compares every inbox and thread, the board, and each last known visit.
+- src/searches.tests tries both searches on generated spellings of a bay's names.
+- src/widths.tests fills every field to its limit, and measures the screens in Chromium at nine widths from 320 to 1,280 pixels. src/board.tests checks there where each page of questions opens.
 - test/load.py checks that the built server stays quick with long arguments, long logs, and thousands of visits and answers.
 - Opening a store from before passes had a day was tried by hand. The tests cover only the conversion of a pass.
 
