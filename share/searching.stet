@@ -12,14 +12,24 @@ pub fn words_of(search: Str) -> List<Word> {
   folded.map(word => Word { folded: word, plain: names.plain(word) })
 }
 
-// Whether each word is in `text`, or is part of one of a bay's names, however that's spelled.
-pub fn finds(words: [Word], bay_names: [Text], island: Island, text: Str) -> Bool {
-  all_names = bay_names + [Text(island.label)]
-  folded = text_search.fold("{all_names.join(" ")} {text}")
+// A bay's names and its island's, in the same two forms. A space between them keeps a word from
+// matching across two.
+pub type BayNames { folded: Text, plain: Text }
 
-  // The spaces keep a word from matching across two names.
-  plain = all_names.map(name => names.plain(name)).join(" ")
-  words.all(word => {
-    folded.contains(word.folded) or (not word.plain.is_empty() and plain.contains(word.plain))
-  })
+pub fn BayNames.new(name: Str, other_names: [Text], island: Island) -> BayNames {
+  all = other_names + [Text(name), Text(island.label)]
+  BayNames {
+    folded: text_search.fold(all.join(" ")),
+    plain: all.map(it => names.plain(it)).join(" "),
+  }
+}
+
+// Whether each word is in `text`, or is part of one of the bay's names, however that's spelled.
+pub fn finds(words: [Word], bay: BayNames, text: Str) -> Bool {
+  folded = text_search.fold(text)
+  words.all(word => bay.has(word) or folded.contains(word.folded))
+}
+
+fn BayNames.has(self, word: Word) -> Bool {
+  (not word.plain.is_empty() and @plain.contains(word.plain)) or @folded.contains(word.folded)
 }

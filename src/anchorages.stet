@@ -71,7 +71,7 @@ fn listed(db: State, id: Str, saved: Anchorage) -> ListedAnchorage {
 }
 
 // A moderator may have since given the kept anchorage one of these spellings, which is left out.
-pub fn other_names(db: State, kept_id: Str, kept_name: Str) -> List<Text> {
+fn other_names(db: State, kept_id: Str, kept_name: Str) -> List<Text> {
   merged = db.anchorages.get_all(db.merged_ids(kept_id))
   merged.map(((_, other)) => Text(other.name)).filter(name => name != kept_name)
 }

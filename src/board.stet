@@ -3,9 +3,9 @@ import time { Date }
 import server/backend { Now, User }
 import ../share/days
 import ../share/islands { Island }
-import ../share/searching
+import ../share/searching { BayNames, Word }
 import ../share/topics { Topic }
-import ./anchorages { Place }
+import ./anchorages { ListedAnchorage, Place }
 import ./state { State }
 import ./threads { ShownAnswer, Summary }
 
@@ -47,7 +47,7 @@ const page_size = 20
 
 // The newest question comes first.
 export query page(user: User, db: State, now: Now, filter: Filter, before: Text?) -> CardPage {
-  (today, wanted) = (days.today(now), Wanted(db, filter))
+  (today, wanted) = (days.today(now), Wanted(db, user, filter))
   found = db.questions.all().reversed().page(before else "", page_size, (id, question) => {
     if is_match(db, Summary(db, id, question, today), wanted) { some(Text(id)) } else { none }
   })
@@ -56,12 +56,20 @@ export query page(user: User, db: State, now: Now, filter: Filter, before: Text?
 }
 
 // A filter, with the work done that would be the same for every question.
-data Wanted { kept_id: Text?, island: Island?, topic: Topic?, words: List<searching.Word> }
+data Wanted {
+  kept_id: Text?,
+  island: Island?,
+  topic: Topic?,
+  words: List<Word>,
+  bay_names: Map<Text, BayNames>,  // by kept id, if there are words
+}
 
-fn Wanted.new(db: State, filter: Filter) -> Wanted {
+fn Wanted.new(db: State, user: User, filter: Filter) -> Wanted {
   Filter { anchorage_id, island, topic, search } = filter
   words = searching.words_of(search)
-  Wanted { kept_id: anchorage_id.map(id => db.kept_id(id)), island, topic, words }
+  bays: List<ListedAnchorage> = if words.is_empty() { [] } else { anchorages.list(user, db) }
+  bay_names = Map.of(bays, it => (it.id, BayNames(it.name, it.other_names, it.island)))
+  Wanted { kept_id: anchorage_id.map(id => db.kept_id(id)), island, topic, words, bay_names }
 }
 
 fn is_match(db: State, question: Summary, wanted: Wanted) -> Bool {
@@ -71,9 +79,8 @@ fn is_match(db: State, question: Summary, wanted: Wanted) -> Bool {
   if wanted.words.is_empty() { return true }
 
   answers = db.answers.all().under(question.id).values().map(answer => Text(answer.text))
-  Place { id, name, island } = question.place
-  bay_names = anchorages.other_names(db, id, name) + [name]
-  searching.finds(wanted.words, bay_names, island, "{question.text} {answers.join(" ")}")
+  bay = wanted.bay_names.get(question.place.id) else panic("every kept anchorage is in the list")
+  searching.finds(wanted.words, bay, "{question.text} {answers.join(" ")}")
 }
 
 // The user's own open questions, with the newest first.

@@ -5,7 +5,7 @@ import router
 import time { Date }
 import extra/data_table
 import ../../share/islands { Island }
-import ../../share/searching
+import ../../share/searching { BayNames }
 import ../../src/account
 import ../../src/anchorages { DatedAnchorage, ListedAnchorage, Status }
 import ../../src/moderation
@@ -72,15 +72,12 @@ fn rows_for(anchorages: [DatedAnchorage], search: Str) -> List<Row> {
   anchorages.map(dated => {
     DatedAnchorage { anchorage, last_known_visit } = dated
     ListedAnchorage { name, other_names, island, about, .. } = anchorage
+    is_found = searching.finds(words, BayNames(name, other_names, island), about)
     Row {
       anchorage,
       last_known_visit,
       sort_day: last_known_visit else before_any_visit,
-      found_by: if searching.finds(words, other_names + [name], island, about) {
-        search
-      } else {
-        ""
-      },
+      found_by: if is_found { search } else { "" },
     }
   })
 }
