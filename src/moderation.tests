@@ -274,3 +274,26 @@ test "a refused press's message covers none of the tabs, at any width" with test
     }
   })
 }
+
+test "a page that Back shows as it was, and that then turns into another bay's, stops a press too"
+    with test_tabs {
+  play(() => {
+    mo = moderator()
+    (harbour, clifton) = (add_bay(mo, "Clifton Harbour"), add_bay(joined("bo"), "Clifton"))
+    tab = mo.open_tab("/anchorages/{clifton}")
+    tab.click("Board")
+    merge(signed_in("admin"), clifton, harbour)
+    wait(3s)
+    tab.set_network(:late_reply(1s), only: "anchorages/one")
+    tab.back()
+    expect tab.texts(css("h1")) == ["Clifton"]
+    wait(1300ms)
+    expect tab.texts(css("h1")) == ["Clifton Harbour"]
+    for status in [Status.listed, :retired] {
+      tab.click("Retire")
+      expect seen_bay(mo, harbour).value.status == status
+      expect tab.has_text(css("body"), changed) == (status is :listed)
+      wait(3s)
+    }
+  })
+}
