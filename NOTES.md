@@ -126,7 +126,7 @@ What's sent gives away nothing about a day of arrival, or about a skipper's earl
 - Anchorages' names are compared without case, accents, spaces or punctuation, so "Saltwhistle Bay" is "Salt Whistle Bay".
 - Every word of a search has to match. On the board and in the list, a word also matches if it's part of the bay's name, a merged name or the island's name, compared in that way. Only Latin letters and digits are compared, so a word with none, such as "!!!" or "вода", only matches as it's written.
 - A merged name stays as another name for the kept anchorage, so its links lead there, and a search for it finds that bay's questions. A merge can't be undone.
-- If someone else's merge turns an open page into another bay's, a moderator's next "Retire", "List it" or "List it again" changes nothing, and says that this has changed since they opened it. After that they work as usual. Their own merge in another tab counts as someone else's. Opening a merged name's link afterwards stops nothing.
+- If someone else's merge turns an open page into another bay's, a moderator's next "Retire", "List it" or "List it again" changes nothing, and says that this has changed since they opened it. After that they work as usual. Their own merge in another tab counts as someone else's, and a page that Back returns to counts as open. Opening a merged name's link afterwards stops nothing.
 - Nobody is shown who suggested an anchorage.
 - A retired anchorage takes no new visits or questions. Its threads and visits stay, and a moderator can list it again.
 - A skipper gets an email when a question is asked of them, or passed or moved on to them, and when their own is answered, unless they turn that off. A question that reaches them because a log changed or names were merged sends none.

@@ -230,12 +230,14 @@ test "nobody is stopped by a merge of their own, or by one from before they open
   play(() => {
     (admin, mo) = (signed_in("admin"), moderator())
     (harbour, clifton) = (add_bay(mo, "Clifton Harbour"), add_bay(joined("bo"), "Clifton"))
-    if not is_own_merge { merge(admin, clifton, harbour) }
     tab = mo.open_tab("/anchorages/{clifton}")
     if is_own_merge {
       for button in ["Merge into another", "Next", "They're the same place", "Merge them"] {
         tab.click(button)
       }
+    } else {
+      merge(admin, clifton, harbour)
+      tab.visit("/anchorages/{clifton}")
     }
 
     tab.click("Retire")

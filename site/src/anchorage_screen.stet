@@ -22,7 +22,7 @@ view AnchorageScreen(id: Text, edit before: Text? = none) at "/anchorages/{id}" 
   <title>{@overview.entry.details.name}</title>
   <AnchorageHeader overview={@overview} last_known_visit={@last_known_visit} today={@me.today}/>
   if @me.is_moderator {
-    <ModeratorTools entry={@overview.entry}/>
+    <ModeratorTools address_id={id} entry={@overview.entry}/>
   }
   if not @latest_word.is_empty() {
     <h2>"The latest word"</h2>

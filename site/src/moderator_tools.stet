@@ -1,38 +1,59 @@
 // What a moderator can do to one anchorage.
 import calls { Seen }
 import icons { Icon }
+import router
 import ../../share/merges { merged_code }
 import ../../src/anchorages { Entry }
 import ../../src/moderation
 import ./anchorage_forms { EditAnchorageDialog }
 import ./merge_dialog { MergeDialog }
 
-// Someone else's merge can turn the page into another anchorage's. A decision is then still sent
-// for the one that the moderator opened, until the server's refusal has told them of the merge.
+// The id in the address where the tools were last drawn, and the anchorage that it showed. Back
+// draws a screen as it was, and then starts it over if that has changed, so a view can't keep this.
+var last_drawn: (Text, Text)? = none
+
+// Someone else's merge can turn the page into another anchorage's. A decision is then sent for the
+// merged name in the address, until the server's refusal has told the moderator of the merge.
 // `deciding_on` wouldn't do alone, since it lets through a button that the merge has brought.
-pub view ModeratorTools(entry: Entry) {
-  var meant = entry
+pub view ModeratorTools(address_id: Text, entry: Entry) {
+  var meant_id: Text = match @last_drawn {
+    some((id, shown_id)) if id == address_id and router.arrival is :back_forward => shown_id
+    else => entry.id
+  }
+
   var is_told = false
+  live merged_id: Text? = if entry.id == @meant_id { none } else { address_id }
+
+  task remember {
+    restart on entry.id
+
+    @last_drawn = (address_id, entry.id)
+  }
 
   // The refusal can come before the page has heard of the merge.
   task move_on {
-    run while @is_told and entry.id != @meant.id
+    run while @is_told and entry.id != @meant_id
 
-    (@meant, @is_told) = (entry, false)
+    (@meant_id, @is_told) = (entry.id, false)
   }
 
   // The key closes any dialog at the merge, and keeps one refusal from being followed by another.
-  <Tools key={(entry.id, @meant.id)} entry={entry} meant={@meant} on.told={@is_told = true}/>
+  <Tools
+    key={(entry.id, @meant_id)}
+    entry={entry}
+    merged_id={@merged_id}
+    on.told={@is_told = true}
+  />
 }
 
-view Tools(entry: Entry, meant: Entry, on.told) {
+view Tools(entry: Entry, merged_id: Text?, on.told) {
   live decision = calls.deciding_on(entry)
   var is_editing = false
   var is_merging = false
 
   fn decide(is_retiring: Bool) {
-    // allow(unchecked-edit): `meant` is only sent once it has been merged, to be refused.
-    seen = if meant.id == entry.id { @decision.seen } else { Seen.of(meant) }
+    // allow(unchecked-edit): A merged name is always refused.
+    seen = if merged_id is some(id) { Seen.of(Entry { ..entry, id }) } else { @decision.seen }
     {
       if is_retiring {
         await Server.moderation.retire(seen)
