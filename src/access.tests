@@ -3,15 +3,18 @@ import server/access_test { Customer }
 import server/request_search
 import server/scenarios { Reply, anonymous, move_clock }
 import server/two_worlds
-import ./account { Profile, joined, signed_in }
-import ./anchorages { add_bay, merge, seen_bay }
-import ./answers { answer }
+import ./account { Profile }
+import ./helpers {
+  add_bay, answer, ask_about, february, invited, joined, log_visit, merge, seen_bay, signed_in,
+  stay, thread_of,
+}
 import ./main { play }
-import ./people { invited }
-import ./questions { ask_about, thread_of }
-import ./trips { Stop, Trip }
-import ./visits { february, log_visit, stay }
 import ./moderation
+import ./trips { Stop, Trip }
+import ./visits
+import ./people
+import ./questions
+import ./answers
 
 // This fails if a skipper can see or change what's another's, or use what's only for moderators. It
 // finds each export by itself. What's meant for everyone is listed here.

@@ -1,11 +1,9 @@
 import calls { Seen }
 import test_tabs { open_tab }
 import server/scenarios { TestClient, anonymous }
-import ./account { join_by_form, joined }
+import ./helpers { add_bay, ask_about, join_by_form, joined, merge, moderator, seen_bay }
 import ./main { play }
 import ./moderation
-import ./people { invited }
-import ./questions { ask_about }
 
 test "a new board has no anchorages, and only a skipper can see that" with scenarios, test_tabs {
   play(() => {
@@ -85,27 +83,4 @@ test "a form is offered just for a bay in use, and opens with it chosen" with sc
       expect tab.value("Anchorage") == chosen
     }
   })
-}
-
-// ## Helpers
-
-pub fn moderator() -> TestClient { invited("mo", :moderator).0 }
-
-// Returns the new anchorage's id.
-pub fn add_bay(skipper: TestClient, name: Str, island: Island = :union) -> Text {
-  skipper.send(Server.anchorages.add(Details { name, island, about: "" }))
-}
-
-// Adds the usual anchorages, and returns their ids by name.
-pub fn usual_bays(staff: TestClient) -> Map<Text, Text> {
-  staff.send(Server.moderation.add_usual_anchorages())
-  Map.of(staff.send(Server.anchorages.list()), it => (it.name, it.id))
-}
-
-pub fn seen_bay(skipper: TestClient, id: Str) -> Seen<Entry> {
-  Seen.of(skipper.send(Server.anchorages.one(id)).entry)
-}
-
-pub fn merge(skipper: TestClient, duplicate_id: Str, kept_id: Str) {
-  skipper.send(Server.moderation.merge(seen_bay(skipper, duplicate_id), seen_bay(skipper, kept_id)))
 }

@@ -1,13 +1,12 @@
 import tasks
 import test_tabs { css }
 import server/scenarios { TestClient, becomes_true, move_clock, wait }
-import ./account { joined }
-import ./anchorages { add_bay, merge, moderator }
-import ./inbox { fleet }
+import ./helpers {
+  add_bay, answer, ask_about, change_latest_visit, february, first_answer, fleet, joined, log_visit,
+  merge, moderator, remove_latest_visit, stamps_in, thread_of,
+}
 import ./main { play }
-import ./questions { ask_about, thread_of }
-import ./threads { ShownAnswer }
-import ./visits { change_latest_visit, february, log_visit, remove_latest_visit }
+import ./questions
 
 with scenarios
 
@@ -280,20 +279,4 @@ test "an answer is posted once, whatever the network does" with test_tabs {
     wait(45s)
     expect stamps_in(ann, id) == ["ann 3"] and tab.value("Your answer") == ""
   })
-}
-
-// ## Helpers
-
-pub fn answer(writer: TestClient, question_id: Str, text: AnswerText = "Calm.") {
-  stamp = thread_of(writer, question_id).my_stamp else panic("they haven't been there")
-  writer.send(Server.answers.write(question_id, Seen.of(stamp), text))
-}
-
-fn first_answer(reader: TestClient, question_id: Str) -> ShownAnswer {
-  copy thread_of(reader, question_id).answers[0]
-}
-
-// Each answer's writer, and the day of the month on its stamp.
-pub fn stamps_in(reader: TestClient, question_id: Str) -> List<Text> {
-  thread_of(reader, question_id).answers.map(it => "{it.writer.name} {it.last_there.day}")
 }

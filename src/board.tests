@@ -3,12 +3,11 @@ import test_tabs { BrowserTab, css }
 import server/scenarios { TestClient, becomes_true, move_clock, wait }
 import ../share/names
 import ../share/topics { Topic }
-import ./account { joined, signed_in }
-import ./anchorages { add_bay, merge, moderator, usual_bays }
-import ./answers { answer }
+import ./helpers {
+  add_bay, answer, ask_about, date, joined, log_visit, merge, moderator, signed_in, usual_bays,
+}
 import ./main { play }
-import ./questions { ask_about }
-import ./visits { date, log_visit }
+import ./questions
 
 with scenarios
 

@@ -2,15 +2,13 @@
 import tasks
 import test_tabs { css }
 import server/scenarios { becomes_true, checkpoint, kill, start, wait }
-import ./account { joined, signed_in }
-import ./anchorages { add_bay, merge, moderator }
-import ./answers { answer, stamps_in }
-import ./inbox { Fleet }
+import ./helpers {
+  Fleet, add_bay, answer, ask_about, change_latest_visit, february, joined, log_visit, mailed,
+  merge, moderator, remove_latest_visit, signed_in, stamps_in,
+}
 import ./main { play }
-import ./notices { mailed }
-import ./questions { ask_about }
 import ./trips { Stop, Trip }
-import ./visits { change_latest_visit, february, log_visit, remove_latest_visit }
+import ./questions
 
 with scenarios
 

@@ -10,12 +10,13 @@ import ../share/islands { Island }
 import ./anchorages
 import ./answers
 import ./board { Filter }
+import ./helpers { answer, february, merge, stay }
 import ./inbox
 import ./questions
 import ./roles { Role }
 import ./state { Anchorage, AnchorageName, Skipper, State }
 import ./trips { Stop, Trip }
-import ./visits { february, stay }
+import ./visits
 
 pub type Who = Int where 0 <= it <= 5
 pub type Bay = Int where 0 <= it <= 2

@@ -1,43 +1,15 @@
 import tasks
 import test_tabs { css }
 import server/scenarios { TestClient, becomes_true, move_clock, wait }
-import ./account { joined, signed_in }
-import ./anchorages { add_bay }
-import ./answers { answer, stamps_in }
+import ./helpers {
+  add_bay, answer, ask_about, change_latest_visit, fleet, invited, log_visit, remove_latest_visit,
+  signed_in, stamps_in,
+}
 import ./main { play }
-import ./people { invited }
-import ./questions { ask_about, thread_of }
-import ./visits { change_latest_visit, log_visit, remove_latest_visit }
+import ./people
+import ./questions
 
 with scenarios
-
-// Ann has asked about Chatham. Bo, Cy, Di and Ed were there, and left in the opposite order.
-pub data Fleet { chatham: Text, question_id: Text, boats: Map<Text, TestClient> }
-
-pub fn fleet() -> Fleet {
-  boats = Map.of(["ann", "bo", "cy", "di", "ed"], name => (Text(name), joined(name)))
-  chatham = add_bay(boats["ann"], "Chatham")
-
-  // Neither the order of logging nor the order of arrival is the order of leaving.
-  for (name, arrived, departed) in [("cy", 14, 15), ("bo", 1, 20), ("di", 9, 10), ("ed", 4, 5)] {
-    log_visit(boats[name], chatham, arrived, departed)
-  }
-
-  Fleet { chatham, question_id: ask_about(boats["ann"], chatham), boats }
-}
-
-// The names of those whose inbox has the question.
-pub fn Fleet.asked(self) -> List<Text> {
-  @boats.keys().filter(name => {
-    @boats[name].send(Server.inbox.list()).any(it => it.question.id == @question_id)
-  })
-}
-
-pub fn Fleet.pass(self, name: Str) { @boats[name].send(Server.inbox.pass(@question_id)) }
-
-pub fn Fleet.boats_asked(self, name: Str) -> Int? {
-  thread_of(@boats[name], @question_id).boats_asked
-}
 
 test "a question goes to the three who left last, each once, and never to its asker" {
   play(() => {

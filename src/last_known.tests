@@ -1,14 +1,16 @@
 import calls { Edit, Seen }
 import test_tabs { BrowserTab, css }
 import server/scenarios { TestClient, kill, move_clock, start, wait }
-import ./account { joined }
-import ./anchorages { add_bay, merge, moderator, seen_bay }
-import ./answers { answer }
+import ./helpers {
+  add_bay, answer, ask_about, change_latest_visit, february, joined, log_visit, merge, moderator,
+  remove_latest_visit, seen_bay, thread_of,
+}
 import ./main { play }
 import ./moderation
-import ./questions { ask_about, thread_of }
 import ./trips { Stop, Trip }
-import ./visits { change_latest_visit, february, log_visit, remove_latest_visit }
+import ./anchorages
+import ./answers
+import ./questions
 
 with scenarios, test_tabs
 

@@ -2,14 +2,13 @@ import calls { Edit }
 import tasks
 import test_tabs { css }
 import server/scenarios { TestClient, becomes_true }
-import ./account { joined }
-import ./anchorages { add_bay, Details, merge, moderator, seen_bay }
-import ./answers { answer, stamps_in }
-import ./inbox { fleet }
+import ./anchorages { Details }
+import ./helpers {
+  add_bay, answer, ask_about, february, fleet, joined, log_of, log_visit, merge, moderator,
+  seen_bay, stamps_in, thread_of,
+}
 import ./main { play }
 import ./moderation
-import ./questions { ask_about, thread_of }
-import ./visits { february, log_of, log_visit }
 
 test "after a merge, the visits and questions under both names count for one" with scenarios {
   play(() => {

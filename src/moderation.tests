@@ -1,9 +1,8 @@
 import test_tabs { BrowserTab, css }
 import server/scenarios { TestClient, becomes_true, wait }
-import ./account { joined, signed_in }
-import ./anchorages { add_bay, merge, Status, moderator, seen_bay, usual_bays }
+import ./anchorages { Status }
+import ./helpers { add_bay, ask_about, joined, merge, moderator, seen_bay, signed_in, usual_bays }
 import ./main { play }
-import ./questions { ask_about }
 
 with scenarios
 

@@ -4,15 +4,15 @@ import tasks
 import test_tabs { css, open_tab }
 import unicode
 import server/scenarios { TestClient, anonymous, checkpoint, kill, start }
-import ./account { BoatName, Profile, UserName, joined, mailed_code, signed_in }
-import ./anchorages { add_bay, moderator }
-import ./answers { answer }
+import ./account { BoatName, Profile, UserName }
+import ./helpers {
+  add_bay, answer, ask_about, id_of, joined, log_visit, mailed_code, moderator, signed_in,
+}
 import ./main { play }
-import ./people { id_of }
-import ./questions { ask_about }
-import ./visits { log_visit }
-import ./reset
 import ./moderation
+import ./reset
+import ./people
+import ./questions
 
 with scenarios
 

@@ -4,13 +4,15 @@ import server/scenarios {
   Checkpoint, TestClient, becomes_true, checkpoint, kill, last_as_reply, move_clock, set_peer,
   start, wait,
 }
-import ./account { Profile, joined }
-import ./anchorages { add_bay }
-import ./answers { answer }
-import ./inbox { Fleet, fleet }
+import ./account { Profile }
+import ./helpers {
+  Fleet, add_bay, answer, ask_about, change_latest_visit, fleet, joined, log_visit, mailed,
+  thread_of,
+}
 import ./main { play }
-import ./questions { ask_about, thread_of }
-import ./visits { change_latest_visit, log_visit }
+import ./inbox
+import ./questions
+import ./answers
 
 with scenarios
 
@@ -19,14 +21,6 @@ fn quiet_fleet() -> Fleet {
   scene = fleet()
   wait(30s)
   scene
-}
-
-// The names of those who have had mail, once for each message.
-pub fn mailed(scene: Fleet, since: Checkpoint) -> List<Text> {
-  wait(30s)
-  scene.boats.keys().flat_map(name => {
-    List.filled(since.outgoing_calls("MAIL {name}@example.com").size, name)
-  })
 }
 
 test "the three who are asked get an email, and after a pass so does the next" {

@@ -2,15 +2,13 @@
 // all else that the server sends, at a bay where the routing has a choice to make.
 import server/scenarios { TestClient, move_clock }
 import server/two_worlds
-import ./account { joined, signed_in }
-import ./anchorages { add_bay, merge, moderator }
-import ./answers { answer }
-import ./inbox { fleet }
+import ./helpers {
+  add_bay, answer, ask_about, change_latest_visit, february, fleet, invited, joined, log_visit,
+  merge, moderator, signed_in, stay, thread_of,
+}
 import ./main { play }
-import ./people { invited }
-import ./questions { ask_about, thread_of }
 import ./trips { Stop, Trip }
-import ./visits { change_latest_visit, february, log_visit, stay }
+import ./people
 
 with scenarios
 

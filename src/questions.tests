@@ -1,10 +1,10 @@
 import test_tabs { css }
 import server/scenarios { TestClient, becomes_true, move_clock, wait }
-import ./account { joined, signed_in }
-import ./anchorages { add_bay, merge, moderator, seen_bay }
+import ./helpers {
+  add_bay, ask_about, date, joined, log_visit, merge, moderator, seen_bay, signed_in, thread_of,
+}
 import ./main { play }
 import ./moderation
-import ./visits { date, log_visit }
 
 with scenarios
 
@@ -127,15 +127,4 @@ test "a thread at a retired bay doesn't wait for a visit that can't be logged" w
     expect not tab.is_visible("I've been there")
     expect tab.texts(css(".whereabouts")) == ["There's no boat to ask, and this bay is retired."]
   })
-}
-
-// ## Helpers
-
-// Returns the new question's id.
-pub fn ask_about(skipper: TestClient, anchorage_id: Str, text: QuestionText = "Rolly?") -> Text {
-  skipper.send(Server.questions.ask(anchorage_id, :swell, text, none))
-}
-
-pub fn thread_of(skipper: TestClient, id: Str) -> Thread {
-  skipper.send(Server.questions.thread(id))
 }

@@ -1,6 +1,6 @@
 // Compares the routing and the stamps with a slow, plain model, on generated histories. The model
 // has no indexes or merged ids: a merge just rewrites its visits.
-import ./visits { february }
+import ./helpers { february, merge }
 
 type Who = Int where 0 <= it <= 5
 type Bay = Int where 0 <= it <= 2

@@ -3,10 +3,9 @@ import test_tabs { BrowserTab, css }
 import text_search
 import server/scenarios { wait }
 import ../share/islands { Island }
-import ./account { joined }
-import ./anchorages { add_bay, Details, merge, moderator, usual_bays }
+import ./anchorages { Details }
+import ./helpers { add_bay, ask_about, joined, merge, moderator, usual_bays }
 import ./main { play }
-import ./questions { ask_about }
 
 with scenarios, test_tabs
 

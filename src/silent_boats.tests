@@ -3,15 +3,16 @@ import calls { Seen }
 import tasks
 import test_tabs { css }
 import server/scenarios { TestClient, becomes_true, checkpoint, kill, move_clock, start, wait }
-import ./account { joined, signed_in }
-import ./anchorages { add_bay, moderator }
-import ./answers { answer, stamps_in }
-import ./inbox { Fleet, fleet }
+import ./helpers {
+  Fleet, add_bay, answer, ask_about, date, fleet, id_of, joined, mailed, moderator, signed_in,
+  stamps_in, thread_of,
+}
 import ./main { play }
-import ./notices { mailed }
-import ./people { id_of }
-import ./questions { ask_about, thread_of }
-import ./visits { Dates, date }
+import ./visits { Dates }
+import ./people
+import ./questions
+import ./answers
+import ./inbox
 
 with scenarios
 

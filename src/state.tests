@@ -1,6 +1,6 @@
 // These tests break each rule in rules.stet on purpose. The mutations never do, so nothing else
 // would notice if a rule were weakened or removed.
-import ./visits { february }
+import ./helpers { february }
 
 pub fn empty_state() -> State { State {} }
 

@@ -2,14 +2,13 @@ import tasks
 import test_tabs { BrowserTab, css }
 import server/saved_state
 import server/scenarios { TestClient, becomes_true, checkpoint, kill, start, wait }
-import ./account { joined }
-import ./anchorages { add_bay, merge, moderator, seen_bay }
+import ./helpers {
+  add_bay, ask_about, date, february, joined, log_of, log_visit, merge, moderator, seen_bay,
+}
 import ./histories { App, Bay, Day, user }
 import ./inbox
 import ./main { play }
 import ./moderation
-import ./questions { ask_about }
-import ./visits { date, february, log_of, log_visit }
 
 with scenarios
 

@@ -1,10 +1,11 @@
 import test_tabs { BrowserTab, css }
 import server/scenarios { TestClient, kill, move_clock, start, wait }
-import ./account { joined, signed_in }
-import ./anchorages { add_bay, moderator, seen_bay, usual_bays }
+import ./helpers {
+  add_bay, ask_about, change_latest_visit, date, joined, latest_visit, log_of, log_visit, moderator,
+  remove_latest_visit, seen_bay, signed_in, stay, usual_bays,
+}
 import ./main { play }
 import ./moderation
-import ./questions { ask_about }
 
 with scenarios
 
@@ -253,35 +254,4 @@ test "the log shows each visit, and counts visits, anchorages and nights" with t
       "Chatham", "Union Island", "Feb 1, 2027", "Feb 5, 2027", "4",
     ]
   })
-}
-
-// ## Helpers
-// A scene starts on 1 March 2027, so a visit's dates are given as days of February.
-
-pub fn date(text: Str) -> Date { Date.parse(text) else panic("that isn't a date") }
-pub fn february(day: Int) -> Date { Date.of(2027, 2, day) else panic("February has no such day") }
-
-pub fn stay(arrived: Int, departed: Int) -> Dates {
-  Dates { arrived: february(arrived), departed: february(departed) }
-}
-
-pub fn log_visit(skipper: TestClient, anchorage_id: Str, arrived: Int, departed: Int) {
-  skipper.send(Server.visits.add(anchorage_id, stay(arrived, departed)))
-}
-
-fn latest_visit(skipper: TestClient) -> LoggedVisit { copy skipper.send(Server.visits.mine())[0] }
-
-pub fn change_latest_visit(skipper: TestClient, arrived: Int, departed: Int) {
-  visit = latest_visit(skipper)
-  _ = skipper.send(Server.visits.change(visit.id, Edit.of(visit.dates, stay(arrived, departed))))
-}
-
-pub fn remove_latest_visit(skipper: TestClient) {
-  visit = latest_visit(skipper)
-  skipper.send(Server.visits.remove(visit.id, Seen.of(visit.dates)))
-}
-
-pub fn log_of(skipper: TestClient) -> List<Text> {
-  log = skipper.send(Server.visits.mine())
-  log.map(it => "{it.place.name} {it.dates.arrived.day}-{it.dates.departed.day}")
 }

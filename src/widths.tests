@@ -2,12 +2,12 @@
 import calls { Edit }
 import test_tabs { BoundingBox, BrowserTab, css }
 import server/scenarios { TestClient, wait }
-import ./account { joined, Profile, signed_in }
-import ./anchorages { add_bay, Details, merge, moderator, usual_bays }
-import ./answers { answer }
+import ./account { Profile }
+import ./anchorages { Details }
+import ./helpers {
+  add_bay, answer, ask_about, joined, log_visit, merge, moderator, signed_in, usual_bays,
+}
 import ./main { play }
-import ./questions { ask_about }
-import ./visits { log_visit }
 import ./people
 
 with scenarios, test_tabs
