@@ -1,5 +1,5 @@
 // The helpers that scenes share. A scene runs inside `play`, which main.tests has because only that
-// file can see `main`.
+// file can see `main`. history_helpers.tests has the helpers for tests that need no server.
 //
 // `Server.FILE.NAME(…)` makes the call that the page would. A client's `send` sends it and returns
 // the result, or fails as it would on the page. `post_call` returns the whole reply.

@@ -2,6 +2,7 @@
 // would notice if a rule were weakened or removed.
 import ./helpers { february }
 
+// For history_helpers.tests, which can't make a State, since some of its tables are private.
 pub fn empty_state() -> State { State {} }
 
 // It's 20 February. Bo has asked two questions about Chatham Bay. Ann answered the second after

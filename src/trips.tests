@@ -5,7 +5,7 @@ import server/scenarios { TestClient, becomes_true, checkpoint, kill, start, wai
 import ./helpers {
   add_bay, ask_about, date, february, joined, log_of, log_visit, merge, moderator, seen_bay,
 }
-import ./histories { App, Bay, Day, user }
+import ./history_helpers { App, Bay, Day, opening, user }
 import ./inbox
 import ./main { play }
 import ./moderation
@@ -380,7 +380,7 @@ test "a trip leaves the log as its stops would, or is refused where they would b
   route: Route,
 ) {
   var app = App()
-  for step in histories.opening(days_left) { _ = app.apply(step) }
+  for step in opening(days_left) { _ = app.apply(step) }
   _ = app.apply(:merge(merged.0, merged.1))
   stops = route.map(((bay, nights)) => Stop { anchorage_id: "{bay}", nights })
 
