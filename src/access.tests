@@ -3,18 +3,16 @@ import server/access_test { Customer }
 import server/request_search
 import server/scenarios { Reply, anonymous, move_clock }
 import server/two_worlds
-import ./account { Profile }
+import ./answers
 import ./helpers {
-  add_bay, answer, ask_about, february, invited, joined, log_visit, merge, seen_bay, signed_in,
-  stay, thread_of,
+  add_bay, answer, ask_about, february, invited, joined, log_visit, merge, set_status, sign_as,
+  signed_in, stay, thread_of,
 }
 import ./main { play }
-import ./moderation
-import ./trips { Stop, Trip }
-import ./visits
 import ./people
 import ./questions
-import ./answers
+import ./trips { Stop, Trip }
+import ./visits
 
 // This fails if a skipper can see or change what's another's, or use what's only for moderators. It
 // finds each export by itself. What's meant for everyone is listed here.
@@ -108,8 +106,7 @@ test "a question or an answer tells a skipper nothing of its writer's address" w
 
 fn ask_and_answer_as_ann(account: Str, anchorage_id: Str) -> Reply {
   ann = joined(account)
-  saved = ann.send(Server.account.me()).profile
-  _ = ann.send(Server.account.change_profile(Edit.of(saved, Profile { ..saved, name: "Ann" })))
+  sign_as(ann, "Ann", "")
   log_visit(ann, anchorage_id, 1, 2)
   id = ask_about(ann, anchorage_id)
   answer(ann, id)
@@ -141,7 +138,7 @@ fn set_up_users(name: Str) -> Customer {
   answer_id = copy thread_of(user, question_id).answers[0].id
   _ = user.send(Server.answers.reword(question_id, answer_id, Edit.of("Calm.", "Flat calm.")))
   merge(admin, add_bay(admin, "Cove {name.size}"), bay)
-  admin.send(Server.moderation.approve(seen_bay(admin, bay)))
+  set_status(admin, bay, :listed)
   _ = ask_about(admin, bay)
 
   // A question can be moved on if it's a day old, and its bay has a fourth visitor.

@@ -1,9 +1,10 @@
 import calls { Seen }
 import test_tabs { open_tab }
 import server/scenarios { TestClient, anonymous }
-import ./helpers { add_bay, ask_about, join_by_form, joined, merge, moderator, seen_bay }
+import ./helpers {
+  add_bay, ask_about, join_by_form, joined, merge, moderator, seen_bay, set_status,
+}
 import ./main { play }
-import ./moderation
 
 test "a new board has no anchorages, and only a skipper can see that" with scenarios, test_tabs {
   play(() => {
@@ -44,7 +45,7 @@ test "a skipper can have ten suggestions waiting" with scenarios {
     ids = List.filled_by(10, n => add_bay(ann, "Bay {n}"))
     expect add_bay(ann, "Bay 10") fails e and e.message.contains("ten suggestions waiting")
     _ = add_bay(joined("bo"), "Bay 11")
-    mo.send(Server.moderation.approve(seen_bay(mo, ids[0])))
+    set_status(mo, ids[0], :listed)
     _ = add_bay(ann, "Bay 10")
   })
 }
@@ -60,8 +61,8 @@ test "a form is offered just for a bay in use, and opens with it chosen" with sc
     question_id = ask_about(ann, ids[0])
     match fate {
       :left_alone => {}
-      :listed => mo.send(Server.moderation.approve(seen_bay(mo, ids[0])))
-      :retired => mo.send(Server.moderation.retire(seen_bay(mo, ids[0])))
+      :listed => set_status(mo, ids[0], :listed)
+      :retired => set_status(mo, ids[0], :retired)
       :merged => merge(mo, ids[0], ids[2])
       :merged_twice => for at in 0..2 { merge(mo, ids[at], ids[at + 1]) }
     }

@@ -3,24 +3,21 @@ import tasks
 import test_tabs { css }
 import server/scenarios { becomes_true, checkpoint, kill, start, wait }
 import ./helpers {
-  Fleet, add_bay, answer, ask_about, change_latest_visit, february, joined, log_visit, mailed,
-  merge, moderator, remove_latest_visit, signed_in, stamps_in,
+  Fleet, add_bay, answer, change_latest_visit, february, joined, log_visit, mailed, merge,
+  moderator, remove_latest_visit, signed_in, stamps_in,
 }
 import ./main { play }
-import ./trips { Stop, Trip }
 import ./questions
+import ./trips { Stop, Trip }
 
 with scenarios
 
 // Bo left Chatham Bay on the 20th, Cy on the 19th, Di on the 18th and Ed on the 17th. Ann has asked
 // about it, and that mail has gone.
 fn chatham_bay() -> Fleet {
-  boats = Map.of(["ann", "bo", "cy", "di", "ed"], name => (Text(name), joined(name)))
-  chatham = add_bay(boats["ann"], "Chatham Bay")
-  for i, name in ["bo", "cy", "di", "ed"] { log_visit(boats[name], chatham, 15, 20 - i) }
-  question_id = ask_about(boats["ann"], chatham)
+  scene = Fleet("Chatham Bay", [("bo", 15, 20), ("cy", 15, 19), ("di", 15, 18), ("ed", 15, 17)])
   wait(30s)
-  Fleet { chatham, question_id, boats }
+  scene
 }
 
 test "an answer covers only what its writer had seen by then" {

@@ -11,8 +11,8 @@ import server/scenarios {
 }
 import ../share/islands { Island }
 import ../share/joining { anyone_may_join }
-import ./account
-import ./anchorages { Details, Entry }
+import ./account { BoatName, Profile, UserName }
+import ./anchorages { Details, Entry, Status }
 import ./answers { AnswerText }
 import ./inbox
 import ./moderation
@@ -30,6 +30,12 @@ pub fn joined(name: Str) -> TestClient {
   since = checkpoint()
   _ = post_join(name, none)
   as_user(name).with_login(post_join(name, mailed_code(name, since)))
+}
+
+// Ann, Bo and the others, by name.
+pub fn crew(size: Size = 5) -> Map<Text, TestClient> {
+  names = ["ann", "bo", "cy", "di", "ed", "flo", "gus"]
+  Map.of(names[..size], name => (Text(name), joined(name)))
 }
 
 // The settings in `play` add an admin, who is `signed_in("admin")`.
@@ -89,6 +95,11 @@ pub fn sign_in_by_form(tab: BrowserTab, name: Str, password: Str) {
   tab.click("Sign in")
 }
 
+pub fn sign_as(skipper: TestClient, name: UserName, boat: BoatName) {
+  saved = skipper.send(Server.account.me()).profile
+  _ = skipper.send(Server.account.change_profile(Edit.of(saved, Profile { ..saved, name, boat })))
+}
+
 // ## Anchorages
 
 // Returns the new anchorage's id.
@@ -104,6 +115,15 @@ pub fn usual_bays(staff: TestClient) -> Map<Text, Text> {
 
 pub fn seen_bay(skipper: TestClient, id: Str) -> Seen<Entry> {
   Seen.of(skipper.send(Server.anchorages.one(id)).entry)
+}
+
+// Nothing makes an anchorage unchecked again, so that leaves a suggestion as it is.
+pub fn set_status(staff: TestClient, id: Str, status: Status) {
+  match status {
+    :unchecked => {}
+    :listed => staff.send(Server.moderation.approve(seen_bay(staff, id)))
+    :retired => staff.send(Server.moderation.retire(seen_bay(staff, id)))
+  }
 }
 
 pub fn merge(skipper: TestClient, duplicate_id: Str, kept_id: Str) {
@@ -171,19 +191,20 @@ pub fn stamps_in(reader: TestClient, question_id: Str) -> List<Text> {
 
 // ## A fleet with a question
 
-// Ann has asked about Chatham. Bo, Cy, Di and Ed were there, and left in the opposite order.
 pub data Fleet { chatham: Text, question_id: Text, boats: Map<Text, TestClient> }
 
-pub fn fleet() -> Fleet {
-  boats = Map.of(["ann", "bo", "cy", "di", "ed"], name => (Text(name), joined(name)))
-  chatham = add_bay(boats["ann"], "Chatham")
-
-  // Neither the order of logging nor the order of arrival is the order of leaving.
-  for (name, arrived, departed) in [("cy", 14, 15), ("bo", 1, 20), ("di", 9, 10), ("ed", 4, 5)] {
-    log_visit(boats[name], chatham, arrived, departed)
-  }
-
+// The crew log these stays in order, each with its first and last day, and then Ann asks.
+pub fn Fleet.new(bay_name: Str, stays: [(Str, Int, Int)]) -> Fleet {
+  boats = crew()
+  chatham = add_bay(boats["ann"], bay_name)
+  for (name, arrived, departed) in stays { log_visit(boats[name], chatham, arrived, departed) }
   Fleet { chatham, question_id: ask_about(boats["ann"], chatham), boats }
+}
+
+// Ann has asked about Chatham. Bo, Cy, Di and Ed were there, and left in the opposite order.
+pub fn fleet() -> Fleet {
+  // Neither the order of logging nor the order of arrival is the order of leaving.
+  Fleet("Chatham", [("cy", 14, 15), ("bo", 1, 20), ("di", 9, 10), ("ed", 4, 5)])
 }
 
 // The names of those whose inbox has the question.

@@ -6,7 +6,7 @@ import server/saved_state
 import ../share/days
 import ../share/islands { Island }
 import ./answers
-import ./helpers { february, stay }
+import ./helpers { answer, february, merge, stay }
 import ./inbox
 import ./questions
 import ./roles { Role }

@@ -1,16 +1,14 @@
 import calls { Edit, Seen }
 import test_tabs { BrowserTab, css }
 import server/scenarios { TestClient, kill, move_clock, start, wait }
+import ./answers
 import ./helpers {
   add_bay, answer, ask_about, change_latest_visit, february, joined, log_visit, merge, moderator,
-  remove_latest_visit, seen_bay, thread_of,
+  remove_latest_visit, set_status, thread_of, usual_bays,
 }
 import ./main { play }
-import ./moderation
-import ./trips { Stop, Trip }
-import ./anchorages
-import ./answers
 import ./questions
+import ./trips { Stop, Trip }
 
 with scenarios, test_tabs
 
@@ -19,8 +17,7 @@ data Chart { ann: TestClient, mo: TestClient, bays: Map<Text, Text>, list: Brows
 
 fn chart() -> Chart {
   (ann, mo) = (joined("ann"), moderator())
-  mo.send(Server.moderation.add_usual_anchorages())
-  bays = Map.of(ann.send(Server.anchorages.list()), it => (it.name, it.id))
+  bays = usual_bays(mo)
   Chart { ann, mo, bays, list: ann.open_tab("/anchorages") }
 }
 
@@ -133,7 +130,7 @@ test "every merged name counts, and an unchecked or retired anchorage shows it t
     merge(scene.mo, clifton, harbour)
     expect scene.shown("Clifton Harbour") == latest and on_page(scene.ann, clifton) == latest
 
-    scene.mo.send(Server.moderation.retire(seen_bay(scene.mo, harbour)))
+    set_status(scene.mo, harbour, :retired)
     expect on_page(scene.ann, harbour) == latest
     expect scene.mo.open_tab("/anchorages").texts(css(".last-known.fresh")) == [latest]
   })

@@ -5,7 +5,7 @@ import server/scenarios { TestClient, becomes_true }
 import ./anchorages { Details }
 import ./helpers {
   add_bay, answer, ask_about, february, fleet, joined, log_of, log_visit, merge, moderator,
-  seen_bay, stamps_in, thread_of,
+  seen_bay, set_status, stamps_in, thread_of, usual_bays,
 }
 import ./main { play }
 import ./moderation
@@ -73,7 +73,7 @@ test "only a moderator merges, and only into another anchorage that's in use" wi
     (chatham, clifton) = (add_bay(ann, "Chatham"), add_bay(ann, "Clifton"))
     expect merge(ann, chatham, clifton) fails e and e.kind is :forbidden
     expect merge(mo, chatham, chatham) fails e and e.message == "Choose another anchorage."
-    mo.send(Server.moderation.retire(seen_bay(mo, clifton)))
+    set_status(mo, clifton, :retired)
     expect merge(mo, chatham, clifton) fails e and e.message == "Clifton has been retired."
   })
 }
@@ -96,7 +96,7 @@ test "when two moderators merge a pair in opposite ways at once, one name is kep
 test "a moderator is shown a likely duplicate, and merges it" with scenarios, test_tabs {
   play(() => {
     (ann, mo) = (joined("ann"), moderator())
-    mo.send(Server.moderation.add_usual_anchorages())
+    _ = usual_bays(mo)
     log_visit(ann, add_bay(ann, "Saltwhistle", :mayreau), 1, 2)
     tab = mo.open_tab("/anchorages")
     expect tab.is_visible("Mayreau · Looks like Salt Whistle Bay")

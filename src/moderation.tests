@@ -1,7 +1,9 @@
 import test_tabs { BrowserTab, css }
 import server/scenarios { TestClient, becomes_true, wait }
 import ./anchorages { Status }
-import ./helpers { add_bay, ask_about, joined, merge, moderator, seen_bay, signed_in, usual_bays }
+import ./helpers {
+  add_bay, ask_about, joined, merge, moderator, seen_bay, set_status, signed_in, usual_bays,
+}
 import ./main { play }
 
 with scenarios
@@ -15,15 +17,11 @@ test "a moderator renames, lists and retires an anchorage, and a skipper can't" 
     expect ann.send(rename) fails e and e.kind is :forbidden
     expect mo.send(rename).name == "Chatham"
 
-    approve = Server.moderation.approve(seen_bay(mo, id))
-    expect ann.send(approve) fails e and e.kind is :forbidden
-    mo.send(approve)
-    expect seen_bay(ann, id).value.status is :listed
-
-    retire = Server.moderation.retire(seen_bay(mo, id))
-    expect ann.send(retire) fails e and e.kind is :forbidden
-    mo.send(retire)
-    expect seen_bay(ann, id).value.status is :retired
+    for status in [Status.listed, :retired] {
+      expect set_status(ann, id, status) fails e and e.kind is :forbidden
+      set_status(mo, id, status)
+      expect seen_bay(ann, id).value.status == status
+    }
   })
 }
 
@@ -139,7 +137,7 @@ test "after another's merge, any press changes nothing, and the next changes jus
     tab = mo.open_tab("/anchorages/{opened}")
     if meanwhile is :press_on_its_way {
       tab.set_network(:late_request(5s))
-      _ = press(tab, would_list, is_double_click)
+      _ = list_or_retire(tab, would_list, is_double_click)
     }
 
     merge(admin, opened, kept)
@@ -166,23 +164,15 @@ test "after another's merge, any press changes nothing, and the next changes jus
 
     var expected = statuses(ann)
     wait(3s)
-    if meanwhile is not :press_on_its_way { _ = press(tab, would_list, is_double_click) }
+    if meanwhile is not :press_on_its_way { _ = list_or_retire(tab, would_list, is_double_click) }
     wait(3s)
     expect statuses(ann) == expected
     expect tab.has_text(css("body"), changed)
 
     shown = copy tab.texts(css("h1"))[0]
-    expected[shown] = press(tab, would_list, false)
+    expected[shown] = list_or_retire(tab, would_list, false)
     expect statuses(ann) == expected
   })
-}
-
-fn set_status(staff: TestClient, id: Str, status: Status) {
-  match status {
-    :unchecked => {}
-    :listed => staff.send(Server.moderation.approve(seen_bay(staff, id)))
-    :retired => staff.send(Server.moderation.retire(seen_bay(staff, id)))
-  }
 }
 
 fn statuses(skipper: TestClient) -> Map<Text, Status> {
@@ -190,7 +180,7 @@ fn statuses(skipper: TestClient) -> Map<Text, Status> {
 }
 
 // Returns the status that the button stands for. Only an unchecked anchorage has a choice of two.
-fn press(tab: BrowserTab, would_list: Bool, is_double_click: Bool) -> Status {
+fn list_or_retire(tab: BrowserTab, would_list: Bool, is_double_click: Bool) -> Status {
   shown = tab.texts(css(".tools button")).filter(it => it == "Retire" or it.starts_with("List it"))
   label = shown[if would_list { 0 } else { shown.size - 1 }]
   if is_double_click { tab.double_click(label) } else { tab.click(label) }

@@ -6,13 +6,13 @@ import unicode
 import server/scenarios { TestClient, anonymous, checkpoint, kill, start }
 import ./account { BoatName, Profile, UserName }
 import ./helpers {
-  add_bay, answer, ask_about, id_of, joined, log_visit, mailed_code, moderator, signed_in,
+  add_bay, answer, ask_about, id_of, joined, log_visit, mailed_code, moderator, sign_as, signed_in,
 }
 import ./main { play }
 import ./moderation
-import ./reset
 import ./people
 import ./questions
+import ./reset
 
 with scenarios
 
@@ -28,12 +28,6 @@ fn is_accepted(call: fn() fails CallError) -> Bool {
   true
 }
 
-fn can_become(skipper: TestClient, name: UserName, boat: BoatName) -> Bool {
-  saved = skipper.send(Server.account.me()).profile
-  change = Edit.of(saved, Profile { ..saved, name, boat })
-  is_accepted(() => _ = skipper.send(Server.account.change_profile(change)))
-}
-
 fn can_join(account: Str, name: UserName, boat: BoatName) -> Bool {
   (email, since) = ("{account}@example.com", checkpoint())
   anonymous().send(Server.account.join(name, boat, email, "a-password", none))
@@ -43,7 +37,7 @@ fn can_join(account: Str, name: UserName, boat: BoatName) -> Bool {
 
 fn bo_aboard_sea_lark() -> TestClient {
   bo = joined("bo")
-  expect can_become(bo, "Bo", "Sea Lark")
+  sign_as(bo, "Bo", "Sea Lark")
   bo
 }
 
@@ -51,7 +45,7 @@ test "nobody takes another's signature, by joining or by changing their profile"
   play(() => {
     (_, cy) = (bo_aboard_sea_lark(), joined("cy"))
     for (name, boat) in [("Bo", "Sea Lark"), ("bo", "SEA-LARK"), ("Bo, aboard Sea Lark", "")] {
-      expect not can_become(cy, name, boat)
+      expect not is_accepted(() => sign_as(cy, name, boat))
       expect not can_join("di", name, boat)
     }
   })
@@ -60,7 +54,8 @@ test "nobody takes another's signature, by joining or by changing their profile"
 test "a different signature is accepted, and so is a new spelling of one's own" {
   play(() => {
     (bo, cy) = (bo_aboard_sea_lark(), joined("cy"))
-    expect can_become(cy, "Bo", "Sea Lark II") and can_become(bo, "Bo", "Sealark")
+    expect sign_as(cy, "Bo", "Sea Lark II") succeeds
+    expect sign_as(bo, "Bo", "Sealark") succeeds
     expect can_join("ivan", "Иван", "") and can_join("pyotr", "Пётр", "")
     expect not can_join("di", "ИВАН", "")
   })
@@ -72,7 +67,8 @@ test "a disabled account keeps its signature, even through a restart" {
     admin.send(Server.people.set_disabled(id_of(admin, "bo"), true))
     kill()
     start([])
-    expect not can_become(cy, "Bo", "Sea Lark") and not can_join("di", "Bo", "Sea Lark")
+    expect not is_accepted(() => sign_as(cy, "Bo", "Sea Lark"))
+      and not can_join("di", "Bo", "Sea Lark")
   })
 }
 
@@ -98,8 +94,8 @@ test "of three who want one signature at once, just one gets it" {
       Server.account.join("Flo", "", "di@example.com", "a-password", mailed_code("di", since))
     simulate(only: [], () => {
       (first, second, third) = tasks.all(
-        () => can_become(bo, "Flo", ""),
-        () => can_become(cy, "FLO", ""),
+        () => is_accepted(() => sign_as(bo, "Flo", "")),
+        () => is_accepted(() => sign_as(cy, "FLO", "")),
         () => is_accepted(() => anonymous().send(joining)),
       )
 
@@ -159,7 +155,7 @@ test "a signature is refused just if it's new to the account and another has it"
         :become(who, identity, spelling) => {
           (name, boat) = spelled(identity, spelling)
           is_free = held[who] == identity or not held.has(identity)
-          expect can_become(skippers[who], name, boat) == is_free
+          expect is_accepted(() => sign_as(skippers[who], name, boat)) == is_free
           if is_free { held[who] = identity }
         }
         :join(identity, spelling) => {

@@ -4,15 +4,14 @@ import server/scenarios {
   Checkpoint, TestClient, becomes_true, checkpoint, kill, last_as_reply, move_clock, set_peer,
   start, wait,
 }
-import ./account { Profile }
+import ./answers
 import ./helpers {
-  Fleet, add_bay, answer, ask_about, change_latest_visit, fleet, joined, log_visit, mailed,
+  Fleet, add_bay, answer, ask_about, change_latest_visit, crew, fleet, log_visit, mailed, sign_as,
   thread_of,
 }
-import ./main { play }
 import ./inbox
+import ./main { play }
 import ./questions
-import ./answers
 
 with scenarios
 
@@ -52,18 +51,13 @@ test "both emails give the whole signature" {
   play(() => {
     (scene, since) = (quiet_fleet(), checkpoint())
     (ann, bo) = (scene.boats["ann"], scene.boats["bo"])
-    sign_as(ann, Profile { name: "Ann", boat: "Petrel", wants_mail: true })
-    sign_as(bo, Profile { name: "Bo", boat: "Sea Lark", wants_mail: true })
+    sign_as(ann, "Ann", "Petrel")
+    sign_as(bo, "Bo", "Sea Lark")
     id = ask_about(ann, scene.chatham)
     answer(bo, id)
     expect only_mail_to("bo", since, id).contains("This is from Ann, aboard Petrel:")
     expect only_mail_to("ann", since, id).contains("Bo, aboard Sea Lark, who was last there")
   })
-}
-
-fn sign_as(skipper: TestClient, profile: Profile) {
-  saved = skipper.send(Server.account.me()).profile
-  _ = skipper.send(Server.account.change_profile(Edit.of(saved, profile)))
 }
 
 test "a skipper can turn the emails off" with test_tabs {
@@ -133,7 +127,7 @@ type Onward = by_passes | by_presses
 // Bo left Chatham on the 20th. Ann asks and he answers, once while nobody else has a log, and again
 // after these stays. The second time, Bo's arrival differs too, and he goes back after answering.
 fn expect_the_same_mail(stays: [Stay], onward: Onward) {
-  boats = Map.of(["ann", "bo", "cy", "di", "ed", "flo"], name => (Text(name), joined(name)))
+  boats = crew(6)
   (ann, bo) = (boats["ann"], boats["bo"])
   (chatham, clifton) = (add_bay(ann, "Chatham"), add_bay(ann, "Clifton"))
   log_visit(bo, chatham, 19, 20)

@@ -3,12 +3,12 @@
 import server/scenarios { TestClient, move_clock }
 import server/two_worlds
 import ./helpers {
-  add_bay, answer, ask_about, change_latest_visit, february, fleet, invited, joined, log_visit,
-  merge, moderator, signed_in, stay, thread_of,
+  add_bay, answer, ask_about, change_latest_visit, crew, february, fleet, invited, joined,
+  log_visit, merge, moderator, signed_in, stay, thread_of,
 }
 import ./main { play }
-import ./trips { Stop, Trip }
 import ./people
+import ./trips { Stop, Trip }
 
 with scenarios
 
@@ -27,7 +27,7 @@ data Harbour {
 
 fn busy_harbour() -> Harbour {
   admin = signed_in("admin")
-  boats = Map.of(["ann", "bo", "cy", "di", "ed", "flo", "gus"], name => (Text(name), joined(name)))
+  boats = crew(7)
   (chatham, chatam) = (add_bay(admin, "Chatham"), add_bay(admin, "Chatam"))
   clifton = add_bay(admin, "Clifton")
   for (name, day) in [("flo", 27), ("cy", 20), ("ed", 9)] { log_visit(boats[name], chatam, 1, day) }

@@ -1,10 +1,9 @@
 import test_tabs { css }
 import server/scenarios { TestClient, becomes_true, move_clock, wait }
 import ./helpers {
-  add_bay, ask_about, date, joined, log_visit, merge, moderator, seen_bay, signed_in, thread_of,
+  add_bay, ask_about, date, joined, log_visit, merge, moderator, set_status, signed_in, thread_of,
 }
 import ./main { play }
-import ./moderation
 
 with scenarios
 
@@ -38,7 +37,7 @@ test "a question needs a listed anchorage, and a day of arrival within the comin
     }
 
     expect ask_about(ann, "nowhere") fails e and e.kind is :not_found
-    mo.send(Server.moderation.retire(seen_bay(mo, chatham)))
+    set_status(mo, chatham, :retired)
     expect ask_about(ann, chatham) fails e and e.message == "Chatham has been retired."
   })
 }
@@ -122,7 +121,7 @@ test "a thread at a retired bay doesn't wait for a visit that can't be logged" w
     (ann, mo) = (joined("ann"), moderator())
     chatham = add_bay(mo, "Chatham")
     id = ask_about(ann, chatham)
-    mo.send(Server.moderation.retire(seen_bay(mo, chatham)))
+    set_status(mo, chatham, :retired)
     tab = ann.open_tab("/questions/{id}")
     expect not tab.is_visible("I've been there")
     expect tab.texts(css(".whereabouts")) == ["There's no boat to ask, and this bay is retired."]

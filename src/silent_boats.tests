@@ -3,16 +3,16 @@ import calls { Seen }
 import tasks
 import test_tabs { css }
 import server/scenarios { TestClient, becomes_true, checkpoint, kill, move_clock, start, wait }
+import ./answers
 import ./helpers {
-  Fleet, add_bay, answer, ask_about, date, fleet, id_of, joined, mailed, moderator, signed_in,
+  Fleet, add_bay, answer, ask_about, crew, date, fleet, id_of, joined, mailed, moderator, signed_in,
   stamps_in, thread_of,
 }
+import ./inbox
 import ./main { play }
-import ./visits { Dates }
 import ./people
 import ./questions
-import ./answers
-import ./inbox
+import ./visits { Dates }
 
 with scenarios
 
@@ -25,7 +25,7 @@ fn log_days_ago(skipper: TestClient, anchorage_id: Str, day_count: Int) {
 // Xa, Xb and Xc left Chatham today, Bo yesterday, and Cy, Di and Ed each a day before the last.
 // Ann has never been there, and has just asked. The fleet leaves out the first three.
 fn behind_three_silent_boats(are_disabled: Bool) -> Fleet {
-  boats = Map.of(["ann", "bo", "cy", "di", "ed"], name => (Text(name), joined(name)))
+  boats = crew()
   (chatham, admin) = (add_bay(boats["ann"], "Chatham"), signed_in("admin"))
   for name in ["xa", "xb", "xc"] {
     log_days_ago(joined(name), chatham, 0)
@@ -39,7 +39,7 @@ fn behind_three_silent_boats(are_disabled: Bool) -> Fleet {
 }
 
 // Returns why the press was refused, or none if it was accepted.
-fn press(skipper: TestClient, question_id: Str) -> Text? {
+fn ask_next_boats(skipper: TestClient, question_id: Str) -> Text? {
   skipper.send(Server.questions.ask_next_boats(question_id)) catch e { return e.message }
   none
 }
@@ -53,10 +53,10 @@ test "each day an asker can move on to the next boats, until there are none" {
     scene = behind_three_silent_boats(are_disabled)
     (ann, id) = (scene.boats["ann"], scene.question_id)
     wait(23h + 59m)
-    expect press(ann, id) == too_soon and scene.asked().is_empty()
+    expect ask_next_boats(ann, id) == too_soon and scene.asked().is_empty()
     wait(1m)
     first = checkpoint()
-    expect press(ann, id) is none and press(ann, id) == too_soon
+    expect ask_next_boats(ann, id) is none and ask_next_boats(ann, id) == too_soon
     expect scene.asked() == ["bo", "cy", "di"] and thread_of(ann, id).boats_asked == 3
     expect mailed(scene, first) == ["bo", "cy", "di"] and first.outgoing_calls("MAIL").size == 3
 
@@ -64,7 +64,7 @@ test "each day an asker can move on to the next boats, until there are none" {
     answer(scene.boats["cy"], id)
     wait(24h)
     second = checkpoint()
-    expect press(ann, id) is none
+    expect ask_next_boats(ann, id) is none
     expect scene.asked() == ["ed"] and thread_of(ann, id).boats_asked == 2
     expect mailed(scene, second) == ["ed"] and second.outgoing_calls("MAIL").size == 1
     answer(scene.boats["bo"], id)
@@ -72,9 +72,9 @@ test "each day an asker can move on to the next boats, until there are none" {
 
     kill()
     start([])
-    expect press(ann, id) == too_soon
+    expect ask_next_boats(ann, id) == too_soon
     wait(24h)
-    expect press(ann, id) == no_further_boat and scene.asked() == ["ed"]
+    expect ask_next_boats(ann, id) == no_further_boat and scene.asked() == ["ed"]
     flo = joined("flo")
     log_days_ago(flo, scene.chatham, 7)  // It's now 4 March, so that's ten days ago.
     expect has_question(flo) and scene.asked() == ["ed"] and thread_of(ann, id).boats_asked == 3
@@ -86,7 +86,7 @@ test "only its asker can move a question on" {
     (scene, mo) = (fleet(), moderator())
     wait(24h)
     for other in [copy scene.boats["bo"], mo, signed_in("admin")] {
-      expect press(other, scene.question_id) == "That isn't your question."
+      expect ask_next_boats(other, scene.question_id) == "That isn't your question."
       expect thread_of(other, scene.question_id).next_boats is :not_offered
     }
 
@@ -101,13 +101,15 @@ test "a question that's in nobody's inbox isn't moved on" {
     (settled, lapsing) = (ask_about(ann, scene.chatham), ask_about(ann, scene.chatham))
     wait(24h)
     for name in ["bo", "cy", "di"] { answer(scene.boats[name], id) }
-    expect press(ann, id) == "This question is in nobody's inbox."
+    expect ask_next_boats(ann, id) == "This question is in nobody's inbox."
 
     closed = "This question has closed, so it's in nobody's inbox."
     ann.send(Server.questions.settle(settled))
-    expect press(ann, settled) == closed and thread_of(ann, settled).next_boats is :not_offered
+    expect ask_next_boats(ann, settled) == closed
+      and thread_of(ann, settled).next_boats is :not_offered
     move_clock(24h * 14)
-    expect press(ann, lapsing) == closed and thread_of(ann, lapsing).next_boats is :not_offered
+    expect ask_next_boats(ann, lapsing) == closed
+      and thread_of(ann, lapsing).next_boats is :not_offered
   })
 }
 
@@ -117,9 +119,9 @@ test "a boat that has already answered isn't a further one to ask, and a refusal
     (ann, ed, id) = (scene.boats["ann"], scene.boats["ed"], scene.question_id)
     answer(ed, id)
     wait(24h)
-    expect press(ann, id) == no_further_boat and scene.asked() == ["bo", "cy", "di"]
+    expect ask_next_boats(ann, id) == no_further_boat and scene.asked() == ["bo", "cy", "di"]
     ed.send(Server.answers.remove(id, thread_of(ed, id).answers[0].id, Seen.of("Calm.")))
-    expect press(ann, id) is none and scene.asked() == ["ed"]
+    expect ask_next_boats(ann, id) is none and scene.asked() == ["ed"]
   })
 }
 
@@ -128,8 +130,8 @@ test "a thread promises no press for after its question has closed" {
     scene = behind_three_silent_boats(are_disabled: false)
     (ann, id) = (scene.boats["ann"], scene.question_id)
     move_clock(24h * 14)
-    expect press(ann, id) is none
-    expect thread_of(ann, id).next_boats is :not_offered and press(ann, id) == too_soon
+    expect ask_next_boats(ann, id) is none
+    expect thread_of(ann, id).next_boats is :not_offered and ask_next_boats(ann, id) == too_soon
   })
 }
 
@@ -140,8 +142,11 @@ test "two presses at once move a question once, and an answer keeps or misses it
     move_clock(24h)
     write = Server.answers.write(id, Seen.of(date("2027-03-01")), "Calm.")
     simulate(only: [], () => {
-      (first, second, _) =
-        tasks.all(() => press(ann, id), () => press(ann, id), () => xa.send(write))
+      (first, second, _) = tasks.all(
+        () => ask_next_boats(ann, id),
+        () => ask_next_boats(ann, id),
+        () => xa.send(write),
+      )
       expect [first, second].count(it => it is none) == 1 and (first else second) == too_soon
       expect scene.asked() == ["bo", "cy"] or scene.asked() == ["bo", "cy", "di"]
       expect thread_of(ann, id).boats_asked == 3 and stamps_in(ann, id) == ["xa 1"]

@@ -3,12 +3,11 @@ import test_tabs { BrowserTab, css }
 import server/saved_state
 import server/scenarios { TestClient, becomes_true, checkpoint, kill, start, wait }
 import ./helpers {
-  add_bay, ask_about, date, february, joined, log_of, log_visit, merge, moderator, seen_bay,
+  add_bay, ask_about, date, february, joined, log_of, log_visit, merge, moderator, set_status,
 }
 import ./history_helpers { App, Bay, Day, opening, user }
 import ./inbox
 import ./main { play }
-import ./moderation
 
 with scenarios
 
@@ -49,10 +48,6 @@ fn Charter.sail(self, first_day: Date, route: [(Str, Int)]) -> LoggedTrip {
   @bo.send(Server.trips.add(Trip { first_day, stops: chosen }))
 }
 
-fn Charter.retire(self, name: Str) {
-  @mo.send(Server.moderation.retire(seen_bay(@mo, @bays[name])))
-}
-
 fn bays_in_inbox(skipper: TestClient) -> List<Text> {
   skipper.send(Server.inbox.list()).map(it => it.question.place.name)
 }
@@ -79,7 +74,7 @@ test "a trip is refused at its first bad stop, and none of it is saved" {
 
     log_visit(scene.bo, scene.bays["Clifton Harbour"], 27, 28)
     expect scene.sail(february(22), too_long) fails e and e.message == "Stop 5: {repeated}"
-    scene.retire("Baradal")
+    set_status(scene.mo, scene.bays["Baradal"], :retired)
     expect scene.sail(february(22), too_long) fails e
       and e.message == "Stop 3: Baradal has been retired."
     expect log_of(scene.bo) == ["Clifton Harbour 27-28", "Chatham Bay 10-12"]
@@ -128,7 +123,7 @@ test "a trip that can't have happened is refused, with the reason" {
 test "a first day that can't be right is what's marked, whatever else is wrong" {
   play(() => {
     scene = charter()
-    scene.retire("Baradal")
+    set_status(scene.mo, scene.bays["Baradal"], :retired)
     for first_day in ["2027-03-02", "1969-12-31", "9999-12-31"] {
       for stop in [("Chatham Bay", 1), ("Chatham Bay", -1), ("Baradal", 1)] {
         expect scene.sail(date(first_day), [stop]) fails e and e.field == "first_day"
@@ -247,7 +242,7 @@ test "the form marks the first stop that's refused, and keeps them all" with tes
       (3, "Baradal has been retired."),
     ] {
       if number == 5 { log_visit(scene.bo, scene.bays["Clifton Harbour"], 27, 28) }
-      if number == 3 { scene.retire("Baradal") }
+      if number == 3 { set_status(scene.mo, scene.bays["Baradal"], :retired) }
       wait(15s)
       tab.click("Add to my log")
       expect tab.texts(field_of_stop(number, ".field-error")) == ["Stop {number}: {reason}"]

@@ -2,10 +2,9 @@ import test_tabs { BrowserTab, css }
 import server/scenarios { TestClient, kill, move_clock, start, wait }
 import ./helpers {
   add_bay, ask_about, change_latest_visit, date, joined, latest_visit, log_of, log_visit, moderator,
-  remove_latest_visit, seen_bay, signed_in, stay, usual_bays,
+  remove_latest_visit, set_status, signed_in, stay, usual_bays,
 }
 import ./main { play }
-import ./moderation
 
 with scenarios
 
@@ -82,7 +81,7 @@ test "a retired anchorage takes no new visits, but its old ones can be corrected
     (ann, mo) = (joined("ann"), moderator())
     chatham = add_bay(mo, "Chatham")
     log_visit(ann, chatham, 10, 12)
-    mo.send(Server.moderation.retire(seen_bay(mo, chatham)))
+    set_status(mo, chatham, :retired)
     expect log_visit(ann, chatham, 20, 21) fails e and e.message.contains("has been retired")
     change_latest_visit(ann, 10, 13)
     expect log_of(ann) == ["Chatham 10-13"]

@@ -2,10 +2,9 @@
 import calls { Edit }
 import test_tabs { BoundingBox, BrowserTab, css }
 import server/scenarios { TestClient, wait }
-import ./account { Profile }
 import ./anchorages { Details }
 import ./helpers {
-  add_bay, answer, ask_about, joined, log_visit, merge, moderator, signed_in, usual_bays,
+  add_bay, answer, ask_about, joined, log_visit, merge, moderator, sign_as, signed_in, usual_bays,
 }
 import ./main { play }
 import ./people
@@ -71,13 +70,6 @@ fn filled(pattern: Str, size: Int, mark: Int = 0) -> Text {
   "{text}{mark}"
 }
 
-fn with_longest_profile(skipper: TestClient, pattern: Str, mark: Int) -> TestClient {
-  was = skipper.send(Server.account.me()).profile
-  longest = Profile { ..was, name: filled(pattern, 100, mark), boat: filled(pattern, 60) }
-  _ = skipper.send(Server.account.change_profile(Edit.of(was, longest)))
-  copy skipper
-}
-
 fn add_longest_bay(skipper: TestClient, pattern: Str, mark: Int) -> Text {
   (name, about) = (filled(pattern, 60, mark), filled(pattern, 300))
   skipper.send(Server.anchorages.add(Details { name, island: :petite_martinique, about }))
@@ -110,8 +102,9 @@ test "nothing that anyone types makes a screen, a table or a dialog scroll sidew
   pattern =
     each("W", "Peter and Susan ", "https://www.example.com/maps/place/@12.6111,-61.4502,17z")
   play(() => {
-    ann = with_longest_profile(joined("a".repeat(64)), pattern, 1)
-    admin = with_longest_profile(signed_in("admin"), pattern, 2)
+    (ann, admin) = (joined("a".repeat(64)), signed_in("admin"))
+    sign_as(ann, filled(pattern, 100, 1), filled(pattern, 60))
+    sign_as(admin, filled(pattern, 100, 2), filled(pattern, 60))
     admin.send(
       Server.people.invite(filled(pattern, 100, 3), "{"w".repeat(64)}@example.com", :skipper)
     )
