@@ -1,6 +1,5 @@
-import calls { Seen }
 import test_tabs { open_tab }
-import server/scenarios { TestClient, anonymous }
+import server/scenarios { anonymous }
 import ./helpers {
   add_bay, ask_about, join_by_form, joined, merge, moderator, seen_bay, set_status,
 }

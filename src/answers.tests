@@ -1,6 +1,6 @@
 import tasks
 import test_tabs { css }
-import server/scenarios { TestClient, becomes_true, move_clock, wait }
+import server/scenarios { move_clock, wait }
 import ./helpers {
   add_bay, answer, ask_about, change_latest_visit, february, first_answer, fleet, joined, log_visit,
   merge, moderator, remove_latest_visit, stamps_in, thread_of,

@@ -1,17 +1,17 @@
-import json
 import test_tabs { BrowserTab, css }
 import server/scenarios { TestClient, becomes_true, move_clock, wait }
 import ../share/names
 import ../share/topics { Topic }
 import ./helpers {
-  add_bay, answer, ask_about, date, joined, log_visit, merge, moderator, signed_in, usual_bays,
+  add_bay, answer, ask_about, date, joined, log_visit, merge, moderator, on_board, signed_in,
+  usual_bays,
 }
 import ./main { play }
 import ./questions
 
 with scenarios
 
-test "the board is filtered by island, by topic and by words" {
+test "the board is filtered by island and by topic" {
   play(() => {
     ann = joined("ann")
     (chatham, saline) = (add_bay(ann, "Chatham"), add_bay(ann, "Saline", :mayreau))
@@ -20,43 +20,10 @@ test "the board is filtered by island, by topic and by words" {
     log_visit(ann, saline, 1, 2)
     answer(ann, ann.send(Server.questions.ask(saline, :water, "Tap?", none)), "Behind the café.")
 
-    expect found(ann, Filter {}) == ["Tap?", "Calm?", "Rolly?"]
-    expect found(ann, Filter { island: :mayreau }) == ["Tap?", "Calm?"]
-    expect found(ann, Filter { island: :mayreau, topic: :swell }) == ["Calm?"]
-    expect found(ann, Filter { search: "CAFE saline" }) == ["Tap?"]
-    expect found(ann, Filter { search: "union" }) == ["Rolly?"]
-    expect found(ann, Filter { search: "cafe chatham" }).is_empty()
+    expect on_board(ann, Filter {}) == ["Tap?", "Calm?", "Rolly?"]
+    expect on_board(ann, Filter { island: :mayreau }) == ["Tap?", "Calm?"]
+    expect on_board(ann, Filter { island: :mayreau, topic: :swell }) == ["Calm?"]
   })
-}
-
-test "a search can be as long as a question, and a longer one is refused" with test_tabs {
-  play(() => {
-    (ann, longest) = (joined("ann"), "é".repeat(400))
-    chatham = add_bay(ann, "Chatham")
-    _ = (ask_about(ann, chatham, longest), ask_about(ann, chatham))
-    tab = ann.open_tab("/")
-    tab.type("Search", longest)
-    expect becomes_true(5s, () => tab.texts(css("article h3")) == [longest])
-
-    too_long = "e".repeat(401)
-    body = json.fill(`{"filter": {"search": ?}}`, too_long)
-    expect ann.post("/_calls/board/page", body).contains("Search for up to 400 characters.")
-    expect ann.open_tab("/?search={too_long}").texts(css("article h3")).size == 2
-  })
-}
-
-test "a search for a merged name still finds what was asked about it" {
-  play(() => {
-    (ann, mo) = (joined("ann"), moderator())
-    (tony_gibbons, margaret) = (add_bay(mo, "Tony Gibbons"), add_bay(mo, "Princess Margaret"))
-    _ = ask_about(ann, tony_gibbons, "Rolly?")
-    merge(mo, tony_gibbons, margaret)
-    expect found(ann, Filter { search: "gibbons" }) == ["Rolly?"]
-  })
-}
-
-fn found(skipper: TestClient, filter: Filter) -> List<Text> {
-  skipper.send(Server.board.page(filter, none)).cards.map(card => card.question.text)
 }
 
 test "the second page starts where the first one ends" with test_tabs {

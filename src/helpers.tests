@@ -14,6 +14,7 @@ import ../share/joining { anyone_may_join }
 import ./account { BoatName, Profile, UserName }
 import ./anchorages { Details, Entry, Status }
 import ./answers { AnswerText }
+import ./board { Filter }
 import ./inbox
 import ./moderation
 import ./people
@@ -187,6 +188,11 @@ pub fn first_answer(reader: TestClient, question_id: Str) -> ShownAnswer {
 // Each answer's writer, and the day of the month on its stamp.
 pub fn stamps_in(reader: TestClient, question_id: Str) -> List<Text> {
   thread_of(reader, question_id).answers.map(it => "{it.writer.name} {it.last_there.day}")
+}
+
+// The words of each question on the board's first page.
+pub fn on_board(skipper: TestClient, filter: Filter) -> List<Text> {
+  skipper.send(Server.board.page(filter, none)).cards.map(card => card.question.text)
 }
 
 // ## A fleet with a question

@@ -1,6 +1,6 @@
 import tasks
 import test_tabs { css }
-import server/scenarios { TestClient, becomes_true, move_clock, wait }
+import server/scenarios { becomes_true, move_clock, wait }
 import ./helpers {
   add_bay, answer, ask_about, change_latest_visit, fleet, invited, log_visit, remove_latest_visit,
   signed_in, stamps_in,

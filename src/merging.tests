@@ -1,7 +1,7 @@
 import calls { Edit }
 import tasks
 import test_tabs { css }
-import server/scenarios { TestClient, becomes_true }
+import server/scenarios { becomes_true }
 import ./anchorages { Details }
 import ./helpers {
   add_bay, answer, ask_about, february, fleet, joined, log_of, log_visit, merge, moderator,

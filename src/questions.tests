@@ -1,5 +1,5 @@
 import test_tabs { css }
-import server/scenarios { TestClient, becomes_true, move_clock, wait }
+import server/scenarios { becomes_true, move_clock, wait }
 import ./helpers {
   add_bay, ask_about, date, joined, log_visit, merge, moderator, set_status, signed_in, thread_of,
 }

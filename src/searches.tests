@@ -1,10 +1,14 @@
 // The two searches: the board's, and the one in the list of anchorages.
+import json
 import test_tabs { BrowserTab, css }
 import text_search
-import server/scenarios { wait }
+import server/scenarios { becomes_true, wait }
 import ../share/islands { Island }
 import ./anchorages { Details }
-import ./helpers { add_bay, ask_about, joined, merge, moderator, usual_bays }
+import ./board { Filter }
+import ./helpers {
+  add_bay, answer, ask_about, joined, log_visit, merge, moderator, on_board, usual_bays,
+}
 import ./main { play }
 
 with scenarios, test_tabs
@@ -13,6 +17,35 @@ fn search(tab: BrowserTab, words: Str) -> List<Text> {
   tab.type("Search", words)
   wait(2s)
   tab.texts(css("article h3, tbody a"))
+}
+
+test "the board finds the questions that have every word, in an answer, a bay or an island" {
+  play(() => {
+    ann = joined("ann")
+    (chatham, saline) = (add_bay(ann, "Chatham"), add_bay(ann, "Saline", :mayreau))
+    _ = (ask_about(ann, chatham, "Rolly?"), ask_about(ann, saline, "Calm?"))
+    log_visit(ann, saline, 1, 2)
+    answer(ann, ask_about(ann, saline, "Tap?"), "Behind the café.")
+    expect on_board(ann, Filter { search: "CAFE saline" }) == ["Tap?"]
+    expect on_board(ann, Filter { search: "union" }) == ["Rolly?"]
+    expect on_board(ann, Filter { search: "cafe chatham" }).is_empty()
+  })
+}
+
+test "a search can be as long as a question, and a longer one is refused" {
+  play(() => {
+    (ann, longest) = (joined("ann"), "é".repeat(400))
+    chatham = add_bay(ann, "Chatham")
+    _ = (ask_about(ann, chatham, longest), ask_about(ann, chatham))
+    tab = ann.open_tab("/")
+    tab.type("Search", longest)
+    expect becomes_true(5s, () => tab.texts(css("article h3")) == [longest])
+
+    too_long = "e".repeat(401)
+    body = json.fill(`{"filter": {"search": ?}}`, too_long)
+    expect ann.post("/_calls/board/page", body).contains("Search for up to 400 characters.")
+    expect ann.open_tab("/?search={too_long}").texts(css("article h3")).size == 2
+  })
 }
 
 test "the board finds a bay's questions, however its name or its island's is spelled" {
@@ -50,6 +83,16 @@ test "the list finds a bay, however its name or its island's is spelled" {
     for words in ["!!!", "вода", "baymayreau", "turtlesanctuary", "salt-whistle -"] {
       expect search(tab, words).is_empty()
     }
+  })
+}
+
+test "a search for a merged name still finds what was asked about it" {
+  play(() => {
+    (ann, mo) = (joined("ann"), moderator())
+    (tony_gibbons, margaret) = (add_bay(mo, "Tony Gibbons"), add_bay(mo, "Princess Margaret"))
+    _ = ask_about(ann, tony_gibbons, "Rolly?")
+    merge(mo, tony_gibbons, margaret)
+    expect on_board(ann, Filter { search: "gibbons" }) == ["Rolly?"]
   })
 }
 

@@ -1,5 +1,5 @@
 import test_tabs { BrowserTab, css }
-import server/scenarios { TestClient, kill, move_clock, start, wait }
+import server/scenarios { kill, move_clock, start, wait }
 import ./helpers {
   add_bay, ask_about, change_latest_visit, date, joined, latest_visit, log_of, log_visit, moderator,
   remove_latest_visit, set_status, signed_in, stay, usual_bays,
