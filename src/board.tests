@@ -1,10 +1,12 @@
+import calls { Edit }
 import test_tabs { BrowserTab, css }
 import server/scenarios { TestClient, becomes_true, move_clock, wait }
 import ../share/names
 import ../share/topics { Topic }
+import ./answers
 import ./helpers {
-  add_bay, answer, ask_about, date, joined, log_visit, merge, moderator, on_board, signed_in,
-  usual_bays,
+  add_bay, answer, ask_about, date, first_answer, joined, log_visit, merge, moderator, on_board,
+  signed_in, usual_bays,
 }
 import ./main { play }
 import ./questions
@@ -108,6 +110,25 @@ test "an anchorage shows the freshest answer on each topic, under any of its nam
     expect tab.texts(css(".word .words")) == ["Like glass.", "None."]
     expect tab.texts(css(".word time")) == ["Feb 20, 2027", "Feb 5, 2027"]
     expect tab.texts(css("article:not(.word) h3")) == ["Buoys?", "Tap?", "Rolly?", "Calm?"]
+  })
+}
+
+test "of two answers with one stamp, the latest word is the later, even if the other is reworded"
+    with test_tabs {
+  play(() => {
+    (ann, bo, cy) = (joined("ann"), joined("bo"), joined("cy"))
+    chatham = copy usual_bays(moderator())["Chatham Bay"]
+    for skipper in [copy bo, copy cy] { log_visit(skipper, chatham, 18, 20) }
+    (rolly, calm) = (ask_about(ann, chatham, "Rolly?"), ask_about(ann, chatham, "Calm?"))
+    answer(bo, calm, "Flat.")
+    wait(1m)
+    answer(cy, rolly, "A little.")
+    tab = ann.open_tab("/anchorages/{chatham}")
+    expect tab.texts(css(".word .words")) == ["A little."]
+
+    _ = bo.send(Server.answers.reword(calm, first_answer(bo, calm).id, Edit.of("Flat.", "Glassy.")))
+    expect becomes_true(15s, () => tab.is_visible("Glassy."))
+    expect tab.texts(css(".word .words")) == ["A little."]
   })
 }
 

@@ -3,8 +3,8 @@ import tasks
 import test_tabs { css }
 import server/scenarios { becomes_true, checkpoint, kill, start, wait }
 import ./helpers {
-  Fleet, add_bay, answer, change_latest_visit, february, joined, log_visit, mailed, merge,
-  moderator, remove_latest_visit, signed_in, stamps_in,
+  Fleet, add_bay, answer, ask_about, change_latest_visit, february, joined, log_visit, mailed,
+  merge, moderator, remove_latest_visit, signed_in, stamps_in, usual_bays,
 }
 import ./main { play }
 import ./questions
@@ -174,5 +174,28 @@ test "an inbox shows a returning skipper their freshest answer, and an empty box
     tab.click("Post answer")
     expect tab.is_visible("Nobody is waiting on you.")
     expect stamps_in(bo, id) == ["bo 28", "cy 25", "bo 20", "bo 20", "bo 10"]
+  })
+}
+
+test "an inbox offers the last day under any name, and a pass covers just that day" with test_tabs {
+  play(() => {
+    (ann, bo, mo) = (joined("ann"), joined("bo"), moderator())
+    (chatham, chatam) = (copy usual_bays(mo)["Chatham Bay"], add_bay(bo, "Chatam"))
+    log_visit(bo, chatham, 18, 20)
+    log_visit(bo, chatam, 24, 25)
+    _ = ask_about(ann, chatham)
+    (tab, stamps) = (bo.open_tab("/inbox"), css(".waiting .stamp time"))
+    expect tab.texts(stamps) == ["Feb 20, 2027"]
+    merge(mo, chatam, chatham)
+    wait(15s)
+    expect tab.texts(stamps) == ["Feb 25, 2027"]
+
+    tab.click("Pass it on")
+    log_visit(bo, chatham, 22, 23)
+    wait(15s)
+    expect tab.is_visible("Nobody is waiting on you.")
+    log_visit(bo, chatham, 26, 26)
+    wait(15s)
+    expect tab.texts(stamps) == ["Feb 26, 2027"]
   })
 }

@@ -113,6 +113,27 @@ test "another skipper's visit is only known once an answer is stamped with it" {
   })
 }
 
+test "a skipper's own last day is told apart from the last known visit" {
+  play(() => {
+    (scene, bo, cy) = (chart(), joined("bo"), joined("cy"))
+    bay = scene.bays["Chatham Bay"]
+    log_visit(bo, bay, 8, 10)
+    log_visit(cy, bay, 23, 25)
+    id = ask_about(scene.ann, bay)
+    answer(cy, id)
+    expect bo.open_tab("/anchorages/{bay}")
+      .has_text(css("main header"), "You were last there on Feb 10, 2027.")
+    expect on_page(bo, bay) == "Feb 25, 2027 4 days ago"
+    expect bo.open_tab("/questions/{id}").texts(css(".reply .stamp time")) == ["Feb 10, 2027"]
+
+    scene.mo.send(Server.questions.remove(id))
+    expect bo.open_tab("/inbox").is_visible("Nobody is waiting on you.")
+    expect scene.shown("Chatham Bay") == "No known visit"
+    expect on_page(bo, bay) == "Feb 10, 2027 19 days ago"
+    expect on_page(cy, bay) == "Feb 25, 2027 4 days ago"
+  })
+}
+
 test "every merged name counts, and an unchecked or retired anchorage shows it too" {
   play(() => {
     var scene = chart()

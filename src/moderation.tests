@@ -111,6 +111,47 @@ test "“Retire” on a suggestion doesn't retire the bay that it has just been 
   })
 }
 
+test "a button that another's merge has brought is stopped too, and names the merge"
+    with test_tabs {
+  play(() => {
+    (bo, admin, mo) = (joined("bo"), signed_in("admin"), moderator())
+    _ = usual_bays(mo)
+    (clifton, ashton) = (add_bay(bo, "Clifton"), add_bay(bo, "Ashton"))
+    set_status(admin, clifton, :retired)
+    tab = mo.open_tab("/anchorages/{clifton}")
+    expect tab.is_visible("List it again")
+    merge(admin, clifton, ashton)
+    wait(5s)
+    tab.click("List it")
+    expect tab.is_visible(
+      "That wasn't saved, because this has changed since you opened it. Clifton has been merged into Ashton."
+    )
+    expect seen_bay(mo, ashton).value.status is :unchecked
+    tab.click("List it")
+    expect seen_bay(mo, ashton).value.status is :listed
+  })
+}
+
+test "each merge stops one press, which names the bay in the page's address" with test_tabs {
+  play(() => {
+    (admin, mo) = (signed_in("admin"), moderator())
+    names = ["Clifton", "Harbour", "Town", "Ashton"]
+    ids = names.map(name => add_bay(mo, name))
+    merge(admin, ids[0], ids[1])
+    tab = mo.open_tab("/anchorages/{ids[0]}")
+    for at in [2, 3] {
+      merge(admin, ids[at - 1], ids[at])
+      wait(5s)
+      tab.click("Retire")
+      expect tab.has_text(css("#notices"), "Clifton has been merged into {names[at]}.")
+      expect seen_bay(mo, ids[at]).value.status is :listed
+    }
+
+    tab.click("Retire")
+    expect seen_bay(mo, ids[3]).value.status is :retired
+  })
+}
+
 // What else happens after the merge, before the press reaches the server.
 type Meanwhile =
   | nothing

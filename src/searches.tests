@@ -1,4 +1,5 @@
-// The two searches: the board's, and the one in the list of anchorages.
+// The two searches: the board's, and the one in the list of anchorages. A form's Anchorage field
+// has a rule of its own, which is tested here too.
 import json
 import test_tabs { BrowserTab, css }
 import text_search
@@ -104,6 +105,42 @@ test "both searches find a merged name, however it's spelled" {
     merge(mo, add_bay(bo, "Port Elizabeth", :bequia), admiralty)
     expect search(bo.open_tab("/anchorages"), "Portelizabeth") == ["Admiralty Bay"]
     expect search(bo.open_tab("/"), "Portelizabeth") == ["Rolly?"]
+  })
+}
+
+test "a form's Anchorage field takes what's typed as one piece, and the list as words" {
+  play(() => {
+    (bo, mo) = (joined("bo"), moderator())
+    admiralty = copy usual_bays(mo)["Admiralty Bay"]
+    merge(mo, add_bay(bo, "Port Elizabeth", :bequia), admiralty)
+    tab = bo.open_tab(each("/ask", "/log/trip"))
+    expect offered(tab, "bay, mayreau")
+      == ["Saline Bay, Mayreau", "Salt Whistle Bay, Mayreau", "Windward Bay, Mayreau"]
+    expect offered(tab, "portelizabeth") == ["Admiralty Bay, Bequia"]
+    expect offered(tab, "mayreau saline").is_empty()
+      and tab.is_visible("No anchorage has that name.")
+    expect search(bo.open_tab("/anchorages"), "mayreau saline") == ["Saline Bay"]
+  })
+}
+
+fn offered(tab: BrowserTab, typed: Str) -> List<Text> {
+  tab.type("Anchorage", typed)
+  tab.texts(css("[role=option]"))
+}
+
+test "what the list finds can be sorted by last known visit, both ways" {
+  play(() => {
+    (ann, bays) = (joined("ann"), usual_bays(moderator()))
+    for (name, day) in [("Saline Bay", 20), ("Windward Bay", 10), ("Chatham Bay", 2)] {
+      log_visit(ann, bays[name], 1, day)
+    }
+
+    tab = ann.open_tab("/anchorages")
+    expect search(tab, "may-reau") == ["Saline Bay", "Salt Whistle Bay", "Windward Bay"]
+    tab.click("Last known visit")
+    expect tab.texts(css("tbody a")) == ["Salt Whistle Bay", "Windward Bay", "Saline Bay"]
+    tab.click("Last known visit")
+    expect tab.texts(css("tbody a")) == ["Saline Bay", "Windward Bay", "Salt Whistle Bay"]
   })
 }
 

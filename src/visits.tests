@@ -1,8 +1,8 @@
 import test_tabs { BrowserTab, css }
 import server/scenarios { kill, move_clock, start, wait }
 import ./helpers {
-  add_bay, ask_about, change_latest_visit, date, joined, latest_visit, log_of, log_visit, moderator,
-  remove_latest_visit, set_status, signed_in, stay, usual_bays,
+  add_bay, ask_about, change_latest_visit, date, february, joined, latest_visit, log_of, log_visit,
+  moderator, remove_latest_visit, set_status, signed_in, stay, usual_bays,
 }
 import ./main { play }
 
@@ -165,6 +165,27 @@ test "“Still there” puts today in “Left” and saves nothing, and a long s
     tab.click("Add to my log")
     tab.click("My log")
     expect tab.texts(css("td.nights")) == ["2", "118"]
+  })
+}
+
+test "“Still there” replaces a day that was typed, and can't log today twice" with test_tabs {
+  play(() => {
+    (bo, bays) = (joined("bo"), usual_bays(moderator()))
+    tab = bo.open_tab("/anchorages/{bays["Clifton Harbour"]}")
+    tab.click("Log a visit")
+    tab.type("Arrived", "2027-02-20")
+    tab.type("Left", "2027-02-22")
+    tab.click("Still there")
+    tab.click("Add to my log")
+    expect latest_visit(bo).dates == Dates { arrived: february(20), departed: date("2027-03-01") }
+
+    tab.click("Log a visit")
+    expect tab.value("Left") == ""
+    tab.type("Arrived", "2027-02-28")
+    tab.click("Still there")
+    tab.click("Add to my log")
+    expect tab.is_visible("A visit there that ended on that day is already in your log.")
+    expect log_of(bo) == ["Clifton Harbour 20-1"]
   })
 }
 
