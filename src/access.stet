@@ -189,12 +189,6 @@ pub fn State.question(self, id: Str) -> Question {
 
 const max_open_questions = 10
 
-// The ids of the user's open questions, with the oldest first.
-pub fn State.open_questions_of(self, user: User, today: Date) -> List<Text> {
-  asked = @questions.all_with_key(it => it.asker, user.id).to_list()
-  asked.filter(((_, question)) => question.is_open(today)).map(((id, _)) => id)
-}
-
 pub fn State.check_may_ask(self, user: User, today: Date) {
   if @open_questions_of(user, today).size >= max_open_questions {
     fail calls.forbidden("You have ten questions open. Settle one before you ask another.")
@@ -228,28 +222,8 @@ pub fn State.question_to(self, user: User, id: Str, action: QuestionAction) -> Q
   @question(id)
 }
 
-// ## Inboxes
-// To know who was asked is to know who was there, so each skipper learns only about themselves.
-
-// The ids of the questions that are waiting for the user.
-pub fn State.inbox(self, user: User, today: Date) -> List<Text> {
-  claim if @has_direct_merges() {
-    every id in result { @is_due(user.id, id, today, wins_ties: true) }
-  }
-
-  claim if @has_direct_merges() {
-    every id: Text {
-      if @is_due(user.id, id, today, wins_ties: false) { result.has(id) }
-    }
-  }
-
-  // Finding a bay's latest boats can mean reading a long way back, so that's left to its visitors.
-  @open_question_ids(today).filter(id => {
-    @has_been_to_bay_of(user.id, id) and @waiting_on(id, today).has(user.id)
-  })
-}
-
-// How many boats have a question, or none if it isn't the user's.
+// How many boats have a question, or none if it isn't the user's. To know who was asked is to know
+// who was there, so not even its asker is told which.
 pub fn State.boats_asked(self, user: User, question_id: Str, today: Date) -> Int? {
   claim if succeeds and result is some(count) {
     @questions.row(question_id)?.asker_id == user.id and count <= 3
@@ -257,87 +231,6 @@ pub fn State.boats_asked(self, user: User, question_id: Str, today: Date) -> Int
 
   if @question(question_id).asker_id != user.id { return none }
   @recipients(question_id, today).size
-}
-
-pub fn State.pass(edit self, user: User, edit tx: saved_state.Tx, question_id: Str) {
-  claim if (old @passes).row((question_id, user.id)) is not none {
-    notices.tell_of_question never called
-  }
-
-  waiting = @waiting_since(question_id, days.today(tx.now))
-  (_, last_there) = waiting.first_where(it => it.0 == user.id)
-    else fail calls.not_found("That question is no longer in your inbox.")
-
-  // Otherwise they could pester the next boat, by moving their dates on and passing again.
-  is_first = not @passes.has((question_id, user.id))
-  @passes.put((question_id, user.id), Pass { at: tx.now, last_there })
-  if is_first {
-    @tell_inboxes(edit tx, question_id, already_told: waiting.map(it => it.0))
-  }
-}
-
-// When the user can next move a question on, or none if it isn't theirs or will have closed. This
-// doesn't depend on the logs, so that only a press tells whether there's a further boat.
-pub fn State.next_move(self, user: User, question_id: Str, now: Moment) -> Moment? {
-  question = @question(question_id)
-  if @question_refusal(user, question_id, :move_on) is not none { return none }
-  at = (@moves.get(question_id) else question.asked_at) + 24h
-  if question.is_open(days.today(if at > now { at } else { now })) { at } else { none }
-}
-
-// Passes for everyone whose inbox the question is in.
-pub fn State.move_on(edit self, user: User, edit tx: saved_state.Tx, question_id: Str) {
-  today = days.today(tx.now)
-  if not @question_to(user, question_id, :move_on).is_open(today) {
-    fail calls.invalid("This question has closed, so it's in nobody's inbox.")
-  }
-
-  if not (@next_move(user, question_id, tx.now) is some(at) and at <= tx.now) {
-    fail calls.invalid("It's too soon. These boats have 24 hours to answer.")
-  }
-
-  waiting = @waiting_since(question_id, today)
-  if waiting.is_empty() { fail calls.invalid("This question is in nobody's inbox.") }
-  spec start = self
-  @pass_over(question_id, waiting, tx.now)
-  @moves.put(question_id, tx.now)
-  proof {
-    if start.has_direct_merges() { passes_cover_last_days(start, self, question_id, waiting) }
-  }
-
-  // A mutation that fails saves nothing, so this takes the passes and the move back.
-  next_boats = @waiting_on(question_id, today)
-  if next_boats.is_empty() {
-    fail calls.invalid("There's no further boat to ask, so it stays where it is.")
-  }
-
-  prove if @has_direct_merges() { @is_due(next_boats[0], question_id, today, wins_ties: true) }
-  @tell_inboxes(edit tx, question_id, already_told: [])
-}
-
-fn State.pass_over(edit self, question_id: Str, waiting: [(Text, Date)], at: Moment) {
-  claim identical(self, State { ..old self, passes: @passes })
-  claim @passes.has_same_origin(old @passes)
-  claim every key: (Text, Text) {
-    if key.0 == question_id and waiting.any(it => it.0 == key.1) {
-      @passes.row(key)?.last_there is some(day) and waiting.has((key.1, day))
-    } else {
-      @passes.row(key) == (old @passes).row(key)
-    }
-  }
-
-  spec start = self
-  for done, (skipper_id, last_there) in waiting {
-    invariant every key: (Text, Text) {
-      if key.0 == question_id and waiting[..done].any(it => it.0 == key.1) {
-        @passes.row(key)?.last_there is some(day) and waiting.has((key.1, day))
-      } else {
-        @passes.row(key) == start.passes.row(key)
-      }
-    }
-
-    @passes.put((question_id, skipper_id), Pass { at, last_there })
-  }
 }
 
 // ## Answers

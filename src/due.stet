@@ -154,19 +154,3 @@ proof fn the_last_visit_decides(
       == (db.saved_visit(key) is some(visit) and visit.departed <= day)
   }
 }
-
-// Passes change no log, so one that holds its skipper's last day covers them.
-proof fn passes_cover_last_days(
-  start: State,
-  db: State,
-  question_id: Str,
-  waiting: [(Text, Date)],
-) {
-  require identical(db, State { ..start, passes: db.passes, moves: db.moves })
-  require every (id, day) in waiting { start.had_left_by(id, question_id, day) }
-  require every (id, _) in waiting {
-    db.passes.row((question_id, id))?.last_there is some(day) and waiting.has((id, day))
-  }
-
-  claim every (id, _) in waiting { db.has_passed(id, question_id) }
-}

@@ -2,6 +2,24 @@
 // can't fall behind when a visit is logged, corrected or removed, or when names are merged.
 part of state
 
+// The ids of the questions that are waiting for the user.
+pub fn State.inbox(self, user: User, today: Date) -> List<Text> {
+  claim if @has_direct_merges() {
+    every id in result { @is_due(user.id, id, today, wins_ties: true) }
+  }
+
+  claim if @has_direct_merges() {
+    every id: Text {
+      if @is_due(user.id, id, today, wins_ties: false) { result.has(id) }
+    }
+  }
+
+  // Finding a bay's latest boats can mean reading a long way back, so that's left to its visitors.
+  @open_question_ids(today).filter(id => {
+    @has_been_to_bay_of(user.id, id) and @waiting_on(id, today).has(user.id)
+  })
+}
+
 // The last visits of the skippers that a question is put to, including any who have answered it.
 fn State.recipients(self, question_id: Str, today: Date) -> List<VisitKey> {
   claim if not @is_open(question_id, today) { result.is_empty() }
@@ -151,24 +169,4 @@ fn State.is_stamped(self, key: VisitKey, stamps: [(Text, Date)]) -> Bool {
   claim result == @is_covered_by(key, stamps)
 
   stamps.any(((writer_id, day)) => writer_id == key.0 and @day_left(key) <= day)
-}
-
-pub fn State.add_question(edit self, edit tx: saved_state.Tx, id: Str, take question: Question) {
-  @questions.insert(id, question)
-  @tell_inboxes(edit tx, id, already_told: [])
-}
-
-fn State.tell_inboxes(self, edit tx: saved_state.Tx, question_id: Str, already_told: [Text]) {
-  claim before notices.tell_of_question(_, told_id, about) {
-    about == question_id
-      and if @has_direct_merges() {
-        @is_due(told_id, question_id, days.today(old tx.now), wins_ties: true)
-      }
-  }
-
-  for skipper_id in @waiting_on(question_id, days.today(tx.now)) {
-    if not already_told.has(skipper_id) {
-      notices.tell_of_question(edit tx, skipper_id, question_id)
-    }
-  }
 }

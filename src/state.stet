@@ -1,6 +1,7 @@
 // What the server saves. access.stet says who may see and do what, and rules.stet has what every
 // change must leave true.
 part access
+part asking
 part due
 part last_known
 part latest
@@ -201,19 +202,6 @@ pub type State {
 }
 
 pub State is store.Tables
-
-pub fn State.open_question_ids(self, today: Date) -> List<Text> {
-  claim every id: Text { result.has(id) == @is_open(id, today) }
-
-  @questions.all_by(it => it.open_until).from(today.day_number()).keys()
-}
-
-pub fn State.remove_question(edit self, id: Str) {
-  @questions.remove(id)
-  _ = @answers.remove_range(:under(id))
-  _ = @passes.remove_range(:under(id))
-  @moves.remove(id)
-}
 
 pub const database = saved_state.Database<State>.new()
 
