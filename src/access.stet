@@ -74,7 +74,8 @@ pub fn State.standing_to_add(self, user: User) -> Standing {
 }
 
 // ## Logs
-// Only its skipper may read or change a log. Moderators and admins are no exception.
+// Only its skipper may read or change a log, by way of logs.stet. Moderators and admins are no
+// exception.
 
 // What it takes to look inside the user's own visits.
 pub fn reader_for(user: User) -> Reader {
@@ -83,90 +84,10 @@ pub fn reader_for(user: User) -> Reader {
   private_rows.read_as(user.id)
 }
 
-// Whether two states are the same but for what's hidden from the user: the others' logs, who
-// has passed, and the moves of the others' questions. privacy.stet compares two such states.
-pub spec fn State.differs_only_in_secrets(self, other: State, user: User) -> Bool {
-  identical(other, State { ..self, visits: other.visits, passes: other.passes, moves: other.moves })
-    and (every id: Text {
-      if @questions.row(id)?.asker_id == user.id { @moves.row(id) == other.moves.row(id) }
-    })
-    and every key: VisitKey {
-      if key.0 == user.id { identical(@visits.row(key), other.visits.row(key)) }
-    }
-}
-
-// The user's visits, with their ids, in the order that they were logged.
-pub fn State.own_log(self, user: User) -> List<(Text, Visit)> {
-  claim every (id, visit) in result { @own_row(user, id) == visit }
-  claim every id: Text {
-    if @own_row(user, id) is some(visit) { result.has((id, visit)) }
-  }
-
-  claim every i in 1..result.size { result[i - 1].0 < result[i].0 }
-
-  var log = List<(Text, Visit)>()
-  rows = @visits.all().under(user.id).to_list()
-
-  for done, (key, stored) in rows {
-    invariant every (id, _) in log {
-      every i in done..rows.size { id < rows[i].0.1 }
-    }
-
-    invariant every i in 0..done {
-      if rows[i].1.read(reader_for(user)) is some(visit) { log.has((rows[i].0.1, visit)) }
-    }
-
-    if stored.read(reader_for(user)) is some(visit) { log.push((key.1, visit)) }
-  }
-
-  log
-}
-
-pub spec fn State.own_row(self, user: User, id: Text) -> Visit? {
-  stored = try @visits.row((user.id, id))
-  stored.read(reader_for(user))
-}
-
-pub fn State.own_visit(self, user: User, id: Str) -> Visit {
-  if @visits.get((user.id, id)) is some(stored) and stored.read(reader_for(user)) is some(visit) {
-    return visit
-  }
-
-  fail calls.not_found("That visit is no longer in your log.")
-}
-
-// The ids of the user's visits that ended on this day at this anchorage, under any of its names.
-pub fn State.own_departures(self, user: User, anchorage_id: Str, day: Date) -> List<Text> {
-  @all_ids(anchorage_id).flat_map(name => {
-    @visits.all_with_key(it => it.visitor, (user.id, name, day)).keys().map(key => key.1)
-  })
-}
-
 // The date that an answer by `user` would be stamped with, or none if they may not answer.
 pub fn State.stamp_for(self, user: User, anchorage_id: Str) -> Date? {
   @last_there(reader_for(user), anchorage_id)
 }
-
-pub fn State.save_visit(edit self, user: User, id: Str, take visit: Visit) {
-  @visits.put((user.id, id), Private(user.id, visit))
-}
-
-// Whether each visit that's changed since `start` is the user's and is over, and is at a known
-// anchorage or the one that it was at.
-pub spec fn State.has_logged_past_visits(self, start: State, user: User, today: Date) -> Bool {
-  every key: VisitKey {
-    identical(@visits.row(key), start.visits.row(key))
-      or (key.0 == user.id
-        and @visits.row(key) is some(stored)
-        and stored.owner == user.id
-        and @saved_visit(key) is some(visit)
-        and visit.departed <= today
-        and (@anchorages.row(visit.anchorage_id) is not none
-          or start.own_row(user, key.1)?.anchorage_id == visit.anchorage_id))
-  }
-}
-
-pub fn State.remove_visit(edit self, user: User, id: Str) { @visits.remove((user.id, id)) }
 
 // ## Posts
 

@@ -36,17 +36,6 @@ spec fn State.has_stamp_under(self, day: Date, name: Str) -> Bool {
   }
 }
 
-pub proof fn secrets_add_no_known_day(a: State, b: State, user: User, id: Text) {
-  require a.differs_only_in_secrets(b, user)
-  claim every first: Date?, second: Date? {
-    if a.is_last_known(first, user, id) and b.is_last_known(second, user, id) { first == second }
-  }
-
-  prove every day: Date {
-    a.is_known_day(day, user, id) == b.is_known_day(day, user, id)
-  }
-}
-
 // ## Finding it
 
 pub fn State.last_known_visit(self, user: User, anchorage_id: Str) -> Date? {

@@ -4,16 +4,7 @@ part of state
 
 const boats_per_question = 3
 
-// A visit's skipper and its id. Visits' ids are in the order that they were logged.
-type VisitKey = (Text, Text)
-
 // ## What the claims mean by "latest"
-
-// Only a claim can call this.
-spec fn State.saved_visit(self, key: VisitKey) -> Visit? {
-  stored = try @visits.row(key)
-  stored.read(private_rows.read_as(stored.owner))
-}
 
 // Of two who left on the same day, the one who logged it later counts as the later.
 spec fn State.is_as_late(self, a: VisitKey, b: VisitKey) -> Bool {

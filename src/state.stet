@@ -5,9 +5,11 @@ part asking
 part due
 part last_known
 part latest
+part logs
 part merging
 part routing
 part rules
+part secrets
 part stamps
 
 import calls
