@@ -24,7 +24,7 @@ fn State.tell_inboxes(self, edit tx: saved_state.Tx, question_id: Str, already_t
       }
   }
 
-  for skipper_id in @waiting_on(question_id, days.today(tx.now)) {
+  for (skipper_id, _) in @waiting_visits(question_id, days.today(tx.now)) {
     if not already_told.has(skipper_id) {
       notices.tell_of_question(edit tx, skipper_id, question_id)
     }
@@ -52,15 +52,15 @@ pub fn State.pass(edit self, user: User, edit tx: saved_state.Tx, question_id: S
     notices.tell_of_question never called
   }
 
-  waiting = @waiting_since(question_id, days.today(tx.now))
-  (_, last_there) = waiting.first_where(it => it.0 == user.id)
+  waiting = @waiting_visits(question_id, days.today(tx.now))
+  last_visit = waiting.first_where(key => key.0 == user.id)
     else fail calls.not_found("That question is no longer in your inbox.")
 
   // Otherwise they could pester the next boat, by moving their dates on and passing again.
   is_first = not @passes.has((question_id, user.id))
-  @passes.put((question_id, user.id), Pass { at: tx.now, last_there })
+  @passes.put((question_id, user.id), Pass { at: tx.now, last_there: @day_left(last_visit) })
   if is_first {
-    @tell_inboxes(edit tx, question_id, already_told: waiting.map(it => it.0))
+    @tell_inboxes(edit tx, question_id, already_told: waiting.map(key => key.0))
   }
 }
 
@@ -86,41 +86,46 @@ pub fn State.move_on(edit self, user: User, edit tx: saved_state.Tx, question_id
     fail calls.invalid("It's too soon. These boats have 24 hours to answer.")
   }
 
-  waiting = @waiting_since(question_id, today)
+  waiting = @waiting_visits(question_id, today)
   if waiting.is_empty() { fail calls.invalid("This question is in nobody's inbox.") }
+  last_days = waiting.map(key => (key.0, @day_left(key)))
   spec start = self
-  @pass_over(question_id, waiting, tx.now)
+  @pass_over(question_id, last_days, tx.now)
   @moves.put(question_id, tx.now)
   proof {
-    if start.has_direct_merges() { passes_cover_last_days(start, self, question_id, waiting) }
+    if start.has_direct_merges() { passes_cover_last_days(start, self, question_id, last_days) }
   }
 
   // A mutation that fails saves nothing, so this takes the passes and the move back.
-  next_boats = @waiting_on(question_id, today)
+  next_boats = @waiting_visits(question_id, today)
   if next_boats.is_empty() {
     fail calls.invalid("There's no further boat to ask, so it stays where it is.")
   }
 
-  prove if @has_direct_merges() { @is_due(next_boats[0], question_id, today, wins_ties: true) }
+  prove if @has_direct_merges() {
+    @is_due(next_boats[0].0, question_id, today, wins_ties: true)
+  }
+
   @tell_inboxes(edit tx, question_id, already_told: [])
 }
 
-fn State.pass_over(edit self, question_id: Str, waiting: [(Text, Date)], at: Moment) {
+// Saves a pass for each of these skippers, with their last day there.
+fn State.pass_over(edit self, question_id: Str, last_days: [(Text, Date)], at: Moment) {
   claim identical(self, State { ..old self, passes: @passes })
   claim @passes.has_same_origin(old @passes)
   claim every key: (Text, Text) {
-    if key.0 == question_id and waiting.any(it => it.0 == key.1) {
-      @passes.row(key)?.last_there is some(day) and waiting.has((key.1, day))
+    if key.0 == question_id and last_days.any(it => it.0 == key.1) {
+      @passes.row(key)?.last_there is some(day) and last_days.has((key.1, day))
     } else {
       @passes.row(key) == (old @passes).row(key)
     }
   }
 
   spec start = self
-  for done, (skipper_id, last_there) in waiting {
+  for done, (skipper_id, last_there) in last_days {
     invariant every key: (Text, Text) {
-      if key.0 == question_id and waiting[..done].any(it => it.0 == key.1) {
-        @passes.row(key)?.last_there is some(day) and waiting.has((key.1, day))
+      if key.0 == question_id and last_days[..done].any(it => it.0 == key.1) {
+        @passes.row(key)?.last_there is some(day) and last_days.has((key.1, day))
       } else {
         @passes.row(key) == start.passes.row(key)
       }
@@ -135,13 +140,13 @@ proof fn passes_cover_last_days(
   start: State,
   db: State,
   question_id: Str,
-  waiting: [(Text, Date)],
+  last_days: [(Text, Date)],
 ) {
   require identical(db, State { ..start, passes: db.passes, moves: db.moves })
-  require every (id, day) in waiting { start.had_left_by(id, question_id, day) }
-  require every (id, _) in waiting {
-    db.passes.row((question_id, id))?.last_there is some(day) and waiting.has((id, day))
+  require every (id, day) in last_days { start.had_left_by(id, question_id, day) }
+  require every (id, _) in last_days {
+    db.passes.row((question_id, id))?.last_there is some(day) and last_days.has((id, day))
   }
 
-  claim every (id, _) in waiting { db.has_passed(id, question_id) }
+  claim every (id, _) in last_days { db.has_passed(id, question_id) }
 }

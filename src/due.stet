@@ -114,7 +114,7 @@ spec fn State.is_ahead(
     and not (wins_ties and @is_as_late(visit, other))
 }
 
-// Takes the claims of `recipients` to those of `waiting_on`.
+// Takes the claims of `recipients` to those of `waiting_visits`.
 proof fn just_the_latest_are_chosen(db: State, chosen: [VisitKey], question_id: Str) {
   require are_three_boats_at_most(chosen)
   require every key in chosen { db.counts_for(key, question_id) }

@@ -241,14 +241,23 @@ fn only_settles(before: State, after: State) -> Bool {
   })
 }
 
-// A pass is only for someone whose inbox the question was in, and holds their last day there.
 fn passes_are_own_or_moves(before: State, after: State, user_id: Str, today: Date) -> Bool {
   after.passes.all_changes(before.passes, (key, _, now) => {
     pass = now else return not after.questions.has(key.0)
     day = pass.last_there else return false
     is_move = after.moves.get(key.0) is some(at) and before.moves.get(key.0) != at
-    (key.1 == user_id or is_move) and before.waiting_since(key.0, today).has((key.1, day))
+    (key.1 == user_id or is_move) and could_pass(before, key.1, key.0, day, today)
   })
+}
+
+// A pass is only for someone whose inbox the question was in, and holds their last day there.
+fn could_pass(db: State, skipper_id: Text, question_id: Str, day: Date, today: Date) -> Bool {
+  claim if result and db.has_direct_merges() {
+    db.is_due(skipper_id, question_id, today, wins_ties: true)
+      and db.was_last_there(skipper_id, question_id, day)
+  }
+
+  db.waiting_visits(question_id, today).any(key => key.0 == skipper_id and db.day_left(key) == day)
 }
 
 fn only_daily_moves(before: State, after: State, user_id: Str, time: Moment) -> Bool {
