@@ -84,11 +84,6 @@ pub fn reader_for(user: User) -> Reader {
   private_rows.read_as(user.id)
 }
 
-// The date that an answer by `user` would be stamped with, or none if they may not answer.
-pub fn State.stamp_for(self, user: User, anchorage_id: Str) -> Date? {
-  @last_there(reader_for(user), anchorage_id)
-}
-
 // ## Posts
 
 // Counts a question or an answer that the user is about to post, or refuses it.

@@ -5,7 +5,7 @@ import time { Date }
 import unicode
 import server/backend { Tx, User }
 import ../share/islands { Island }
-import ./state { About, Anchorage, AnchorageName, State }
+import ./state { About, Anchorage, AnchorageName, State, reader_for }
 
 pub data Details { name: AnchorageName, island: Island, about: About }
 
@@ -76,8 +76,8 @@ fn other_names(db: State, kept_id: Str, kept_name: Str) -> List<Text> {
   merged.map(((_, other)) => Text(other.name)).filter(name => name != kept_name)
 }
 
-// `my_last_day` is from the user's own log.
-pub data Overview { entry: Entry, other_names: List<Text>, my_last_day: Date? }
+// `my_last_there` is from the user's own log.
+pub data Overview { entry: Entry, other_names: List<Text>, my_last_there: Date? }
 
 // For a name that has been merged, this gives the anchorage that was kept.
 export query one(user: User, db: State, id: Text) -> Overview {
@@ -86,7 +86,7 @@ export query one(user: User, db: State, id: Text) -> Overview {
   Overview {
     entry: Entry(kept_id, saved),
     other_names: other_names(db, kept_id, saved.name),
-    my_last_day: db.stamp_for(user, kept_id),
+    my_last_there: db.last_there(reader_for(user), kept_id),
   }
 }
 

@@ -4,7 +4,7 @@ import time { Date }
 import server/backend { Tx, User }
 import ../share/days
 import ./notices
-import ./state { Answer, State }
+import ./state { Answer, State, reader_for }
 
 pub type AnswerText = state.AnswerText
 
@@ -19,7 +19,7 @@ export mutation write(
   text: AnswerText,
 ) {
   question = db.question(question_id)
-  last_there = db.stamp_for(user, question.anchorage_id)
+  last_there = db.last_there(reader_for(user), question.anchorage_id)
     else fail calls.forbidden("Only someone with a logged visit to this anchorage can answer.")
   seen_stamp.check_unchanged(
     last_there,

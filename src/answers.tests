@@ -18,7 +18,7 @@ test "only someone with a logged visit to that anchorage can answer" {
     log_visit(bo, clifton, 10, 12)
     write = Server.answers.write(id, Seen.of(february(12)), "Calm.")
     for person in [copy ann, copy bo, mo] {
-      expect thread_of(person, id).my_stamp is none
+      expect thread_of(person, id).my_last_there is none
       expect person.send(write) fails e and e.kind is :forbidden
     }
 

@@ -177,7 +177,7 @@ pub fn thread_of(skipper: TestClient, id: Str) -> Thread {
 }
 
 pub fn answer(writer: TestClient, question_id: Str, text: AnswerText = "Calm.") {
-  stamp = thread_of(writer, question_id).my_stamp else panic("they haven't been there")
+  stamp = thread_of(writer, question_id).my_last_there else panic("they haven't been there")
   writer.send(Server.answers.write(question_id, Seen.of(stamp), text))
 }
 

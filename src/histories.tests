@@ -200,7 +200,7 @@ fn expect_the_same_screens(app: App, model: Model) {
       count = model.boats_asked(question).size
       expect thread.boats_asked == if who == question.asker { some(count) } else { none }
       expect thread.next_boats.name == question.next_boats(who)
-      expect thread.my_stamp == stamp.map(day => february(day))
+      expect thread.my_last_there == stamp.map(day => february(day))
       expect thread.answers.map(it => "{it.writer.name} {it.last_there.day}") == question.thread()
       if model.is_in_inbox(question, who) {
         freshest = question.answers.filter(it => it.who == who).map(it => february(it.stamp)).max()
@@ -209,7 +209,7 @@ fn expect_the_same_screens(app: App, model: Model) {
     }
 
     listed = inbox.list(user(who), app.db, app.now)
-    expect listed.map(it => (it.question.id, Int(it.my_stamp.day), it.my_answer?.last_there))
+    expect listed.map(it => (it.question.id, Int(it.my_last_there.day), it.my_answer?.last_there))
       == waiting
     expect inbox.count(user(who), app.db, app.now) == waiting.size
   }

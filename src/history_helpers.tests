@@ -138,7 +138,7 @@ fn App.make_change(self, edit db: State, edit tx: Tx, step: Step) -> Bool {
     :ask(_, bay) => _ = questions.ask(me, edit db, edit tx, "{bay}", :swell, "Rolly?", none)
     :answer(_, which) => {
       id = @question(which).0
-      stamp = questions.thread(me, db, @now, id).my_stamp else days.today(@now)
+      stamp = questions.thread(me, db, @now, id).my_last_there else days.today(@now)
       answers.write(me, edit db, edit tx, id, Seen.of(stamp), "Calm.")
     }
     :remove_answer(_, which) => {

@@ -2,14 +2,13 @@
 import time { Date }
 import server/backend { Now, Tx, User }
 import ../share/days
-import ./state { State }
+import ./state { State, reader_for }
 import ./threads { Summary }
 
 pub data EarlierAnswer { text: Text, last_there: Date }
 
-// `my_stamp` is the day that the user was last there. If they have an answer, they've been back
-// since they wrote it.
-pub data Waiting { question: Summary, my_stamp: Date, my_answer: EarlierAnswer? }
+// If the user has an answer, they've been back since they wrote it.
+pub data Waiting { question: Summary, my_last_there: Date, my_answer: EarlierAnswer? }
 
 // The newest question comes first.
 export query list(user: User, db: State, now: Now) -> List<Waiting> {
@@ -36,10 +35,11 @@ pub fn waiting(db: State, user: User, id: Str, today: Date) -> Waiting {
   claim result.question.id == id
 
   question = db.questions.get(id) else panic("only a saved question is in an inbox")
-  my_stamp = db.stamp_for(user, question.anchorage_id) else panic("only a visitor is asked")
+  my_last_there =
+    db.last_there(reader_for(user), question.anchorage_id) else panic("only a visitor is asked")
   Waiting {
     question: Summary(db, id, question, today),
-    my_stamp,
+    my_last_there,
     my_answer: freshest_own_answer(db, user, id),
   }
 }

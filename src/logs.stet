@@ -1,5 +1,5 @@
-// Reading and changing a skipper's own log. What runs here goes by the user's own id, so it can't
-// reach another's.
+// Reading and changing a skipper's own log. Whatever is `pub` here goes by the user's own id, so it
+// can't reach another's.
 part of state
 
 // A visit's skipper and its id. Visits' ids are in the order that they were logged.
@@ -9,6 +9,26 @@ type VisitKey = (Text, Text)
 spec fn State.saved_visit(self, key: VisitKey) -> Visit? {
   stored = try @visits.row(key)
   stored.read(private_rows.read_as(stored.owner))
+}
+
+// The keys of a skipper's visits under one name, or of the first few.
+fn State.visits_under(self, skipper_id: Str, name: Str, limit: u32? = none) -> List<VisitKey> {
+  claim every id: Text {
+    if @saved_visit((skipper_id, id))?.anchorage_id == name {
+      result.has((skipper_id, id)) or (limit is some(count) and result.size == count)
+    }
+  }
+
+  walk = @visits.all_by(it => it.visitor).under((skipper_id, name))
+  keys = if limit is some(count) { walk.limit(count).keys() } else { walk.keys() }
+  prove every key: VisitKey {
+    if @saved_visit(key) is some(visit) {
+      entry = (key.0, visit.anchorage_id, visit.departed)
+      @visits.rows_with(it => it.visitor, entry).get(key) is not none
+    }
+  }
+
+  keys
 }
 
 // ## Reading

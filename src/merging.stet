@@ -30,6 +30,13 @@ pub fn State.merged_ids(self, kept_id: Str) -> List<Text> {
   @anchorages.all_with_key(it => it.merged_into, kept_id).keys()
 }
 
+spec fn State.is_name_for(self, name: Text, anchorage_id: Str) -> Bool {
+  claim if @has_direct_merges() { result == (@kept_id(name) == @kept_id(anchorage_id)) }
+
+  kept_id = @kept_id(anchorage_id)
+  name == kept_id or @anchorages.row(name)?.standing == Standing.merged(kept_id)
+}
+
 // Every id that this anchorage's visits and questions may be filed under.
 pub fn State.all_ids(self, id: Str) -> List<Text> {
   claim every other: Text {

@@ -27,7 +27,7 @@ test "after a merge, the visits and questions under both names count for one" wi
     expect log_of(ed) == ["{name} 26-27", "{name} 4-5"]
     expect scene.asked() == ["bo", "cy", "ed"]
     expect thread_of(ann, other_question).boats_asked == 3
-    expect thread_of(scene.boats["di"], other_question).my_stamp == february(10)
+    expect thread_of(scene.boats["di"], other_question).my_last_there == february(10)
 
     // Bo's later visit now counts for a new answer, but not for the old one.
     answer(bo, scene.question_id)

@@ -44,6 +44,7 @@ pub fn a_query_tells_nothing(
   proved require a.differs_only_in_secrets(b, user)
   claim result
 
+  proof state.secrets_move_no_last_there(a, b, user)
   match query {
     :me => agree(a, b, db => account.me(user, db, now))
     :anchorages => agree(a, b, db => anchorages.list(user, db))
@@ -92,6 +93,7 @@ pub fn a_thread_tells_only_its_askers_count(
   proved require a.differs_only_in_secrets(b, user)
   claim result
 
+  proof state.secrets_move_no_last_there(a, b, user)
   if a.questions.get(id)?.asker_id != user.id {
     return agree(a, b, db => questions.thread(user, db, now, id))
   }
@@ -110,6 +112,7 @@ pub fn an_inbox_tells_only_its_questions(
 
   today = days.today(now)
   if a.inbox(user, today) != b.inbox(user, today) { return proof_only(true) }
+  proof state.secrets_move_no_last_there(a, b, user)
   prove every id in a.inbox(user, today) {
     if inbox.waiting(a, user, id, today) returns first
         and inbox.waiting(b, user, id, today) returns second {

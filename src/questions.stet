@@ -5,7 +5,7 @@ import time { Date }
 import server/backend { Now, Tx, User }
 import ../share/days
 import ../share/topics { Topic }
-import ./state { Question, State }
+import ./state { Question, State, reader_for }
 import ./threads { ShownAnswer, Summary }
 
 pub type QuestionText = state.QuestionText
@@ -44,11 +44,11 @@ export mutation ask(
 // Whether the user may press "Ask the next boats".
 pub type NextBoats = ready | not_until(Moment) | not_offered
 
-// `my_stamp` is what an answer by the user would be stamped with, or none if they can't answer.
+// The user can only answer if they have a `my_last_there`, which would be the answer's stamp.
 pub data Thread {
   question: Summary,
   answers: List<ShownAnswer>,
-  my_stamp: Date?,
+  my_last_there: Date?,
   boats_asked: Int?,  // Only its asker is told.
   next_boats: NextBoats,
   last_day: Date,
@@ -65,7 +65,7 @@ export query thread(user: User, db: State, now: Now, id: Text) -> Thread {
   Thread {
     question: Summary(db, id, question, today),
     answers: threads.answers_to(db, user, id),
-    my_stamp: db.stamp_for(user, question.anchorage_id),
+    my_last_there: db.last_there(reader_for(user), question.anchorage_id),
     boats_asked: db.boats_asked(user, id, today),
     next_boats: match db.next_move(user, id, now) {
       some(at) if at <= now => :ready

@@ -119,21 +119,6 @@ fn State.has_been_to_bay_of(self, skipper_id: Str, question_id: Str) -> Bool {
   }
 
   question = @questions.get(question_id) else return false
-  @all_ids(question.anchorage_id).any(name => @has_visit_under(skipper_id, name))
-}
-
-fn State.has_visit_under(self, skipper_id: Str, name: Str) -> Bool {
-  claim every visit_id: Text {
-    if @saved_visit((skipper_id, visit_id))?.anchorage_id == name { result }
-  }
-
-  keys = @visits.all_by(it => it.visitor).under((skipper_id, name)).limit(1).keys()
-  prove every key: VisitKey {
-    if @saved_visit(key) is some(visit) {
-      entry = (key.0, visit.anchorage_id, visit.departed)
-      @visits.rows_with(it => it.visitor, entry).get(key) is not none
-    }
-  }
-
-  not keys.is_empty()
+  @all_ids(question.anchorage_id)
+    .any(name => not @visits_under(skipper_id, name, limit: 1).is_empty())
 }

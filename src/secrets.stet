@@ -14,6 +14,20 @@ pub spec fn State.differs_only_in_secrets(self, other: State, user: User) -> Boo
     }
 }
 
+pub proof fn secrets_move_no_last_there(a: State, b: State, user: User) {
+  require a.differs_only_in_secrets(b, user)
+  claim every id: Text, first: Date?, second: Date? {
+    if a.is_last_there(first, reader_for(user), id)
+        and b.is_last_there(second, reader_for(user), id) {
+      first == second
+    }
+  }
+
+  prove every id: Text, day: Date {
+    a.has_left_on(day, reader_for(user), id) == b.has_left_on(day, reader_for(user), id)
+  }
+}
+
 pub proof fn secrets_add_no_known_day(a: State, b: State, user: User, id: Text) {
   require a.differs_only_in_secrets(b, user)
   claim every first: Date?, second: Date? {

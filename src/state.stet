@@ -4,13 +4,13 @@ part access
 part asking
 part due
 part last_known
+part last_there
 part latest
 part logs
 part merging
 part routing
 part rules
 part secrets
-part stamps
 
 import calls
 import error

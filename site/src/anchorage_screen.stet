@@ -52,7 +52,7 @@ view AnchorageHeader(overview: Overview, last_known_visit: Date?, today: Date) {
         if not overview.other_names.is_empty() {
           " Also called {locale.list(overview.other_names)}."
         }
-        if overview.my_last_day is some(day) { " You were last there on {locale.date(day)}." }
+        if overview.my_last_there is some(day) { " You were last there on {locale.date(day)}." }
       </p>
       <p>"Last known visit: " <LastKnownVisit day={last_known_visit} today={today}/></p>
     </hgroup>

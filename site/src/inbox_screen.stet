@@ -57,7 +57,7 @@ view WaitingCard(item: Waiting, today: Date, may_pass: Bool, on.begin, on.finish
   // A card that lingers has only a copy of `item`, so its stamp comes from a query of its own. The
   // form wouldn't notice a change that came by way of a var.
   live overview = Server.anchorages.one(@question.place.id)
-  live stamp = @overview?.my_last_day else item.my_stamp
+  live stamp = @overview?.my_last_there else item.my_last_there
 
   action pass() {
     skip if running

@@ -65,7 +65,7 @@ view WholeThread(thread: Thread, today: Date, addresses: Addresses?) {
       />
     }
     <div class="reply">
-      if thread.my_stamp is some(stamp) {
+      if thread.my_last_there is some(stamp) {
         <AnswerForm question_id={@question.id} stamp={stamp} today={today}/>
       } else {
         <VisitFirst thread={thread} today={today}/>
