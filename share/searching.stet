@@ -1,4 +1,5 @@
-// What a search finds, both on the board and in the list of anchorages.
+// What a search finds, both on the board and in the list of anchorages. A form's Anchorage
+// field has another rule, which is in site/src/anchorage_picker.stet.
 import text_search
 import ./islands { Island }
 import ./names

@@ -9,7 +9,7 @@ import widgets/toasts
 import ../../share/stops { max_stops }
 import ../../src/anchorages { ListedAnchorage }
 import ../../src/trips { LoggedTrip, Stop, Trip }
-import ./anchorage_picker { AnchorageField, SuggestIt }
+import ./anchorage_picker { DraftAnchoragePicker, SuggestIt }
 import ./layout { Field, Shell }
 
 // The form's own Stop and Trip. A row needs a key, and a picker needs an optional.
@@ -98,7 +98,7 @@ view StopFields(
       </span>
       children()
     </div>
-    <AnchorageField id={edit @stop.anchorage_id} all={all}/>
+    <DraftAnchoragePicker id={edit @stop.anchorage_id} all={all}/>
     <Field label="Nights" inputmode="numeric" value={edit @stop.nights} required/>
   </div>
 }
