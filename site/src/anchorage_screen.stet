@@ -5,11 +5,11 @@ import time { Date }
 import ../../src/account
 import ../../src/anchorages { Overview }
 import ../../src/board { Card, Filter }
-import ./anchorages_screen { StatusBadge }
 import ./layout { Empty, Shell }
 import ./moderator_tools { ModeratorTools }
 import ./question_parts { Pager, QuestionCards, Signature, topic_icon }
 import ./stamp { LastKnownVisit, Stamp }
+import ./status_badge { StatusBadge }
 import ./visit_forms { NewVisitDialog }
 
 view AnchorageScreen(id: Text, edit before: Text? = none) at "/anchorages/{id}" in Shell {

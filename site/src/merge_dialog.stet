@@ -3,22 +3,11 @@ import calls
 import router
 import widgets/dialog
 import widgets/toasts
-import ../../share/names
-import ../../src/anchorages { Entry, ListedAnchorage }
+import ../../src/anchorages { Entry }
 import ../../src/moderation
 import ./anchorage_picker { AnchoragePicker }
 import ./layout { DialogButtons }
-
-// A listed anchorage on the same island that this name may be a duplicate of.
-pub fn likely_twin(all: [ListedAnchorage], id: Str) -> ListedAnchorage? {
-  duplicate = try all.first_where(it => it.id == id)
-  all.first_where(it => {
-    it.id != id
-      and it.status is :listed
-      and it.island == duplicate.island
-      and names.look_alike(it.name, duplicate.name)
-  })
-}
+import ./twins { likely_twin }
 
 pub view MergeDialog(duplicate: Entry, on.close) {
   live all = Server.anchorages.list()

@@ -3,8 +3,7 @@
 // Someone else's merge can turn an open page into the kept anchorage's, with the buttons where they
 // were. But the page's address is then a merged name's, and the server refuses any change to one of
 // those, in words that name the merge. So the guard addresses the next press to that name. It can
-// change nothing, and once its refusal has told the moderator, they mean the anchorage that's
-// shown.
+// change nothing, and its refusal tells the moderator. Later presses go to the anchorage shown.
 //
 // `calls.deciding_on` wouldn't do alone, since it lets through a button that the merge has brought.
 import calls { CallError, Seen }
@@ -21,6 +20,7 @@ pub helper merge_guard(address_id: Text, shown: Entry) {
   // This changes when the page turns, and again when the moderator has been told.
   pub live stage = (shown.id, @meant_id)
 
+  // Calls `decide` with what was seen, unless the page has turned since the moderator chose it.
   pub fn send(seen: Seen<Entry>, decide: fn(Seen<Entry>) fails CallError) {
     // allow(unchecked-edit): A merged name is always refused.
     addressed = if @has_turned { Seen.of(Entry { ..shown, id: address_id }) } else { seen }
@@ -30,8 +30,7 @@ pub helper merge_guard(address_id: Text, shown: Entry) {
     }
   }
 
-  // This waits for both, since a press that was already on its way is refused before the page
-  // turns.
+  // This needs both, since a press that was on its way can be refused before the page turns.
   task accept_merge {
     run while @is_told and @has_turned
 
