@@ -30,8 +30,7 @@ spec fn State.has_left_under(self, day: Date, reader: Reader, name: Str) -> Bool
 // ## Finding it
 
 pub fn State.last_there(self, reader: Reader, anchorage_id: Str) -> Date? {
-  // The rule on stamps and the code both call this, so only this claim would notice a mistake in
-  // it.
+  // The rule and the code both call this, so only this claim would notice a mistake in it.
   claim @is_last_there(result, reader, anchorage_id)
 
   @all_ids(anchorage_id).filter_map(name => @last_there_under(reader, name)).max()
